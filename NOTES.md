@@ -1,0 +1,18 @@
+# Notes
+
+## Open questions about the spec
+- **Should a bare window also give the direction?** The spec wants every window to decode exactly,
+  and a glimpse that fits two directions to be ambiguous. In a full pattern, every window read
+  backward is some other window. So a window decodes exactly when the caller gives the direction.
+  Without one, it takes a longer glimpse, and until then the answer is "ambiguous".
+- **How large may a sheet be?** No construction is known that uses every possible window for every
+  shape and alphabet. A sheet uses the first q symbols, where q is the largest power of a prime that
+  the alphabet reaches, and has room for all of their windows but one. Tracks have no such gap.
+
+## Rules that must always hold
+1. No window appears twice in a pattern, even across the seam of a ring.
+2. Every window decodes to exactly the position that it came from.
+3. I'm never told a place where the pattern differs from my glimpse, in any symbol.
+4. A glimpse that fits several positions or directions is reported as ambiguous.
+5. An extent that's too large for the window is refused, and one that fits isn't called too large.
+6. The same request always gives the same pattern, in every version, since mine is already printed.
