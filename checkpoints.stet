@@ -1,0 +1,25 @@
+// The trade between a pattern's memory and the time that it takes to locate a glimpse.
+
+import ./refusal { Refusal }
+
+pub type Spacing = Int where it >= 1
+
+// These settings never change a pattern's symbols.
+pub data Checkpoints {
+  // A lookup takes up to this many steps. The default is the square root of the sequence's length.
+  spacing: Spacing? = none,
+  // A pattern that would take more checkpoints is refused, before it can fill the memory.
+  limit: Int = 1 << 24,
+}
+
+pub fn Checkpoints.spacing_for(self, period: Int) -> Spacing {
+  require period >= 1
+
+  @spacing else period.isqrt()
+}
+
+// Refuses a pattern whose registers, which have these periods, would be over the limit.
+pub fn Checkpoints.check_limit(self, periods: [Int]) {
+  count = periods.sum(period => period.ceil_div(@spacing_for(period)))
+  if count > @limit { fail Refusal.too_many_checkpoints(count) }
+}
