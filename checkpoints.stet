@@ -12,14 +12,14 @@ pub data Checkpoints {
   limit: Int = 1 << 24,
 }
 
-pub fn Checkpoints.spacing_for(self, period: Int) -> Spacing {
+pub fn spacing_for(checkpoints: Checkpoints, period: Int) -> Spacing {
   require period >= 1
 
-  @spacing else period.isqrt()
+  checkpoints.spacing else period.isqrt()
 }
 
 // Refuses a pattern whose registers, which have these periods, would be over the limit.
-pub fn Checkpoints.check_limit(self, periods: [Int]) {
-  count = periods.sum(period => period.ceil_div(@spacing_for(period)))
-  if count > @limit { fail Refusal.too_many_checkpoints(count) }
+pub fn check_limit(checkpoints: Checkpoints, periods: [Int]) {
+  count = periods.sum(period => period.ceil_div(spacing_for(checkpoints, period)))
+  if count > checkpoints.limit { fail Refusal.too_many_checkpoints(count) }
 }

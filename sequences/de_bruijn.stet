@@ -6,7 +6,7 @@
 // their windows comes up once.
 
 import random
-import ../checkpoints { Checkpoints }
+import ../checkpoints { Checkpoints, check_limit, spacing_for }
 import ./field { Field, FieldSize, prime_factors }
 import ./recurrence { Recurrence }
 import ./register { Register }
@@ -26,12 +26,12 @@ pub fn Cycle.new(
   require order >= 1
 
   sizes = prime_factors(symbol_count).map(prime => largest_power_in(symbol_count, prime))
-  checkpoints.check_limit(sizes.map(size => size.pow(order) - 1))
+  check_limit(checkpoints, sizes.map(size => size.pow(order) - 1))
 
   var wheels = List<Wheel>(), place = 1, rng = random.new(seed)
   for size in sizes {
     rule = Recurrence.draw(Frozen.of(Field.new(size)), order, edit rng)
-    spacing = checkpoints.spacing_for(rule.period)
+    spacing = spacing_for(checkpoints, rule.period)
     wheels.push(Wheel { register: Register.new(rule, spacing), place })
     place *= size
   }

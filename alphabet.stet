@@ -1,0 +1,22 @@
+// The user's symbols, which the sequences know only by their numbers.
+
+import ./refusal { Refusal }
+import ./sequences/field { FieldSize }
+
+pub type Alphabet { symbols: List<u8> } where 2 <= symbols.size <= 256
+
+pub fn Alphabet.new(symbols: [u8]) -> Alphabet {
+  for at, symbol in symbols {
+    // A repeated symbol would make different windows look alike.
+    if symbols[..at].has(symbol) { fail Refusal.repeated_symbol(symbol) }
+  }
+
+  if symbols.size < 2 { fail Refusal.too_few_symbols }
+  Alphabet { symbols }
+}
+
+pub fn Alphabet.size(self) -> FieldSize { @symbols.size }
+
+pub fn Alphabet.symbols_of(self, numbers: [u8]) -> List<u8> {
+  numbers.map(number => @symbols[number])
+}

@@ -1,0 +1,31 @@
+// Decides whether an extent fits a window, and how long a sequence it takes.
+//
+// A sequence's order is the number of symbols that fix a position in it. A pattern uses the lowest
+// order that's enough, even if its window is larger. That takes fewer checkpoints, and leaves the
+// rest of the window as a cross-check.
+
+import ./refusal { Refusal }
+import ./sequences/field { FieldSize }
+
+// Two positions in a sequence of this length can be added in an Int.
+const max_windows = 1 << 62
+
+pub type Shape = strip | ring
+
+pub fn track_order(shape: Shape, symbol_count: FieldSize, window: Int, length: Int) -> Int {
+  if window < 1 { fail Refusal.empty_window }
+
+  // A window can go round a short ring more than once, but it can't hang off a strip.
+  if length < (if shape is :strip { window } else { 1 }) { fail Refusal.too_small }
+
+  var order = 1, windows: Int = symbol_count
+  loop {
+    // A strip's last window runs on past the position where it starts.
+    longest = if shape is :strip { windows + order - 1 } else { windows }
+    if length <= longest { return order }
+    if order == window { fail Refusal.too_large(longest) }
+    if windows > max_windows / symbol_count { fail Refusal.too_many_windows }
+    order += 1
+    windows *= symbol_count
+  }
+}

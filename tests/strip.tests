@@ -1,0 +1,43 @@
+import glimpse { Checkpoints, Refusal, Track }
+import ./model { alphabet_of, has_unique_windows }
+
+test "a strip of any length that fits has no window twice" {
+  (size, window) = each((2, 1), (2, 3), (2, 7), (3, 4), (4, 3), (6, 2), (10, 2), (37, 1))
+  for length in window..size.pow(window) + window {
+    symbols = Track.strip(alphabet_of(size), window, length).symbols()
+    expect symbols.size == length
+    expect symbols.all(symbol => alphabet_of(size).has(symbol))
+    expect has_unique_windows(symbols, window)
+  }
+}
+
+test "a strip that's too long for its window is refused" {
+  expect Track.strip("01", 4, 20) fails Refusal.too_large(19)
+  expect Track.strip("0123456789", 3, 1003) fails Refusal.too_large(1002)
+  expect Track.strip("01", 62, Int.max_value()) fails Refusal.too_large(4_611_686_018_427_387_965)
+}
+
+test "a request that makes no sense is refused" {
+  expect Track.strip(each("", "a"), 3, 3) fails Refusal.too_few_symbols
+  expect Track.strip("aba", 3, 3) fails Refusal.repeated_symbol('a')
+  expect Track.strip("ab", each(0, Int.min_value()), 3) fails Refusal.empty_window
+  expect Track.strip("ab", 3, each(2, 0, Int.min_value())) fails Refusal.too_small
+}
+
+test "a strip that the machine can't hold is refused" {
+  expect Track.strip("01", 64, Int.max_value()) fails Refusal.too_many_windows
+  expect Track.strip("01", 50, 1 << 50) fails Refusal.too_many_checkpoints(33_554_433)
+}
+
+test "a wide window doesn't make a short strip costly" {
+  expect Track.strip("01", 900, 1000, Checkpoints { limit: 40 }) succeeds
+}
+
+test "a strip is read in either direction, as far as its ends" {
+  strip = Track.strip("abc", 3, 20)
+  symbols = strip.symbols()
+  expect strip.read(16, 4) == symbols[16..]
+  expect strip.read(3, 4, :backward) == symbols[..4].reversed()
+  expect strip.read(17, 4) is none and strip.read(2, 4, :backward) is none
+  expect strip.read(-1, 1) is none and strip.read(20, 0) is none
+}
