@@ -20,3 +20,10 @@ pub fn Alphabet.size(self) -> FieldSize { @symbols.size }
 pub fn Alphabet.symbols_of(self, numbers: [u8]) -> List<u8> {
   numbers.map(number => @symbols[number])
 }
+
+// Returns none if any of the symbols isn't in the alphabet.
+pub fn Alphabet.numbers_of(self, symbols: [u8]) -> List<u8>? {
+  var numbers = List<u8>()
+  for symbol in symbols { numbers.push(u8(try @symbols.find(symbol))) }
+  numbers
+}

@@ -4,12 +4,15 @@
 pub module
 
 import ./checkpoints
+import ./location
 import ./refusal
 import ./track
 
 pub type Track = track.Track
 pub type Direction = track.Direction
+pub type Fix = track.Fix
 
+pub type Location<Place> = location.Location<Place>
 pub type Checkpoints = checkpoints.Checkpoints
 pub type Spacing = checkpoints.Spacing
 pub type Refusal = refusal.Refusal

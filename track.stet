@@ -3,11 +3,16 @@
 import ./alphabet { Alphabet }
 import ./capacity { track_order }
 import ./checkpoints { Checkpoints }
+import ./location { Location, location_of }
 import ./refusal { Refusal }
 import ./sequences/de_bruijn { Cycle }
+import ./sequences/field { digits_of }
 
 // Reading forward takes a sensor to higher positions.
 pub type Direction = forward | backward
+
+// The position is that of the glimpse's first symbol, in either direction.
+pub data Fix { position: Int, direction: Direction }
 
 pub type Track {
   pub readonly window: Int,
@@ -51,4 +56,48 @@ pub fn Track.read(self, position: Int, count: Size, direction: Direction = :forw
 
 fn Track.symbols_from(self, position: Int, count: Size) -> List<u8> {
   @alphabet.symbols_of(@cycle.symbols((@start + position) % @cycle.length, count))
+}
+
+// Finds where a glimpse came from. Its symbols are in the order that the sensor saw them, and all
+// of them have to match. Both directions are tried, unless you give one.
+pub fn Track.locate(self, glimpse: [u8], direction: Direction? = none) -> Location<Fix> {
+  var fits = List<Fix>()
+  for heading in Direction.all {
+    if direction is none or direction == heading { fits.append(@fits(glimpse, heading)) }
+  }
+
+  location_of(fits)
+}
+
+// Returns the places where a glimpse fits in one direction. It stops looking once it has two.
+fn Track.fits(self, glimpse: [u8], direction: Direction) -> List<Fix> {
+  var numbers = @alphabet.numbers_of(glimpse) else return []
+  if direction is :backward { numbers.reverse() }
+
+  // One window of the cycle proposes a place, and the whole glimpse is then checked against it. A
+  // glimpse that's shorter than that is tried with every ending.
+  known = numbers.first_items(@cycle.order)
+  missing = @cycle.order - known.size
+  var fits = List<Fix>()
+  for ending in 0..@alphabet.size().pow(missing) {
+    for lowest in @positions_of(known + digits_of(ending, @alphabet.size(), missing)) {
+      position = if direction is :forward { lowest } else { lowest + max(glimpse.size - 1, 0) }
+      if @read(position, glimpse.size, direction) == glimpse {
+        fits.push(Fix { position, direction })
+      }
+    }
+
+    if fits.size >= 2 { break }
+  }
+
+  fits
+}
+
+// Returns the positions at which a window of the cycle starts. Near the end of a strip, only a part
+// of the window is on the track, and that part may be at the strip's start too.
+fn Track.positions_of(self, window: [u8]) -> List<Int> {
+  var positions = List<Int>()
+  first = (@cycle.position_of(window) - @start).floor_mod(@cycle.length)
+  for position in first..@length by @cycle.length { positions.push(position) }
+  positions
 }

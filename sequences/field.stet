@@ -21,6 +21,11 @@ pub fn prime_factors(number: Int) -> List<Int> {
   primes
 }
 
+// Returns a number's lowest digits, lowest first. Counting up goes through every list of symbols.
+pub fn digits_of(number: Int, base: FieldSize, count: Size) -> List<u8> {
+  List.filled_by(count, place => u8(number / base.pow(place) % base))
+}
+
 pub fn is_prime_power(number: FieldSize) -> Bool { prime_factors(number).size == 1 }
 
 pub fn Field.new(size: FieldSize) -> Field {

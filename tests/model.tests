@@ -1,9 +1,50 @@
 // Slow, plain versions of the rules, which look only at a pattern's symbols.
 
+import glimpse { Direction, Fix, Location }
+
 // Returns that many symbols, which differ from their own numbers.
 pub fn alphabet_of(size: Int) -> List<u8> { List.filled_by(size, at => u8(255 - at)) }
 
 pub fn has_unique_windows(symbols: [u8], window: Int) -> Bool {
   count = symbols.size - window + 1
   Set.of(List.filled_by(count, at => copy symbols[at..at + window])).size == count
+}
+
+pub fn every_word(alphabet: [u8], size: Int) -> List<List<u8>> {
+  var words: List<List<u8>> = [[]]
+  for _ in 0..size {
+    words = words.flat_map(word => alphabet.map(symbol => word + [symbol]))
+  }
+
+  words
+}
+
+// Lays the glimpse on the track at every position.
+pub fn track_fits(symbols: [u8], glimpse: [u8], wanted: Direction?) -> List<Fix> {
+  var fits = List<Fix>()
+  for (direction, step) in [(Direction.forward, 1), (Direction.backward, -1)] {
+    if wanted is some(only) and only != direction { continue }
+    for position in 0..symbols.size {
+      if glimpse.size.all_below(at => symbols.get(position + at * step) == glimpse[at]) {
+        fits.push(Fix { position, direction })
+      }
+    }
+  }
+
+  fits
+}
+
+// Says whether a location is the right answer for a glimpse that fits exactly these places.
+pub fn agrees<Place: Equal + Copy>(
+  location: Location<Place>,
+  fits: [Place],
+  has_whole_window: Bool,
+) -> Bool {
+  match location {
+    :nowhere => fits.is_empty()
+    :found(place) => fits.size == 1 and fits[0] == place
+    :ambiguous(places) => places.size >= 2
+      and places.all(place => fits.has(place) and places.count(other => other == place) == 1)
+      and (places.size == fits.size or not has_whole_window)
+  }
 }

@@ -1,5 +1,5 @@
-import glimpse { Checkpoints, Refusal, Track }
-import ./model { alphabet_of, has_unique_windows }
+import glimpse { Checkpoints, Direction, Fix, Refusal, Track }
+import ./model { agrees, alphabet_of, every_word, has_unique_windows, track_fits }
 
 test "a strip of any length that fits has no window twice" {
   (size, window) = each((2, 1), (2, 3), (2, 7), (3, 4), (4, 3), (6, 2), (10, 2), (37, 1))
@@ -40,4 +40,35 @@ test "a strip is read in either direction, as far as its ends" {
   expect strip.read(3, 4, :backward) == symbols[..4].reversed()
   expect strip.read(17, 4) is none and strip.read(2, 4, :backward) is none
   expect strip.read(-1, 1) is none and strip.read(20, 0) is none
+}
+
+test "every window of a strip decodes to its position" {
+  (size, window, length) = each((2, 9, 520), (2, 12, 300), (5, 4, 400), (6, 3, 218), (256, 2, 300))
+  strip = Track.strip(alphabet_of(size), window, length)
+  symbols = strip.symbols()
+  for at in 0..=length - window {
+    seen = symbols[at..at + window]
+    expect strip.locate(seen, :forward) == :found(Fix { position: at, direction: :forward })
+    expect strip.locate(seen.reversed(), :backward)
+      == :found(Fix { position: at + window - 1, direction: :backward })
+  }
+}
+
+test "every glimpse of every small strip gets the answer that a plain search gives" {
+  (size, window, longest_glimpse) = each((2, 1, 3), (2, 2, 6), (2, 4, 7), (3, 2, 4), (6, 1, 3))
+  direction: Direction? = each(none, :forward, :backward)
+  for length in window..size.pow(window) + window {
+    strip = Track.strip(alphabet_of(size), window, length)
+    symbols = strip.symbols()
+    for count in 0..=longest_glimpse {
+      for seen in every_word(alphabet_of(size), count) {
+        fits = track_fits(symbols, seen, direction)
+        expect agrees(strip.locate(seen, direction), fits, count >= window)
+      }
+    }
+  }
+}
+
+test "a symbol that isn't in the alphabet is a misread" {
+  expect Track.strip("ab", 3, 10).locate(each("?", "ab?", "aab?")) == :nowhere
 }
