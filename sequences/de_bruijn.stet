@@ -65,6 +65,20 @@ pub fn Cycle.position_of(self, window: [u8]) -> Int {
   @position_at(@wheels.map(wheel => wheel.position_of(window)))
 }
 
+// Returns some of the positions from which `length` symbols close into a loop, with no new window
+// across the join. That takes all of a window but its last symbol to come again `length` later.
+pub fn Cycle.loop_starts(self, length: Int) -> List<Int> {
+  require 1 <= length <= @length
+
+  var combinations: List<List<Int>> = [[]]
+  for wheel in @wheels {
+    starts = wheel.loop_starts(length % wheel.length())
+    combinations = combinations.flat_map(turns => starts.map(start => turns + [start]))
+  }
+
+  combinations.map(turns => @position_at(turns))
+}
+
 // Returns the position at which each wheel has turned as far as `turns` says (the Chinese remainder
 // theorem).
 fn Cycle.position_at(self, turns: [Int]) -> Int {
@@ -110,4 +124,20 @@ fn Wheel.digits(self, from: Int, count: Size) -> List<u8> {
 fn Wheel.position_of(self, window: [u8]) -> Int {
   digits = window.map(symbol => u8(symbol / @place % @register.rule.field.size))
   if @register.position_of(digits) is some(position) { position + 1 } else { 0 }
+}
+
+fn Wheel.loop_starts(self, distance: Int) -> List<Int> {
+  // A loop may start or end at the extra zero. Otherwise it's one of the register's loops, which is
+  // one longer here if it goes past that zero.
+  var starts: List<Int> = [0]
+  starts.push_unique((@length() - distance) % @length())
+  for shorter in [distance, distance - 1] {
+    if not (0 < shorter < @register.rule.period) { continue }
+    for start in @register.loop_starts(shorter) { starts.push_unique(start + 1) }
+  }
+
+  overlap = @register.rule.order() - 1
+  starts.filter(start => {
+    @digits(start, overlap) == @digits((start + distance) % @length(), overlap)
+  })
 }

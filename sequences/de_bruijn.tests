@@ -42,3 +42,18 @@ test "the checkpoints of all the wheels count toward the limit" {
     limit: 10,
   }) fails Refusal.too_many_checkpoints(11)
 }
+
+test "a loop's first symbols come again at its end" {
+  (symbol_count, order) = each((2, 1), (2, 6), (3, 1), (3, 4), (4, 3), (6, 2), (12, 2), (15, 2))
+  cycle = Cycle.new(symbol_count, order, each(0, 1), Checkpoints {})
+  for length in 1..=cycle.length {
+    starts = cycle.loop_starts(length)
+
+    // Only a wheel of two digits can lack a loop of some length.
+    expect symbol_count % 4 == 2 or not starts.is_empty()
+    for start in starts {
+      symbols = cycle.symbols(start, length + order - 1)
+      expect symbols[length..] == symbols[..order - 1]
+    }
+  }
+}

@@ -2,6 +2,7 @@
 // without being stored. Only evenly spaced windows are kept, as checkpoints. To locate a window,
 // the register runs on from it to the next checkpoint, and counts the steps.
 
+import ./equations { Equations }
 import ./recurrence { Recurrence, Weights }
 
 pub type Register {
@@ -69,4 +70,25 @@ pub fn Register.position_of(self, window: [u8]) -> Int? {
   }
 
   panic("every window is less than a spacing before a checkpoint")
+}
+
+// Returns the positions at which all of a window but its last symbol comes again `distance` later.
+pub fn Register.loop_starts(self, distance: Int) -> List<Int> {
+  require 0 < distance < @rule.period
+
+  field = @rule.field
+  var equations = Equations(field, @rule.order())
+  var here = @rule.weights_at(0), there = @rule.weights_at(distance)
+  for _ in 1..@rule.order() {
+    var difference = copy there
+    field.add_multiple(edit difference, field.negative(1), here)
+    _ = equations.add(difference, 0)  // Zeros satisfy them all, so they can't conflict.
+    @rule.move_one_on(edit here)
+    @rule.move_one_on(edit there)
+  }
+
+  // The solutions are the multiples of one window, and those are evenly spread round the sequence.
+  start = @position_of(equations.solution(1)) else panic("only the first solution is all zeros")
+  gap = @rule.period / (field.size - 1)
+  List.filled_by(field.size - 1, count => start % gap + count * gap)
 }
