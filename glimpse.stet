@@ -3,12 +3,14 @@
 
 pub module
 
+import ./capacity
 import ./checkpoints
 import ./location
 import ./refusal
 import ./track
 
 pub type Track = track.Track
+pub type Shape = capacity.Shape
 pub type Direction = track.Direction
 pub type Fix = track.Fix
 

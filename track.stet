@@ -1,11 +1,11 @@
 // A pattern with one dimension.
 
 import ./alphabet { Alphabet }
-import ./capacity { track_order }
+import ./capacity { Shape, track_order }
 import ./checkpoints { Checkpoints }
 import ./location { Location, location_of }
 import ./refusal { Refusal }
-import ./sequences/de_bruijn { Cycle }
+import ./sequences/arc { Arc }
 import ./sequences/field { digits_of }
 
 // Reading forward takes a sensor to higher positions.
@@ -15,11 +15,11 @@ pub type Direction = forward | backward
 pub data Fix { position: Int, direction: Direction }
 
 pub type Track {
+  pub readonly shape: Shape,
   pub readonly window: Int,
   pub readonly length: Int,  // Positions count symbols, from 0 to one less than this.
   alphabet: Alphabet,
-  cycle: Cycle,
-  start: Int,
+  arc: Arc,
 }
 
 // Builds a track with two ends. With k symbols, it can be up to k^window + window - 1 long.
@@ -29,33 +29,60 @@ pub fn Track.strip(
   length: Int,
   checkpoints: Checkpoints = Checkpoints {},
 ) -> Track fails Refusal {
-  symbols = Alphabet(alphabet)
-  order = track_order(:strip, symbols.size(), window, length)
-  cycle = Cycle(symbols.size(), order, 0, checkpoints)
+  build(:strip, Alphabet(alphabet), window, length, checkpoints)
+}
 
-  // The middle of the cycle is farthest from its longest run of one symbol.
-  start = max(cycle.length - length, 0) / 2
-  Track { window, length, alphabet: symbols, cycle, start }
+// Builds a track whose last symbol is followed by its first. It can have any length up to k^window.
+pub fn Track.ring(
+  alphabet: [u8],
+  window: Int,
+  length: Int,
+  checkpoints: Checkpoints = Checkpoints {},
+) -> Track fails Refusal {
+  build(:ring, Alphabet(alphabet), window, length, checkpoints)
+}
+
+fn build(
+  shape: Shape,
+  take alphabet: Alphabet,
+  window: Int,
+  length: Int,
+  checkpoints: Checkpoints,
+) -> Track {
+  order = track_order(shape, alphabet.size(), window, length)
+  arc = match shape {
+    :strip => Arc.open(alphabet.size(), order, length, checkpoints)
+    :ring => Arc.closed(alphabet.size(), order, length, checkpoints)
+  }
+
+  Track { shape, window, length, alphabet, arc }
 }
 
 // Returns the whole track.
-pub fn Track.symbols(self) -> List<u8> { @symbols_from(0, @length) }
+pub fn Track.symbols(self) -> List<u8> { @alphabet.symbols_of(@arc.symbols(0, @length)) }
 
 // Returns what a sensor sees if it starts on the symbol at `position`. It returns none if there's
-// no such position, or the sensor would run off the end.
+// no such position, or the sensor would run off the end of a strip.
 pub fn Track.read(self, position: Int, count: Size, direction: Direction = :forward) -> List<u8>? {
   if not (0 <= position < @length) { return none }
 
-  lowest = if direction is :forward { position } else { position + 1 - count }
-  if lowest < 0 or count > @length - lowest { return none }
+  span = max(count - 1, 0)
+  last = try @moved(position, if direction is :forward { span } else { -span })
+  numbers = match direction {
+    :forward => @arc.symbols(position, count)
+    :backward => @arc.symbols(last, count).reversed()
+  }
 
-  var symbols = @symbols_from(lowest, count)
-  if direction is :backward { symbols.reverse() }
-  symbols
+  @alphabet.symbols_of(numbers)
 }
 
-fn Track.symbols_from(self, position: Int, count: Size) -> List<u8> {
-  @alphabet.symbols_of(@cycle.symbols((@start + position) % @cycle.length, count))
+// Returns the position that's some steps on from another, or none if that's off the end of a strip.
+fn Track.moved(self, position: Int, steps: Int) -> Int? {
+  moved = position + steps
+  match @shape {
+    :strip => if 0 <= moved < @length { moved } else { none }
+    :ring => moved.floor_mod(@length)
+  }
 }
 
 // Finds where a glimpse came from. Its symbols are in the order that the sensor saw them, and all
@@ -76,12 +103,13 @@ fn Track.fits(self, glimpse: [u8], direction: Direction) -> List<Fix> {
 
   // One window of the cycle proposes a place, and the whole glimpse is then checked against it. A
   // glimpse that's shorter than that is tried with every ending.
-  known = numbers.first_items(@cycle.order)
-  missing = @cycle.order - known.size
+  known = numbers.first_items(@arc.order())
+  missing = @arc.order() - known.size
   var fits = List<Fix>()
   for ending in 0..@alphabet.size().pow(missing) {
-    for lowest in @positions_of(known + digits_of(ending, @alphabet.size(), missing)) {
-      position = if direction is :forward { lowest } else { lowest + max(glimpse.size - 1, 0) }
+    for lowest in @arc.positions_of(known + digits_of(ending, @alphabet.size(), missing)) {
+      highest = @moved(lowest, max(glimpse.size - 1, 0)) else continue
+      position = if direction is :forward { lowest } else { highest }
       if @read(position, glimpse.size, direction) == glimpse {
         fits.push(Fix { position, direction })
       }
@@ -91,13 +119,4 @@ fn Track.fits(self, glimpse: [u8], direction: Direction) -> List<Fix> {
   }
 
   fits
-}
-
-// Returns the positions at which a window of the cycle starts. Near the end of a strip, only a part
-// of the window is on the track, and that part may be at the strip's start too.
-fn Track.positions_of(self, window: [u8]) -> List<Int> {
-  var positions = List<Int>()
-  first = (@cycle.position_of(window) - @start).floor_mod(@cycle.length)
-  for position in first..@length by @cycle.length { positions.push(position) }
-  positions
 }

@@ -1,6 +1,6 @@
 // Slow, plain versions of the rules, which look only at a pattern's symbols.
 
-import glimpse { Direction, Fix, Location }
+import glimpse { Direction, Fix, Location, Shape }
 
 // Returns that many symbols, which differ from their own numbers.
 pub fn alphabet_of(size: Int) -> List<u8> { List.filled_by(size, at => u8(255 - at)) }
@@ -19,13 +19,19 @@ pub fn every_word(alphabet: [u8], size: Int) -> List<List<u8>> {
   words
 }
 
+pub fn symbol_at(shape: Shape, symbols: [u8], position: Int) -> u8? {
+  symbols.get(if shape is :ring { position.floor_mod(symbols.size) } else { position })
+}
+
 // Lays the glimpse on the track at every position.
-pub fn track_fits(symbols: [u8], glimpse: [u8], wanted: Direction?) -> List<Fix> {
+pub fn track_fits(shape: Shape, symbols: [u8], glimpse: [u8], wanted: Direction?) -> List<Fix> {
   var fits = List<Fix>()
   for (direction, step) in [(Direction.forward, 1), (Direction.backward, -1)] {
     if wanted is some(only) and only != direction { continue }
     for position in 0..symbols.size {
-      if glimpse.size.all_below(at => symbols.get(position + at * step) == glimpse[at]) {
+      if glimpse.size.all_below(
+        at => symbol_at(shape, symbols, position + at * step) == glimpse[at]
+      ) {
         fits.push(Fix { position, direction })
       }
     }

@@ -62,7 +62,7 @@ test "every glimpse of every small strip gets the answer that a plain search giv
     symbols = strip.symbols()
     for count in 0..=longest_glimpse {
       for seen in every_word(alphabet_of(size), count) {
-        fits = track_fits(symbols, seen, direction)
+        fits = track_fits(:strip, symbols, seen, direction)
         expect agrees(strip.locate(seen, direction), fits, count >= window)
       }
     }
