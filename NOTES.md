@@ -7,7 +7,8 @@
   Without one, it takes a longer glimpse, and until then the answer is "ambiguous".
 - **How large may a sheet be?** No construction is known that uses every possible window for every
   shape and alphabet. A sheet uses the first q symbols, where q is the largest power of a prime that
-  the alphabet reaches, and has room for all of their windows but one. Tracks have no such gap.
+  the alphabet reaches, and has room for all of their windows but one. A few sheets that are under
+  two windows wide, and close to that limit, are refused as `too_tight`. Tracks have no such gaps.
 
 ## Rules that must always hold
 1. No window appears twice in a pattern, even across the seam of a ring.

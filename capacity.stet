@@ -4,8 +4,9 @@
 // order that's enough, even if its window is larger. That takes fewer checkpoints, and leaves the
 // rest of the window as a cross-check.
 
+import ./patch { Extent }
 import ./refusal { Refusal }
-import ./sequences/field { FieldSize }
+import ./sequences/field { FieldSize, is_prime_power }
 
 // Two positions in a sequence of this length can be added in an Int.
 const max_windows = 1 << 62
@@ -29,3 +30,31 @@ pub fn track_order(shape: Shape, symbol_count: FieldSize, window: Int, length: I
     windows *= symbol_count
   }
 }
+
+// A sheet is one register's sequence, which takes a power of a prime.
+pub fn sheet_symbol_count(symbol_count: FieldSize) -> FieldSize {
+  var count = symbol_count
+  while not is_prime_power(count) { count -= 1 }
+  count
+}
+
+pub fn sheet_order(symbol_count: FieldSize, window: Extent, extent: Extent) -> Int {
+  if window.width < 1 or window.height < 1 { fail Refusal.empty_window }
+  if extent.width < window.width or extent.height < window.height { fail Refusal.too_small }
+
+  places = i128(extent.width - window.width + 1) * (extent.height - window.height + 1)
+
+  // A period that's shorter than the sheet would show as stripes, so it's the last resort.
+  var order = 1, windows: Int = symbol_count
+  while windows <= area(extent) and order < area(window) {
+    if windows > max_windows / symbol_count { fail Refusal.too_many_windows }
+    order += 1
+    windows *= symbol_count
+  }
+
+  // The window of all zeros is never used.
+  if places >= windows { fail Refusal.too_large(windows - 1) }
+  order
+}
+
+fn area(extent: Extent) -> i128 { i128(extent.width) * extent.height }

@@ -1,6 +1,6 @@
 // Slow, plain versions of the rules, which look only at a pattern's symbols.
 
-import glimpse { Direction, Fix, Location, Shape }
+import glimpse { Direction, Extent, Fix, Location, Patch, Pose, Shape }
 
 // Returns that many symbols, which differ from their own numbers.
 pub fn alphabet_of(size: Int) -> List<u8> { List.filled_by(size, at => u8(255 - at)) }
@@ -38,6 +38,28 @@ pub fn track_fits(shape: Shape, symbols: [u8], glimpse: [u8], wanted: Direction?
   }
 
   fits
+}
+
+pub fn extent_of(width: Int, height: Int) -> Extent { Extent { width, height } }
+
+// Picks out what a sensor sees, one symbol at a time.
+pub fn seen_from(whole: Patch, pose: Pose, view: Extent) -> Patch? {
+  var symbols = List<u8>()
+  for down in 0..view.height {
+    for right in 0..view.width {
+      (x, y) = match pose.facing {
+        :north => (pose.x + right, pose.y + down)
+        :east => (pose.x - down, pose.y + right)
+        :south => (pose.x - right, pose.y - down)
+        :west => (pose.x + down, pose.y - right)
+      }
+
+      if not (0 <= x < whole.width and 0 <= y < whole.height) { return none }
+      symbols.push(whole.symbols[y * whole.width + x])
+    }
+  }
+
+  Patch { width: view.width, height: view.height, symbols }
 }
 
 // Says whether a location is the right answer for a glimpse that fits exactly these places.

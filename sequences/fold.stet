@@ -1,0 +1,105 @@
+// A shift register's sequence, folded into lines to make a sheet.
+//
+// Each line starts `stride` symbols further along the sequence than the one before. The stride is
+// long enough that no two windows of the sheet start at the same position of the sequence. Every
+// symbol of such a window is a weighted sum of the register's window at that position, and the rule
+// and the stride are chosen so that those sums can be solved for it.
+
+import random
+import ../checkpoints { Checkpoints, check_limit, spacing_for }
+import ../patch { Extent, Patch, transposed }
+import ../refusal { Refusal }
+import ./equations { Equations }
+import ./field { Field, FieldSize }
+import ./recurrence { Recurrence }
+import ./register { Register }
+
+pub type Fold { register: Register, stride: Int, lines: Lines }
+
+// Some shapes can only be folded one way.
+type Lines = rows | columns
+
+// Converts a pair between (x, y) and (along a line, across the lines), in either direction.
+fn Lines.convert(self, first: Int, second: Int) -> (Int, Int) {
+  if self is :rows { (first, second) } else { (second, first) }
+}
+
+// The register's period has to be at least the number of places for a window.
+pub fn Fold.new(
+  field_size: FieldSize,
+  order: Int,
+  window: Extent,
+  extent: Extent,
+  checkpoints: Checkpoints,
+) -> Fold {
+  period = field_size.pow(order) - 1
+  check_limit(checkpoints, [period])
+
+  field = Frozen.of(Field(field_size))
+  var rng = random.new(0)
+  for attempt in 0..300 {
+    lines = Lines.all[attempt % 2]
+    (along, across) =
+      lines.convert(extent.width - window.width + 1, extent.height - window.height + 1)
+
+    // If all the windows start on one line, any stride keeps them apart.
+    stride = if across == 1 {
+      rng.below(period)
+    } else {
+      along + rng.below((period - along) / (across - 1) - along + 1)
+    }
+
+    rule = Recurrence.draw(field, order, edit rng)
+    (length, line_count) = lines.convert(window.width, window.height)
+    if is_solvable(rule, stride, length, line_count) {
+      return Fold { register: Register(rule, spacing_for(checkpoints, period)), stride, lines }
+    }
+  }
+
+  // An attempt usually has better than one chance in ten. But if the sheet is under two windows
+  // wide and uses nearly the whole period, every stride that's left may repeat a line inside the
+  // window.
+  fail Refusal.too_tight
+}
+
+// Says whether a window of this shape always fixes the register's window.
+fn is_solvable(rule: Recurrence, stride: Int, length: Int, line_count: Int) -> Bool {
+  // Whatever lies more than an order away, in either direction, follows from what's before it.
+  (width, height) = (min(length, rule.order()), min(line_count, rule.order()))
+  zeros = Patch { width, height, symbols: List.filled(width * height, u8(0)) }
+  equations_for(rule, stride, zeros)?.solution_count() == 1
+}
+
+// Returns what a patch, whose rows are lines, says about the register's window at its first symbol.
+// It returns none if it finds that the patch contradicts itself.
+fn equations_for(rule: Recurrence, stride: Int, patch: Patch) -> Equations? {
+  var equations = Equations(rule.field, rule.order()), line_start = rule.weights_at(0)
+  next_line = rule.weights_at(stride)
+  for y in 0..patch.height {
+    var weights = copy line_start
+    for symbol in patch.row(y).first_items(rule.order() + 1) {
+      if not equations.add(weights, symbol) { return none }
+      rule.move_one_on(edit weights)
+    }
+
+    // A few spare lines catch most wrong guesses before they cost a walk to a checkpoint.
+    if y >= rule.order() and equations.solution_count() == 1 { break }
+    line_start = rule.combine(line_start, next_line)
+  }
+
+  equations
+}
+
+// Returns the patch whose top left symbol is at (x, y).
+pub fn Fold.read(self, x: Int, y: Int, extent: Extent) -> Patch {
+  (along, first_line) = @lines.convert(x, y)
+  (length, line_count) = @lines.convert(extent.width, extent.height)
+  var symbols = List<u8>()
+  for line in first_line..first_line + line_count {
+    position = Int((i128(line) * @stride + along) % @register.rule.period)
+    symbols.append(@register.symbols(position, length))
+  }
+
+  patch = Patch { width: length, height: line_count, symbols }
+  if @lines is :rows { patch } else { transposed(patch) }
+}

@@ -1,0 +1,73 @@
+// A pattern with two dimensions. x runs east from 0 at the left, and y south from 0 at the top.
+
+import ./alphabet { Alphabet }
+import ./capacity { sheet_order, sheet_symbol_count }
+import ./checkpoints { Checkpoints }
+import ./patch { Extent, Patch, turned }
+import ./refusal { Refusal }
+import ./sequences/fold { Fold }
+
+// Where the top of a glimpse points on the sheet. A sensor that faces north sees it upright.
+pub type Facing = north | east | south | west
+
+// The position is that of the glimpse's top left symbol, whichever way the sensor faces.
+pub data Pose { x: Int, y: Int, facing: Facing = :north }
+
+pub type Sheet {
+  pub readonly window: Extent,
+  pub readonly extent: Extent,
+  alphabet: Alphabet,
+  fold: Fold,
+}
+
+// Builds a sheet from the alphabet's first q symbols, where q is the largest power of a prime that
+// the alphabet reaches. A window of n symbols can have up to q^n - 1 places on it.
+pub fn Sheet.new(
+  alphabet: [u8],
+  window: Extent,
+  extent: Extent,
+  checkpoints: Checkpoints = Checkpoints {},
+) -> Sheet fails Refusal {
+  symbol_count = sheet_symbol_count(Alphabet(alphabet).size())
+  order = sheet_order(symbol_count, window, extent)
+  fold = Fold(symbol_count, order, window, extent, checkpoints)
+  Sheet { window, extent, alphabet: Alphabet(alphabet[..symbol_count]), fold }
+}
+
+// Returns the whole sheet.
+pub fn Sheet.symbols(self) -> Patch { @upright(0, 0, @extent) }
+
+// Returns what a sensor sees, or none if its view is empty or isn't all on the sheet.
+pub fn Sheet.read(self, pose: Pose, view: Extent) -> Patch? {
+  covered = footprint(view, pose.facing)
+  if covered.width < 1 or covered.height < 1 or pose.x < 0 or pose.y < 0 { return none }
+
+  (right, down) = first_symbol_in(covered, pose.facing)
+  (left, top) = (pose.x - right, pose.y - down)
+  if not (0 <= left <= @extent.width - covered.width) { return none }
+  if not (0 <= top <= @extent.height - covered.height) { return none }
+  turned(@upright(left, top, covered), Int(pose.facing))
+}
+
+fn Sheet.upright(self, left: Int, top: Int, extent: Extent) -> Patch {
+  numbers = @fold.read(left, top, extent)
+  Patch { ..numbers, symbols: @alphabet.symbols_of(numbers.symbols) }
+}
+
+// Returns how much of the sheet a view covers.
+fn footprint(view: Extent, facing: Facing) -> Extent {
+  match facing {
+    :north | :south => view
+    :east | :west => Extent { width: view.height, height: view.width }
+  }
+}
+
+// Returns which corner of its footprint a view's top left symbol is in.
+fn first_symbol_in(covered: Extent, facing: Facing) -> (Int, Int) {
+  match facing {
+    :north => (0, 0)
+    :east => (covered.width - 1, 0)
+    :south => (covered.width - 1, covered.height - 1)
+    :west => (0, covered.height - 1)
+  }
+}

@@ -1,0 +1,93 @@
+import glimpse { Extent, Facing, Pose, Refusal, Sheet }
+import ./model { alphabet_of, extent_of, seen_from }
+
+fn distinct_windows(sheet: Sheet) -> Int {
+  whole = sheet.symbols()
+  var windows = Set<List<u8>>()
+  for y in 0..whole.height {
+    for x in 0..whole.width {
+      if seen_from(whole, Pose { x, y }, sheet.window) is some(seen) { windows.add(seen.symbols) }
+    }
+  }
+
+  windows.size
+}
+
+// Trying every rule with every stride shows that these windows and binary sheets have no fold.
+const too_tight = [
+  (extent_of(3, 2), extent_of(4, 32)),
+  (extent_of(2, 4), extent_of(128, 5)),
+  (extent_of(2, 4), extent_of(86, 6)),
+]
+
+test "a sheet of any shape that fits has no window twice, and the next larger one is refused" {
+  (size, width, height) = each(
+    (2, 1, 1),
+    (2, 2, 1),
+    (2, 1, 4),
+    (2, 2, 2),
+    (2, 3, 2),
+    (2, 2, 4),
+    (3, 2, 2),
+    (4, 2, 2),
+    (7, 1, 1),
+  )
+
+  window = extent_of(width, height)
+  room = size.pow(width * height) - 1
+  for across in 1..=room {
+    for down in 1..=room / across {
+      extent = extent_of(across + width - 1, down + height - 1)
+      if too_tight.has((window, extent)) {
+        expect Sheet(alphabet_of(size), window, extent) fails Refusal.too_tight
+      } else {
+        expect distinct_windows(Sheet(alphabet_of(size), window, extent)) == across * down
+      }
+    }
+
+    too_high = extent_of(across + width - 1, room / across + height)
+    expect Sheet(alphabet_of(size), window, too_high) fails Refusal.too_large(most) and most == room
+  }
+}
+
+test "a sheet of six symbols uses the first five" {
+  sheet = Sheet("abcdef", extent_of(2, 2), extent_of(25, 27))
+  expect distinct_windows(sheet) == 624
+  expect Set.of(sheet.symbols().symbols) == Set.of("abcde".bytes)
+  expect Sheet("abcdef", extent_of(2, 2), extent_of(26, 26)) fails Refusal.too_large(624)
+}
+
+test "a sheet that makes no sense is refused" {
+  (small, huge) = (extent_of(3, 3), extent_of(Int.max_value(), Int.max_value()))
+  expect Sheet("a", small, small) fails Refusal.too_few_symbols
+  expect Sheet("abcdea", small, small) fails Refusal.repeated_symbol('a')
+  expect Sheet("ab", each(extent_of(0, 3), extent_of(-1, -1)), small) fails Refusal.empty_window
+  expect Sheet("ab", small, each(extent_of(2, 9), extent_of(9, 2))) fails Refusal.too_small
+  expect Sheet("ab", small, huge) fails Refusal.too_large(511)
+  expect Sheet("ab", huge, huge) fails Refusal.too_many_windows
+  expect Sheet(
+    "ab",
+    extent_of(8, 8),
+    extent_of(1 << 30, 1 << 30),
+  ) fails Refusal.too_many_checkpoints(_)
+}
+
+test "a sheet is read facing any way, as far as its edges" {
+  sheet = Sheet("abc", extent_of(2, 2), each(extent_of(9, 7), extent_of(2, 30)))
+  whole = sheet.symbols()
+  (view, facing) = (each(extent_of(1, 1), extent_of(3, 2), extent_of(7, 9)), each(Facing.all))
+  for y in -1..=whole.height {
+    for x in -1..=whole.width {
+      expect sheet.read(Pose { x, y, facing }, view)
+        == seen_from(whole, Pose { x, y, facing }, view)
+    }
+  }
+}
+
+test "a wild pose or view reads nothing" {
+  sheet = Sheet("ab", extent_of(3, 3), extent_of(9, 9))
+  (wild, facing) = (each(Int.min_value(), Int.max_value()), each(Facing.all))
+  expect sheet.read(Pose { x: wild, y: wild, facing }, extent_of(2, 2)) is none
+  expect sheet.read(Pose { x: 4, y: 4, facing }, extent_of(wild, wild)) is none
+  expect sheet.read(Pose { x: 4, y: 4, facing }, extent_of(0, 1)) is none
+}
