@@ -70,6 +70,8 @@ fn generator_powers(size: FieldSize, prime: Int) -> List<Int> {
   panic("every finite field has a generator")
 }
 
+pub fn Field.has_all(self, numbers: [u8]) -> Bool { numbers.all(number => number < @size) }
+
 pub fn Field.plus(self, a: u8, b: u8) -> u8 { @sums[Int(a) * @size + b] }
 
 pub fn Field.times(self, a: u8, b: u8) -> u8 { @products[Int(a) * @size + b] }
@@ -99,7 +101,7 @@ pub fn Field.dot(self, a: [u8], b: [u8]) -> u8 {
 
 // Adds `factor` times each element of `source` to the one beside it in `target`.
 pub fn Field.add_multiple(self, edit target: [u8], factor: u8, source: [u8]) {
-  require target.size == source.size
+  require target.size == source.size, @has_all(source)
 
   if factor == 0 { return }
   for i in 0..target.size { target[i] = @plus(target[i], @times(factor, source[i])) }

@@ -53,7 +53,7 @@ pub fn Register.symbols(self, from: Int, count: Size) -> List<u8> {
 // Returns where a window starts, or none for the window of all zeros, which is the only one
 // missing.
 pub fn Register.position_of(self, window: [u8]) -> Int? {
-  require window.size == @rule.order()
+  require window.size == @rule.order(), @rule.field.has_all(window)
 
   if window.all(symbol => symbol == 0) { return none }
 
