@@ -3,6 +3,7 @@
 import ./alphabet { Alphabet }
 import ./capacity { sheet_order, sheet_symbol_count }
 import ./checkpoints { Checkpoints }
+import ./location { Location, location_of }
 import ./patch { Extent, Patch, turned }
 import ./refusal { Refusal }
 import ./sequences/fold { Fold }
@@ -52,6 +53,33 @@ pub fn Sheet.read(self, pose: Pose, view: Extent) -> Patch? {
 fn Sheet.upright(self, left: Int, top: Int, extent: Extent) -> Patch {
   numbers = @fold.read(left, top, extent)
   Patch { ..numbers, symbols: @alphabet.symbols_of(numbers.symbols) }
+}
+
+// Finds where a glimpse came from. It can have any size, and all of its symbols have to match. All
+// four facings are tried, unless you give one.
+pub fn Sheet.locate(self, glimpse: Patch, facing: Facing? = none) -> Location<Pose> {
+  var fits = List<Pose>()
+  for tried in Facing.all {
+    if facing is none or facing == tried { fits.append(@fits(glimpse, tried)) }
+  }
+
+  location_of(fits)
+}
+
+// Returns the places where a glimpse fits with one facing. It stops looking once it has two.
+fn Sheet.fits(self, glimpse: Patch, facing: Facing) -> List<Pose> {
+  numbers = @alphabet.numbers_of(glimpse.symbols) else return []
+  upright = turned(Patch { ..glimpse, symbols: numbers }, -Int(facing))
+  (right, down) = first_symbol_in(upright.extent(), facing)
+
+  var fits = List<Pose>()
+  @fold.each_candidate(upright, @extent, (left, top) => {
+    pose = Pose { x: left + right, y: top + down, facing }
+    if @read(pose, glimpse.extent()) == glimpse { fits.push(pose) }
+    fits.size < 2
+  })
+
+  fits
 }
 
 // Returns how much of the sheet a view covers.

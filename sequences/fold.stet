@@ -44,7 +44,7 @@ pub fn Fold.new(
 
     // If all the windows start on one line, any stride keeps them apart.
     stride = if across == 1 {
-      rng.below(period)
+      1 + rng.below(period)
     } else {
       along + rng.below((period - along) / (across - 1) - along + 1)
     }
@@ -102,4 +102,39 @@ pub fn Fold.read(self, x: Int, y: Int, extent: Extent) -> Patch {
 
   patch = Patch { width: length, height: line_count, symbols }
   if @lines is :rows { patch } else { transposed(patch) }
+}
+
+// Calls `visit` with each place within an extent where the patch's top left symbol could be, until
+// it returns false. The patch may not have been compared in full, so the caller has to check it.
+pub fn Fold.each_candidate(self, patch: Patch, extent: Extent, visit: fn(Int, Int) -> Bool) {
+  (last_along, last_line) = @lines.convert(extent.width - patch.width, extent.height - patch.height)
+  if last_along < 0 or last_line < 0 { return }
+
+  lined = if @lines is :rows { patch } else { transposed(patch) }
+  equations = equations_for(@register.rule, @stride, lined) else return
+  for index in 0..equations.solution_count() {
+    position = @register.position_of(equations.solution(index)) else continue
+    for (along, line) in @places_of(position, last_along, last_line) {
+      (x, y) = @lines.convert(along, line)
+      if not visit(x, y) { return }
+    }
+  }
+}
+
+// Returns the places, up to these limits, that show a position of the sequence. A patch that's
+// smaller than a window can have several, since it can start where the lines overlap.
+fn Fold.places_of(self, position: Int, last_along: Int, last_line: Int) -> List<(Int, Int)> {
+  // This counts on past the end of the sequence, which repeats.
+  var places = List<(Int, Int)>(), distance = i128(position)
+  while distance <= i128(last_line) * @stride + last_along {
+    var line = Int(min(distance / @stride, last_line))
+    while line >= 0 and distance - i128(line) * @stride <= last_along {
+      places.push((Int(distance - i128(line) * @stride), line))
+      line -= 1
+    }
+
+    distance += @register.rule.period
+  }
+
+  places
 }

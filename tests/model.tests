@@ -1,6 +1,6 @@
 // Slow, plain versions of the rules, which look only at a pattern's symbols.
 
-import glimpse { Direction, Extent, Fix, Location, Patch, Pose, Shape }
+import glimpse { Direction, Extent, Facing, Fix, Location, Patch, Pose, Shape }
 
 // Returns that many symbols, which differ from their own numbers.
 pub fn alphabet_of(size: Int) -> List<u8> { List.filled_by(size, at => u8(255 - at)) }
@@ -60,6 +60,24 @@ pub fn seen_from(whole: Patch, pose: Pose, view: Extent) -> Patch? {
   }
 
   Patch { width: view.width, height: view.height, symbols }
+}
+
+// Lays the glimpse on the sheet in every pose.
+pub fn sheet_fits(whole: Patch, glimpse: Patch, wanted: Facing?) -> List<Pose> {
+  view = extent_of(glimpse.width, glimpse.height)
+  every_pose(whole).filter(pose => {
+    (wanted is none or wanted == pose.facing) and seen_from(whole, pose, view) == glimpse
+  })
+}
+
+pub fn every_pose(whole: Patch) -> List<Pose> {
+  Facing.all.flat_map(facing => {
+    List.filled_by(whole.symbols.size, at => Pose {
+      x: at % whole.width,
+      y: at / whole.width,
+      facing,
+    })
+  })
 }
 
 // Says whether a location is the right answer for a glimpse that fits exactly these places.

@@ -1,5 +1,5 @@
-import glimpse { Extent, Facing, Pose, Refusal, Sheet }
-import ./model { alphabet_of, extent_of, seen_from }
+import glimpse { Extent, Facing, Patch, Pose, Refusal, Sheet }
+import ./model { agrees, alphabet_of, every_pose, every_word, extent_of, seen_from, sheet_fits }
 
 fn distinct_windows(sheet: Sheet) -> Int {
   whole = sheet.symbols()
@@ -90,4 +90,75 @@ test "a wild pose or view reads nothing" {
   expect sheet.read(Pose { x: wild, y: wild, facing }, extent_of(2, 2)) is none
   expect sheet.read(Pose { x: 4, y: 4, facing }, extent_of(wild, wild)) is none
   expect sheet.read(Pose { x: 4, y: 4, facing }, extent_of(0, 1)) is none
+}
+
+test "every window of a sheet decodes to its position, facing any way" {
+  (size, window, extent) = each(
+    (2, extent_of(3, 3), extent_of(9, 75)),
+    (2, extent_of(5, 4), extent_of(30, 20)),
+    (3, extent_of(2, 3), extent_of(27, 30)),
+    (4, extent_of(4, 1), extent_of(20, 15)),
+    (9, extent_of(2, 2), extent_of(2, 200)),
+    (256, extent_of(1, 2), extent_of(20, 20)),
+  )
+
+  sheet = Sheet(alphabet_of(size), window, extent)
+  whole = sheet.symbols()
+  for pose in every_pose(whole) {
+    view = if pose.facing is :north | :south {
+      window
+    } else {
+      extent_of(window.height, window.width)
+    }
+
+    seen = seen_from(whole, pose, view) else continue
+    expect sheet.locate(seen, pose.facing) == :found(pose)
+  }
+}
+
+test "every glimpse of a small sheet gets the answer that a plain search gives" {
+  (window, extent) = each(
+    (extent_of(1, 1), extent_of(1, 1)),
+    (extent_of(2, 2), extent_of(4, 6)),
+    (extent_of(2, 2), extent_of(2, 16)),
+    (extent_of(3, 2), extent_of(9, 10)),
+    (extent_of(3, 3), extent_of(4, 4)),
+  )
+
+  sheet = Sheet("ab", window, extent)
+  whole = sheet.symbols()
+  (width, height) = each((1, 1), (2, 1), (1, 3), (2, 2), (3, 2), (2, 4), (7, 1), (1, 7))
+  for symbols in every_word("ab", width * height) {
+    seen = Patch { width, height, symbols }
+    fits = sheet_fits(whole, seen, none)
+    expect agrees(sheet.locate(seen), fits, min(width, height) >= max(window.width, window.height))
+    for facing in Facing.all {
+      expect agrees(sheet.locate(seen, facing), fits.filter(pose => pose.facing == facing), false)
+    }
+  }
+}
+
+type Side = Int where 1 <= it <= 9
+
+test "any glimpse of a sheet, misread or not, gets the answer that a plain search gives" (
+  window: (Side, Side),
+  margin: (Side, Side),
+  view: (Side, Side),
+  pick: u16,
+  misread_at: u8?,
+) {
+  size = each(2, 3, 4)
+  extent = extent_of(window.0 + margin.0 - 1, window.1 + margin.1 - 1)
+  sheet = Sheet(alphabet_of(size), extent_of(window.0, window.1), extent) catch :too_large(most) {
+    expect margin.0 * margin.1 > most
+    return
+  }
+
+  whole = sheet.symbols()
+  views = every_pose(whole).filter_map(pose => seen_from(whole, pose, extent_of(view.0, view.1)))
+  if views.is_empty() { return }
+
+  var seen = copy views[pick % views.size]
+  if misread_at is some(at) { seen.symbols[at % seen.symbols.size] ^= 1 }
+  expect agrees(sheet.locate(seen), sheet_fits(whole, seen, none), false)
 }
