@@ -1,0 +1,75 @@
+import glimpse { Direction, Fix, Shape, Sheet, Track }
+import ./model { alphabet_of, every_pose, extent_of, seen_from }
+
+fn track_of(shape: Shape, size: Int, window: Int, length: Int) -> Track {
+  match shape {
+    :strip => Track.strip(alphabet_of(size), window, length)
+    :ring => Track.ring(alphabet_of(size), window, length)
+  }
+}
+
+// Returns each glimpse that differs from this one in a single symbol.
+fn misreadings(seen: [u8], alphabet: [u8]) -> List<List<u8>> {
+  var all_wrong = List<List<u8>>()
+  for at, right in seen {
+    for wrong in alphabet {
+      if wrong != right { all_wrong.push(seen[..at] + [wrong] + seen[at + 1..]) }
+    }
+  }
+
+  all_wrong
+}
+
+test "with the direction known, two windows' worth of a track exposes any one misread" {
+  (size, window, length) = each((2, 6, 64), (2, 7, 101), (3, 4, 70), (6, 2, 34))
+  track = track_of(each(Shape.all), size, window, length)
+  direction = each(Direction.all)
+  for position in 0..length {
+    seen = track.read(position, 2 * window, direction) else continue
+    for wrong in misreadings(seen, alphabet_of(size)) {
+      expect track.locate(wrong, direction) == :nowhere
+    }
+  }
+}
+
+test "two windows' worth of these strips, and three of these rings, settles the direction" {
+  (size, window, length) = each((2, 10, 1024), (2, 9, 360), (3, 5, 200), (4, 4, 256), (10, 3, 999))
+  (shape, count) = each((Shape.strip, 2 * window), (Shape.ring, 3 * window))
+  track = track_of(shape, size, window, length)
+  direction = each(Direction.all)
+  for position in 0..length {
+    seen = track.read(position, count, direction) else continue
+    expect track.locate(seen) == :found(Fix { position, direction })
+  }
+}
+
+test "a bare window of a full ring fits both directions" {
+  ring = Track.ring("01", 6, 64)
+  for position in 0..64 {
+    seen = ring.read(position, 6) else panic("a ring has no ends")
+    expect ring.locate(seen) is :ambiguous(fixes)
+      and fixes.map(fix => fix.direction) == [:forward, :backward]
+      and fixes[0].position == position
+  }
+}
+
+test "with the facing known, two windows' width of a sheet exposes any one misread" {
+  sheet = Sheet("abc", extent_of(2, 2), extent_of(9, 11))
+  whole = sheet.symbols()
+  for pose in every_pose(whole) {
+    var seen = seen_from(whole, pose, extent_of(4, 2)) else continue
+    for wrong in misreadings(seen.symbols, "abc") {
+      seen.symbols = wrong
+      expect sheet.locate(seen, pose.facing) == :nowhere
+    }
+  }
+}
+
+test "two more rows and columns than a window settle the facing on this sheet" {
+  sheet = Sheet("01", extent_of(3, 3), extent_of(24, 24))
+  whole = sheet.symbols()
+  for pose in every_pose(whole) {
+    seen = seen_from(whole, pose, extent_of(5, 5)) else continue
+    expect sheet.locate(seen) == :found(pose)
+  }
+}
