@@ -6,10 +6,25 @@ pub type Location<Place> =
   | ambiguous(List<Place>)
   | nowhere  // It was misread, or it comes from another pattern.
 
-pub fn location_of<Place: Copy>(take fits: List<Place>) -> Location<Place> {
+pub fn location_of<Place: Copy>(fits: List<Place>) -> Location<Place> {
+  claim match result {
+    :nowhere => fits.is_empty()
+    :found(place) => fits.size == 1 and identical(place, fits[0])
+    :ambiguous(places) => fits.size >= 2 and identical(places, fits)
+  }
+
   match fits.size {
     0 => :nowhere
     1 => :found(fits[0])
     else => :ambiguous(fits)
+  }
+}
+
+// Returns every place that a location names.
+pub spec fn places_in<Place: Copy>(location: Location<Place>) -> [Place] {
+  match location {
+    :nowhere => []
+    :found(place) => [place]
+    :ambiguous(places) => places
   }
 }

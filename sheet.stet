@@ -3,7 +3,7 @@
 import ./alphabet { Alphabet }
 import ./capacity { sheet_order, sheet_symbol_count }
 import ./checkpoints { Checkpoints }
-import ./location { Location, location_of }
+import ./location { Location, location_of, places_in }
 import ./patch { Extent, Patch, turned }
 import ./refusal { Refusal }
 import ./sequences/fold { Fold }
@@ -58,6 +58,12 @@ fn Sheet.upright(self, left: Int, top: Int, extent: Extent) -> Patch {
 // Finds where a glimpse came from. It can have any size, and all of its symbols have to match. All
 // four facings are tried, unless you give one.
 pub fn Sheet.locate(self, glimpse: Patch, facing: Facing? = none) -> Location<Pose> {
+  claim every pose in places_in(result) {
+    @read(pose, glimpse.extent()) == glimpse and (facing is none or facing == pose.facing)
+  }
+
+  claim if result is :ambiguous(poses) { poses.size >= 2 }
+
   var fits = List<Pose>()
   for tried in Facing.all {
     if facing is none or facing == tried { fits.append(@fits(glimpse, tried)) }
@@ -68,12 +74,20 @@ pub fn Sheet.locate(self, glimpse: Patch, facing: Facing? = none) -> Location<Po
 
 // Returns the places where a glimpse fits with one facing. It stops looking once it has two.
 fn Sheet.fits(self, glimpse: Patch, facing: Facing) -> List<Pose> {
+  claim every pose in result {
+    pose.facing == facing and @read(pose, glimpse.extent()) == glimpse
+  }
+
   numbers = @alphabet.numbers_of(glimpse.symbols) else return []
   upright = turned(Patch { ..glimpse, symbols: numbers }, -Int(facing))
   (right, down) = first_symbol_in(upright.extent(), facing)
 
   var fits = List<Pose>()
   @fold.each_candidate(upright, @extent, (left, top) => {
+    invariant every fit in fits {
+      fit.facing == facing and @read(fit, glimpse.extent()) == glimpse
+    }
+
     pose = Pose { x: left + right, y: top + down, facing }
     if @read(pose, glimpse.extent()) == glimpse { fits.push(pose) }
     fits.size < 2

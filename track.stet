@@ -3,7 +3,7 @@
 import ./alphabet { Alphabet }
 import ./capacity { Shape, track_order }
 import ./checkpoints { Checkpoints }
-import ./location { Location, location_of }
+import ./location { Location, location_of, places_in }
 import ./refusal { Refusal }
 import ./sequences/arc { Arc }
 import ./sequences/field { digits_of }
@@ -88,6 +88,14 @@ fn Track.moved(self, position: Int, steps: Int) -> Int? {
 // Finds where a glimpse came from. Its symbols are in the order that the sensor saw them, and all
 // of them have to match. Both directions are tried, unless you give one.
 pub fn Track.locate(self, glimpse: [u8], direction: Direction? = none) -> Location<Fix> {
+  claim every fix in places_in(result) {
+    0 <= fix.position < @length
+      and @read(fix.position, glimpse.size, fix.direction) == glimpse
+      and (direction is none or direction == fix.direction)
+  }
+
+  claim if result is :ambiguous(fixes) { fixes.size >= 2 }
+
   var fits = List<Fix>()
   for heading in Direction.all {
     if direction is none or direction == heading { fits.append(@fits(glimpse, heading)) }
@@ -98,6 +106,10 @@ pub fn Track.locate(self, glimpse: [u8], direction: Direction? = none) -> Locati
 
 // Returns the places where a glimpse fits in one direction. It stops looking once it has two.
 fn Track.fits(self, glimpse: [u8], direction: Direction) -> List<Fix> {
+  claim every fix in result {
+    fix.direction == direction and @read(fix.position, glimpse.size, direction) == glimpse
+  }
+
   var numbers = @alphabet.numbers_of(glimpse) else return []
   if direction is :backward { numbers.reverse() }
 
