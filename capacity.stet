@@ -13,7 +13,22 @@ const max_windows = 1 << 62
 
 pub type Shape = strip | ring
 
+// Each position of a ring starts a window, as does each of a strip's but the last few.
+pub spec fn longest_track(shape: Shape, symbol_count: Int, window: Int) -> Int {
+  symbol_count.power(window) + if shape is :strip { window - 1 } else { 0 }
+}
+
 pub fn track_order(shape: Shape, symbol_count: FieldSize, window: Int, length: Int) -> Int {
+  spec most = longest_track(shape, symbol_count, window)
+
+  claim if succeeds {
+    1 <= result <= window and length <= longest_track(shape, symbol_count, result)
+  }
+
+  claim if succeeds { length <= most }
+  claim if fails Refusal.too_large(reported) { reported == most and length > most }
+  claim if 1 <= window <= length <= most and symbol_count.power(window) <= max_windows { succeeds }
+
   if window < 1 { fail Refusal.empty_window }
 
   // A window can go round a short ring more than once, but it can't hang off a strip.
@@ -21,10 +36,16 @@ pub fn track_order(shape: Shape, symbol_count: FieldSize, window: Int, length: I
 
   var order = 1, windows: Int = symbol_count
   loop {
+    invariant 1 <= order <= window and windows == symbol_count.power(order)
+    decreases window - order
+
+    proof power_grows_with_exponent(symbol_count, order, window)
+
     // A strip's last window runs on past the position where it starts.
     longest = if shape is :strip { windows + order - 1 } else { windows }
     if length <= longest { return order }
     if order == window { fail Refusal.too_large(longest) }
+    proof power_grows_with_exponent(symbol_count, order + 1, window)
     if windows > max_windows / symbol_count { fail Refusal.too_many_windows }
     order += 1
     windows *= symbol_count
@@ -33,12 +54,25 @@ pub fn track_order(shape: Shape, symbol_count: FieldSize, window: Int, length: I
 
 // A sheet is one register's sequence, which takes a power of a prime.
 pub fn sheet_symbol_count(symbol_count: FieldSize) -> FieldSize {
+  claim result <= symbol_count
+
   var count = symbol_count
   while not is_prime_power(count) { count -= 1 }
   count
 }
 
+pub spec fn window_places(window: Extent, extent: Extent) -> Int {
+  (extent.width - window.width + 1) * (extent.height - window.height + 1)
+}
+
 pub fn sheet_order(symbol_count: FieldSize, window: Extent, extent: Extent) -> Int {
+  spec most = symbol_count.power(window.width * window.height) - 1
+
+  claim if succeeds { window_places(window, extent) <= most }
+  claim if fails Refusal.too_large(reported) {
+    reported == most and window_places(window, extent) > most
+  }
+
   if window.width < 1 or window.height < 1 { fail Refusal.empty_window }
   if extent.width < window.width or extent.height < window.height { fail Refusal.too_small }
 
@@ -47,10 +81,14 @@ pub fn sheet_order(symbol_count: FieldSize, window: Extent, extent: Extent) -> I
   // A period that's shorter than the sheet would show as stripes, so it's the last resort.
   var order = 1, windows: Int = symbol_count
   while windows <= area(extent) and order < area(window) {
+    invariant 1 <= order <= window.width * window.height and windows == symbol_count.power(order)
+
     if windows > max_windows / symbol_count { fail Refusal.too_many_windows }
     order += 1
     windows *= symbol_count
   }
+
+  proof power_grows_with_exponent(symbol_count, order, window.width * window.height)
 
   // The window of all zeros is never used.
   if places >= windows { fail Refusal.too_large(windows - 1) }

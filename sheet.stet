@@ -1,7 +1,7 @@
 // A pattern with two dimensions. x runs east from 0 at the left, and y south from 0 at the top.
 
 import ./alphabet { Alphabet }
-import ./capacity { sheet_order, sheet_symbol_count }
+import ./capacity { sheet_order, sheet_symbol_count, window_places }
 import ./checkpoints { Checkpoints }
 import ./location { Location, location_of, places_in }
 import ./patch { Extent, Patch, turned }
@@ -29,6 +29,13 @@ pub fn Sheet.new(
   extent: Extent,
   checkpoints: Checkpoints = Checkpoints {},
 ) -> Sheet fails Refusal {
+  spec most = sheet_symbol_count(alphabet.size).power(window.width * window.height) - 1
+
+  claim if succeeds { window_places(window, extent) <= most }
+  claim if fails Refusal.too_large(reported) {
+    reported == most and window_places(window, extent) > most
+  }
+
   symbol_count = sheet_symbol_count(Alphabet(alphabet).size())
   order = sheet_order(symbol_count, window, extent)
   fold = Fold(symbol_count, order, window, extent, checkpoints)

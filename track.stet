@@ -29,6 +29,11 @@ pub fn Track.strip(
   length: Int,
   checkpoints: Checkpoints = Checkpoints {},
 ) -> Track fails Refusal {
+  spec most = alphabet.size.power(window) + window - 1
+
+  claim if succeeds { length <= most and result.length == length }
+  claim if fails Refusal.too_large(reported) { reported == most and length > most }
+
   build(:strip, Alphabet(alphabet), window, length, checkpoints)
 }
 
@@ -39,6 +44,11 @@ pub fn Track.ring(
   length: Int,
   checkpoints: Checkpoints = Checkpoints {},
 ) -> Track fails Refusal {
+  spec most = alphabet.size.power(window)
+
+  claim if succeeds { length <= most and result.length == length }
+  claim if fails Refusal.too_large(reported) { reported == most and length > most }
+
   build(:ring, Alphabet(alphabet), window, length, checkpoints)
 }
 
