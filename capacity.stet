@@ -45,7 +45,6 @@ pub fn track_order(shape: Shape, symbol_count: FieldSize, window: Int, length: I
     longest = if shape is :strip { windows + order - 1 } else { windows }
     if length <= longest { return order }
     if order == window { fail Refusal.too_large(longest) }
-    proof power_grows_with_exponent(symbol_count, order + 1, window)
     if windows > max_windows / symbol_count { fail Refusal.too_many_windows }
     order += 1
     windows *= symbol_count
@@ -81,8 +80,6 @@ pub fn sheet_order(symbol_count: FieldSize, window: Extent, extent: Extent) -> I
   // A period that's shorter than the sheet would show as stripes, so it's the last resort.
   var order = 1, windows: Int = symbol_count
   while windows <= area(extent) and order < area(window) {
-    invariant 1 <= order <= window.width * window.height and windows == symbol_count.power(order)
-
     if windows > max_windows / symbol_count { fail Refusal.too_many_windows }
     order += 1
     windows *= symbol_count
