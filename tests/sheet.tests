@@ -13,7 +13,7 @@ fn distinct_windows(sheet: Sheet) -> Int {
   windows.size
 }
 
-// Trying every rule with every stride shows that these windows and binary sheets have no fold.
+// No rule suits these windows and binary sheets, with any of the strides that a fold chooses from.
 const too_tight = [
   (extent_of(3, 2), extent_of(4, 32)),
   (extent_of(2, 4), extent_of(128, 5)),
