@@ -17,3 +17,13 @@
 4. A glimpse that fits several positions or directions is reported as ambiguous.
 5. An extent that's too large for the window is refused, and one that fits isn't called too large.
 6. The same request always gives the same pattern, in every version, since mine is already printed.
+
+## Other rules
+- A symbol that isn't in the pattern's alphabet is a misread, and so is one that a sheet leaves unused.
+- A misread is exposed, and never corrected.
+- An empty glimpse of a track fits everywhere. A glimpse of a ring may go round it more than once.
+- A strip or a sheet has to hold a whole window, but a ring may be shorter than its window.
+- A sheet is read from the front, in quarter turns. Mirror images aren't tried.
+- A sheet's window is measured on the sheet, so a sensor that faces east or west needs its width and
+  height swapped.
+- A pattern whose sequence would have more than 2^62 windows is refused.
