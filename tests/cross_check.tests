@@ -1,12 +1,5 @@
 import glimpse { Direction, Fix, Shape, Sheet, Track }
-import ./model { alphabet_of, every_pose, extent_of, seen_from }
-
-fn track_of(shape: Shape, size: Int, window: Int, length: Int) -> Track {
-  match shape {
-    :strip => Track.strip(alphabet_of(size), window, length)
-    :ring => Track.ring(alphabet_of(size), window, length)
-  }
-}
+import ./model { alphabet_of, every_pose, extent_of, seen_from, track_of }
 
 // Returns each glimpse that differs from this one in a single symbol.
 fn misreadings(seen: [u8], alphabet: [u8]) -> List<List<u8>> {

@@ -1,9 +1,16 @@
 // Slow, plain versions of the rules, which look only at a pattern's symbols.
 
-import glimpse { Direction, Extent, Facing, Fix, Location, Patch, Pose, Shape }
+import glimpse { Direction, Extent, Facing, Fix, Location, Patch, Pose, Shape, Track }
 
 // Returns that many symbols, which differ from their own numbers.
 pub fn alphabet_of(size: Int) -> List<u8> { List.filled_by(size, at => u8(255 - at)) }
+
+pub fn track_of(shape: Shape, size: Int, window: Int, length: Int) -> Track {
+  match shape {
+    :strip => Track.strip(alphabet_of(size), window, length)
+    :ring => Track.ring(alphabet_of(size), window, length)
+  }
+}
 
 pub fn has_unique_windows(symbols: [u8], window: Int) -> Bool {
   count = symbols.size - window + 1
