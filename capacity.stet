@@ -6,7 +6,7 @@
 
 import ./patch { Extent }
 import ./refusal { Refusal }
-import ./sequences/field { FieldSize, is_prime_power }
+import ./sequences/field { FieldSize, has_one_prime_factor, is_prime_power }
 
 // Two positions in a sequence of this length can be added in an Int.
 const max_windows = 1 << 62
@@ -53,10 +53,17 @@ pub fn track_order(shape: Shape, symbol_count: FieldSize, window: Int, length: I
 
 // A sheet is one register's sequence, which takes a power of a prime.
 pub fn sheet_symbol_count(symbol_count: FieldSize) -> FieldSize {
-  claim result <= symbol_count
+  claim result <= symbol_count and has_one_prime_factor(result)
+  claim every larger in result + 1..=symbol_count { not has_one_prime_factor(larger) }
 
   var count = symbol_count
-  while not is_prime_power(count) { count -= 1 }
+  while not is_prime_power(count) {
+    invariant count <= symbol_count
+    invariant every larger in count + 1..=symbol_count { not has_one_prime_factor(larger) }
+
+    count -= 1
+  }
+
   count
 }
 

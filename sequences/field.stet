@@ -1,5 +1,9 @@
 // Arithmetic on a set of symbols whose size is a power of a prime (a finite field).
 
+part proofs/primes
+
+import ./arithmetic { divides_in_turn, divisor_survives, is_prime, prime_by_trial }
+
 pub type FieldSize = Int where 2 <= it <= 256
 
 // The elements are the numbers below `size`. Each stands for the polynomial whose coefficients are
@@ -10,15 +14,59 @@ pub type Field { pub readonly size: FieldSize, prime: Int, sums: List<u8>, produ
 pub fn prime_factors(number: Int) -> List<Int> {
   require number >= 1
 
+  claim are_factors_below(result, number, number + 1)
+  claim covers_divisors(result, number, 1)
+
   var primes = List<Int>(), rest = number, divisor = 2
   while divisor <= rest / divisor {
+    invariant 1 <= rest <= number and number % rest == 0 and 2 <= divisor <= number + 1
+    invariant are_factors_below(primes, number, divisor)
+    invariant covers_divisors(primes, number, rest)
+    invariant every smaller in 2..divisor { rest % smaller != 0 }
+
+    prove if rest % divisor == 0 { is_prime(divisor) } by {
+      prove every smaller in 2..divisor { divisor % smaller != 0 } by {
+        divides_in_turn(smaller, divisor, rest)
+      }
+    }
+
+    proof divides_in_turn(divisor, rest, number)
     if rest % divisor == 0 { primes.push(divisor) }
-    while rest % divisor == 0 { rest /= divisor }
+    while rest % divisor == 0 {
+      invariant 1 <= rest <= number and number % rest == 0 and covers_divisors(primes, number, rest)
+      invariant every smaller in 2..divisor { rest % smaller != 0 }
+      invariant if rest % divisor == 0 { primes.has(divisor) }
+
+      proof dividing_out(primes, number, rest, divisor)
+      rest /= divisor
+    }
+
     divisor += 1
   }
 
-  if rest > 1 { primes.push(rest) }
+  if rest > 1 {
+    proof prime_by_trial(rest, divisor)
+    prove rest % rest == 0
+    primes.push(rest)
+    proof dividing_out(primes, number, rest, rest)
+  }
+
   primes
+}
+
+// These are primes that divide the number, in rising order.
+pub spec fn are_factors_below(primes: [Int], number: Int, limit: Int) -> Bool {
+  (every prime in primes { is_prime(prime) and number % prime == 0 and prime < limit })
+    and every at in 1..primes.size { primes[at - 1] < primes[at] }
+}
+
+// Each divisor of the number is a multiple of one of the primes, unless it divides the rest.
+pub spec fn covers_divisors(primes: [Int], number: Int, rest: Int) -> Bool {
+  every divisor in 2..=number {
+    if number % divisor == 0 and rest % divisor != 0 {
+      any prime in primes { prime >= 2 and divisor % prime == 0 }
+    }
+  }
 }
 
 // Returns a number's lowest digits, lowest first. Counting up goes through every list of symbols.
@@ -26,7 +74,21 @@ pub fn digits_of(number: Int, base: FieldSize, count: Size) -> List<u8> {
   List.filled_by(count, place => u8(number / base.pow(place) % base))
 }
 
-pub fn is_prime_power(number: FieldSize) -> Bool { prime_factors(number).size == 1 }
+pub spec fn is_only_prime_factor(prime: Int, number: Int) -> Bool {
+  is_prime(prime) and every divisor in 2..=number { number % divisor != 0 or divisor % prime == 0 }
+}
+
+pub spec fn has_one_prime_factor(number: Int) -> Bool {
+  any prime in 2..=number { is_only_prime_factor(prime, number) }
+}
+
+pub fn is_prime_power(number: FieldSize) -> Bool {
+  claim result == has_one_prime_factor(number)
+
+  primes = prime_factors(number)
+  proof one_factor_is_a_prime_power(primes, number)
+  primes.size == 1
+}
 
 pub fn Field.new(size: FieldSize) -> Field {
   [prime] = prime_factors(size) else panic("a field's size is a power of a prime")

@@ -1,0 +1,79 @@
+// Facts about remainders, divisors and primes, for the proofs in other modules.
+
+pub spec fn is_prime(number: Int) -> Bool {
+  number >= 2 and every divisor in 2..number { number % divisor != 0 }
+}
+
+pub proof fn remainder_ignores_multiples(number: Int, count: Int, modulus: Int) {
+  require number >= 0, modulus >= 1, number + count * modulus >= 0
+
+  claim (number + count * modulus) % modulus == number % modulus
+
+  division_is_unique(number + count * modulus, modulus, number / modulus + count, number % modulus)
+}
+
+pub proof fn remainder_of_sum(a: Int, b: Int, modulus: Int) {
+  require a >= 0, b >= 0, modulus >= 1
+
+  claim (a % modulus + b) % modulus == (a + b) % modulus
+
+  remainder_ignores_multiples(a % modulus + b, a / modulus, modulus)
+}
+
+pub proof fn divides_in_turn(small: Int, middle: Int, large: Int) {
+  require small >= 1, middle >= 1, large >= 0
+
+  claim if middle % small == 0 and large % middle == 0 { large % small == 0 } by {
+    multiply_both_sides(middle, middle / small * small, large / middle)
+    division_is_unique(large, small, (large / middle) * (middle / small), 0)
+  }
+}
+
+// This is Euclid's lemma. It shrinks `a` as his algorithm does, which a prime only lets end at 1.
+pub proof fn prime_divides_a_factor(prime: Int, a: Int, b: Int) {
+  require is_prime(prime), a >= 0, b >= 0, a * b % prime == 0, a % prime != 0
+  decreases a
+
+  claim b % prime == 0
+
+  if a > prime {
+    prove a * b == a % prime * b + a / prime * b * prime
+    remainder_ignores_multiples(a % prime * b, a / prime * b, prime)
+    prime_divides_a_factor(prime, a % prime, b)
+  } else if a > 1 {
+    count = a * b / prime
+    multiply_both_sides(a * b, count * prime, prime / a)
+    multiply_both_sides(prime % a, prime - prime / a * a, b)
+    division_is_unique(prime % a * b, prime, b - prime / a * count, 0)
+    prime_divides_a_factor(prime, prime % a, b)
+  }
+}
+
+// Dividing by a prime loses no divisor, apart from multiples of that prime.
+pub proof fn divisor_survives(number: Int, prime: Int, divisor: Int) {
+  require is_prime(prime), number >= 1, divisor >= 1, number % prime == 0
+
+  claim if number % divisor == 0 and divisor % prime != 0 { number / prime % divisor == 0 } by {
+    other = number / divisor
+    prime_divides_a_factor(prime, divisor, other)
+    multiply_both_sides(other, other / prime * prime, divisor)
+    division_is_unique(number, prime, other / prime * divisor, 0)
+    division_is_unique(number / prime, divisor, other / prime, 0)
+  }
+}
+
+// Trial division can stop at the square root.
+pub proof fn prime_by_trial(number: Int, tried: Int) {
+  require number >= 2, tried >= 2, tried > number / tried
+  require every divisor in 2..tried { number % divisor != 0 }
+
+  claim is_prime(number)
+
+  prove every divisor in tried..number { number % divisor != 0 } by {
+    other = number / divisor
+    quotient_bound(number, tried, tried)
+    product_grows(tried, tried, other, divisor)
+    prove 2 <= other < tried
+    division_is_unique(number, other, divisor, 0)
+  }
+}
