@@ -5,6 +5,10 @@ import ./sequences/field { FieldSize }
 
 pub type Alphabet { symbols: List<u8> } where 2 <= symbols.size <= 256
 
+pub spec fn is_repeated(symbol: u8, symbols: [u8]) -> Bool {
+  any at in 0..symbols.size { symbols[at] == symbol and symbols[..at].has(symbol) }
+}
+
 pub fn Alphabet.new(symbols: [u8]) -> Alphabet {
   for at, symbol in symbols {
     // A repeated symbol would make different windows look alike.

@@ -18,8 +18,13 @@ pub fn spacing_for(checkpoints: Checkpoints, period: Int) -> Spacing {
   checkpoints.spacing else period.isqrt()
 }
 
+// Returns how many checkpoints it takes for registers with these periods.
+pub fn checkpoints_needed(checkpoints: Checkpoints, periods: [Int]) -> Int {
+  periods.sum(period => period.ceil_div(spacing_for(checkpoints, period)))
+}
+
 // Refuses a pattern whose registers, which have these periods, would be over the limit.
 pub fn check_limit(checkpoints: Checkpoints, periods: [Int]) {
-  count = periods.sum(period => period.ceil_div(spacing_for(checkpoints, period)))
+  count = checkpoints_needed(checkpoints, periods)
   if count > checkpoints.limit { fail Refusal.too_many_checkpoints(count) }
 }

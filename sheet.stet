@@ -1,12 +1,13 @@
 // A pattern with two dimensions. x runs east from 0 at the left, and y south from 0 at the top.
 
-import ./alphabet { Alphabet }
-import ./capacity { sheet_order, sheet_symbol_count, window_places }
-import ./checkpoints { Checkpoints }
+import ./alphabet { Alphabet, is_repeated }
+import ./capacity { max_windows, sheet_order, sheet_symbol_count, window_places }
+import ./checkpoints { Checkpoints, checkpoints_needed }
 import ./location { Location, location_of, places_in }
 import ./patch { Extent, Patch, turned }
 import ./refusal { Refusal }
 import ./sequences/fold { Fold }
+import ./sequences/recurrence { period_of }
 
 // Where the top of a glimpse points on the sheet. A sensor that faces north sees it upright.
 pub type Facing = north | east | south | west
@@ -36,10 +37,40 @@ pub fn Sheet.new(
     reported == most and window_places(window, extent) > most
   }
 
+  claim if fails refusal { is_deserved(refusal, alphabet, window, extent, checkpoints) }
+
   symbol_count = sheet_symbol_count(Alphabet(alphabet).size())
   order = sheet_order(symbol_count, window, extent)
   fold = Fold(symbol_count, order, window, extent, checkpoints)
   Sheet { window, extent, alphabet: Alphabet(alphabet[..symbol_count]), fold }
+}
+
+// Says whether the reason that a refusal gives is true of the request.
+spec fn is_deserved(
+  refusal: Refusal,
+  alphabet: [u8],
+  window: Extent,
+  extent: Extent,
+  checkpoints: Checkpoints,
+) -> Bool {
+  if refusal is :too_few_symbols { return alphabet.size < 2 }
+  if refusal is :repeated_symbol(symbol) { return is_repeated(symbol, alphabet) }
+  if not (2 <= alphabet.size <= 256) { return false }
+
+  symbol_count = sheet_symbol_count(alphabet.size)
+  windows = symbol_count.power(window.width * window.height)
+  match refusal {
+    :empty_window => window.width < 1 or window.height < 1
+    :too_small => extent.width < window.width or extent.height < window.height
+    :too_large(_) => window_places(window, extent) >= windows
+    // This is a search that gave up, and only tests say which sheets it gives up on.
+    :too_tight => window_places(window, extent) < windows
+    :too_many_windows => min(windows, extent.width * extent.height * symbol_count) > max_windows
+    :too_many_checkpoints(count) => count > checkpoints.limit
+      and sheet_order(symbol_count, window, extent) returns order
+      and count == checkpoints_needed(checkpoints, [period_of(symbol_count, order)])
+    else => false
+  }
 }
 
 // Returns the whole sheet.

@@ -1,11 +1,12 @@
 // A pattern with one dimension.
 
-import ./alphabet { Alphabet }
-import ./capacity { Shape, track_order }
-import ./checkpoints { Checkpoints }
+import ./alphabet { Alphabet, is_repeated }
+import ./capacity { Shape, longest_track, outgrows_every_sequence, shortest_track, track_order }
+import ./checkpoints { Checkpoints, checkpoints_needed }
 import ./location { Location, location_of, places_in }
 import ./refusal { Refusal }
 import ./sequences/arc { Arc }
+import ./sequences/de_bruijn { wheel_periods }
 import ./sequences/field { digits_of }
 
 // Reading forward takes a sensor to higher positions.
@@ -33,6 +34,10 @@ pub fn Track.strip(
 
   claim if succeeds { length <= most and result.length == length }
   claim if fails Refusal.too_large(reported) { reported == most and length > most }
+  claim if succeeds { result.shape == :strip and result.window == window }
+  claim if fails refusal {
+    is_deserved(refusal, :strip, alphabet, window, length, checkpoints)
+  }
 
   build(:strip, Alphabet(alphabet), window, length, checkpoints)
 }
@@ -48,8 +53,36 @@ pub fn Track.ring(
 
   claim if succeeds { length <= most and result.length == length }
   claim if fails Refusal.too_large(reported) { reported == most and length > most }
+  claim if succeeds { result.shape == :ring and result.window == window }
+  claim if fails refusal {
+    is_deserved(refusal, :ring, alphabet, window, length, checkpoints)
+  }
 
   build(:ring, Alphabet(alphabet), window, length, checkpoints)
+}
+
+// Says whether the reason that a refusal gives is true of the request.
+spec fn is_deserved(
+  refusal: Refusal,
+  shape: Shape,
+  alphabet: [u8],
+  window: Int,
+  length: Int,
+  checkpoints: Checkpoints,
+) -> Bool {
+  match refusal {
+    :too_few_symbols => alphabet.size < 2
+    :repeated_symbol(symbol) => is_repeated(symbol, alphabet)
+    :empty_window => window < 1
+    :too_small => length < shortest_track(shape, window)
+    :too_large(_) => length > longest_track(shape, alphabet.size, window)
+    :too_tight => false
+    :too_many_windows => outgrows_every_sequence(shape, alphabet.size, window, length)
+    :too_many_checkpoints(count) => count > checkpoints.limit
+      and 2 <= alphabet.size <= 256
+      and track_order(shape, alphabet.size, window, length) returns order
+      and count == checkpoints_needed(checkpoints, wheel_periods(alphabet.size, order))
+  }
 }
 
 fn build(

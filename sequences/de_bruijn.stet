@@ -6,9 +6,10 @@
 // their windows comes up once.
 
 import random
-import ../checkpoints { Checkpoints, check_limit, spacing_for }
+import ../checkpoints { Checkpoints, check_limit, checkpoints_needed, spacing_for }
+import ../refusal { Refusal }
 import ./field { Field, FieldSize, prime_factors }
-import ./recurrence { Recurrence }
+import ./recurrence { Recurrence, period_of }
 import ./register { Register }
 
 pub type Cycle { pub readonly order: Int, pub readonly length: Int, wheels: List<Wheel> }
@@ -25,11 +26,15 @@ pub fn Cycle.new(
 ) -> Cycle {
   require order >= 1
 
-  sizes = prime_factors(symbol_count).map(prime => largest_power_in(symbol_count, prime))
-  check_limit(checkpoints, sizes.map(size => size.pow(order) - 1))
+  spec needed = checkpoints_needed(checkpoints, wheel_periods(symbol_count, order))
+
+  claim fails == (needed > checkpoints.limit)
+  claim if fails { fails Refusal.too_many_checkpoints(needed) }
+
+  check_limit(checkpoints, wheel_periods(symbol_count, order))
 
   var wheels = List<Wheel>(), place = 1, rng = random.new(seed)
-  for size in sizes {
+  for size in wheel_sizes(symbol_count) {
     rule = Recurrence.draw(Frozen.of(Field.new(size)), order, edit rng)
     spacing = spacing_for(checkpoints, rule.period)
     wheels.push(Wheel { register: Register.new(rule, spacing), place })
@@ -37,6 +42,15 @@ pub fn Cycle.new(
   }
 
   Cycle { order, length: symbol_count.pow(order), wheels }
+}
+
+// Returns the periods of a cycle's registers.
+pub fn wheel_periods(symbol_count: FieldSize, order: Int) -> List<Int> {
+  wheel_sizes(symbol_count).map(size => period_of(size, order))
+}
+
+fn wheel_sizes(symbol_count: FieldSize) -> List<Int> {
+  prime_factors(symbol_count).map(prime => largest_power_in(symbol_count, prime))
 }
 
 fn largest_power_in(number: Int, prime: Int) -> Int {

@@ -1,5 +1,3 @@
-import ../refusal { Refusal }
-
 test "every window is in the cycle once, and is found where it is" {
   (symbol_count, order) = each(
     (2, 1),

@@ -11,7 +11,7 @@ import ../patch { Extent, Patch, transposed }
 import ../refusal { Refusal }
 import ./equations { Equations }
 import ./field { Field, FieldSize }
-import ./recurrence { Recurrence }
+import ./recurrence { Recurrence, period_of }
 import ./register { Register }
 
 pub type Fold { register: Register, stride: Int, lines: Lines }
@@ -32,7 +32,7 @@ pub fn Fold.new(
   extent: Extent,
   checkpoints: Checkpoints,
 ) -> Fold {
-  period = field_size.pow(order) - 1
+  period = period_of(field_size, order)
   check_limit(checkpoints, [period])
 
   field = Frozen.of(Field(field_size))

@@ -15,12 +15,14 @@ pub type Recurrence {
   pub readonly period: Int,
 }
 
+pub fn period_of(field_size: Int, order: Int) -> Int { field_size.pow(order) - 1 }
+
 // Draws feedback weights until they give the longest possible period. Patterns that have been
 // printed depend on exactly which numbers are drawn here.
 pub fn Recurrence.draw(field: Frozen<Field>, order: Int, edit rng: random.Rng) -> Recurrence {
   require order >= 1
 
-  period = field.size.pow(order) - 1
+  period = period_of(field.size, order)
   primes = prime_factors(period)
   loop {
     var feedback = Weights()
