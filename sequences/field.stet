@@ -1,14 +1,16 @@
 // Arithmetic on a set of symbols whose size is a power of a prime (a finite field).
 
-part proofs/primes
+part proofs/primes, proofs/sums
 
 import ./arithmetic { divides_in_turn, divisor_survives, is_prime, prime_by_trial }
+import ./tables { Tables }
 
 pub type FieldSize = Int where 2 <= it <= 256
 
 // The elements are the numbers below `size`. Each stands for the polynomial whose coefficients are
 // its digits in base `prime`.
-pub type Field { pub readonly size: FieldSize, prime: Int, sums: List<u8>, products: List<u8> }
+pub type Field { pub readonly size: FieldSize, tables: Tables }
+  claim @tables.size == @size and @tables.obeys_every_law()
 
 // Returns the primes that divide a number, in rising order.
 pub fn prime_factors(number: Int) -> List<Int> {
@@ -91,6 +93,8 @@ pub fn is_prime_power(number: FieldSize) -> Bool {
 }
 
 pub fn Field.new(size: FieldSize) -> Field {
+  claim result.size == size
+
   [prime] = prime_factors(size) else panic("a field's size is a power of a prime")
   sums = List.filled_by(size * size, at => u8(digit_sum(at / size, at % size, prime)))
   powers = generator_powers(size, prime)
@@ -100,7 +104,9 @@ pub fn Field.new(size: FieldSize) -> Field {
     for j, b in powers { products[a * size + b] = u8(powers[(i + j) % powers.size]) }
   }
 
-  Field { size, prime, sums, products }
+  tables = Tables { size, prime, sums, products }
+  if not tables.is_field(powers.map(power => u8(power))) { panic("these tables make a field") }
+  Field { size, tables }
 }
 
 // Adds two numbers digit by digit, with no carries.
@@ -132,16 +138,38 @@ fn generator_powers(size: FieldSize, prime: Int) -> List<Int> {
   panic("every finite field has a generator")
 }
 
-pub fn Field.has_all(self, numbers: [u8]) -> Bool { numbers.all(number => number < @size) }
+pub fn Field.has_all(self, numbers: [u8]) -> Bool {
+  claim result == are_below(numbers, @size)
 
-pub fn Field.plus(self, a: u8, b: u8) -> u8 { @sums[Int(a) * @size + b] }
+  numbers.all(number => number < @size)
+}
 
-pub fn Field.times(self, a: u8, b: u8) -> u8 { @products[Int(a) * @size + b] }
+pub spec fn are_below(numbers: [u8], limit: Int) -> Bool {
+  every at in 0..numbers.size { numbers[at] < limit }
+}
 
-pub fn Field.negative(self, a: u8) -> u8 { @times(a, u8(@prime - 1)) }
+pub fn Field.plus(self, a: u8, b: u8) -> u8 {
+  claim if a < @size and b < @size { result == @sum(a, b) }
+
+  @tables.plus(a, b)
+}
+
+pub fn Field.times(self, a: u8, b: u8) -> u8 {
+  claim if a < @size and b < @size { result == @product(a, b) }
+
+  @tables.times(a, b)
+}
+
+pub fn Field.negative(self, a: u8) -> u8 {
+  claim if a < @size { result == @product(a, @minus_one()) }
+
+  @times(a, u8(@tables.prime - 1))
+}
 
 pub fn Field.inverse(self, a: u8) -> u8 {
-  multiples = @products[Int(a) * @size..][..@size]
+  claim if a < @size { result < @size and @product(a, result) == 1 }
+
+  multiples = @tables.products[Int(a) * @size..][..@size]
   u8(multiples.find(1) else panic("only zero has no inverse"))
 }
 
@@ -149,15 +177,30 @@ pub fn Field.inverse(self, a: u8) -> u8 {
 pub fn Field.dot(self, a: [u8], b: [u8]) -> u8 {
   require a.size == b.size
 
+  spec are_elements = are_below(a, @size) and are_below(b, @size)
+
+  claim if are_elements { result == @weighted_sum(a, b, a.size) }
+
   // A prime field is plain arithmetic with a remainder, which is faster than the tables.
-  if @size == @prime {
+  if @size == @tables.prime {
     var total = 0
-    for i in 0..a.size { total += Int(a[i]) * Int(b[i]) }
-    return u8(total % @prime)
+    for i in 0..a.size {
+      invariant total >= 0 and if are_elements { total % @size == @weighted_sum(a, b, i) }
+
+      proof if are_elements { @one_more_term(total, a[i], b[i]) }
+      total += Int(a[i]) * Int(b[i])
+    }
+
+    return u8(total % @size)
   }
 
   var sum = u8(0)
-  for i in 0..a.size { sum = @plus(sum, @times(a[i], b[i])) }
+  for i in 0..a.size {
+    invariant if are_elements { sum == @weighted_sum(a, b, i) }
+
+    sum = @plus(sum, @times(a[i], b[i]))
+  }
+
   sum
 }
 
@@ -165,6 +208,19 @@ pub fn Field.dot(self, a: [u8], b: [u8]) -> u8 {
 pub fn Field.add_multiple(self, edit target: [u8], factor: u8, source: [u8]) {
   require target.size == source.size, @has_all(source)
 
+  spec are_elements = are_below(old target, @size) and factor < @size
+
+  claim if are_elements { target == @plus_multiple(old target, factor, source) }
+
   if factor == 0 { return }
-  for i in 0..target.size { target[i] = @plus(target[i], @times(factor, source[i])) }
+  for i in 0..target.size {
+    invariant every at in i..target.size { target[at] == (old target)[at] }
+    invariant if are_elements {
+      every at in 0..i {
+        target[at] == @sum((old target)[at], @product(factor, source[at]))
+      }
+    }
+
+    target[i] = @plus(target[i], @times(factor, source[i]))
+  }
 }
