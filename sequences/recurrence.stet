@@ -1,7 +1,9 @@
 // The rule of a shift register, which makes each symbol from the `order` symbols before it.
 
+part proofs/weights
+
 import random
-import ./field { Field, prime_factors }
+import ./field { Field, are_below, prime_factors }
 
 // A weight for each symbol of a window. The weighted sum is some other symbol of the sequence, at a
 // distance that's the same for every window. As a polynomial, these are the coefficients of x to
@@ -14,6 +16,37 @@ pub type Recurrence {
   pub readonly feedback: Weights,  // These give the symbol just after the window.
   pub readonly period: Int,
 }
+  claim @feedback.size >= 1 and are_below(@feedback, @field.size)
+  claim @period == @field.size.power(@feedback.size) - 1 and @period >= 1
+
+// This defines the sequence, one step at a time, and all the code is proved against it.
+pub spec fn Recurrence.symbol_at(self, position: Int) -> u8 {
+  opaque
+
+  claim result < @field.size
+
+  @window_at(position)[0]
+}
+
+pub spec fn Recurrence.window_at(self, position: Int) -> [u8] {
+  opaque
+
+  decreases position
+  claim result.size == @order() and are_below(result, @field.size)
+
+  if position <= 0 { return repeated_byte(0, @order() - 1) + [1] }
+  earlier = @window_at(position - 1)
+  earlier[1..] + [@weigh(@feedback, earlier)]
+}
+
+pub spec fn Recurrence.weigh(self, weights: [u8], window: [u8]) -> u8 {
+  @field.weighted_sum(weights, window, @order())
+}
+
+// Says whether the sequence has these symbols from a position on.
+pub spec fn Recurrence.shows(self, symbols: [u8], from: Int) -> Bool {
+  every at in 0..symbols.size { symbols[at] == @symbol_at(from + at) }
+}
 
 pub fn period_of(field_size: Int, order: Int) -> Int { field_size.pow(order) - 1 }
 
@@ -21,6 +54,8 @@ pub fn period_of(field_size: Int, order: Int) -> Int { field_size.pow(order) - 1
 // printed depend on exactly which numbers are drawn here.
 pub fn Recurrence.draw(field: Frozen<Field>, order: Int, edit rng: random.Rng) -> Recurrence {
   require order >= 1
+
+  claim identical(result.field, field) and result.order() == order
 
   period = period_of(field.size, order)
   primes = prime_factors(period)
@@ -43,10 +78,19 @@ pub fn Recurrence.order(self) -> Size { @feedback.size }
 pub fn Recurrence.weights_at(self, distance: Int) -> Weights {
   require distance >= 0
 
+  claim result == @reaching(distance)
+
   var weights = List.filled(@order(), u8(0))
   weights[0] = 1
+  prove weights == @reaching(0) by { unfold @reaching(0) }
   for bit in reverse 0..distance.bit_width() {
+    invariant weights == @reaching(distance >> bit)
+
+    spec half = distance >> (bit + 1)
+    prove half >= 0 and distance >> bit == 2 * half + (distance >> bit) % 2
+    proof @distances_add(half, half)
     weights = @combine(weights, weights)
+    proof @one_further(2 * half)
     if (distance >> bit) % 2 == 1 { @move_one_on(edit weights) }
   }
 
@@ -55,15 +99,24 @@ pub fn Recurrence.weights_at(self, distance: Int) -> Weights {
 
 // Adds one to the distance that the weights reach.
 pub fn Recurrence.move_one_on(self, edit weights: Weights) {
+  claim if @is_window(old weights) { weights == @moved_on(old weights) }
+
   overflow = weights.remove(@order() - 1)
   weights.insert(0, 0)
+  prove if @is_window(old weights) { weights == [0] + (old weights)[..@order() - 1] }
   @field.add_multiple(edit weights, overflow, @feedback)
 }
 
 // Returns the weights for the sum of two distances.
 pub fn Recurrence.combine(self, a: Weights, b: Weights) -> Weights {
+  spec are_weights = @is_window(a) and @is_window(b)
+
+  claim if are_weights { result == @combined(a, b, 0) }
+
   var product = List.filled(@order(), u8(0))
-  for factor in reverse a {
+  for at, factor in reverse a {
+    invariant if are_weights { product == @combined(a, b, at) }
+
     @move_one_on(edit product)
     @field.add_multiple(edit product, factor, b)
   }
@@ -73,14 +126,55 @@ pub fn Recurrence.combine(self, a: Weights, b: Weights) -> Weights {
 
 // Continues a stretch of the sequence, of at least a window, until it has `size` symbols.
 pub fn Recurrence.extend(self, edit symbols: List<u8>, size: Int) {
+  claim symbols.size == max(size, old symbols.size)
+  claim every from in 0..@period {
+    if @shows(old symbols, from) { @shows(symbols, from) }
+  }
+
   while symbols.size < size {
+    invariant old symbols.size <= symbols.size <= max(size, old symbols.size)
+    invariant every from in 0..@period {
+      if @shows(old symbols, from) { @shows(symbols, from) }
+    }
+
+    spec shorter = symbols
     symbols.push(@field.dot(@feedback, symbols[symbols.size - @order()..]))
+    prove every from in 0..@period {
+      if @shows(shorter, from) { @shows(symbols, from) }
+    } by {
+      @window_within(shorter, from, shorter.size - @order())
+      @feedback_gives_next(from + shorter.size - @order())
+    }
   }
 }
 
 // Returns the window that starts at the symbol that the weights reach.
 pub fn Recurrence.jump(self, window: [u8], weights: Weights) -> List<u8> {
+  claim every from in 0..@period {
+    every distance in 0..@period {
+      if window == @window_at(from) and weights == @reaching(distance) {
+        result == @window_at(from + distance)
+      }
+    }
+  }
+
   var symbols = copy window
   @extend(edit symbols, 2 * @order() - 1)
-  List.filled_by(@order(), at => @field.dot(weights, symbols[at..at + @order()]))
+  landing = List.filled_by(@order(), at => @field.dot(weights, symbols[at..at + @order()]))
+  prove every from in 0..@period {
+    every distance in 0..@period {
+      if window == @window_at(from) and weights == @reaching(distance) {
+        landing == @window_at(from + distance)
+      }
+    }
+  } by {
+    @window_is_shown(from)
+    @window_is_shown(from + distance)
+    prove every at in 0..@order() { landing[at] == @symbol_at(from + distance + at) } by {
+      @window_within(symbols, from, at)
+      @weights_reach(distance, from + at)
+    }
+  }
+
+  landing
 }

@@ -146,3 +146,51 @@ pub proof fn Field.zero_terms_add_nothing(
 
   if from < count { @zero_terms_add_nothing(weights, values, from, count - 1) }
 }
+
+// Moving the weights one place later is the same as moving the values one place earlier.
+pub proof fn Field.weights_slide(
+  self,
+  weights: [u8],
+  values: [u8],
+  later: [u8],
+  longer: [u8],
+  count: Int,
+) {
+  require 0 <= count <= weights.size, count <= values.size, count < later.size, count < longer.size
+  require later[0] == 0
+  require every at in 0..count {
+    weights[at] == later[at + 1] and values[at] == longer[at + 1]
+  }
+
+  decreases count
+
+  claim @weighted_sum(later, longer, count + 1) == @weighted_sum(weights, values, count)
+
+  if count > 0 { @weights_slide(weights, values, later, longer, count - 1) }
+}
+
+// Subtracting undoes adding.
+pub proof fn Field.sum_cancels(self, a: u8, b: u8) {
+  require a < @size
+
+  claim @sum(@sum(a, b), @product(b, @minus_one())) == a
+
+  @sum_laws(a, b, @product(b, @minus_one()))
+  @sum_laws(b, 0, 0)
+}
+
+pub proof fn Field.equal_terms_cancel(self, a: [u8], b: [u8], values: [u8], from: Int, count: Int) {
+  require 0 <= from <= count <= values.size, count <= a.size, count <= b.size
+  require @weighted_sum(a, values, count) == @weighted_sum(b, values, count)
+  require every at in from..count { a[at] == b[at] }
+  decreases count
+
+  claim @weighted_sum(a, values, from) == @weighted_sum(b, values, from)
+
+  if from < count {
+    term = @product(a[count - 1], values[count - 1])
+    @sum_cancels(@weighted_sum(a, values, count - 1), term)
+    @sum_cancels(@weighted_sum(b, values, count - 1), term)
+    @equal_terms_cancel(a, b, values, from, count - 1)
+  }
+}
