@@ -77,3 +77,36 @@ pub proof fn prime_by_trial(number: Int, tried: Int) {
     division_is_unique(number, other, divisor, 0)
   }
 }
+
+// Reads digits as a number, highest first.
+pub spec fn value_of(digits: [u8], base: Int) -> Int {
+  last = digits.last() else return 0
+  value_of(digits[..digits.size - 1], base) * base + last
+}
+
+pub proof fn value_is_bounded(digits: [u8], base: Int) {
+  require base >= 1, every digit in digits { digit < base }
+
+  claim 0 <= value_of(digits, base) < base.power(digits.size)
+
+  if digits.size > 0 {
+    higher = digits[..digits.size - 1]
+    value_is_bounded(higher, base)
+    scaling_keeps_order(value_of(higher, base), base.power(higher.size), base)
+  }
+}
+
+pub proof fn value_fixes_digits(a: [u8], b: [u8], base: Int) {
+  require base >= 1, a.size == b.size, every at in 0..a.size { a[at] < base and b[at] < base }
+
+  claim if value_of(a, base) == value_of(b, base) { a == b }
+
+  if a.size > 0 {
+    last = a.size - 1
+    value_is_bounded(a[..last], base)
+    value_is_bounded(b[..last], base)
+    index_splits(value_of(a[..last], base), a[last], base)
+    index_splits(value_of(b[..last], base), b[last], base)
+    value_fixes_digits(a[..last], b[..last], base)
+  }
+}

@@ -1,9 +1,10 @@
 // The rule of a shift register, which makes each symbol from the `order` symbols before it.
 
-part proofs/weights
+part proofs/weights, proofs/period
 
 import random
-import ./field { Field, are_below, prime_factors }
+import ./arithmetic { remainder_ignores_multiples, value_fixes_digits, value_is_bounded, value_of }
+import ./field { Field, are_below, covers_divisors, prime_factors }
 
 // A weight for each symbol of a window. The weighted sum is some other symbol of the sequence, at a
 // distance that's the same for every window. As a polynomial, these are the coefficients of x to
@@ -48,6 +49,12 @@ pub spec fn Recurrence.shows(self, symbols: [u8], from: Int) -> Bool {
   every at in 0..symbols.size { symbols[at] == @symbol_at(from + at) }
 }
 
+pub spec fn Recurrence.has_full_period(self) -> Bool {
+  opaque
+  @window_at(@period) == @window_at(0)
+    and every lap in 1..@period { @window_at(lap) != @window_at(0) }
+}
+
 pub fn period_of(field_size: Int, order: Int) -> Int { field_size.pow(order) - 1 }
 
 // Draws feedback weights until they give the longest possible period. Patterns that have been
@@ -56,6 +63,7 @@ pub fn Recurrence.draw(field: Frozen<Field>, order: Int, edit rng: random.Rng) -
   require order >= 1
 
   claim identical(result.field, field) and result.order() == order
+  claim result.has_full_period()
 
   period = period_of(field.size, order)
   primes = prime_factors(period)
@@ -65,12 +73,21 @@ pub fn Recurrence.draw(field: Frozen<Field>, order: Int, edit rng: random.Rng) -
 
     rule = Recurrence { field, feedback, period }
     if rule.repeats_after(period) and not primes.any(prime => rule.repeats_after(period / prime)) {
+      prove every lap in 1..period { rule.window_at(lap) != rule.window_at(0) } by {
+        rule.no_shorter_lap(primes, lap)
+      }
+
       return rule
     }
   }
 }
 
-fn Recurrence.repeats_after(self, distance: Int) -> Bool { @weights_at(distance) == @weights_at(0) }
+fn Recurrence.repeats_after(self, distance: Int) -> Bool {
+  claim result == (@window_at(distance) == @window_at(0))
+
+  proof if distance >= 0 { @weights_repeat_with_windows(distance) }
+  @weights_at(distance) == @weights_at(0)
+}
 
 pub fn Recurrence.order(self) -> Size { @feedback.size }
 

@@ -1,0 +1,145 @@
+// Why a rule that `draw` accepts goes through every window but zero, once each.
+
+part of recurrence
+
+// Every window is worked out from the one before it, so equal windows have the same future.
+proof fn Recurrence.same_future(self, a: Int, b: Int, steps: Int) {
+  require a >= 0, b >= 0, steps >= 0, @window_at(a) == @window_at(b)
+  decreases steps
+
+  claim @window_at(a + steps) == @window_at(b + steps)
+
+  if steps > 0 {
+    @same_future(a, b, steps - 1)
+    unfold @window_at(a + steps)
+    unfold @window_at(b + steps)
+  }
+}
+
+proof fn Recurrence.goes_round(self, lap: Int, position: Int) {
+  require lap >= 1, position >= 0, @window_at(lap) == @window_at(0)
+  decreases position
+
+  claim @window_at(position % lap) == @window_at(position)
+
+  if position >= lap {
+    @goes_round(lap, position - lap)
+    @same_future(lap, 0, position - lap)
+    remainder_ignores_multiples(position - lap, 1, lap)
+  }
+}
+
+proof fn Recurrence.weights_repeat_with_windows(self, distance: Int) {
+  require distance >= 0
+
+  claim (@reaching(distance) == @reaching(0)) == (@window_at(distance) == @window_at(0))
+
+  @window_is_shown(0)
+  @window_is_shown(distance)
+  prove every at in 0..@order() {
+    @weigh(@reaching(distance), @window_at(at)) == @window_at(distance)[at]
+      and @weigh(@reaching(0), @window_at(at)) == @window_at(0)[at]
+  } by {
+    @weights_reach(distance, at)
+    @weights_reach(0, at)
+  }
+
+  if @window_at(distance) == @window_at(0) {
+    @first_windows_fix_weights(@reaching(distance), @reaching(0), 0)
+  }
+}
+
+// A shorter lap would lead to one that divides the period, and so to one that `draw` has tried.
+proof fn Recurrence.no_shorter_lap(self, primes: [Int], lap: Int) {
+  require covers_divisors(primes, @period, 1), @window_at(@period) == @window_at(0)
+  require every prime in primes { prime >= 2 and @window_at(@period / prime) != @window_at(0) }
+  require 1 <= lap < @period
+  decreases lap
+
+  claim @window_at(lap) != @window_at(0)
+
+  if @window_at(lap) != @window_at(0) { return }
+  @goes_round(lap, @period)
+  if @period % lap != 0 {
+    @no_shorter_lap(primes, @period % lap)
+    return
+  }
+
+  laps = @period / lap
+  prove 2 <= laps <= @period
+  division_is_unique(@period, laps, lap, 0)
+  prove 1 % laps != 0
+  prove every prime in primes { laps % prime != 0 } by {
+    multiply_both_sides(laps, laps / prime * prime, lap)
+    division_is_unique(@period, prime, laps / prime * lap, 0)
+    division_is_unique(@period / prime, lap, laps / prime, 0)
+    @goes_round(lap, @period / prime)
+  }
+}
+
+pub proof fn Recurrence.is_periodic(self, position: Int) {
+  require @has_full_period(), position >= 0
+
+  claim @window_at(position % @period) == @window_at(position)
+  claim @symbol_at(position % @period) == @symbol_at(position)
+
+  @goes_round(@period, position)
+  @symbol_in_window(position, 0)
+  @symbol_in_window(position % @period, 0)
+}
+
+pub proof fn Recurrence.windows_differ(self, a: Int, b: Int) {
+  require @has_full_period(), 0 <= a < @period, 0 <= b < @period
+
+  claim if a != b { @window_at(a) != @window_at(b) }
+
+  if a != b and @window_at(a) == @window_at(b) {
+    unfold @has_full_period()
+    @same_future(min(a, b), max(a, b), @period - max(a, b))
+  }
+}
+
+// Zeros would only be followed by zeros, and never by the first window again.
+pub proof fn Recurrence.is_never_all_zeros(self, position: Int) {
+  require position >= 0, @has_full_period(), position <= @period
+  decreases @period - position
+
+  claim @window_at(position) != repeated_byte(0, @order())
+
+  if position == @period {
+    unfold @has_full_period()
+    unfold @window_at(0)
+    prove @window_at(0)[@order() - 1] == 1
+  } else if @window_at(position) == repeated_byte(0, @order()) {
+    @is_never_all_zeros(position + 1)
+    @field.zero_terms_add_nothing(@feedback, @window_at(position), 0, @order())
+    unfold @window_at(position + 1)
+  }
+}
+
+// A missing window, the zeros and the sequence's windows would be more windows than there are.
+pub proof fn Recurrence.has_every_window(self, window: [u8]) {
+  require @has_full_period(), @is_window(window), window != repeated_byte(0, @order())
+
+  claim any position in 0..@period { @window_at(position) == window }
+
+  if any position in 0..@period { @window_at(position) == window } { return }
+  base: Int = @field.size
+  windows = range_list(0, @period).map(position => @window_at(position))
+    + [window, repeated_byte(0, @order())]
+  prove every at in 0..windows.size { @is_window(windows[at]) }
+  prove every a in 0..windows.size {
+    every b in 0..a { value_of(windows[a], base) != value_of(windows[b], base) }
+  } by {
+    if a < @period { @windows_differ(a, b) }
+    if b < @period { @is_never_all_zeros(b) }
+    prove windows[a] != windows[b]
+    value_fixes_digits(windows[a], windows[b], base)
+  }
+
+  prove every each in windows { 0 <= value_of(each, base) <= @period } by {
+    value_is_bounded(each, base)
+  }
+
+  pigeonhole_in_range(windows, each => value_of(each, base), 0, @period + 1)
+}
