@@ -110,3 +110,43 @@ pub proof fn value_fixes_digits(a: [u8], b: [u8], base: Int) {
     value_fixes_digits(a[..last], b[..last], base)
   }
 }
+
+pub proof fn value_of_highest_digit(digits: [u8], base: Int) {
+  require digits.size >= 1
+
+  claim value_of(digits, base)
+    == digits[0] * base.power(digits.size - 1) + value_of(digits[1..], base)
+
+  if digits.size > 1 {
+    higher = digits[..digits.size - 1]
+    value_of_highest_digit(higher, base)
+    prove digits[1..][..digits.size - 2] == higher[1..]
+    multiply_both_sides(
+      value_of(higher, base),
+      digits[0] * base.power(digits.size - 2) + value_of(higher[1..], base),
+      base,
+    )
+  }
+}
+
+pub proof fn floor_mod_is_unique(number: Int, modulus: Int, quotient: Int, remainder: Int) {
+  require 0 <= remainder < modulus, number == quotient * modulus + remainder
+
+  claim number.floor_mod(modulus) == remainder
+
+  scaling_keeps_order(quotient, number.floor_div(modulus), modulus)
+}
+
+// On a circle, stepping back undoes stepping on.
+pub proof fn steps_undo(from: Int, steps: Int, modulus: Int) {
+  require 0 <= from < modulus
+
+  claim ((from + steps).floor_mod(modulus) - steps).floor_mod(modulus) == from
+
+  floor_mod_is_unique(
+    (from + steps).floor_mod(modulus) - steps,
+    modulus,
+    -(from + steps).floor_div(modulus),
+    from,
+  )
+}

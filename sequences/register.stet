@@ -2,6 +2,9 @@
 // without being stored. Only evenly spaced windows are kept, as checkpoints. To locate a window,
 // the register runs on from it to the next checkpoint, and counts the steps.
 
+import ./arithmetic {
+  remainder_of_sum, steps_undo, value_fixes_digits, value_of, value_of_highest_digit,
+}
 import ./equations { Equations }
 import ./recurrence { Recurrence, Weights }
 
@@ -11,13 +14,29 @@ pub type Register {
   checkpoints: Map<Int, Int>,  // This gives a checkpoint's position from its window's code.
   spacing: Int,
 }
+  claim @rule.has_full_period()
+  claim @doublings.size <= 63 and @rule.period < 1 << @doublings.size
+  claim every bit, weights in @doublings { weights == @rule.reaching(1 << bit) }
+  claim every code, position in @checkpoints { is_checkpoint(@rule, code, position) }
+
+spec fn is_checkpoint(rule: Recurrence, code: Int, position: Int) -> Bool {
+  0 <= position < rule.period and code == value_of(rule.window_at(position), rule.field.size)
+}
 
 pub fn Register.new(take rule: Recurrence, spacing: Int) -> Register {
   require spacing >= 1
+  proved require rule.has_full_period()
+
+  claim identical(result.rule, rule)
 
   var checkpoints = Map<Int, Int>(), window = first_window(rule.order())
   hop = rule.weights_at(spacing)
+  prove window == rule.window_at(0) by { unfold rule.window_at(0) }
   for count in 0..rule.period.ceil_div(spacing) {
+    invariant every code, position in checkpoints { is_checkpoint(rule, code, position) }
+    invariant if count * spacing < rule.period { window == rule.window_at(count * spacing) }
+
+    prove 0 <= count * spacing < rule.period
     checkpoints[code_of(window, rule.field.size)] = count * spacing
     window = rule.jump(window, hop)
   }
@@ -31,6 +50,8 @@ fn first_window(order: Int) -> List<u8> { List.filled_by(order, at => u8(Int(at 
 
 // Reads a window as the digits of a number.
 fn code_of(window: [u8], base: Int) -> Int {
+  claim result == value_of(window, base)
+
   var code = 0
   for symbol in window { code = code * base + symbol }
   code
@@ -40,11 +61,18 @@ fn code_of(window: [u8], base: Int) -> Int {
 pub fn Register.symbols(self, from: Int, count: Size) -> List<u8> {
   require 0 <= from < @rule.period
 
+  claim result.size == count and @rule.shows(result, from)
+
   var symbols = first_window(@rule.order())
+  prove symbols == @rule.window_at(0) by { unfold @rule.window_at(0) }
   for bit, weights in @doublings {
+    invariant symbols == @rule.window_at(from % (1 << bit))
+
+    prove from % (1 << (bit + 1)) == from % (1 << bit) + (from >> bit) % 2 * (1 << bit)
     if (from >> bit) % 2 == 1 { symbols = @rule.jump(symbols, weights) }
   }
 
+  proof @rule.window_is_shown(from)
   @rule.extend(edit symbols, count)
   symbols.truncate(count)
   symbols
@@ -55,21 +83,60 @@ pub fn Register.symbols(self, from: Int, count: Size) -> List<u8> {
 pub fn Register.position_of(self, window: [u8]) -> Int? {
   require window.size == @rule.order(), @rule.field.has_all(window)
 
+  claim (result is none) == (window == repeated_byte(0, window.size))
+  claim if result is some(found) {
+    0 <= found < @rule.period and @rule.window_at(found) == window
+  }
+
   if window.all(symbol => symbol == 0) { return none }
 
+  spec start = @rule.start_of(window)
   base = @rule.field.size
   first_place = base.pow(window.size - 1)
   var symbols = copy window, code = code_of(window, base)
   for steps in 0..@spacing {
+    spec here = (start + steps) % @rule.period
+
+    invariant symbols == @rule.window_at(here) and code == value_of(symbols, base)
+
     if @checkpoints.get(code) is some(position) {
+      proof {
+        value_fixes_digits(symbols, @rule.window_at(position), base)
+        @rule.windows_differ(here, position)
+        steps_undo(start, steps, @rule.period)
+      }
+
       return (position - steps).floor_mod(@rule.period)
     }
 
+    proof @rule.window_is_shown(here)
     @rule.extend(edit symbols, window.size + 1)
+    proof @one_step_on(symbols, start + steps)
     code = (code - symbols.remove(0) * first_place) * base + symbols[window.size - 1]
   }
 
   panic("every window is less than a spacing before a checkpoint")
+}
+
+// A window and the symbol after it give the next window, and its code.
+proof fn Register.one_step_on(self, symbols: [u8], position: Int) {
+  require position >= 0, symbols.size == @rule.order() + 1
+  require @rule.shows(symbols, position % @rule.period)
+
+  spec base = @rule.field.size
+  spec kept = value_of(@rule.window_at(position % @rule.period), base)
+    - symbols[0] * base.power(@rule.order() - 1)
+
+  claim symbols[1..] == @rule.window_at((position + 1) % @rule.period)
+  claim value_of(symbols[1..], base) == kept * base + symbols[@rule.order()]
+
+  @rule.window_within(symbols, position % @rule.period, 0)
+  @rule.window_within(symbols, position % @rule.period, 1)
+  @rule.is_periodic(position % @rule.period + 1)
+  remainder_of_sum(position, 1, @rule.period)
+  value_of_highest_digit(symbols[..@rule.order()], base)
+  prove symbols[..@rule.order()][1..] == symbols[1..][..@rule.order() - 1]
+  multiply_both_sides(kept, value_of(symbols[1..][..@rule.order() - 1], base), base)
 }
 
 // Returns the positions at which all of a window but its last symbol comes again `distance` later.

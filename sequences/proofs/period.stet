@@ -118,7 +118,7 @@ pub proof fn Recurrence.is_never_all_zeros(self, position: Int) {
 }
 
 // A missing window, the zeros and the sequence's windows would be more windows than there are.
-pub proof fn Recurrence.has_every_window(self, window: [u8]) {
+proof fn Recurrence.has_every_window(self, window: [u8]) {
   require @has_full_period(), @is_window(window), window != repeated_byte(0, @order())
 
   claim any position in 0..@period { @window_at(position) == window }
@@ -142,4 +142,16 @@ pub proof fn Recurrence.has_every_window(self, window: [u8]) {
   }
 
   pigeonhole_in_range(windows, each => value_of(each, base), 0, @period + 1)
+}
+
+pub spec fn Recurrence.start_of(self, window: [u8]) -> Int {
+  opaque
+
+  require @has_full_period(), @is_window(window), window != repeated_byte(0, @order())
+
+  claim 0 <= result < @period and @window_at(result) == window
+
+  proof @has_every_window(window)
+
+  range_list(0, @period).find_where(position => @window_at(position) == window) else 0
 }
