@@ -150,3 +150,53 @@ pub proof fn steps_undo(from: Int, steps: Int, modulus: Int) {
     from,
   )
 }
+
+pub proof fn remainder_splits(number: Int, low: Int, high: Int) {
+  require number >= 0, low >= 1, high >= 1
+
+  claim low * high >= 1 and number % (low * high) == number / low % high * low + number % low
+
+  multiply_both_sides(number / low, number / low / high * high + number / low % high, low)
+  scaling_keeps_order(number / low % high, high, low)
+  division_is_unique(
+    number,
+    low * high,
+    number / low / high,
+    number / low % high * low + number % low,
+  )
+}
+
+// Multiplying by a number's inverse undoes multiplying by the number.
+pub proof fn inverse_cancels(number: Int, inverse: Int, modulus: Int, value: Int) {
+  require number >= 0, inverse >= 0, 0 <= value < modulus, number * inverse % modulus == 1
+
+  claim number * (value * inverse % modulus) % modulus == value
+
+  (laps, spare) = (number * inverse / modulus, value * inverse / modulus)
+  multiply_both_sides(number * inverse, laps * modulus + 1, value)
+  multiply_both_sides(value * inverse % modulus, value * inverse - spare * modulus, number)
+  mul_nonnegative(number, value * inverse % modulus)
+  division_is_unique(
+    number * (value * inverse % modulus),
+    modulus,
+    laps * value - spare * number,
+    value,
+  )
+}
+
+// This is the half of the Chinese remainder theorem that says that there's only one answer.
+pub proof fn remainders_combine(a: Int, b: Int, low: Int, high: Int, inverse: Int) {
+  require a >= 0, b >= 0, low >= 1, high >= 1, inverse >= 0, low * inverse % high == 1
+  require a % low == b % low, a % high == b % high
+
+  claim low * high >= 1 and a % (low * high) == b % (low * high)
+
+  (small, large) = (min(a, b), max(a, b))
+  (lows, highs) = (large / low - small / low, large / high - small / high)
+  laps = low * inverse / high
+  prove large - small == lows * low and large - small == highs * high
+  multiply_both_sides(low * inverse, laps * high + 1, large - small)
+  multiply_both_sides(large - small, highs * high, low * inverse)
+  multiply_both_sides(large - small, lows * low, laps * high)
+  remainder_ignores_multiples(small, highs * inverse - lows * laps, low * high)
+}

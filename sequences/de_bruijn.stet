@@ -5,17 +5,47 @@
 // the wheels, which all turn together. Their lengths have no common factor, so every combination of
 // their windows comes up once.
 
+part proofs/wheel, proofs/cycle
+
 import random
 import ../checkpoints { Checkpoints, check_limit, checkpoints_needed, spacing_for }
 import ../refusal { Refusal }
+import ./arithmetic {
+  inverse_cancels, remainder_ignores_multiples, remainder_of_sum, remainder_splits,
+  remainders_combine,
+}
 import ./field { Field, FieldSize, prime_factors }
 import ./recurrence { Recurrence, period_of }
 import ./register { Register }
 
 pub type Cycle { pub readonly order: Int, pub readonly length: Int, wheels: List<Wheel> }
+  claim @order >= 1 and are_geared(@wheels, @order)
+  claim @length >= 1 and @length == symbols_made(@wheels, @wheels.size).power(@order)
 
-// A digit of this wheel is worth `place` in a symbol.
-type Wheel { register: Register, place: Int }
+type Wheel {
+  register: Register,
+  place: Int,        // A digit of this wheel is worth this much in a symbol.
+  lap_inverse: Int,  // This many laps of the earlier wheels turn this one by a single step.
+}
+  claim @place >= 1 and @lap_inverse >= 0
+  claim @place.power(@register.rule.order()) * @lap_inverse % (@register.rule.period + 1) == 1
+
+pub spec fn Cycle.symbol_count(self) -> Int { symbols_made(@wheels, @wheels.size) }
+
+pub spec fn Cycle.symbol_at(self, position: Int) -> Int {
+  opaque
+
+  claim 0 <= result < @symbol_count()
+
+  proof @digits_never_carry(position, @wheels.size)
+
+  @low_digits(position, @wheels.size)
+}
+
+// Says whether the same `count` symbols start at two positions.
+pub spec fn Cycle.agrees(self, a: Int, b: Int, count: Int) -> Bool {
+  every at in 0..count { @symbol_at(a + at) == @symbol_at(b + at) }
+}
 
 // Each seed gives its own cycle.
 pub fn Cycle.new(
@@ -30,17 +60,24 @@ pub fn Cycle.new(
 
   claim fails == (needed > checkpoints.limit)
   claim if fails { fails Refusal.too_many_checkpoints(needed) }
+  claim if succeeds {
+    result.order == order and result.symbol_count() == symbol_count
+  }
 
   check_limit(checkpoints, wheel_periods(symbol_count, order))
 
   var wheels = List<Wheel>(), place = 1, rng = random.new(seed)
   for size in wheel_sizes(symbol_count) {
+    invariant are_geared(wheels, order) and place == symbols_made(wheels, wheels.size)
+
     rule = Recurrence.draw(Frozen.of(Field.new(size)), order, edit rng)
     spacing = spacing_for(checkpoints, rule.period)
-    wheels.push(Wheel { register: Register.new(rule, spacing), place })
+    lap_inverse = inverse_modulo(place.pow(order), rule.period + 1)
+    wheels.push(Wheel { register: Register.new(rule, spacing), place, lap_inverse })
     place *= size
   }
 
+  if place != symbol_count { panic("the wheels' sizes multiply to the alphabet's") }
   Cycle { order, length: symbol_count.pow(order), wheels }
 }
 
@@ -63,9 +100,19 @@ fn largest_power_in(number: Int, prime: Int) -> Int {
 pub fn Cycle.symbols(self, from: Int, count: Size) -> List<u8> {
   require 0 <= from < @length
 
+  claim result.size == count and every at, symbol in result { symbol == @symbol_at(from + at) }
+
   var symbols = List.filled(count, u8(0))
-  for wheel in @wheels {
+  for index, wheel in @wheels {
+    invariant symbols.size == count
+      and every at in 0..count { symbols[at] == @low_digits(from + at, index) }
+
     for at, digit in wheel.digits(from % wheel.length(), count) {
+      invariant symbols.size == count
+      invariant every done in 0..at { symbols[done] == @low_digits(from + done, index + 1) }
+      invariant every left in at..count { symbols[left] == @low_digits(from + left, index) }
+
+      proof wheel.goes_round(from, at)
       symbols[at] += u8(digit * wheel.place)
     }
   }
@@ -76,7 +123,23 @@ pub fn Cycle.symbols(self, from: Int, count: Size) -> List<u8> {
 pub fn Cycle.position_of(self, window: [u8]) -> Int {
   require window.size == @order
 
-  @position_at(@wheels.map(wheel => wheel.position_of(window)))
+  claim 0 <= result < @length
+    and every at, symbol in window { symbol % @symbol_count() == @symbol_at(result + at) }
+
+  turns = @wheels.map(wheel => wheel.position_of(window))
+  position = @position_at(turns)
+  prove every at in 0..@order { window[at] % @symbol_count() == @symbol_at(position + at) } by {
+    prove every index in 0..@wheels.size {
+      @wheels[index].digit_at(position + at) == @wheels[index].digit_of(window[at])
+    } by {
+      prove turns[index] == @wheels[index].position_of(window)
+      @wheels[index].goes_round(position, at)
+    }
+
+    @digits_fix_symbol(position + at, window[at], @wheels.size)
+  }
+
+  position
 }
 
 // Returns some of the positions from which `length` symbols close into a loop, with no new window
@@ -96,12 +159,20 @@ pub fn Cycle.loop_starts(self, length: Int) -> List<Int> {
 // Returns the position at which each wheel has turned as far as `turns` says (the Chinese remainder
 // theorem).
 fn Cycle.position_at(self, turns: [Int]) -> Int {
+  claim 0 <= result < @length and @has_turned(result, turns, @wheels.size)
+
   // Adding a multiple of `lap` leaves the earlier wheels where they are.
   var position = 0, lap = 1
+  proof one_to_any_power(@order)
   for index, wheel in @wheels {
+    invariant 0 <= position < lap and lap == @lap(index) and @has_turned(position, turns, index)
+    invariant every earlier in 0..index { lap % @wheels[earlier].length() == 0 }
+
     length = wheel.length()
     gap = (turns[index] - position).floor_mod(length)
-    position += lap * Int(i128(gap) * inverse_modulo(lap, length) % length)
+    laps = Int(i128(gap) * wheel.lap_inverse % length)
+    proof @turning_one_more(position, turns, index, laps)
+    position += lap * laps
     lap *= length
   }
 
@@ -110,23 +181,38 @@ fn Cycle.position_at(self, turns: [Int]) -> Int {
 
 // This is the extended Euclidean algorithm, for numbers that have no common factor.
 fn inverse_modulo(number: Int, modulus: Int) -> Int {
+  require modulus >= 1
+
+  claim result >= 0 and number * result % modulus == 1
+
   var a = modulus, b = number % modulus, a_factor = 0, b_factor = 1
   while b > 1 {
     (a, b, a_factor, b_factor) = (b, a % b, b_factor, a_factor - a / b * b_factor)
   }
 
-  b_factor.floor_mod(modulus)
+  inverse = b_factor.floor_mod(modulus)
+  if i128(number) * inverse % modulus != 1 { panic("the wheels' lengths have no common factor") }
+  inverse
 }
 
 fn Wheel.length(self) -> Int { @register.rule.period + 1 }
 
 fn Wheel.digits(self, from: Int, count: Size) -> List<u8> {
+  require 0 <= from < @length()
+
+  claim result.size == count and every at, digit in result { digit == @digit_at(from + at) }
+
   var digits = List<u8>()
   if from > 0 {
+    proof @lap_follows_register(0)
     digits = @register.symbols(from - 1, min(count, @length() - from))
   }
 
   while digits.size < count {
+    invariant digits.size <= count and every at, digit in digits { digit == @digit_at(from + at) }
+    invariant digits.size == count or (from + digits.size) % @length() == 0
+
+    proof @lap_follows_register(from + digits.size)
     digits.push(0)
     digits.append(@register.symbols(0, min(count - digits.size, @length() - 1)))
   }
@@ -136,8 +222,16 @@ fn Wheel.digits(self, from: Int, count: Size) -> List<u8> {
 
 // Returns the wheel's position from its digits of a window's symbols.
 fn Wheel.position_of(self, window: [u8]) -> Int {
+  claim 0 <= result < @length()
+  claim every at, symbol in window { @digit_at(result + at) == @digit_of(symbol) }
+
   digits = window.map(symbol => u8(symbol / @place % @register.rule.field.size))
-  if @register.position_of(digits) is some(position) { position + 1 } else { 0 }
+  turn = if @register.position_of(digits) is some(position) { position + 1 } else { 0 }
+  prove every at in 0..digits.size { @digit_at(turn + at) == digits[at] } by {
+    @has_registers_window(turn, at)
+  }
+
+  turn
 }
 
 fn Wheel.loop_starts(self, distance: Int) -> List<Int> {

@@ -18,7 +18,7 @@ pub type Recurrence {
   pub readonly period: Int,
 }
   claim @feedback.size >= 1 and are_below(@feedback, @field.size)
-  claim @period == @field.size.power(@feedback.size) - 1 and @period >= 1
+  claim @period == @field.size.power(@feedback.size) - 1 and 1 <= @period < Int.max_value()
 
 // This defines the sequence, one step at a time, and all the code is proved against it.
 pub spec fn Recurrence.symbol_at(self, position: Int) -> u8 {

@@ -1,0 +1,218 @@
+// Why wheels that turn together have each combination of their windows once.
+
+part of de_bruijn
+
+// Returns how many symbols the first few wheels can make between them.
+spec fn symbols_made(wheels: [Wheel], count: Int) -> Int {
+  claim result >= 1
+
+  if 1 <= count <= wheels.size { wheels[count - 1].place * wheels[count - 1].size() } else { 1 }
+}
+
+spec fn are_geared(wheels: [Wheel], order: Int) -> Bool {
+  every index in 0..wheels.size {
+    wheels[index].register.rule.order() == order
+      and wheels[index].place == symbols_made(wheels, index)
+  }
+}
+
+// Returns how far the first few wheels turn before they're all back where they began.
+spec fn Cycle.lap(self, count: Int) -> Int {
+  claim result >= 1
+
+  symbols_made(@wheels, count).power(@order)
+}
+
+// Adds up the first few wheels' digits of a symbol.
+spec fn Cycle.low_digits(self, position: Int, count: Int) -> Int {
+  decreases count
+  claim result >= 0
+
+  if not (1 <= count <= @wheels.size) { return 0 }
+  @wheels[count - 1].digit_at(position) * @wheels[count - 1].place
+    + @low_digits(position, count - 1)
+}
+
+proof fn Cycle.lap_grows(self, index: Int) {
+  require 0 <= index < @wheels.size
+
+  spec wheel = @wheels[index]
+
+  claim @lap(index + 1) == @lap(index) * wheel.length()
+  claim @lap(index) * wheel.lap_inverse % wheel.length() == 1
+
+  power_of_product(wheel.place, wheel.size(), @order)
+}
+
+proof fn Cycle.digits_never_carry(self, position: Int, count: Int) {
+  require 0 <= count <= @wheels.size
+  decreases count
+
+  claim @low_digits(position, count) < symbols_made(@wheels, count)
+
+  if count > 0 {
+    wheel = @wheels[count - 1]
+    @digits_never_carry(position, count - 1)
+    scaling_keeps_order(wheel.digit_at(position), wheel.size(), wheel.place)
+  }
+}
+
+proof fn Cycle.symbol_fixes_digits(self, a: Int, b: Int, count: Int) {
+  require 0 <= count <= @wheels.size, @low_digits(a, count) == @low_digits(b, count)
+  decreases count
+
+  claim every index in 0..count { @wheels[index].digit_at(a) == @wheels[index].digit_at(b) }
+
+  if count > 0 {
+    wheel = @wheels[count - 1]
+    @digits_never_carry(a, count - 1)
+    @digits_never_carry(b, count - 1)
+    index_splits(wheel.digit_at(a), @low_digits(a, count - 1), wheel.place)
+    index_splits(wheel.digit_at(b), @low_digits(b, count - 1), wheel.place)
+    @symbol_fixes_digits(a, b, count - 1)
+  }
+}
+
+proof fn Cycle.digits_fix_symbol(self, position: Int, symbol: Int, count: Int) {
+  require 0 <= count <= @wheels.size, symbol >= 0
+  require every index in 0..count {
+    @wheels[index].digit_at(position) == @wheels[index].digit_of(symbol)
+  }
+
+  decreases count
+
+  claim @low_digits(position, count) == symbol % symbols_made(@wheels, count)
+
+  if count > 0 {
+    @digits_fix_symbol(position, symbol, count - 1)
+    remainder_splits(symbol, @wheels[count - 1].place, @wheels[count - 1].size())
+  }
+}
+
+proof fn Cycle.turns_fix_position(self, a: Int, b: Int, count: Int) {
+  require a >= 0, b >= 0, 0 <= count <= @wheels.size
+  require every index in 0..count { a % @wheels[index].length() == b % @wheels[index].length() }
+  decreases count
+
+  claim a % @lap(count) == b % @lap(count)
+
+  if count > 0 {
+    wheel = @wheels[count - 1]
+    @turns_fix_position(a, b, count - 1)
+    @lap_grows(count - 1)
+    remainders_combine(a, b, @lap(count - 1), wheel.length(), wheel.lap_inverse)
+  } else {
+    one_to_any_power(@order)
+  }
+}
+
+proof fn one_to_any_power(exponent: Int) { claim Int(1).power(exponent) == 1 }
+
+// Whole laps leave a wheel where it is, if its length divides them.
+proof fn laps_keep_turn(position: Int, lap: Int, laps: Int, length: Int) {
+  require position >= 0, lap >= 1, laps >= 0, length >= 1, lap % length == 0
+
+  claim (position + lap * laps) % length == position % length
+
+  multiply_both_sides(lap, lap / length * length, laps)
+  remainder_ignores_multiples(position, lap / length * laps, length)
+}
+
+proof fn laps_close_gap(position: Int, lap: Int, inverse: Int, length: Int, turn: Int) {
+  require position >= 0, lap >= 1, inverse >= 0, 0 <= turn < length, lap * inverse % length == 1
+
+  spec gap = (turn - position).floor_mod(length)
+
+  claim (position + lap * (gap * inverse % length)) % length == turn
+
+  inverse_cancels(lap, inverse, length, gap)
+  remainder_of_sum(lap * (gap * inverse % length), position, length)
+  division_is_unique(gap + position, length, -(turn - position).floor_div(length), turn)
+}
+
+// Says whether the first few wheels have turned that far, where it's less than their length.
+spec fn Cycle.has_turned(self, position: Int, turns: [Int], count: Int) -> Bool {
+  count <= turns.size and count <= @wheels.size and every index in 0..count {
+    if 0 <= turns[index] < @wheels[index].length() {
+      position % @wheels[index].length() == turns[index]
+    }
+  }
+}
+
+proof fn Cycle.turning_one_more(self, position: Int, turns: [Int], index: Int, laps: Int) {
+  spec lap = @lap(index)
+  spec wheel = @wheels[index]
+
+  require 0 <= index < @wheels.size, index < turns.size
+  require 0 <= position < lap, @has_turned(position, turns, index)
+  require every earlier in 0..index { lap % @wheels[earlier].length() == 0 }
+  require laps
+    == (turns[index] - position).floor_mod(wheel.length()) * wheel.lap_inverse % wheel.length()
+
+  claim 0 <= position + lap * laps < @lap(index + 1) and @lap(index + 1) == lap * wheel.length()
+  claim @has_turned(position + lap * laps, turns, index + 1)
+  claim every each in 0..=index { @lap(index + 1) % @wheels[each].length() == 0 }
+
+  @lap_grows(index)
+  scaling_keeps_order(laps, wheel.length(), lap)
+  index_splits(lap, 0, wheel.length())
+  if 0 <= turns[index] < wheel.length() {
+    laps_close_gap(position, lap, wheel.lap_inverse, wheel.length(), turns[index])
+  }
+
+  prove every earlier in 0..index {
+    length = @wheels[earlier].length()
+    (position + lap * laps) % length == position % length and @lap(index + 1) % length == 0
+  } by {
+    laps_keep_turn(position, lap, laps, @wheels[earlier].length())
+    laps_keep_turn(0, lap, wheel.length(), @wheels[earlier].length())
+  }
+}
+
+pub proof fn Cycle.goes_round(self, position: Int, steps: Int) {
+  require position >= 0, steps >= 0
+
+  claim @symbol_at(position % @length + steps) == @symbol_at(position + steps)
+
+  @laps_keep_digits(position % @length + steps, position / @length, @wheels.size)
+}
+
+proof fn Cycle.laps_keep_digits(self, position: Int, laps: Int, count: Int) {
+  require position >= 0, laps >= 0, 0 <= count <= @wheels.size
+  decreases count
+
+  claim @low_digits(position + laps * @lap(count), count) == @low_digits(position, count)
+
+  if count > 0 {
+    wheel = @wheels[count - 1]
+    @lap_grows(count - 1)
+    multiply_both_sides(@lap(count), @lap(count - 1) * wheel.length(), laps)
+    @laps_keep_digits(position, laps * wheel.length(), count - 1)
+    remainder_ignores_multiples(position, laps * @lap(count - 1), wheel.length())
+    wheel.goes_round(position, 0)
+    wheel.goes_round(position + laps * @lap(count), 0)
+  }
+}
+
+pub proof fn Cycle.window_fixes_position(self, a: Int, b: Int) {
+  require a >= 0, b >= 0, @agrees(a, b, @order)
+
+  claim a % @length == b % @length
+
+  prove every index in 0..@wheels.size {
+    a % @wheels[index].length() == b % @wheels[index].length()
+  } by {
+    wheel = @wheels[index]
+    (a_turn, b_turn) = (a % wheel.length(), b % wheel.length())
+    prove every at in 0..@order { wheel.digit_at(a_turn + at) == wheel.digit_at(b_turn + at) } by {
+      prove @symbol_at(a + at) == @symbol_at(b + at)
+      @symbol_fixes_digits(a + at, b + at, @wheels.size)
+      wheel.goes_round(a, at)
+      wheel.goes_round(b, at)
+    }
+
+    wheel.window_fixes_turn(a_turn, b_turn)
+  }
+
+  @turns_fix_position(a, b, @wheels.size)
+}

@@ -1,0 +1,76 @@
+// Why the extra zero gives a wheel the window of all zeros, and disturbs no other.
+
+part of de_bruijn
+
+spec fn Wheel.size(self) -> Int { @register.rule.field.size }
+
+spec fn Wheel.digit_at(self, position: Int) -> u8 {
+  opaque
+
+  claim result < @size()
+
+  turn = position % (@register.rule.period + 1)
+  if turn == 0 { 0 } else { @register.rule.symbol_at(turn - 1) }
+}
+
+spec fn Wheel.digit_of(self, symbol: Int) -> Int { symbol / @place % @size() }
+
+proof fn Wheel.goes_round(self, position: Int, steps: Int) {
+  require position >= 0, steps >= 0
+
+  claim @digit_at(position % @length() + steps) == @digit_at(position + steps)
+
+  remainder_of_sum(position, steps, @length())
+}
+
+// Each lap is the extra zero, and then the register's sequence.
+proof fn Wheel.lap_follows_register(self, start: Int) {
+  require start >= 0, start % @length() == 0
+
+  claim @digit_at(start) == 0 and (start + @length()) % @length() == 0
+  claim every position in start + 1..start + @length() {
+    @digit_at(position) == @register.rule.symbol_at(position - start - 1)
+  } by {
+    remainder_of_sum(start, position - start, @length())
+  }
+
+  remainder_of_sum(start, @length(), @length())
+}
+
+// A window that runs on past the extra zero only reaches the zeros that the sequence starts with.
+proof fn Wheel.has_registers_window(self, turn: Int, at: Int) {
+  require 0 <= turn < @length(), 0 <= at < @register.rule.order()
+
+  claim @digit_at(turn + at) == if turn == 0 { 0 } else { @register.rule.window_at(turn - 1)[at] }
+
+  rule = @register.rule
+  unfold @digit_at(turn + at)
+  if turn > 0 { rule.symbol_in_window(turn - 1, at) }
+  if turn > 0 and turn + at < @length() { return }
+
+  past = if turn == 0 { at } else { turn + at - @length() }
+  remainder_ignores_multiples(past, 1, @length())
+  if past % @length() > 0 { rule.starts_with_zeros(past % @length() - 1) }
+  rule.starts_with_zeros(past)
+  rule.is_periodic(past)
+  rule.is_periodic(past + rule.period)
+  remainder_ignores_multiples(past, 1, rule.period)
+}
+
+proof fn Wheel.window_fixes_turn(self, a: Int, b: Int) {
+  require 0 <= a < @length(), 0 <= b < @length()
+  require every at in 0..@register.rule.order() { @digit_at(a + at) == @digit_at(b + at) }
+
+  claim a == b
+
+  (rule, low, high) = (@register.rule, min(a, b), max(a, b))
+  if low == high { return }
+  window = if low == 0 { repeated_byte(0, rule.order()) } else { rule.window_at(low - 1) }
+  prove every at in 0..rule.order() { window[at] == rule.window_at(high - 1)[at] } by {
+    @has_registers_window(a, at)
+    @has_registers_window(b, at)
+  }
+
+  prove window == rule.window_at(high - 1)
+  if low == 0 { rule.is_never_all_zeros(high - 1) } else { rule.windows_differ(low - 1, high - 1) }
+}
