@@ -1,14 +1,69 @@
 // The stretch of a de Bruijn cycle that makes up a track. Each position on the track starts a
 // window of the cycle, which is why the track's windows are unique.
 
+part proofs/seam
+
 import ../checkpoints { Checkpoints }
+import ./arithmetic { floor_mod_is_unique, floor_mod_of_sum, next_with_remainder, steps_undo }
 import ./de_bruijn { Cycle }
-import ./field { FieldSize }
+import ./field { FieldSize, are_below }
 
 // A ring may leave out one symbol of its stretch, which would have been at the position `skipped`.
-pub type Arc { cycle: Cycle, start: Int, length: Int, skipped: Int? = none }
+pub type Arc { cycle: Cycle, start: Int, pub readonly length: Int, skipped: Int? = none }
+  claim @start >= 0 and @length >= 1
+  claim if @skipped is some(skipped) {
+    0 <= skipped <= @length < @cycle.length
+      and @cycle.agrees(@start + skipped, @start + skipped + 1, @cycle.order - 1)
+  }
+
+pub spec fn Arc.symbol_count(self) -> Int { @cycle.symbol_count() }
+
+pub spec fn Arc.window_count(self) -> Int {
+  claim result == @symbol_count().power(@order())
+
+  @cycle.length
+}
+
+// Positions go round, in both directions.
+pub spec fn Arc.symbol_at(self, position: Int) -> u8 {
+  opaque
+
+  claim result < @symbol_count()
+
+  @ahead_of(position.floor_mod(@length), 0)
+}
+
+// Returns the window of the cycle that a position starts.
+pub spec fn Arc.window_at(self, position: Int) -> [u8] {
+  opaque
+
+  claim result.size == @order() and every at, symbol in result { symbol == @ahead_of(position, at) }
+
+  range_list(0, @order()).map(at => @ahead_of(position, at))
+}
+
+// Returns the symbol that the cycle has some steps after a position.
+spec fn Arc.ahead_of(self, position: Int, steps: Int) -> u8 {
+  offset = if @skipped is some(skipped) and position >= skipped { position + 1 } else { position }
+  u8(@cycle.symbol_at(@start + offset + steps))
+}
+
+// Returns how many of the cycle's symbols the arc covers.
+spec fn Arc.span(self) -> Int {
+  if @skipped is none { @length } else { @length + 1 }
+}
+
+pub spec fn Arc.is_closed(self) -> Bool {
+  @span() <= @cycle.length and @cycle.agrees(@start, @start + @span(), @order() - 1)
+}
 
 pub fn Arc.open(symbol_count: FieldSize, order: Int, length: Int, checkpoints: Checkpoints) -> Arc {
+  require length >= 1
+
+  claim if succeeds {
+    result.symbol_count() == symbol_count and result.order() == order and result.length == length
+  }
+
   cycle = Cycle(symbol_count, order, 0, checkpoints)
 
   // The middle of the cycle is farthest from its longest run of one symbol.
@@ -23,6 +78,12 @@ pub fn Arc.closed(
   length: Int,
   checkpoints: Checkpoints,
 ) -> Arc {
+  claim if succeeds {
+    result.symbol_count() == symbol_count and result.order() == order and result.length == length
+  }
+
+  claim if succeeds { result.is_closed() }
+
   for seed in 0..1000 {
     cycle = Cycle(symbol_count, order, seed, checkpoints)
     if cycle.loop_starts(length).first() is some(start) { return Arc { cycle, start, length } }
@@ -34,6 +95,7 @@ pub fn Arc.closed(
     for symbol in 0..symbol_count {
       run = cycle.position_of(List.filled(order, u8(symbol)))
       for start in starts {
+        proof run_can_be_shortened(cycle, run, symbol, start)
         skipped = (run - start).floor_mod(cycle.length)
         if skipped <= length { return Arc { cycle, start, length, skipped } }
       }
@@ -49,10 +111,17 @@ pub fn Arc.order(self) -> Int { @cycle.order }
 pub fn Arc.symbols(self, from: Int, count: Size) -> List<u8> {
   require 0 <= from < @length
 
+  claim result.size == count and every at, symbol in result { symbol == @symbol_at(from + at) }
+
   var symbols = List<u8>(), position = from
   while symbols.size < count {
+    invariant symbols.size <= count
+      and every at, symbol in symbols { symbol == @symbol_at(from + at) }
+    invariant symbols.size == count or position == (from + symbols.size).floor_mod(@length)
+
     end = if @skipped is some(skipped) and position < skipped { skipped } else { @length }
     stretch = min(end - position, count - symbols.size)
+    proof @stretch_is_unbroken(from + symbols.size, end)
     symbols.append(@cycle.symbols((@start + @offset_of(position)) % @cycle.length, stretch))
     position = end % @length
   }
@@ -63,11 +132,55 @@ pub fn Arc.symbols(self, from: Int, count: Size) -> List<u8> {
 // Returns the positions at which a window of the cycle starts. There can be two, since a strip may
 // end with a part of a window that it also starts with.
 pub fn Arc.positions_of(self, window: [u8]) -> List<Int> {
-  offset = (@cycle.position_of(window) - @start).floor_mod(@cycle.length)
+  claim result.all_distinct(position => position)
+    and every position in result { 0 <= position < @length }
+  claim if are_below(window, @symbol_count()) {
+    every position in 0..@length { result.has(position) == (@window_at(position) == window) }
+  }
+
+  found = @cycle.position_of(window)
+  offset = (found - @start).floor_mod(@cycle.length)
+  prove if are_below(window, @symbol_count()) {
+    every position in 0..@length {
+      (@window_at(position) == window) == (@offset_of(position) % @cycle.length == offset)
+    }
+  } by {
+    prove every position in 0..@length {
+      (@window_at(position) == window) == (@offset_of(position) % @cycle.length == offset)
+    } by {
+      @laps_from_window(window, found, position)
+    }
+  }
+
+  @positions_at(offset)
+}
+
+// Returns the positions that are a whole number of the cycle's laps after an offset.
+fn Arc.positions_at(self, offset: Int) -> List<Int> {
+  require 0 <= offset < @cycle.length
+
+  claim result.all_distinct(position => position)
+    and every position in result { 0 <= position < @length }
+  claim every position in 0..@length {
+    result.has(position) == (@offset_of(position) % @cycle.length == offset)
+  }
+
   first = @position_at(offset) else return []
 
   var positions = List<Int>()
-  for position in first..@length by @cycle.length { positions.push(position) }
+  for position in first..@length by @cycle.length {
+    invariant position >= 0
+      and position % @cycle.length == first
+      and positions.all_distinct(each => each)
+    invariant every each in positions { 0 <= each < min(position, @length) }
+    invariant every earlier in 0..position {
+      positions.has(earlier) == (earlier % @cycle.length == first)
+    }
+
+    proof next_with_remainder(position, @cycle.length)
+    positions.push(position)
+  }
+
   positions
 }
 

@@ -200,3 +200,23 @@ pub proof fn remainders_combine(a: Int, b: Int, low: Int, high: Int, inverse: In
   multiply_both_sides(large - small, lows * low, laps * high)
   remainder_ignores_multiples(small, highs * inverse - lows * laps, low * high)
 }
+
+pub proof fn floor_mod_of_sum(a: Int, b: Int, modulus: Int) {
+  require modulus >= 1
+
+  claim (a.floor_mod(modulus) + b).floor_mod(modulus) == (a + b).floor_mod(modulus)
+
+  laps = (a + b).floor_div(modulus) - a.floor_div(modulus)
+  floor_mod_is_unique(a.floor_mod(modulus) + b, modulus, laps, (a + b).floor_mod(modulus))
+}
+
+pub proof fn next_with_remainder(number: Int, modulus: Int) {
+  require number >= 0, modulus >= 1
+
+  claim (number + modulus) % modulus == number % modulus
+  claim every between in number + 1..number + modulus { between % modulus != number % modulus } by {
+    scaling_keeps_order(between / modulus, number / modulus, modulus)
+  }
+
+  remainder_ignores_multiples(number, 1, modulus)
+}

@@ -19,7 +19,7 @@ import ./recurrence { Recurrence, period_of }
 import ./register { Register }
 
 pub type Cycle { pub readonly order: Int, pub readonly length: Int, wheels: List<Wheel> }
-  claim @order >= 1 and are_geared(@wheels, @order)
+  claim @order >= 1 and are_geared(@wheels, @order) and symbols_made(@wheels, @wheels.size) <= 256
   claim @length >= 1 and @length == symbols_made(@wheels, @wheels.size).power(@order)
 
 type Wheel {
@@ -35,7 +35,7 @@ pub spec fn Cycle.symbol_count(self) -> Int { symbols_made(@wheels, @wheels.size
 pub spec fn Cycle.symbol_at(self, position: Int) -> Int {
   opaque
 
-  claim 0 <= result < @symbol_count()
+  claim 0 <= result < @symbol_count() <= 256
 
   proof @digits_never_carry(position, @wheels.size)
 
@@ -147,13 +147,26 @@ pub fn Cycle.position_of(self, window: [u8]) -> Int {
 pub fn Cycle.loop_starts(self, length: Int) -> List<Int> {
   require 1 <= length <= @length
 
+  claim every start in result {
+    0 <= start < @length and @agrees(start, start + length, @order - 1)
+  }
+
   var combinations: List<List<Int>> = [[]]
-  for wheel in @wheels {
+  for index, wheel in @wheels {
+    invariant every turns in combinations { @are_loop_starts(turns, length, index) }
+
     starts = wheel.loop_starts(length % wheel.length())
     combinations = combinations.flat_map(turns => starts.map(start => turns + [start]))
   }
 
-  combinations.map(turns => @position_at(turns))
+  positions = combinations.map(turns => @position_at(turns))
+  prove every at in 0..positions.size {
+    @agrees(positions[at], positions[at] + length, @order - 1)
+  } by {
+    @loops_with_its_wheels(combinations[at], positions[at], length)
+  }
+
+  positions
 }
 
 // Returns the position at which each wheel has turned as far as `turns` says (the Chinese remainder
@@ -235,6 +248,10 @@ fn Wheel.position_of(self, window: [u8]) -> Int {
 }
 
 fn Wheel.loop_starts(self, distance: Int) -> List<Int> {
+  require distance >= 0
+
+  claim every start in result { @is_loop_start(start, distance) }
+
   // A loop may start or end at the extra zero. Otherwise it's one of the register's loops, which is
   // one longer here if it goes past that zero.
   var starts: List<Int> = [0]
@@ -244,8 +261,19 @@ fn Wheel.loop_starts(self, distance: Int) -> List<Int> {
     for start in @register.loop_starts(shorter) { starts.push_unique(start + 1) }
   }
 
+  starts.filter(start => @closes_loop(start, distance))
+}
+
+fn Wheel.closes_loop(self, start: Int, distance: Int) -> Bool {
+  require distance >= 0
+
+  claim if result { @is_loop_start(start, distance) }
+
   overlap = @register.rule.order() - 1
-  starts.filter(start => {
-    @digits(start, overlap) == @digits((start + distance) % @length(), overlap)
-  })
+  (first, again) = (@digits(start, overlap), @digits((start + distance) % @length(), overlap))
+  prove every at in 0..overlap { again[at] == @digit_at(start + distance + at) } by {
+    @goes_round(start + distance, at)
+  }
+
+  first == again
 }

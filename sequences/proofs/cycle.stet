@@ -216,3 +216,41 @@ pub proof fn Cycle.window_fixes_position(self, a: Int, b: Int) {
 
   @turns_fix_position(a, b, @wheels.size)
 }
+
+// Says whether each of the first few wheels has a loop of this length, from its turn.
+spec fn Cycle.are_loop_starts(self, turns: [Int], length: Int, count: Int) -> Bool {
+  turns.size == count and count <= @wheels.size and every index in 0..count {
+    @wheels[index].is_loop_start(turns[index], length % @wheels[index].length())
+  }
+}
+
+proof fn Cycle.same_digits_add_up(self, a: Int, b: Int, count: Int) {
+  require 0 <= count <= @wheels.size
+  require every index in 0..count { @wheels[index].digit_at(a) == @wheels[index].digit_at(b) }
+  decreases count
+
+  claim @low_digits(a, count) == @low_digits(b, count)
+
+  if count > 0 { @same_digits_add_up(a, b, count - 1) }
+}
+
+proof fn Cycle.loops_with_its_wheels(self, turns: [Int], start: Int, length: Int) {
+  require start >= 0, length >= 0, @are_loop_starts(turns, length, @wheels.size)
+  require @has_turned(start, turns, @wheels.size)
+
+  claim @agrees(start, start + length, @order - 1)
+
+  prove every at in 0..@order - 1 { @symbol_at(start + at) == @symbol_at(start + length + at) } by {
+    prove every index in 0..@wheels.size {
+      @wheels[index].digit_at(start + at) == @wheels[index].digit_at(start + length + at)
+    } by {
+      wheel = @wheels[index]
+      prove wheel.is_loop_start(start % wheel.length(), length % wheel.length())
+      wheel.goes_round(start, at)
+      wheel.goes_round(start, length + at)
+      wheel.goes_round(length, start % wheel.length() + at)
+    }
+
+    @same_digits_add_up(start + at, start + length + at, @wheels.size)
+  }
+}

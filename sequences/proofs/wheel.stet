@@ -15,6 +15,12 @@ spec fn Wheel.digit_at(self, position: Int) -> u8 {
 
 spec fn Wheel.digit_of(self, symbol: Int) -> Int { symbol / @place % @size() }
 
+spec fn Wheel.is_loop_start(self, start: Int, distance: Int) -> Bool {
+  0 <= start < @length() and every at in 0..@register.rule.order() - 1 {
+    @digit_at(start + at) == @digit_at(start + distance + at)
+  }
+}
+
 proof fn Wheel.goes_round(self, position: Int, steps: Int) {
   require position >= 0, steps >= 0
 

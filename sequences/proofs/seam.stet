@@ -1,0 +1,123 @@
+// Why each position of an arc starts a window of its cycle, even at the seam or the skipped symbol.
+
+part of arc
+
+// The cycle's symbols after one position are those from the next, as far as their windows overlap.
+proof fn Arc.windows_overlap(self, position: Int, at: Int) {
+  require 0 <= position < @length, 0 <= at < @order() - 1, @is_closed() or position + 1 < @length
+
+  spec next = if position + 1 < @length { position + 1 } else { 0 }
+
+  claim @ahead_of(position, at + 1) == @ahead_of(next, at)
+
+  if @skipped is some(skipped) {
+    prove @cycle.symbol_at(@start + skipped + at) == @cycle.symbol_at(@start + skipped + 1 + at)
+  }
+
+  if @is_closed() {
+    prove @cycle.symbol_at(@start + at) == @cycle.symbol_at(@start + @span() + at)
+  }
+}
+
+proof fn Arc.follows_cycle(self, position: Int, at: Int) {
+  require 0 <= position < @length, 0 <= at < @order(), @is_closed() or position + at < @length
+  decreases at
+
+  claim @symbol_at(position + at) == @ahead_of(position, at)
+
+  if at == 0 {
+    floor_mod_is_unique(position, @length, 0, position)
+  } else {
+    @windows_overlap(position, at - 1)
+    @follows_cycle(if position + 1 < @length { position + 1 } else { 0 }, at - 1)
+    floor_mod_is_unique(@length, @length, 1, 0)
+    @goes_round(@length, at - 1)
+  }
+}
+
+pub proof fn Arc.shows_window(self, position: Int, at: Int) {
+  require 0 <= position < @length, 0 <= at < @order(), @is_closed() or position + at < @length
+
+  claim @symbol_at(position + at) == @window_at(position)[at]
+
+  @follows_cycle(position, at)
+}
+
+pub proof fn Arc.goes_round(self, position: Int, steps: Int) {
+  claim @symbol_at(position.floor_mod(@length) + steps) == @symbol_at(position + steps)
+
+  floor_mod_of_sum(position, steps, @length)
+}
+
+// Of the arc's positions, those that start a window are a whole number of laps from where it's
+// found.
+proof fn Arc.laps_from_window(self, window: [u8], found: Int, position: Int) {
+  require 0 <= position < @length, 0 <= found < @cycle.length, window.size == @order()
+  require every at, symbol in window { symbol == @cycle.symbol_at(found + at) }
+
+  claim (@window_at(position) == window)
+    == (@offset_of(position) % @cycle.length == (found - @start).floor_mod(@cycle.length))
+
+  offset = @offset_of(position)
+  floor_mod_of_sum(@start + offset, -@start, @cycle.length)
+  floor_mod_of_sum(offset, @start, @cycle.length)
+  steps_undo(found, -@start, @cycle.length)
+  if @window_at(position) == window { @cycle.window_fixes_position(@start + offset, found) }
+  if (@start + offset) % @cycle.length == found {
+    prove every at in 0..@order() { @window_at(position)[at] == window[at] } by {
+      @cycle.goes_round(@start + offset, at)
+    }
+  }
+}
+
+pub proof fn Arc.window_fixes_position(self, a: Int, b: Int) {
+  require 0 <= a < min(@length, @window_count()), 0 <= b < min(@length, @window_count())
+  require @window_at(a) == @window_at(b)
+
+  claim a == b
+
+  (a_offset, b_offset) = (@offset_of(a), @offset_of(b))
+  prove every at in 0..@order() { @ahead_of(a, at) == @ahead_of(b, at) } by {
+    prove @window_at(a)[at] == @window_at(b)[at]
+  }
+
+  @cycle.window_fixes_position(@start + a_offset, @start + b_offset)
+  steps_undo(a_offset, @start, @cycle.length)
+  steps_undo(b_offset, @start, @cycle.length)
+}
+
+// A run of one symbol looks the same from its second symbol, until its last.
+proof fn run_can_be_shortened(cycle: Cycle, run: Int, symbol: Int, start: Int) {
+  require 0 <= run < cycle.length, start >= 0
+  require every at in 0..cycle.order { cycle.symbol_at(run + at) == symbol }
+
+  spec from = start + (run - start).floor_mod(cycle.length)
+
+  claim cycle.agrees(from, from + 1, cycle.order - 1)
+
+  steps_undo(run, -start, cycle.length)
+  prove every at in 0..cycle.order - 1 {
+    cycle.symbol_at(from + at) == cycle.symbol_at(from + 1 + at)
+  } by {
+    cycle.goes_round(from, at)
+    cycle.goes_round(from, at + 1)
+  }
+}
+
+proof fn Arc.stretch_is_unbroken(self, from: Int, end: Int) {
+  spec position = from.floor_mod(@length)
+
+  require position < end <= @length, not (@skipped is some(skipped) and position < skipped < end)
+
+  claim end % @length == (from + end - position).floor_mod(@length)
+  claim every later in from..from + end - position {
+    @symbol_at(later)
+      == @cycle.symbol_at((@start + @offset_of(position)) % @cycle.length + later - from)
+  } by {
+    floor_mod_is_unique(later, @length, from.floor_div(@length), position + later - from)
+    @cycle.goes_round(@start + @offset_of(position), later - from)
+    unfold @symbol_at(later)
+  }
+
+  floor_mod_of_sum(from, end - position, @length)
+}
