@@ -4,6 +4,13 @@ import ./refusal { Refusal }
 import ./sequences/field { FieldSize }
 
 pub type Alphabet { symbols: List<u8> } where 2 <= symbols.size <= 256
+  claim @symbols.all_distinct(symbol => symbol)
+
+pub spec fn Alphabet.symbol_of(self, number: u8) -> u8 { @symbols.get(number) else 0 }
+
+pub proof fn Alphabet.symbols_differ(self, a: u8, b: u8) {
+  claim if a < @size() and b < @size() and a != b { @symbol_of(a) != @symbol_of(b) }
+}
 
 pub spec fn is_repeated(symbol: u8, symbols: [u8]) -> Bool {
   any at in 0..symbols.size { symbols[at] == symbol and symbols[..at].has(symbol) }
@@ -22,11 +29,22 @@ pub fn Alphabet.new(symbols: [u8]) -> Alphabet {
 pub fn Alphabet.size(self) -> FieldSize { @symbols.size }
 
 pub fn Alphabet.symbols_of(self, numbers: [u8]) -> List<u8> {
+  claim result.size == numbers.size
+    and every at in 0..numbers.size { result[at] == @symbol_of(numbers[at]) }
+
   numbers.map(number => @symbols[number])
 }
 
 // Returns none if any of the symbols isn't in the alphabet.
 pub fn Alphabet.numbers_of(self, symbols: [u8]) -> List<u8>? {
+  claim if result is some(numbers) {
+    numbers.size == symbols.size and every at in 0..symbols.size {
+      numbers[at] < @size() and @symbol_of(numbers[at]) == symbols[at]
+    }
+  } else {
+    any symbol in symbols { not @symbols.has(symbol) }
+  }
+
   var numbers = List<u8>()
   for symbol in symbols { numbers.push(u8(try @symbols.find(symbol))) }
   numbers

@@ -22,6 +22,39 @@ pub type Track {
   alphabet: Alphabet,
   arc: Arc,
 }
+  claim @arc.length == @length
+    and @arc.symbol_count() == @alphabet.size()
+    and @arc.order() <= @window
+  claim if @shape is :ring {
+    @arc.is_closed()
+  } else {
+    @length < @arc.window_count() + @arc.order()
+  }
+
+// This is what's printed at a position. Positions go round, as they do on a ring.
+pub spec fn Track.symbol_at(self, position: Int) -> u8 {
+  @alphabet.symbol_of(@arc.symbol_at(position))
+}
+
+pub spec fn Fix.after(self, steps: Int) -> Int {
+  if @direction is :forward { @position + steps } else { @position - steps }
+}
+
+// Says whether a sensor can read this many symbols without leaving the track.
+pub spec fn Track.has_room(self, fix: Fix, count: Int) -> Bool {
+  0 <= fix.position < @length
+    and (@shape is :ring or count == 0 or 0 <= fix.after(count - 1) < @length)
+}
+
+// Says whether a glimpse fits at a place.
+pub spec fn Track.shows(self, glimpse: [u8], fix: Fix) -> Bool {
+  opaque
+
+  claim if result { @has_room(fix, glimpse.size) }
+
+  @has_room(fix, glimpse.size)
+    and every at in 0..glimpse.size { glimpse[at] == @symbol_at(fix.after(at)) }
+}
 
 // Builds a track with two ends. With k symbols, it can be up to k^window + window - 1 long.
 pub fn Track.strip(
@@ -102,11 +135,21 @@ fn build(
 }
 
 // Returns the whole track.
-pub fn Track.symbols(self) -> List<u8> { @alphabet.symbols_of(@arc.symbols(0, @length)) }
+pub fn Track.symbols(self) -> List<u8> {
+  claim result.size == @length
+    and every position, symbol in result { symbol == @symbol_at(position) }
+
+  @alphabet.symbols_of(@arc.symbols(0, @length))
+}
 
 // Returns what a sensor sees if it starts on the symbol at `position`. It returns none if there's
 // no such position, or the sensor would run off the end of a strip.
 pub fn Track.read(self, position: Int, count: Size, direction: Direction = :forward) -> List<u8>? {
+  spec fix = Fix { position, direction }
+
+  claim (result is not none) == @has_room(fix, count)
+  claim if result is some(seen) { seen.size == count and @shows(seen, fix) }
+
   if not (0 <= position < @length) { return none }
 
   span = max(count - 1, 0)
@@ -114,6 +157,10 @@ pub fn Track.read(self, position: Int, count: Size, direction: Direction = :forw
   numbers = match direction {
     :forward => @arc.symbols(position, count)
     :backward => @arc.symbols(last, count).reversed()
+  }
+
+  prove every at in 0..count { numbers[at] == @arc.symbol_at(fix.after(at)) } by {
+    @arc.goes_round(position - span, span - at)
   }
 
   @alphabet.symbols_of(numbers)
