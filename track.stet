@@ -1,13 +1,16 @@
 // A pattern with one dimension.
 
+part proofs/track
+
 import ./alphabet { Alphabet, is_repeated }
 import ./capacity { Shape, longest_track, outgrows_every_sequence, shortest_track, track_order }
 import ./checkpoints { Checkpoints, checkpoints_needed }
 import ./location { Location, location_of, places_in }
 import ./refusal { Refusal }
 import ./sequences/arc { Arc }
+import ./sequences/arithmetic { number_fixes_digits, number_is_bounded, number_of, steps_undo }
 import ./sequences/de_bruijn { wheel_periods }
-import ./sequences/field { digits_of }
+import ./sequences/field { are_below, digits_of }
 
 // Reading forward takes a sensor to higher positions.
 pub type Direction = forward | backward
@@ -184,11 +187,42 @@ pub fn Track.locate(self, glimpse: [u8], direction: Direction? = none) -> Locati
       and (direction is none or direction == fix.direction)
   }
 
-  claim if result is :ambiguous(fixes) { fixes.size >= 2 }
+  claim if result is :ambiguous(fixes) { fixes.size >= 2 and fixes.all_distinct(fix => fix) }
+  claim every fix in places_in(result) { @shows(glimpse, fix) }
+
+  // No place is left out, unless the glimpse is ambiguous anyway, and shorter than a window.
+  claim every fix: Fix {
+    if @shows(glimpse, fix) and (direction is none or direction == fix.direction) {
+      places_in(result).has(fix) or (result is :ambiguous(_) and glimpse.size < @window)
+    }
+  }
+
+  // A whole window in a known direction is never ambiguous.
+  claim if glimpse.size >= @window and direction is not none { result is not :ambiguous(_) }
 
   var fits = List<Fix>()
-  for heading in Direction.all {
+  for done, heading in Direction.all {
+    invariant every fix in fits { @read(fix.position, glimpse.size, fix.direction) == glimpse }
+    invariant fits.all_distinct(fix => fix) and every fix in fits {
+      Int(fix.direction) < done
+        and @shows(glimpse, fix)
+        and (direction is none or direction == fix.direction)
+    }
+
+    invariant every fix: Fix {
+      if Int(fix.direction) < done
+          and @shows(glimpse, fix)
+          and (direction is none or direction == fix.direction) {
+        fits.has(fix) or (fits.size >= 2 and glimpse.size < @window)
+      }
+    }
+
+    prove Int(heading) == done
     if direction is none or direction == heading { fits.append(@fits(glimpse, heading)) }
+  }
+
+  proof if fits.size >= 2 and glimpse.size >= @window and direction is not none {
+    @window_fits_once(glimpse, fits[0], fits[1])
   }
 
   location_of(fits)
@@ -196,8 +230,14 @@ pub fn Track.locate(self, glimpse: [u8], direction: Direction? = none) -> Locati
 
 // Returns the places where a glimpse fits in one direction. It stops looking once it has two.
 fn Track.fits(self, glimpse: [u8], direction: Direction) -> List<Fix> {
-  claim every fix in result {
-    fix.direction == direction and @read(fix.position, glimpse.size, direction) == glimpse
+  claim @are_fits(result, glimpse, direction)
+  claim every fix in result { @read(fix.position, glimpse.size, fix.direction) == glimpse }
+  claim every fix: Fix {
+    if fix.direction == direction and @shows(glimpse, fix) { result.has(fix) or result.size >= 2 }
+  }
+
+  claim if glimpse.size >= @window { result.size <= 1 } by {
+    if result.size >= 2 { @window_fits_once(glimpse, result[0], result[1]) }
   }
 
   var numbers = @alphabet.numbers_of(glimpse) else return []
@@ -207,18 +247,86 @@ fn Track.fits(self, glimpse: [u8], direction: Direction) -> List<Fix> {
   // glimpse that's shorter than that is tried with every ending.
   known = numbers.first_items(@arc.order())
   missing = @arc.order() - known.size
+  prove @is_known_part(known, glimpse, direction)
+  prove every fix: Fix {
+    0 <= @ending_of(fix, glimpse.size) < @alphabet.size().power(missing)
+  } by {
+    @ending_is_in_range(fix, glimpse.size)
+  }
+
   var fits = List<Fix>()
   for ending in 0..@alphabet.size().pow(missing) {
-    for lowest in @arc.positions_of(known + digits_of(ending, @alphabet.size(), missing)) {
-      highest = @moved(lowest, max(glimpse.size - 1, 0)) else continue
-      position = if direction is :forward { lowest } else { highest }
-      if @read(position, glimpse.size, direction) == glimpse {
-        fits.push(Fix { position, direction })
+    invariant @are_fits(fits, glimpse, direction)
+    invariant every fix in fits { @read(fix.position, glimpse.size, fix.direction) == glimpse }
+    invariant every fix: Fix {
+      if fix.direction == direction and @shows(glimpse, fix) {
+        fits.has(fix) == (@ending_of(fix, glimpse.size) < ending)
       }
     }
 
+    window = known + digits_of(ending, @alphabet.size(), missing)
+    more = @fits_on(window, glimpse, direction)
+    prove every fix: Fix {
+      if fix.direction == direction and @shows(glimpse, fix) {
+        more.has(fix) == (@ending_of(fix, glimpse.size) == ending)
+      }
+    } by {
+      @ending_gives_window(glimpse, fix, known, window[known.size..])
+    }
+
+    fits.append(more)
     if fits.size >= 2 { break }
   }
 
   fits
+}
+
+// Returns the places where a glimpse fits with its lowest symbol on one window of the cycle.
+fn Track.fits_on(self, window: [u8], glimpse: [u8], direction: Direction) -> List<Fix> {
+  proved require are_below(window, @alphabet.size())
+
+  claim @are_fits(result, glimpse, direction)
+  claim every fix in result { @read(fix.position, glimpse.size, fix.direction) == glimpse }
+  claim every fix: Fix {
+    if fix.direction == direction and @shows(glimpse, fix) {
+      result.has(fix) == (@window_under(fix, glimpse.size) == window)
+    }
+  }
+
+  starts = @arc.positions_of(window)
+  var fits = List<Fix>()
+  for done, lowest in starts {
+    invariant @are_fits(fits, glimpse, direction)
+    invariant every fix in fits { @read(fix.position, glimpse.size, fix.direction) == glimpse }
+    invariant every fix: Fix {
+      if fix.direction == direction and @shows(glimpse, fix) {
+        fits.has(fix) == starts[..done].has(@lowest_of(fix, glimpse.size))
+      }
+    }
+
+    if @fit_from(lowest, glimpse, direction) is some(fix) { fits.push(fix) }
+  }
+
+  fits
+}
+
+// Checks the whole glimpse, with its lowest symbol at one position.
+fn Track.fit_from(self, lowest: Int, glimpse: [u8], direction: Direction) -> Fix? {
+  proved require 0 <= lowest < @length
+
+  claim if result is some(fix) { @is_fit(fix, glimpse, direction) }
+  claim if result is some(fix) { @read(fix.position, glimpse.size, fix.direction) == glimpse }
+  claim every fix: Fix {
+    if fix.direction == direction and @shows(glimpse, fix) {
+      (result == fix) == (@lowest_of(fix, glimpse.size) == lowest)
+    }
+  } by {
+    @lowest_fixes_position(fix, glimpse.size)
+    steps_undo(lowest, max(glimpse.size - 1, 0), @length)
+  }
+
+  highest = try @moved(lowest, max(glimpse.size - 1, 0))
+  position = if direction is :forward { lowest } else { highest }
+  if @read(position, glimpse.size, direction) != glimpse { return none }
+  Fix { position, direction }
 }

@@ -37,7 +37,8 @@ pub spec fn Arc.symbol_at(self, position: Int) -> u8 {
 pub spec fn Arc.window_at(self, position: Int) -> [u8] {
   opaque
 
-  claim result.size == @order() and every at, symbol in result { symbol == @ahead_of(position, at) }
+  claim result.size == @order() and are_below(result, @symbol_count())
+  claim every at, symbol in result { symbol == @ahead_of(position, at) }
 
   range_list(0, @order()).map(at => @ahead_of(position, at))
 }

@@ -220,3 +220,47 @@ pub proof fn next_with_remainder(number: Int, modulus: Int) {
 
   remainder_ignores_multiples(number, 1, modulus)
 }
+
+// Reads digits as a number, lowest first.
+pub spec fn number_of(digits: [u8], base: Int) -> Int {
+  last = digits.last() else return 0
+  last * base.power(digits.size - 1) + number_of(digits[..digits.size - 1], base)
+}
+
+pub proof fn number_is_bounded(digits: [u8], base: Int) {
+  require base >= 1, every digit in digits { digit < base }
+
+  claim 0 <= number_of(digits, base) < base.power(digits.size)
+
+  if digits.last() is some(last) {
+    number_is_bounded(digits[..digits.size - 1], base)
+    scaling_keeps_order(last, base, base.power(digits.size - 1))
+  }
+}
+
+pub proof fn number_fixes_digits(a: [u8], b: [u8], base: Int) {
+  require base >= 1, a.size == b.size, every at in 0..a.size { a[at] < base and b[at] < base }
+
+  claim if number_of(a, base) == number_of(b, base) { a == b }
+
+  if a.size > 0 {
+    last = a.size - 1
+    number_is_bounded(a[..last], base)
+    number_is_bounded(b[..last], base)
+    index_splits(a[last], number_of(a[..last], base), base.power(last))
+    index_splits(b[last], number_of(b[..last], base), base.power(last))
+    number_fixes_digits(a[..last], b[..last], base)
+  }
+}
+
+pub proof fn digits_add_up(digits: [u8], number: Int, base: Int) {
+  require number >= 0, base >= 1
+  require every place, digit in digits { digit == number / base.power(place) % base }
+
+  claim number_of(digits, base) == number % base.power(digits.size)
+
+  if digits.size > 0 {
+    digits_add_up(digits[..digits.size - 1], number, base)
+    remainder_splits(number, base.power(digits.size - 1), base)
+  }
+}

@@ -2,7 +2,7 @@
 
 part proofs/primes, proofs/sums
 
-import ./arithmetic { divides_in_turn, divisor_survives, is_prime, prime_by_trial }
+import ./arithmetic { divides_in_turn, divisor_survives, is_prime, number_of, prime_by_trial }
 import ./tables { Tables }
 
 pub type FieldSize = Int where 2 <= it <= 256
@@ -73,7 +73,14 @@ pub spec fn covers_divisors(primes: [Int], number: Int, rest: Int) -> Bool {
 
 // Returns a number's lowest digits, lowest first. Counting up goes through every list of symbols.
 pub fn digits_of(number: Int, base: FieldSize, count: Size) -> List<u8> {
-  List.filled_by(count, place => u8(number / base.pow(place) % base))
+  require number >= 0
+
+  claim result.size == count and are_below(result, base)
+  claim if number < base.power(count) { number_of(result, base) == number }
+
+  digits = List.filled_by(count, place => u8(number / base.pow(place) % base))
+  proof arithmetic.digits_add_up(digits, number, base)
+  digits
 }
 
 pub spec fn is_only_prime_factor(prime: Int, number: Int) -> Bool {
