@@ -21,6 +21,47 @@ pub type Sheet {
   alphabet: Alphabet,
   fold: Fold,
 }
+  claim @fold.symbol_count() == @alphabet.size()
+
+// This is what's printed at a place.
+pub spec fn Sheet.symbol_at(self, x: Int, y: Int) -> u8 {
+  @alphabet.symbol_of(@fold.symbol_at(x, y))
+}
+
+// Returns the place that's under a point of the sensor's view.
+pub spec fn Pose.under(self, right: Int, down: Int) -> (Int, Int) {
+  match @facing {
+    :north => (@x + right, @y + down)
+    :east => (@x - down, @y + right)
+    :south => (@x - right, @y - down)
+    :west => (@x + down, @y - right)
+  }
+}
+
+// Says whether a view has some symbols, and is all on the sheet.
+pub spec fn Sheet.has_room(self, pose: Pose, width: Int, height: Int) -> Bool {
+  (far_x, far_y) = pose.under(width - 1, height - 1)
+  width >= 1
+    and height >= 1
+    and 0 <= pose.x < @extent.width
+    and 0 <= far_x < @extent.width
+    and 0 <= pose.y < @extent.height
+    and 0 <= far_y < @extent.height
+}
+
+// Says whether a glimpse fits in a pose.
+pub spec fn Sheet.shows(self, glimpse: Patch, pose: Pose) -> Bool {
+  opaque
+
+  claim if result { @has_room(pose, glimpse.width, glimpse.height) }
+
+  @has_room(pose, glimpse.width, glimpse.height) and every down in 0..glimpse.height {
+    every right in 0..glimpse.width {
+      (x, y) = pose.under(right, down)
+      glimpse.at(right, down) == @symbol_at(x, y)
+    }
+  }
+}
 
 // Builds a sheet from the alphabet's first q symbols, where q is the largest power of a prime that
 // the alphabet reaches. A window of n symbols can have up to q^n - 1 places on it.
@@ -74,10 +115,22 @@ spec fn is_deserved(
 }
 
 // Returns the whole sheet.
-pub fn Sheet.symbols(self) -> Patch { @upright(0, 0, @extent) }
+pub fn Sheet.symbols(self) -> Patch {
+  claim result.extent() == @extent
+  claim every y in 0..result.height {
+    every x in 0..result.width { result.at(x, y) == @symbol_at(x, y) }
+  }
+
+  @upright(0, 0, @extent)
+}
 
 // Returns what a sensor sees, or none if its view is empty or isn't all on the sheet.
 pub fn Sheet.read(self, pose: Pose, view: Extent) -> Patch? {
+  claim (result is not none) == @has_room(pose, view.width, view.height)
+  claim if result is some(seen) { seen.extent() == view and @shows(seen, pose) } by {
+    cases pose.facing
+  }
+
   covered = footprint(view, pose.facing)
   if covered.width < 1 or covered.height < 1 or pose.x < 0 or pose.y < 0 { return none }
 
@@ -89,6 +142,14 @@ pub fn Sheet.read(self, pose: Pose, view: Extent) -> Patch? {
 }
 
 fn Sheet.upright(self, left: Int, top: Int, extent: Extent) -> Patch {
+  claim result.extent() == extent
+  claim every y in 0..extent.height {
+    every x in 0..extent.width { result.at(x, y) == @symbol_at(left + x, top + y) }
+  } by {
+    result.cell_is_inside(x, y)
+    @fold.read(left, top, extent).cell_is_inside(x, y)
+  }
+
   numbers = @fold.read(left, top, extent)
   Patch { ..numbers, symbols: @alphabet.symbols_of(numbers.symbols) }
 }

@@ -15,6 +15,7 @@ import ./recurrence { Recurrence, period_of }
 import ./register { Register }
 
 pub type Fold { register: Register, stride: Int, lines: Lines }
+  claim @stride >= 1
 
 // Some shapes can only be folded one way.
 type Lines = rows | columns
@@ -22,6 +23,23 @@ type Lines = rows | columns
 // Converts a pair between (x, y) and (along a line, across the lines), in either direction.
 fn Lines.convert(self, first: Int, second: Int) -> (Int, Int) {
   if self is :rows { (first, second) } else { (second, first) }
+}
+
+pub spec fn Fold.symbol_count(self) -> Int { @register.rule.field.size }
+
+pub spec fn Fold.symbol_at(self, x: Int, y: Int) -> u8 {
+  opaque
+
+  claim result < @symbol_count()
+
+  @register.rule.symbol_at(@distance_to(x, y))
+}
+
+// Returns how far along the sequence a place is. This counts on past its end, where it repeats.
+spec fn Fold.distance_to(self, x: Int, y: Int) -> Int {
+  claim if x >= 0 and y >= 0 { result >= 0 }
+
+  if @lines is :rows { y * @stride + x } else { x * @stride + y }
 }
 
 // The register's period has to be at least the number of places for a window.
@@ -32,6 +50,10 @@ pub fn Fold.new(
   extent: Extent,
   checkpoints: Checkpoints,
 ) -> Fold {
+  require 1 <= window.width <= extent.width, 1 <= window.height <= extent.height
+
+  claim if succeeds { result.symbol_count() == field_size }
+
   period = period_of(field_size, order)
   check_limit(checkpoints, [period])
 
@@ -91,17 +113,48 @@ fn equations_for(rule: Recurrence, stride: Int, patch: Patch) -> Equations? {
 }
 
 // Returns the patch whose top left symbol is at (x, y).
-pub fn Fold.read(self, x: Int, y: Int, extent: Extent) -> Patch {
-  (along, first_line) = @lines.convert(x, y)
-  (length, line_count) = @lines.convert(extent.width, extent.height)
-  var symbols = List<u8>()
-  for line in first_line..first_line + line_count {
-    position = Int((i128(line) * @stride + along) % @register.rule.period)
-    symbols.append(@register.symbols(position, length))
+pub fn Fold.read(self, left: Int, top: Int, extent: Extent) -> Patch {
+  require left >= 0, top >= 0
+
+  claim result.extent() == extent
+  claim every y in 0..extent.height {
+    every x in 0..extent.width { result.at(x, y) == @symbol_at(left + x, top + y) }
   }
 
-  patch = Patch { width: length, height: line_count, symbols }
+  (along, first_line) = @lines.convert(left, top)
+  (length, line_count) = @lines.convert(extent.width, extent.height)
+  patch = @read_lines(along, first_line, length, line_count)
   if @lines is :rows { patch } else { transposed(patch) }
+}
+
+fn Fold.read_lines(self, along: Int, first_line: Int, length: Size, line_count: Size) -> Patch {
+  require along >= 0, first_line >= 0
+
+  spec rule = @register.rule
+
+  claim result.width == length and result.height == line_count
+  claim every y in 0..line_count {
+    every x in 0..length {
+      result.at(x, y) == rule.symbol_at((first_line + y) * @stride + along + x)
+    }
+  }
+
+  var symbols = List<u8>()
+  for line in 0..line_count {
+    invariant symbols.size == line * length
+    invariant every y in 0..line {
+      every x in 0..length {
+        symbols.get(y * length + x) == rule.symbol_at((first_line + y) * @stride + along + x)
+      }
+    }
+
+    distance = i128(first_line + line) * @stride + along
+    row = @register.symbols(Int(distance % @register.rule.period), length)
+    proof rule.shows_on_every_lap(row, distance)
+    symbols.append(row)
+  }
+
+  Patch { width: length, height: line_count, symbols }
 }
 
 // Calls `visit` with each place within an extent where the patch's top left symbol could be, until

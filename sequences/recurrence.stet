@@ -3,7 +3,9 @@
 part proofs/weights, proofs/period
 
 import random
-import ./arithmetic { remainder_ignores_multiples, value_fixes_digits, value_is_bounded, value_of }
+import ./arithmetic {
+  remainder_ignores_multiples, remainder_of_sum, value_fixes_digits, value_is_bounded, value_of,
+}
 import ./field { Field, are_below, covers_divisors, prime_factors }
 
 // A weight for each symbol of a window. The weighted sum is some other symbol of the sequence, at a

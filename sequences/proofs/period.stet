@@ -88,6 +88,18 @@ pub proof fn Recurrence.is_periodic(self, position: Int) {
   @symbol_in_window(position % @period, 0)
 }
 
+pub proof fn Recurrence.shows_on_every_lap(self, symbols: [u8], from: Int) {
+  require @has_full_period(), from >= 0, @shows(symbols, from % @period)
+
+  claim @shows(symbols, from)
+
+  prove every at in 0..symbols.size { symbols[at] == @symbol_at(from + at) } by {
+    remainder_of_sum(from, at, @period)
+    @is_periodic(from + at)
+    @is_periodic(from % @period + at)
+  }
+}
+
 pub proof fn Recurrence.windows_differ(self, a: Int, b: Int) {
   require @has_full_period(), 0 <= a < @period, 0 <= b < @period
 
