@@ -5,7 +5,10 @@
 // symbol of such a window is a weighted sum of the register's window at that position, and the rule
 // and the stride are chosen so that those sums can be solved for it.
 
+part proofs/folding
+
 import random
+import ../capacity { window_places }
 import ../checkpoints { Checkpoints, check_limit, spacing_for }
 import ../patch { Extent, Patch, transposed }
 import ../refusal { Refusal }
@@ -53,6 +56,9 @@ pub fn Fold.new(
   require 1 <= window.width <= extent.width, 1 <= window.height <= extent.height
 
   claim if succeeds { result.symbol_count() == field_size }
+  claim if succeeds and window_places(window, extent) < field_size.power(order) {
+    result.suits(window, extent)
+  }
 
   period = period_of(field_size, order)
   check_limit(checkpoints, [period])
@@ -71,6 +77,7 @@ pub fn Fold.new(
       along + rng.below((period - along) / (across - 1) - along + 1)
     }
 
+    prove if window_places(window, extent) <= period { (across - 1) * stride + along <= period }
     rule = Recurrence.draw(field, order, edit rng)
     (length, line_count) = lines.convert(window.width, window.height)
     if is_solvable(rule, stride, length, line_count) {
@@ -86,26 +93,52 @@ pub fn Fold.new(
 
 // Says whether a window of this shape always fixes the register's window.
 fn is_solvable(rule: Recurrence, stride: Int, length: Int, line_count: Int) -> Bool {
+  require stride >= 1
+
+  claim if result { only_zeros_give_zeros(rule, stride, length, line_count) }
+
   // Whatever lies more than an order away, in either direction, follows from what's before it.
   (width, height) = (min(length, rule.order()), min(line_count, rule.order()))
   zeros = Patch { width, height, symbols: List.filled(width * height, u8(0)) }
-  equations_for(rule, stride, zeros)?.solution_count() == 1
+  equations = equations_for(rule, stride, zeros) else return false
+  proof one_solution_is_zeros(rule, stride, zeros, equations, length, line_count)
+  equations.free_count() == 0
 }
 
 // Returns what a patch, whose rows are lines, says about the register's window at its first symbol.
 // It returns none if it finds that the patch contradicts itself.
 fn equations_for(rule: Recurrence, stride: Int, patch: Patch) -> Equations? {
+  require stride >= 1
+
+  claim every window: List<u8> {
+    if gives_patch(rule, stride, window, patch) { result is some(found) and found.allows(window) }
+  }
+
   var equations = Equations(rule.field, rule.order()), line_start = rule.weights_at(0)
   next_line = rule.weights_at(stride)
   for y in 0..patch.height {
+    invariant line_start == rule.reaching(y * stride) and loses_none(equations, rule, stride, patch)
+
     var weights = copy line_start
-    for symbol in patch.row(y).first_items(rule.order() + 1) {
+    for x, symbol in patch.row(y).first_items(rule.order() + 1) {
+      invariant weights == rule.reaching(y * stride + x)
+        and loses_none(equations, rule, stride, patch)
+
+      prove symbol == patch.at(x, y)
+      prove every window: List<u8> {
+        if gives_patch(rule, stride, window, patch) { rule.weigh(weights, window) == symbol }
+      } by {
+        unfold gives_patch(rule, stride, window, patch)
+      }
+
       if not equations.add(weights, symbol) { return none }
+      proof rule.one_further(y * stride + x)
       rule.move_one_on(edit weights)
     }
 
     // A few spare lines catch most wrong guesses before they cost a walk to a checkpoint.
     if y >= rule.order() and equations.solution_count() == 1 { break }
+    proof rule.distances_add(y * stride, stride)
     line_start = rule.combine(line_start, next_line)
   }
 

@@ -194,3 +194,39 @@ pub proof fn Field.equal_terms_cancel(self, a: [u8], b: [u8], values: [u8], from
     @equal_terms_cancel(a, b, values, from, count - 1)
   }
 }
+
+pub proof fn Field.difference_is_zero(self, a: u8, b: u8) {
+  require a < @size, b < @size
+
+  claim (@sum(a, @product(@minus_one(), b)) == 0) == (a == b)
+
+  negative = @product(b, @minus_one())
+  @product_laws(b, @minus_one(), 0)
+  @sum_laws(b, 0, 0)
+  @sum_cancels(a, negative)
+  @sum_cancels(b, negative)
+}
+
+proof fn Field.weights_swap_with_values(self, a: [u8], b: [u8], count: Int) {
+  require 0 <= count <= a.size, count <= b.size
+  decreases count
+
+  claim @weighted_sum(a, b, count) == @weighted_sum(b, a, count)
+
+  if count > 0 {
+    @weights_swap_with_values(a, b, count - 1)
+    @product_laws(a[count - 1], b[count - 1], 0)
+  }
+}
+
+pub proof fn Field.values_are_linear(self, weights: [u8], a: [u8], factor: u8, b: [u8]) {
+  require a.size == weights.size, b.size == weights.size
+
+  claim @weighted_sum(weights, @plus_multiple(a, factor, b), a.size)
+    == @sum(@weighted_sum(weights, a, a.size), @product(factor, @weighted_sum(weights, b, a.size)))
+
+  @weights_are_linear(a, factor, b, weights, a.size)
+  @weights_swap_with_values(weights, a, a.size)
+  @weights_swap_with_values(weights, b, a.size)
+  @weights_swap_with_values(weights, @plus_multiple(a, factor, b), a.size)
+}
