@@ -8,6 +8,8 @@ pub type Alphabet { symbols: List<u8> } where 2 <= symbols.size <= 256
 
 pub spec fn Alphabet.symbol_of(self, number: u8) -> u8 { @symbols.get(number) else 0 }
 
+pub spec fn Alphabet.has(self, symbol: u8) -> Bool { @symbols.has(symbol) }
+
 pub proof fn Alphabet.symbols_differ(self, a: u8, b: u8) {
   claim if a < @size() and b < @size() and a != b { @symbol_of(a) != @symbol_of(b) }
 }
@@ -42,7 +44,7 @@ pub fn Alphabet.numbers_of(self, symbols: [u8]) -> List<u8>? {
       numbers[at] < @size() and @symbol_of(numbers[at]) == symbols[at]
     }
   } else {
-    any symbol in symbols { not @symbols.has(symbol) }
+    any symbol in symbols { not @has(symbol) }
   }
 
   var numbers = List<u8>()

@@ -1,12 +1,15 @@
 // A pattern with two dimensions. x runs east from 0 at the left, and y south from 0 at the top.
 
+part proofs/sheet
+
 import ./alphabet { Alphabet, is_repeated }
 import ./capacity { max_windows, sheet_order, sheet_symbol_count, window_places }
 import ./checkpoints { Checkpoints, checkpoints_needed }
 import ./location { Location, location_of, places_in }
 import ./patch { Extent, Patch, turned }
 import ./refusal { Refusal }
-import ./sequences/fold { Fold }
+import ./sequences/equations { Equations }
+import ./sequences/fold { Fold, is_within }
 import ./sequences/recurrence { period_of }
 
 // Where the top of a glimpse points on the sheet. A sensor that faces north sees it upright.
@@ -21,7 +24,7 @@ pub type Sheet {
   alphabet: Alphabet,
   fold: Fold,
 }
-  claim @fold.symbol_count() == @alphabet.size()
+  claim @fold.symbol_count() == @alphabet.size() and @fold.suits(@window, @extent)
 
 // This is what's printed at a place.
 pub spec fn Sheet.symbol_at(self, x: Int, y: Int) -> u8 {
@@ -154,6 +157,11 @@ fn Sheet.upright(self, left: Int, top: Int, extent: Extent) -> Patch {
   Patch { ..numbers, symbols: @alphabet.symbols_of(numbers.symbols) }
 }
 
+pub spec fn Sheet.covers_a_window(self, glimpse: Patch, facing: Facing) -> Bool {
+  covered = footprint(glimpse.extent(), facing)
+  covered.width >= @window.width and covered.height >= @window.height
+}
+
 // Finds where a glimpse came from. It can have any size, and all of its symbols have to match. All
 // four facings are tried, unless you give one.
 pub fn Sheet.locate(self, glimpse: Patch, facing: Facing? = none) -> Location<Pose> {
@@ -161,11 +169,45 @@ pub fn Sheet.locate(self, glimpse: Patch, facing: Facing? = none) -> Location<Po
     @read(pose, glimpse.extent()) == glimpse and (facing is none or facing == pose.facing)
   }
 
-  claim if result is :ambiguous(poses) { poses.size >= 2 }
+  claim if result is :ambiguous(poses) { poses.size >= 2 and poses.all_distinct(pose => pose) }
+  claim every pose in places_in(result) { @shows(glimpse, pose) }
+
+  // No place is left out, unless the glimpse is ambiguous anyway, and doesn't cover a window.
+  claim every pose: Pose {
+    if @shows(glimpse, pose) and (facing is none or facing == pose.facing) {
+      places_in(result).has(pose)
+        or (result is :ambiguous(_) and not @covers_a_window(glimpse, pose.facing))
+    }
+  }
+
+  // A whole window with a known facing is never ambiguous.
+  claim if facing is some(known) and @covers_a_window(glimpse, known) {
+    result is not :ambiguous(_)
+  }
 
   var fits = List<Pose>()
-  for tried in Facing.all {
+  for done, tried in Facing.all {
+    invariant every pose in fits { @read(pose, glimpse.extent()) == glimpse }
+    invariant fits.all_distinct(pose => pose) and every pose in fits {
+      Int(pose.facing) < done
+        and @shows(glimpse, pose)
+        and (facing is none or facing == pose.facing)
+    }
+
+    invariant every pose: Pose {
+      if Int(pose.facing) < done
+          and @shows(glimpse, pose)
+          and (facing is none or facing == pose.facing) {
+        fits.has(pose) or (fits.size >= 2 and not @covers_a_window(glimpse, pose.facing))
+      }
+    }
+
+    prove Int(tried) == done
     if facing is none or facing == tried { fits.append(@fits(glimpse, tried)) }
+  }
+
+  proof if fits.size >= 2 and facing is some(known) and @covers_a_window(glimpse, known) {
+    @window_fits_once(glimpse, fits[0], fits[1])
   }
 
   location_of(fits)
@@ -173,26 +215,97 @@ pub fn Sheet.locate(self, glimpse: Patch, facing: Facing? = none) -> Location<Po
 
 // Returns the places where a glimpse fits with one facing. It stops looking once it has two.
 fn Sheet.fits(self, glimpse: Patch, facing: Facing) -> List<Pose> {
-  claim every pose in result {
-    pose.facing == facing and @read(pose, glimpse.extent()) == glimpse
+  claim @are_fits(result, glimpse, facing)
+  claim every pose in result { @read(pose, glimpse.extent()) == glimpse }
+  claim every pose: Pose {
+    if @is_fit(pose, glimpse, facing) { result.has(pose) or result.size >= 2 }
   }
 
-  numbers = @alphabet.numbers_of(glimpse.symbols) else return []
-  upright = turned(Patch { ..glimpse, symbols: numbers }, -Int(facing))
+  claim if @covers_a_window(glimpse, facing) { result.size <= 1 } by {
+    if result.size >= 2 { @window_fits_once(glimpse, result[0], result[1]) }
+  }
+
+  upright = @upright_numbers(glimpse, facing) else return []
+  last = (@extent.width - upright.width, @extent.height - upright.height)
+  if last.0 < 0 or last.1 < 0 { return [] }
+
+  // Each solution proposes places, and the whole glimpse is then checked against them.
+  equations = @fold.equations_of(upright) else return []
   (right, down) = first_symbol_in(upright.extent(), facing)
+  prove every pose: Pose {
+    corner = corner_of(pose, glimpse)
+    if @is_fit(pose, glimpse, facing) {
+      corner == (pose.x - right, pose.y - down)
+        and is_within(corner, last)
+        and equations.allows(@fold.window_at(corner))
+    }
+  }
 
   var fits = List<Pose>()
-  @fold.each_candidate(upright, @extent, (left, top) => {
-    invariant every fit in fits {
-      fit.facing == facing and @read(fit, glimpse.extent()) == glimpse
+  for index in 0..equations.solution_count() {
+    invariant @are_fits(fits, glimpse, facing)
+    invariant every pose in fits { @read(pose, glimpse.extent()) == glimpse }
+    invariant every pose: Pose {
+      if @is_fit(pose, glimpse, facing) {
+        fits.has(pose) == (@index_under(pose, glimpse, equations) < index)
+      }
     }
 
-    pose = Pose { x: left + right, y: top + down, facing }
-    if @read(pose, glimpse.extent()) == glimpse { fits.push(pose) }
-    fits.size < 2
-  })
+    corners = @fold.places_of(equations.solution(index), last)
+    prove every pose: Pose {
+      if @is_fit(pose, glimpse, facing) {
+        corners.has(corner_of(pose, glimpse)) == (@index_under(pose, glimpse, equations) == index)
+      }
+    }
+
+    for done, (left, top) in corners {
+      invariant @are_fits(fits, glimpse, facing)
+      invariant every pose in fits { @read(pose, glimpse.extent()) == glimpse }
+      invariant every pose: Pose {
+        is_done = @index_under(pose, glimpse, equations) < index
+          or corners[..done].has(corner_of(pose, glimpse))
+        if @is_fit(pose, glimpse, facing) { fits.has(pose) == is_done }
+      }
+
+      candidate = Pose { x: left + right, y: top + down, facing }
+      if @is_seen(glimpse, candidate) { fits.push(candidate) }
+      if fits.size >= 2 { return fits }
+    }
+  }
 
   fits
+}
+
+// Returns a glimpse as the fold would have it, or none if it has a symbol that the sheet doesn't.
+fn Sheet.upright_numbers(self, glimpse: Patch, facing: Facing) -> Patch? {
+  claim if result is some(patch) { patch.extent() == footprint(glimpse.extent(), facing) }
+  claim every pose: Pose {
+    if @is_fit(pose, glimpse, facing) {
+      result is some(patch) and @fold.shows(patch, corner_of(pose, glimpse))
+    }
+  } by {
+    @shows_only_its_alphabet(glimpse, pose)
+  }
+
+  numbers = Patch { ..glimpse, symbols: try @alphabet.numbers_of(glimpse.symbols) }
+  spec unturned = numbers
+  upright = turned(numbers, -Int(facing))
+  prove every pose: Pose {
+    if @is_fit(pose, glimpse, facing) { @fold.shows(upright, corner_of(pose, glimpse)) }
+  } by {
+    @fold_shows_upright(glimpse, pose, unturned, upright)
+  }
+
+  upright
+}
+
+fn Sheet.is_seen(self, glimpse: Patch, pose: Pose) -> Bool {
+  claim result == @shows(glimpse, pose)
+  claim if result { @read(pose, glimpse.extent()) == glimpse }
+
+  seen = @read(pose, glimpse.extent()) else return false
+  proof if @shows(glimpse, pose) { @shows_one_glimpse(seen, glimpse, pose) }
+  seen == glimpse
 }
 
 // Returns how much of the sheet a view covers.

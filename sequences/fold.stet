@@ -12,6 +12,7 @@ import ../capacity { window_places }
 import ../checkpoints { Checkpoints, check_limit, spacing_for }
 import ../patch { Extent, Patch, transposed }
 import ../refusal { Refusal }
+import ./arithmetic { next_with_remainder }
 import ./equations { Equations }
 import ./field { Field, FieldSize }
 import ./recurrence { Recurrence, period_of }
@@ -36,6 +37,14 @@ pub spec fn Fold.symbol_at(self, x: Int, y: Int) -> u8 {
   claim result < @symbol_count()
 
   @register.rule.symbol_at(@distance_to(x, y))
+}
+
+// Says whether a patch fits with its top left symbol at a place.
+pub spec fn Fold.shows(self, patch: Patch, place: (Int, Int)) -> Bool {
+  opaque
+  place.0 >= 0 and place.1 >= 0 and every y in 0..patch.height {
+    every x in 0..patch.width { patch.at(x, y) == @symbol_at(place.0 + x, place.1 + y) }
+  }
 }
 
 // Returns how far along the sequence a place is. This counts on past its end, where it repeats.
@@ -190,35 +199,92 @@ fn Fold.read_lines(self, along: Int, first_line: Int, length: Size, line_count: 
   Patch { width: length, height: line_count, symbols }
 }
 
-// Calls `visit` with each place within an extent where the patch's top left symbol could be, until
-// it returns false. The patch may not have been compared in full, so the caller has to check it.
-pub fn Fold.each_candidate(self, patch: Patch, extent: Extent, visit: fn(Int, Int) -> Bool) {
-  (last_along, last_line) = @lines.convert(extent.width - patch.width, extent.height - patch.height)
-  if last_along < 0 or last_line < 0 { return }
-
-  lined = if @lines is :rows { patch } else { transposed(patch) }
-  equations = equations_for(@register.rule, @stride, lined) else return
-  for index in 0..equations.solution_count() {
-    position = @register.position_of(equations.solution(index)) else continue
-    for (along, line) in @places_of(position, last_along, last_line) {
-      (x, y) = @lines.convert(along, line)
-      if not visit(x, y) { return }
+// Returns equations for the register's window at a patch's top left symbol, or none if the patch
+// can't be anywhere. They may not use all of the patch, so the caller has to check each solution.
+pub fn Fold.equations_of(self, patch: Patch) -> Equations? {
+  claim every place: (Int, Int) {
+    if @shows(patch, place) {
+      result is some(equations) and equations.allows(@window_at(place))
     }
   }
+
+  lined = if @lines is :rows { patch } else { transposed(patch) }
+  prove every place: (Int, Int) {
+    if @shows(patch, place) {
+      gives_patch(@register.rule, @stride, @window_at(place), lined)
+    }
+  } by {
+    @window_gives_what_it_shows(patch, lined, place)
+  }
+
+  equations_for(@register.rule, @stride, lined)
 }
 
-// Returns the places, up to these limits, that show a position of the sequence. A patch that's
-// smaller than a window can have several, since it can start where the lines overlap.
-fn Fold.places_of(self, position: Int, last_along: Int, last_line: Int) -> List<(Int, Int)> {
+pub spec fn is_within(place: (Int, Int), last: (Int, Int)) -> Bool {
+  0 <= place.0 <= last.0 and 0 <= place.1 <= last.1
+}
+
+// Returns each (x, y), up to the last of each, where the register has this window.
+pub fn Fold.places_of(self, window: [u8], last: (Int, Int)) -> List<(Int, Int)> {
+  claim result.all_distinct(place => place)
+  claim every place: (Int, Int) {
+    result.has(place) == (is_within(place, last) and @window_at(place) == window)
+  } by {
+    if is_within(place, last) { @window_is_at_one_position(place) }
+  }
+
+  position = @register.position_of(window) else return []
+  @places_at(position, last)
+}
+
+// Returns the places that show a position of the sequence. A patch that's smaller than a window can
+// have several, since it can start where the lines overlap.
+fn Fold.places_at(self, position: Int, last: (Int, Int)) -> List<(Int, Int)> {
+  require 0 <= position < @register.rule.period
+
+  spec period = @register.rule.period
+
+  claim result.all_distinct(place => place)
+  claim every place: (Int, Int) { result.has(place) == @is_at(place, position, last) }
+
+  (last_along, last_line) = @lines.convert(last.0, last.1)
+  prove every place: (Int, Int) {
+    if is_within(place, last) {
+      @distance_to(place.0, place.1) <= last_line * @stride + last_along
+    }
+  } by {
+    scaling_keeps_order(@line_of(place), last_line, @stride)
+  }
+
   // This counts on past the end of the sequence, which repeats.
   var places = List<(Int, Int)>(), distance = i128(position)
   while distance <= i128(last_line) * @stride + last_along {
+    invariant distance >= 0
+      and distance % period == position
+      and places.all_distinct(place => place)
+    invariant every place: (Int, Int) {
+      places.has(place)
+        == (@is_at(place, position, last) and @distance_to(place.0, place.1) < distance)
+    }
+
     var line = Int(min(distance / @stride, last_line))
+    proof @lines_limit_distance(line, distance, last)
     while line >= 0 and distance - i128(line) * @stride <= last_along {
-      places.push((Int(distance - i128(line) * @stride), line))
+      invariant line <= last_line
+        and line * @stride <= distance
+        and places.all_distinct(place => place)
+      invariant every place: (Int, Int) {
+        here = @distance_to(place.0, place.1)
+        is_done = here < distance or (here == distance and @line_of(place) > line)
+        places.has(place) == (@is_at(place, position, last) and is_done)
+      }
+
+      places.push(@lines.convert(Int(distance - i128(line) * @stride), line))
       line -= 1
     }
 
+    proof @lines_limit_distance(line, distance, last)
+    proof next_with_remainder(distance, period)
     distance += @register.rule.period
   }
 

@@ -173,3 +173,78 @@ pub proof fn Fold.window_fixes_place(
   scaling_keeps_order(a_line, b_line, @stride)
   rule.windows_differ(a_start, b_start)
 }
+
+// Returns the register's window at a place.
+pub spec fn Fold.window_at(self, place: (Int, Int)) -> [u8] {
+  opaque
+  @register.rule.window_at(@distance_to(place.0, place.1))
+}
+
+proof fn Fold.window_gives_what_it_shows(self, patch: Patch, lined: Patch, place: (Int, Int)) {
+  require @shows(patch, place),
+    (lined.width, lined.height) == @lines.convert(patch.width, patch.height)
+  require every y in 0..lined.height {
+    every x in 0..lined.width {
+      lined.at(x, y) == if @lines is :rows { patch.at(x, y) } else { patch.at(y, x) }
+    }
+  }
+
+  claim gives_patch(@register.rule, @stride, @window_at(place), lined)
+
+  rule = @register.rule
+  unfold @window_at(place)
+  unfold @shows(patch, place)
+  prove every line in 0..lined.height {
+    every along in 0..lined.width {
+      lined.at(along, line) == rule.weigh(rule.reaching(line * @stride + along), @window_at(place))
+    }
+  } by {
+    (x, y) = @lines.convert(along, line)
+    prove patch.at(x, y) == @symbol_at(place.0 + x, place.1 + y)
+    unfold @symbol_at(place.0 + x, place.1 + y)
+    rule.weights_reach(line * @stride + along, @distance_to(place.0, place.1))
+  }
+}
+
+proof fn Fold.window_is_at_one_position(self, place: (Int, Int)) {
+  require place.0 >= 0, place.1 >= 0
+
+  spec rule = @register.rule
+  spec here = @distance_to(place.0, place.1) % rule.period
+
+  claim @window_at(place) != repeated_byte(0, rule.order())
+  claim every position in 0..rule.period {
+    (@window_at(place) == rule.window_at(position)) == (here == position)
+  } by {
+    rule.windows_differ(here, position)
+  }
+
+  unfold @window_at(place)
+  rule.is_periodic(@distance_to(place.0, place.1))
+  rule.is_never_all_zeros(here)
+}
+
+spec fn Fold.line_of(self, place: (Int, Int)) -> Int {
+  if @lines is :rows { place.1 } else { place.0 }
+}
+
+spec fn Fold.is_at(self, place: (Int, Int), position: Int, last: (Int, Int)) -> Bool {
+  is_within(place, last) and @distance_to(place.0, place.1) % @register.rule.period == position
+}
+
+// A distance isn't on a line that starts after it, or on one that ends before it.
+proof fn Fold.lines_limit_distance(self, line: Int, distance: Int, last: (Int, Int)) {
+  spec last_along = if @lines is :rows { last.0 } else { last.1 }
+
+  claim every place: (Int, Int) {
+    if is_within(place, last) and @distance_to(place.0, place.1) == distance {
+      if @line_of(place) > line {
+        (line + 1) * @stride <= distance
+      } else {
+        distance <= line * @stride + last_along
+      }
+    }
+  } by {
+    scaling_keeps_order(@line_of(place), line, @stride)
+  }
+}
