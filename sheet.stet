@@ -77,6 +77,7 @@ pub fn Sheet.new(
   spec most = sheet_symbol_count(alphabet.size).power(window.width * window.height) - 1
 
   claim if succeeds { window_places(window, extent) <= most }
+  claim if succeeds { result.window == window and result.extent == extent }
   claim if fails Refusal.too_large(reported) {
     reported == most and window_places(window, extent) > most
   }

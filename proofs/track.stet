@@ -117,3 +117,9 @@ pub proof fn Track.window_fits_once(self, glimpse: [u8], a: Fix, b: Fix) {
   @lowest_fixes_position(b, glimpse.size)
   @arc.window_fixes_position(@lowest_of(a, glimpse.size), @lowest_of(b, glimpse.size))
 }
+
+pub proof fn Track.goes_round(self, position: Int) {
+  claim @symbol_at(position.floor_mod(@length)) == @symbol_at(position)
+
+  @arc.goes_round(position, 0)
+}

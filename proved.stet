@@ -1,0 +1,97 @@
+// The package's main rules, in terms of nothing but what a caller prints and what `locate` answers.
+
+import ./patch { Patch }
+import ./sheet { Pose, Sheet }
+import ./track { Fix, Track }
+
+// Says whether the printed symbols have a window at a position. Only a ring's can cross the seam.
+spec fn is_track_window(track: Track, printed: [u8], window: [u8], position: Int) -> Bool {
+  window.size == track.window
+    and 0 <= position < printed.size
+    and (track.shape is :ring or position + window.size <= printed.size)
+    and every at in 0..window.size { window[at] == printed[(position + at) % printed.size] }
+}
+
+pub proof fn no_track_repeats_a_window(track: Track, printed: [u8], window: [u8], a: Int, b: Int) {
+  require printed == track.symbols()
+  require is_track_window(track, printed, window, a)
+  require is_track_window(track, printed, window, b)
+
+  claim a == b
+
+  track_shows_window(track, printed, window, a)
+  track_shows_window(track, printed, window, b)
+  track.window_fits_once(
+    window,
+    Fix { position: a, direction: :forward },
+    Fix { position: b, direction: :forward },
+  )
+}
+
+pub proof fn track_window_decodes(track: Track, printed: [u8], window: [u8], position: Int) {
+  require printed == track.symbols()
+  require is_track_window(track, printed, window, position), window.size <= Size.max_items()
+
+  claim if track.locate(window, :forward) returns answer {
+    answer == :found(Fix { position, direction: :forward })
+  }
+
+  track_shows_window(track, printed, window, position)
+}
+
+proof fn track_shows_window(track: Track, printed: [u8], window: [u8], position: Int) {
+  require printed == track.symbols()
+  require is_track_window(track, printed, window, position)
+
+  claim track.shows(window, Fix { position, direction: :forward })
+
+  prove every at in 0..window.size { window[at] == track.symbol_at(position + at) } by {
+    track.goes_round(position + at)
+  }
+}
+
+// Says whether the printed symbols have a window with its top left symbol at (x, y).
+spec fn is_sheet_window(sheet: Sheet, printed: Patch, window: Patch, x: Int, y: Int) -> Bool {
+  window.extent() == sheet.window
+    and 0 <= x <= printed.width - window.width
+    and 0 <= y <= printed.height - window.height
+    and every down in 0..window.height {
+      every right in 0..window.width { window.at(right, down) == printed.at(x + right, y + down) }
+    }
+}
+
+pub proof fn no_sheet_repeats_a_window(
+  sheet: Sheet,
+  printed: Patch,
+  window: Patch,
+  a: (Int, Int),
+  b: (Int, Int),
+) {
+  require printed == sheet.symbols()
+  require is_sheet_window(sheet, printed, window, a.0, a.1)
+  require is_sheet_window(sheet, printed, window, b.0, b.1)
+
+  claim a == b
+
+  sheet_shows_window(sheet, printed, window, a.0, a.1)
+  sheet_shows_window(sheet, printed, window, b.0, b.1)
+  sheet.window_fits_once(window, Pose { x: a.0, y: a.1 }, Pose { x: b.0, y: b.1 })
+}
+
+pub proof fn sheet_window_decodes(sheet: Sheet, printed: Patch, window: Patch, x: Int, y: Int) {
+  require printed == sheet.symbols()
+  require is_sheet_window(sheet, printed, window, x, y)
+
+  claim if sheet.locate(window, :north) returns answer { answer == :found(Pose { x, y }) }
+
+  sheet_shows_window(sheet, printed, window, x, y)
+}
+
+proof fn sheet_shows_window(sheet: Sheet, printed: Patch, window: Patch, x: Int, y: Int) {
+  require printed == sheet.symbols()
+  require is_sheet_window(sheet, printed, window, x, y)
+
+  claim sheet.shows(window, Pose { x, y })
+
+  unfold sheet.shows(window, Pose { x, y })
+}
