@@ -84,6 +84,12 @@ pub fn Sheet.new(
 
   claim if fails refusal { is_deserved(refusal, alphabet, window, extent, checkpoints) }
 
+  claim if succeeds {
+    size = sheet_symbol_count(alphabet.size)
+    period = period_of(size, sheet_order(size, window, extent))
+    checkpoints_needed(checkpoints, [period]) <= checkpoints.limit
+  }
+
   symbol_count = sheet_symbol_count(Alphabet(alphabet).size())
   order = sheet_order(symbol_count, window, extent)
   fold = Fold(symbol_count, order, window, extent, checkpoints)

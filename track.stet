@@ -75,6 +75,11 @@ pub fn Track.strip(
     is_deserved(refusal, :strip, alphabet, window, length, checkpoints)
   }
 
+  claim if succeeds {
+    order = track_order(:strip, alphabet.size, window, length)
+    checkpoints_needed(checkpoints, wheel_periods(alphabet.size, order)) <= checkpoints.limit
+  }
+
   build(:strip, Alphabet(alphabet), window, length, checkpoints)
 }
 
@@ -92,6 +97,11 @@ pub fn Track.ring(
   claim if succeeds { result.shape == :ring and result.window == window }
   claim if fails refusal {
     is_deserved(refusal, :ring, alphabet, window, length, checkpoints)
+  }
+
+  claim if succeeds {
+    order = track_order(:ring, alphabet.size, window, length)
+    checkpoints_needed(checkpoints, wheel_periods(alphabet.size, order)) <= checkpoints.limit
   }
 
   build(:ring, Alphabet(alphabet), window, length, checkpoints)
