@@ -10,10 +10,6 @@ pub spec fn Alphabet.symbol_of(self, number: u8) -> u8 { @symbols.get(number) el
 
 pub spec fn Alphabet.has(self, symbol: u8) -> Bool { @symbols.has(symbol) }
 
-pub proof fn Alphabet.symbols_differ(self, a: u8, b: u8) {
-  claim if a < @size() and b < @size() and a != b { @symbol_of(a) != @symbol_of(b) }
-}
-
 pub spec fn is_repeated(symbol: u8, symbols: [u8]) -> Bool {
   any at in 0..symbols.size { symbols[at] == symbol and symbols[..at].has(symbol) }
 }

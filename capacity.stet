@@ -72,8 +72,6 @@ pub fn track_order(shape: Shape, symbol_count: FieldSize, window: Int, length: I
     if order == window { fail Refusal.too_large(longest) }
     prove every higher in order + 1..=window {
       symbol_count.power(higher) >= symbol_count * windows
-    } by {
-      power_grows_with_exponent(symbol_count, order, higher)
     }
 
     if windows > max_windows / symbol_count { fail Refusal.too_many_windows }
@@ -88,12 +86,7 @@ pub fn sheet_symbol_count(symbol_count: FieldSize) -> FieldSize {
   claim every larger in result + 1..=symbol_count { not has_one_prime_factor(larger) }
 
   var count = symbol_count
-  while not is_prime_power(count) {
-    invariant count <= symbol_count
-    invariant every larger in count + 1..=symbol_count { not has_one_prime_factor(larger) }
-
-    count -= 1
-  }
+  while not is_prime_power(count) { count -= 1 }
 
   count
 }
@@ -138,7 +131,6 @@ pub fn sheet_order(symbol_count: FieldSize, window: Extent, extent: Extent) -> I
   var order = 1, windows: Int = symbol_count
   while windows <= area(extent) and order < area(window) {
     invariant order >= 1 and windows == symbol_count.power(order)
-    invariant symbol_count.power(order - 1) <= extent.width * extent.height
 
     proof power_grows_with_exponent(symbol_count, order, window.width * window.height)
     if windows > max_windows / symbol_count { fail Refusal.too_many_windows }

@@ -25,8 +25,6 @@ pub proof fn Patch.cell_is_inside(self, x: Int, y: Int) {
   require 0 <= x < @width, 0 <= y < @height
 
   claim 0 <= y * @width + x < @symbols.size and @at(x, y) == @symbols[y * @width + x]
-
-  scaling_keeps_order(y, @height, @width)
 }
 
 // Returns none if there are no symbols, or the rows differ in length.
@@ -81,9 +79,6 @@ fn upside_down(patch: Patch) -> Patch {
   claim result.width == patch.width and result.height == patch.height
   claim every y in 0..result.height {
     every x in 0..result.width { result.at(x, y) == patch.at_turned(x, y, 2) }
-  } by {
-    result.cell_is_inside(x, y)
-    patch.cell_is_inside(patch.width - 1 - x, patch.height - 1 - y)
   }
 
   Patch { ..patch, symbols: patch.symbols.reversed() }

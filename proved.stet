@@ -19,8 +19,6 @@ pub proof fn no_track_repeats_a_window(track: Track, printed: [u8], window: [u8]
 
   claim a == b
 
-  track_shows_window(track, printed, window, a)
-  track_shows_window(track, printed, window, b)
   track.window_fits_once(
     window,
     Fix { position: a, direction: :forward },
@@ -44,10 +42,6 @@ proof fn track_shows_window(track: Track, printed: [u8], window: [u8], position:
   require is_track_window(track, printed, window, position)
 
   claim track.shows(window, Fix { position, direction: :forward })
-
-  prove every at in 0..window.size { window[at] == track.symbol_at(position + at) } by {
-    track.goes_round(position + at)
-  }
 }
 
 // Says whether the printed symbols have a window with its top left symbol at (x, y).
@@ -73,8 +67,6 @@ pub proof fn no_sheet_repeats_a_window(
 
   claim a == b
 
-  sheet_shows_window(sheet, printed, window, a.0, a.1)
-  sheet_shows_window(sheet, printed, window, b.0, b.1)
   sheet.window_fits_once(window, Pose { x: a.0, y: a.1 }, Pose { x: b.0, y: b.1 })
 }
 
@@ -92,6 +84,4 @@ proof fn sheet_shows_window(sheet: Sheet, printed: Patch, window: Patch, x: Int,
   require is_sheet_window(sheet, printed, window, x, y)
 
   claim sheet.shows(window, Pose { x, y })
-
-  unfold sheet.shows(window, Pose { x, y })
 }

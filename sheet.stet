@@ -137,9 +137,7 @@ pub fn Sheet.symbols(self) -> Patch {
 // Returns what a sensor sees, or none if its view is empty or isn't all on the sheet.
 pub fn Sheet.read(self, pose: Pose, view: Extent) -> Patch? {
   claim (result is not none) == @has_room(pose, view.width, view.height)
-  claim if result is some(seen) { seen.extent() == view and @shows(seen, pose) } by {
-    cases pose.facing
-  }
+  claim if result is some(seen) { seen.extent() == view and @shows(seen, pose) }
 
   covered = footprint(view, pose.facing)
   if covered.width < 1 or covered.height < 1 or pose.x < 0 or pose.y < 0 { return none }
@@ -155,9 +153,6 @@ fn Sheet.upright(self, left: Int, top: Int, extent: Extent) -> Patch {
   claim result.extent() == extent
   claim every y in 0..extent.height {
     every x in 0..extent.width { result.at(x, y) == @symbol_at(left + x, top + y) }
-  } by {
-    result.cell_is_inside(x, y)
-    @fold.read(left, top, extent).cell_is_inside(x, y)
   }
 
   numbers = @fold.read(left, top, extent)
@@ -213,10 +208,6 @@ pub fn Sheet.locate(self, glimpse: Patch, facing: Facing? = none) -> Location<Po
     if facing is none or facing == tried { fits.append(@fits(glimpse, tried)) }
   }
 
-  proof if fits.size >= 2 and facing is some(known) and @covers_a_window(glimpse, known) {
-    @window_fits_once(glimpse, fits[0], fits[1])
-  }
-
   location_of(fits)
 }
 
@@ -250,8 +241,6 @@ fn Sheet.fits(self, glimpse: Patch, facing: Facing) -> List<Pose> {
 
   var fits = List<Pose>()
   for index in 0..equations.solution_count() {
-    invariant @are_fits(fits, glimpse, facing)
-    invariant every pose in fits { @read(pose, glimpse.extent()) == glimpse }
     invariant every pose: Pose {
       if @is_fit(pose, glimpse, facing) {
         fits.has(pose) == (@index_under(pose, glimpse, equations) < index)

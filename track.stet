@@ -8,7 +8,7 @@ import ./checkpoints { Checkpoints, checkpoints_needed }
 import ./location { Location, location_of, places_in }
 import ./refusal { Refusal }
 import ./sequences/arc { Arc }
-import ./sequences/arithmetic { number_fixes_digits, number_is_bounded, number_of, steps_undo }
+import ./sequences/arithmetic { number_fixes_digits, number_of }
 import ./sequences/de_bruijn { wheel_periods }
 import ./sequences/field { are_below, digits_of }
 
@@ -212,7 +212,6 @@ pub fn Track.locate(self, glimpse: [u8], direction: Direction? = none) -> Locati
 
   var fits = List<Fix>()
   for done, heading in Direction.all {
-    invariant every fix in fits { @read(fix.position, glimpse.size, fix.direction) == glimpse }
     invariant fits.all_distinct(fix => fix) and every fix in fits {
       Int(fix.direction) < done
         and @shows(glimpse, fix)
@@ -227,12 +226,7 @@ pub fn Track.locate(self, glimpse: [u8], direction: Direction? = none) -> Locati
       }
     }
 
-    prove Int(heading) == done
     if direction is none or direction == heading { fits.append(@fits(glimpse, heading)) }
-  }
-
-  proof if fits.size >= 2 and glimpse.size >= @window and direction is not none {
-    @window_fits_once(glimpse, fits[0], fits[1])
   }
 
   location_of(fits)
@@ -260,8 +254,6 @@ fn Track.fits(self, glimpse: [u8], direction: Direction) -> List<Fix> {
   prove @is_known_part(known, glimpse, direction)
   prove every fix: Fix {
     0 <= @ending_of(fix, glimpse.size) < @alphabet.size().power(missing)
-  } by {
-    @ending_is_in_range(fix, glimpse.size)
   }
 
   var fits = List<Fix>()
@@ -306,8 +298,6 @@ fn Track.fits_on(self, window: [u8], glimpse: [u8], direction: Direction) -> Lis
   starts = @arc.positions_of(window)
   var fits = List<Fix>()
   for done, lowest in starts {
-    invariant @are_fits(fits, glimpse, direction)
-    invariant every fix in fits { @read(fix.position, glimpse.size, fix.direction) == glimpse }
     invariant every fix: Fix {
       if fix.direction == direction and @shows(glimpse, fix) {
         fits.has(fix) == starts[..done].has(@lowest_of(fix, glimpse.size))
@@ -332,7 +322,6 @@ fn Track.fit_from(self, lowest: Int, glimpse: [u8], direction: Direction) -> Fix
     }
   } by {
     @lowest_fixes_position(fix, glimpse.size)
-    steps_undo(lowest, max(glimpse.size - 1, 0), @length)
   }
 
   highest = try @moved(lowest, max(glimpse.size - 1, 0))

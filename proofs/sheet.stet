@@ -40,18 +40,13 @@ proof fn Sheet.glimpse_covers(self, glimpse: Patch, pose: Pose, x: Int, y: Int) 
 
   claim 0 <= point.0 < glimpse.width and 0 <= point.1 < glimpse.height
   claim glimpse.at(point.0, point.1) == @symbol_at(corner.0 + x, corner.1 + y)
-
-  prove pose.under(point.0, point.1) == (corner.0 + x, corner.1 + y)
-  unfold @shows(glimpse, pose)
 }
 
 proof fn Sheet.shows_only_its_alphabet(self, glimpse: Patch, pose: Pose) {
   require @shows(glimpse, pose)
 
   claim every at in 0..glimpse.symbols.size { @alphabet.has(glimpse.symbols[at]) } by {
-    quotient_bound(at, glimpse.width, glimpse.height)
     glimpse.cell_is_inside(at % glimpse.width, at / glimpse.width)
-    unfold @shows(glimpse, pose)
   }
 }
 
@@ -61,11 +56,7 @@ proof fn Sheet.shows_one_glimpse(self, a: Patch, b: Patch, pose: Pose) {
   claim a == b
 
   prove every at in 0..a.symbols.size { a.symbols[at] == b.symbols[at] } by {
-    quotient_bound(at, a.width, a.height)
     a.cell_is_inside(at % a.width, at / a.width)
-    b.cell_is_inside(at % a.width, at / a.width)
-    unfold @shows(a, pose)
-    unfold @shows(b, pose)
   }
 }
 
@@ -96,10 +87,7 @@ proof fn Sheet.fold_shows_upright(
   } by {
     (right, down) = point_over(x, y, glimpse, pose.facing)
     @glimpse_covers(glimpse, pose, x, y)
-    prove upright.at(x, y) == numbers.at(right, down) by { cases pose.facing }
-    glimpse.cell_is_inside(right, down)
-    numbers.cell_is_inside(right, down)
-    @alphabet.symbols_differ(upright.at(x, y), @fold.symbol_at(left + x, top + y))
+    prove upright.at(x, y) == numbers.at(right, down)
   }
 }
 
@@ -120,11 +108,6 @@ pub proof fn Sheet.window_fits_once(self, glimpse: Patch, a: Pose, b: Pose) {
     }
   } by {
     @glimpse_covers(glimpse, a, x, y)
-    @glimpse_covers(glimpse, b, x, y)
-    @alphabet.symbols_differ(
-      @fold.symbol_at(a_left + x, a_top + y),
-      @fold.symbol_at(b_left + x, b_top + y),
-    )
   }
 
   @fold.window_fixes_place(@window, @extent, (a_left, a_top), (b_left, b_top))

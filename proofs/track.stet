@@ -44,8 +44,6 @@ proof fn Track.lowest_fixes_position(self, fix: Fix, count: Size) {
   claim @shape is :ring or lowest + span < @length
   claim fix.position
     == if fix.direction is :forward { lowest } else { (lowest + span).floor_mod(@length) }
-
-  steps_undo(fix.position, -span, @length)
 }
 
 proof fn Track.glimpse_starts_window(self, glimpse: [u8], fix: Fix, at: Int) {
@@ -54,8 +52,6 @@ proof fn Track.glimpse_starts_window(self, glimpse: [u8], fix: Fix, at: Int) {
   claim in_track_order(glimpse, fix.direction, at)
     == @alphabet.symbol_of(@window_under(fix, glimpse.size)[at])
 
-  unfold @shows(glimpse, fix)
-  @lowest_fixes_position(fix, glimpse.size)
   @arc.shows_window(@lowest_of(fix, glimpse.size), at)
   @arc.goes_round(fix.position - (glimpse.size - 1), at)
 }
@@ -69,15 +65,6 @@ spec fn Track.is_known_part(self, known: [u8], glimpse: [u8], direction: Directi
     }
 }
 
-proof fn Track.ending_is_in_range(self, fix: Fix, count: Size) {
-  claim 0
-    <= @ending_of(fix, count)
-    < @alphabet.size().power(@arc.order() - min(count, @arc.order()))
-
-  unfold @ending_of(fix, count)
-  number_is_bounded(@window_under(fix, count)[min(count, @arc.order())..], @alphabet.size())
-}
-
 proof fn Track.ending_gives_window(self, glimpse: [u8], fix: Fix, known: [u8], ending: [u8]) {
   require @shows(glimpse, fix), @is_known_part(known, glimpse, fix.direction)
   require known.size + ending.size == @arc.order(), are_below(ending, @alphabet.size())
@@ -89,11 +76,8 @@ proof fn Track.ending_gives_window(self, glimpse: [u8], fix: Fix, known: [u8], e
 
   prove every at in 0..known.size { window[at] == known[at] } by {
     @glimpse_starts_window(glimpse, fix, at)
-    @alphabet.symbols_differ(window[at], known[at])
   }
 
-  unfold @ending_of(fix, glimpse.size)
-  prove (window == known + ending) == (window[known.size..] == ending)
   number_fixes_digits(window[known.size..], ending, @alphabet.size())
 }
 
@@ -110,16 +94,7 @@ pub proof fn Track.window_fits_once(self, glimpse: [u8], a: Fix, b: Fix) {
   prove every at in 0..@arc.order() { a_window[at] == b_window[at] } by {
     @glimpse_starts_window(glimpse, a, at)
     @glimpse_starts_window(glimpse, b, at)
-    @alphabet.symbols_differ(a_window[at], b_window[at])
   }
 
-  @lowest_fixes_position(a, glimpse.size)
-  @lowest_fixes_position(b, glimpse.size)
   @arc.window_fixes_position(@lowest_of(a, glimpse.size), @lowest_of(b, glimpse.size))
-}
-
-pub proof fn Track.goes_round(self, position: Int) {
-  claim @symbol_at(position.floor_mod(@length)) == @symbol_at(position)
-
-  @arc.goes_round(position, 0)
 }

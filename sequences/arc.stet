@@ -4,7 +4,7 @@
 part proofs/seam
 
 import ../checkpoints { Checkpoints }
-import ./arithmetic { floor_mod_is_unique, floor_mod_of_sum, next_with_remainder, steps_undo }
+import ./arithmetic { floor_mod_of_sum, next_with_remainder, steps_undo }
 import ./de_bruijn { Cycle }
 import ./field { FieldSize, are_below }
 
@@ -116,8 +116,6 @@ pub fn Arc.symbols(self, from: Int, count: Size) -> List<u8> {
 
   var symbols = List<u8>(), position = from
   while symbols.size < count {
-    invariant symbols.size <= count
-      and every at, symbol in symbols { symbol == @symbol_at(from + at) }
     invariant symbols.size == count or position == (from + symbols.size).floor_mod(@length)
 
     end = if @skipped is some(skipped) and position < skipped { skipped } else { @length }
@@ -174,9 +172,6 @@ fn Arc.positions_at(self, offset: Int) -> List<Int> {
       and position % @cycle.length == first
       and positions.all_distinct(each => each)
     invariant every each in positions { 0 <= each < min(position, @length) }
-    invariant every earlier in 0..position {
-      positions.has(earlier) == (earlier % @cycle.length == first)
-    }
 
     proof next_with_remainder(position, @cycle.length)
     positions.push(position)

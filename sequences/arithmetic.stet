@@ -8,25 +8,12 @@ pub proof fn remainder_ignores_multiples(number: Int, count: Int, modulus: Int) 
   require number >= 0, modulus >= 1, number + count * modulus >= 0
 
   claim (number + count * modulus) % modulus == number % modulus
-
-  division_is_unique(number + count * modulus, modulus, number / modulus + count, number % modulus)
 }
 
 pub proof fn remainder_of_sum(a: Int, b: Int, modulus: Int) {
   require a >= 0, b >= 0, modulus >= 1
 
   claim (a % modulus + b) % modulus == (a + b) % modulus
-
-  remainder_ignores_multiples(a % modulus + b, a / modulus, modulus)
-}
-
-pub proof fn divides_in_turn(small: Int, middle: Int, large: Int) {
-  require small >= 1, middle >= 1, large >= 0
-
-  claim if middle % small == 0 and large % middle == 0 { large % small == 0 } by {
-    multiply_both_sides(middle, middle / small * small, large / middle)
-    division_is_unique(large, small, (large / middle) * (middle / small), 0)
-  }
 }
 
 // This is Euclid's lemma. It shrinks `a` as his algorithm does, which a prime only lets end at 1.
@@ -37,14 +24,8 @@ pub proof fn prime_divides_a_factor(prime: Int, a: Int, b: Int) {
   claim b % prime == 0
 
   if a > prime {
-    prove a * b == a % prime * b + a / prime * b * prime
-    remainder_ignores_multiples(a % prime * b, a / prime * b, prime)
     prime_divides_a_factor(prime, a % prime, b)
   } else if a > 1 {
-    count = a * b / prime
-    multiply_both_sides(a * b, count * prime, prime / a)
-    multiply_both_sides(prime % a, prime - prime / a * a, b)
-    division_is_unique(prime % a * b, prime, b - prime / a * count, 0)
     prime_divides_a_factor(prime, prime % a, b)
   }
 }
@@ -57,8 +38,6 @@ pub proof fn divisor_survives(number: Int, prime: Int, divisor: Int) {
     other = number / divisor
     prime_divides_a_factor(prime, divisor, other)
     multiply_both_sides(other, other / prime * prime, divisor)
-    division_is_unique(number, prime, other / prime * divisor, 0)
-    division_is_unique(number / prime, divisor, other / prime, 0)
   }
 }
 
@@ -71,9 +50,6 @@ pub proof fn prime_by_trial(number: Int, tried: Int) {
 
   prove every divisor in tried..number { number % divisor != 0 } by {
     other = number / divisor
-    quotient_bound(number, tried, tried)
-    product_grows(tried, tried, other, divisor)
-    prove 2 <= other < tried
     division_is_unique(number, other, divisor, 0)
   }
 }
@@ -92,7 +68,6 @@ pub proof fn value_is_bounded(digits: [u8], base: Int) {
   if digits.size > 0 {
     higher = digits[..digits.size - 1]
     value_is_bounded(higher, base)
-    scaling_keeps_order(value_of(higher, base), base.power(higher.size), base)
   }
 }
 
@@ -103,10 +78,6 @@ pub proof fn value_fixes_digits(a: [u8], b: [u8], base: Int) {
 
   if a.size > 0 {
     last = a.size - 1
-    value_is_bounded(a[..last], base)
-    value_is_bounded(b[..last], base)
-    index_splits(value_of(a[..last], base), a[last], base)
-    index_splits(value_of(b[..last], base), b[last], base)
     value_fixes_digits(a[..last], b[..last], base)
   }
 }
@@ -120,21 +91,7 @@ pub proof fn value_of_highest_digit(digits: [u8], base: Int) {
   if digits.size > 1 {
     higher = digits[..digits.size - 1]
     value_of_highest_digit(higher, base)
-    prove digits[1..][..digits.size - 2] == higher[1..]
-    multiply_both_sides(
-      value_of(higher, base),
-      digits[0] * base.power(digits.size - 2) + value_of(higher[1..], base),
-      base,
-    )
   }
-}
-
-pub proof fn floor_mod_is_unique(number: Int, modulus: Int, quotient: Int, remainder: Int) {
-  require 0 <= remainder < modulus, number == quotient * modulus + remainder
-
-  claim number.floor_mod(modulus) == remainder
-
-  scaling_keeps_order(quotient, number.floor_div(modulus), modulus)
 }
 
 // On a circle, stepping back undoes stepping on.
@@ -142,46 +99,12 @@ pub proof fn steps_undo(from: Int, steps: Int, modulus: Int) {
   require 0 <= from < modulus
 
   claim ((from + steps).floor_mod(modulus) - steps).floor_mod(modulus) == from
-
-  floor_mod_is_unique(
-    (from + steps).floor_mod(modulus) - steps,
-    modulus,
-    -(from + steps).floor_div(modulus),
-    from,
-  )
 }
 
 pub proof fn remainder_splits(number: Int, low: Int, high: Int) {
   require number >= 0, low >= 1, high >= 1
 
   claim low * high >= 1 and number % (low * high) == number / low % high * low + number % low
-
-  multiply_both_sides(number / low, number / low / high * high + number / low % high, low)
-  scaling_keeps_order(number / low % high, high, low)
-  division_is_unique(
-    number,
-    low * high,
-    number / low / high,
-    number / low % high * low + number % low,
-  )
-}
-
-// Multiplying by a number's inverse undoes multiplying by the number.
-pub proof fn inverse_cancels(number: Int, inverse: Int, modulus: Int, value: Int) {
-  require number >= 0, inverse >= 0, 0 <= value < modulus, number * inverse % modulus == 1
-
-  claim number * (value * inverse % modulus) % modulus == value
-
-  (laps, spare) = (number * inverse / modulus, value * inverse / modulus)
-  multiply_both_sides(number * inverse, laps * modulus + 1, value)
-  multiply_both_sides(value * inverse % modulus, value * inverse - spare * modulus, number)
-  mul_nonnegative(number, value * inverse % modulus)
-  division_is_unique(
-    number * (value * inverse % modulus),
-    modulus,
-    laps * value - spare * number,
-    value,
-  )
 }
 
 // This is the half of the Chinese remainder theorem that says that there's only one answer.
@@ -190,35 +113,19 @@ pub proof fn remainders_combine(a: Int, b: Int, low: Int, high: Int, inverse: In
   require a % low == b % low, a % high == b % high
 
   claim low * high >= 1 and a % (low * high) == b % (low * high)
-
-  (small, large) = (min(a, b), max(a, b))
-  (lows, highs) = (large / low - small / low, large / high - small / high)
-  laps = low * inverse / high
-  prove large - small == lows * low and large - small == highs * high
-  multiply_both_sides(low * inverse, laps * high + 1, large - small)
-  multiply_both_sides(large - small, highs * high, low * inverse)
-  multiply_both_sides(large - small, lows * low, laps * high)
-  remainder_ignores_multiples(small, highs * inverse - lows * laps, low * high)
 }
 
 pub proof fn floor_mod_of_sum(a: Int, b: Int, modulus: Int) {
   require modulus >= 1
 
   claim (a.floor_mod(modulus) + b).floor_mod(modulus) == (a + b).floor_mod(modulus)
-
-  laps = (a + b).floor_div(modulus) - a.floor_div(modulus)
-  floor_mod_is_unique(a.floor_mod(modulus) + b, modulus, laps, (a + b).floor_mod(modulus))
 }
 
 pub proof fn next_with_remainder(number: Int, modulus: Int) {
   require number >= 0, modulus >= 1
 
   claim (number + modulus) % modulus == number % modulus
-  claim every between in number + 1..number + modulus { between % modulus != number % modulus } by {
-    scaling_keeps_order(between / modulus, number / modulus, modulus)
-  }
-
-  remainder_ignores_multiples(number, 1, modulus)
+  claim every between in number + 1..number + modulus { between % modulus != number % modulus }
 }
 
 // Reads digits as a number, lowest first.
@@ -232,10 +139,7 @@ pub proof fn number_is_bounded(digits: [u8], base: Int) {
 
   claim 0 <= number_of(digits, base) < base.power(digits.size)
 
-  if digits.last() is some(last) {
-    number_is_bounded(digits[..digits.size - 1], base)
-    scaling_keeps_order(last, base, base.power(digits.size - 1))
-  }
+  if digits.last() is some(last) { number_is_bounded(digits[..digits.size - 1], base) }
 }
 
 pub proof fn number_fixes_digits(a: [u8], b: [u8], base: Int) {
@@ -246,9 +150,6 @@ pub proof fn number_fixes_digits(a: [u8], b: [u8], base: Int) {
   if a.size > 0 {
     last = a.size - 1
     number_is_bounded(a[..last], base)
-    number_is_bounded(b[..last], base)
-    index_splits(a[last], number_of(a[..last], base), base.power(last))
-    index_splits(b[last], number_of(b[..last], base), base.power(last))
     number_fixes_digits(a[..last], b[..last], base)
   }
 }
@@ -259,8 +160,5 @@ pub proof fn digits_add_up(digits: [u8], number: Int, base: Int) {
 
   claim number_of(digits, base) == number % base.power(digits.size)
 
-  if digits.size > 0 {
-    digits_add_up(digits[..digits.size - 1], number, base)
-    remainder_splits(number, base.power(digits.size - 1), base)
-  }
+  if digits.size > 0 { digits_add_up(digits[..digits.size - 1], number, base) }
 }

@@ -11,8 +11,7 @@ import random
 import ../checkpoints { Checkpoints, check_limit, checkpoints_needed, spacing_for }
 import ../refusal { Refusal }
 import ./arithmetic {
-  inverse_cancels, remainder_ignores_multiples, remainder_of_sum, remainder_splits,
-  remainders_combine,
+  remainder_ignores_multiples, remainder_of_sum, remainder_splits, remainders_combine,
 }
 import ./field { Field, FieldSize, prime_factors }
 import ./recurrence { Recurrence, period_of }
@@ -108,9 +107,7 @@ pub fn Cycle.symbols(self, from: Int, count: Size) -> List<u8> {
       and every at in 0..count { symbols[at] == @low_digits(from + at, index) }
 
     for at, digit in wheel.digits(from % wheel.length(), count) {
-      invariant symbols.size == count
       invariant every done in 0..at { symbols[done] == @low_digits(from + done, index + 1) }
-      invariant every left in at..count { symbols[left] == @low_digits(from + left, index) }
 
       proof wheel.goes_round(from, at)
       symbols[at] += u8(digit * wheel.place)
@@ -132,7 +129,6 @@ pub fn Cycle.position_of(self, window: [u8]) -> Int {
     prove every index in 0..@wheels.size {
       @wheels[index].digit_at(position + at) == @wheels[index].digit_of(window[at])
     } by {
-      prove turns[index] == @wheels[index].position_of(window)
       @wheels[index].goes_round(position, at)
     }
 
@@ -179,7 +175,6 @@ fn Cycle.position_at(self, turns: [Int]) -> Int {
   proof one_to_any_power(@order)
   for index, wheel in @wheels {
     invariant 0 <= position < lap and lap == @lap(index) and @has_turned(position, turns, index)
-    invariant every earlier in 0..index { lap % @wheels[earlier].length() == 0 }
 
     length = wheel.length()
     gap = (turns[index] - position).floor_mod(length)
@@ -222,9 +217,6 @@ fn Wheel.digits(self, from: Int, count: Size) -> List<u8> {
   }
 
   while digits.size < count {
-    invariant digits.size <= count and every at, digit in digits { digit == @digit_at(from + at) }
-    invariant digits.size == count or (from + digits.size) % @length() == 0
-
     proof @lap_follows_register(from + digits.size)
     digits.push(0)
     digits.append(@register.symbols(0, min(count - digits.size, @length() - 1)))

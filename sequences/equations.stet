@@ -56,8 +56,6 @@ pub fn Equations.add(edit self, weights: Weights, value: u8) -> Bool {
   prove every window: List<u8> {
     @field.weighted_sum(weights, window, weights.size)
       == @field.weighted_sum(given, window, weights.size)
-  } by {
-    later_weights_are_ignored(@field, weights, value, window, weights.size)
   }
 
   for at in 0..@rows.size {

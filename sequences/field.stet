@@ -2,7 +2,7 @@
 
 part proofs/primes, proofs/sums
 
-import ./arithmetic { divides_in_turn, divisor_survives, is_prime, number_of, prime_by_trial }
+import ./arithmetic { divisor_survives, is_prime, number_of, prime_by_trial }
 import ./tables { Tables }
 
 pub type FieldSize = Int where 2 <= it <= 256
@@ -23,22 +23,12 @@ pub fn prime_factors(number: Int) -> List<Int> {
   while divisor <= rest / divisor {
     invariant 1 <= rest <= number and number % rest == 0 and 2 <= divisor <= number + 1
     invariant are_factors_below(primes, number, divisor)
-    invariant covers_divisors(primes, number, rest)
     invariant every smaller in 2..divisor { rest % smaller != 0 }
 
-    prove if rest % divisor == 0 { is_prime(divisor) } by {
-      prove every smaller in 2..divisor { divisor % smaller != 0 } by {
-        divides_in_turn(smaller, divisor, rest)
-      }
-    }
+    prove if rest % divisor == 0 { is_prime(divisor) }
 
-    proof divides_in_turn(divisor, rest, number)
     if rest % divisor == 0 { primes.push(divisor) }
     while rest % divisor == 0 {
-      invariant 1 <= rest <= number and number % rest == 0 and covers_divisors(primes, number, rest)
-      invariant every smaller in 2..divisor { rest % smaller != 0 }
-      invariant if rest % divisor == 0 { primes.has(divisor) }
-
       proof dividing_out(primes, number, rest, divisor)
       rest /= divisor
     }
@@ -50,7 +40,6 @@ pub fn prime_factors(number: Int) -> List<Int> {
     proof prime_by_trial(rest, divisor)
     prove rest % rest == 0
     primes.push(rest)
-    proof dividing_out(primes, number, rest, rest)
   }
 
   primes
@@ -192,8 +181,6 @@ pub fn Field.dot(self, a: [u8], b: [u8]) -> u8 {
   if @size == @tables.prime {
     var total = 0
     for i in 0..a.size {
-      invariant total >= 0 and if are_elements { total % @size == @weighted_sum(a, b, i) }
-
       proof if are_elements { @one_more_term(total, a[i], b[i]) }
       total += Int(a[i]) * Int(b[i])
     }
@@ -202,11 +189,7 @@ pub fn Field.dot(self, a: [u8], b: [u8]) -> u8 {
   }
 
   var sum = u8(0)
-  for i in 0..a.size {
-    invariant if are_elements { sum == @weighted_sum(a, b, i) }
-
-    sum = @plus(sum, @times(a[i], b[i]))
-  }
+  for i in 0..a.size { sum = @plus(sum, @times(a[i], b[i])) }
 
   sum
 }
@@ -221,7 +204,6 @@ pub fn Field.add_multiple(self, edit target: [u8], factor: u8, source: [u8]) {
 
   if factor == 0 { return }
   for i in 0..target.size {
-    invariant every at in i..target.size { target[at] == (old target)[at] }
     invariant if are_elements {
       every at in 0..i {
         target[at] == @sum((old target)[at], @product(factor, source[at]))

@@ -133,15 +133,11 @@ fn equations_for(rule: Recurrence, stride: Int, patch: Patch) -> Equations? {
       invariant weights == rule.reaching(y * stride + x)
         and loses_none(equations, rule, stride, patch)
 
-      prove symbol == patch.at(x, y)
       prove every window: List<u8> {
         if gives_patch(rule, stride, window, patch) { rule.weigh(weights, window) == symbol }
-      } by {
-        unfold gives_patch(rule, stride, window, patch)
       }
 
       if not equations.add(weights, symbol) { return none }
-      proof rule.one_further(y * stride + x)
       rule.move_one_on(edit weights)
     }
 
@@ -248,13 +244,6 @@ fn Fold.places_at(self, position: Int, last: (Int, Int)) -> List<(Int, Int)> {
   claim every place: (Int, Int) { result.has(place) == @is_at(place, position, last) }
 
   (last_along, last_line) = @lines.convert(last.0, last.1)
-  prove every place: (Int, Int) {
-    if is_within(place, last) {
-      @distance_to(place.0, place.1) <= last_line * @stride + last_along
-    }
-  } by {
-    scaling_keeps_order(@line_of(place), last_line, @stride)
-  }
 
   // This counts on past the end of the sequence, which repeats.
   var places = List<(Int, Int)>(), distance = i128(position)

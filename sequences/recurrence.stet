@@ -3,9 +3,7 @@
 part proofs/weights, proofs/period
 
 import random
-import ./arithmetic {
-  remainder_ignores_multiples, remainder_of_sum, value_fixes_digits, value_is_bounded, value_of,
-}
+import ./arithmetic { value_fixes_digits, value_is_bounded, value_of }
 import ./field { Field, are_below, covers_divisors, prime_factors }
 
 // A weight for each symbol of a window. The weighted sum is some other symbol of the sequence, at a
@@ -101,15 +99,12 @@ pub fn Recurrence.weights_at(self, distance: Int) -> Weights {
 
   var weights = List.filled(@order(), u8(0))
   weights[0] = 1
-  prove weights == @reaching(0) by { unfold @reaching(0) }
   for bit in reverse 0..distance.bit_width() {
     invariant weights == @reaching(distance >> bit)
 
     spec half = distance >> (bit + 1)
-    prove half >= 0 and distance >> bit == 2 * half + (distance >> bit) % 2
     proof @distances_add(half, half)
     weights = @combine(weights, weights)
-    proof @one_further(2 * half)
     if (distance >> bit) % 2 == 1 { @move_one_on(edit weights) }
   }
 
@@ -122,7 +117,6 @@ pub fn Recurrence.move_one_on(self, edit weights: Weights) {
 
   overflow = weights.remove(@order() - 1)
   weights.insert(0, 0)
-  prove if @is_window(old weights) { weights == [0] + (old weights)[..@order() - 1] }
   @field.add_multiple(edit weights, overflow, @feedback)
 }
 
@@ -133,9 +127,7 @@ pub fn Recurrence.combine(self, a: Weights, b: Weights) -> Weights {
   claim if are_weights { result == @combined(a, b, 0) }
 
   var product = List.filled(@order(), u8(0))
-  for at, factor in reverse a {
-    invariant if are_weights { product == @combined(a, b, at) }
-
+  for factor in reverse a {
     @move_one_on(edit product)
     @field.add_multiple(edit product, factor, b)
   }
@@ -151,11 +143,6 @@ pub fn Recurrence.extend(self, edit symbols: List<u8>, size: Int) {
   }
 
   while symbols.size < size {
-    invariant old symbols.size <= symbols.size <= max(size, old symbols.size)
-    invariant every from in 0..@period {
-      if @shows(old symbols, from) { @shows(symbols, from) }
-    }
-
     spec shorter = symbols
     symbols.push(@field.dot(@feedback, symbols[symbols.size - @order()..]))
     prove every from in 0..@period {
@@ -188,7 +175,6 @@ pub fn Recurrence.jump(self, window: [u8], weights: Weights) -> List<u8> {
     }
   } by {
     @window_is_shown(from)
-    @window_is_shown(from + distance)
     prove every at in 0..@order() { landing[at] == @symbol_at(from + distance + at) } by {
       @window_within(symbols, from, at)
       @weights_reach(distance, from + at)

@@ -2,9 +2,7 @@
 // without being stored. Only evenly spaced windows are kept, as checkpoints. To locate a window,
 // the register runs on from it to the next checkpoint, and counts the steps.
 
-import ./arithmetic {
-  remainder_of_sum, steps_undo, value_fixes_digits, value_of, value_of_highest_digit,
-}
+import ./arithmetic { steps_undo, value_fixes_digits, value_of, value_of_highest_digit }
 import ./equations { Equations }
 import ./recurrence { Recurrence, Weights }
 
@@ -31,12 +29,9 @@ pub fn Register.new(take rule: Recurrence, spacing: Int) -> Register {
 
   var checkpoints = Map<Int, Int>(), window = first_window(rule.order())
   hop = rule.weights_at(spacing)
-  prove window == rule.window_at(0) by { unfold rule.window_at(0) }
   for count in 0..rule.period.ceil_div(spacing) {
-    invariant every code, position in checkpoints { is_checkpoint(rule, code, position) }
     invariant if count * spacing < rule.period { window == rule.window_at(count * spacing) }
 
-    prove 0 <= count * spacing < rule.period
     checkpoints[code_of(window, rule.field.size)] = count * spacing
     window = rule.jump(window, hop)
   }
@@ -132,11 +127,7 @@ proof fn Register.one_step_on(self, symbols: [u8], position: Int) {
 
   @rule.window_within(symbols, position % @rule.period, 0)
   @rule.window_within(symbols, position % @rule.period, 1)
-  @rule.is_periodic(position % @rule.period + 1)
-  remainder_of_sum(position, 1, @rule.period)
   value_of_highest_digit(symbols[..@rule.order()], base)
-  prove symbols[..@rule.order()][1..] == symbols[1..][..@rule.order() - 1]
-  multiply_both_sides(kept, value_of(symbols[1..][..@rule.order() - 1], base), base)
 }
 
 // Returns the positions at which all of a window but its last symbol comes again `distance` later.

@@ -41,15 +41,11 @@ pub fn Tables.is_field(self, powers: [u8]) -> Bool {
 
   generator = powers[1 % powers.size]
   for at, power in powers {
-    invariant every done in 0..at { @is_next_power(powers, generator, done) }
-
     if power >= @size or generator >= @size { return false }
     if power != (if at == 0 { 1 } else { @times(generator, powers[at - 1]) }) { return false }
   }
 
   for a in 0..@size {
-    invariant every done in 0..a { @is_checked(u8(done), powers, generator) }
-
     if not @passes_checks(u8(a), powers, generator) { return false }
   }
 

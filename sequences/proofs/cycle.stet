@@ -50,11 +50,7 @@ proof fn Cycle.digits_never_carry(self, position: Int, count: Int) {
 
   claim @low_digits(position, count) < symbols_made(@wheels, count)
 
-  if count > 0 {
-    wheel = @wheels[count - 1]
-    @digits_never_carry(position, count - 1)
-    scaling_keeps_order(wheel.digit_at(position), wheel.size(), wheel.place)
-  }
+  if count > 0 { @digits_never_carry(position, count - 1) }
 }
 
 proof fn Cycle.symbol_fixes_digits(self, a: Int, b: Int, count: Int) {
@@ -66,7 +62,6 @@ proof fn Cycle.symbol_fixes_digits(self, a: Int, b: Int, count: Int) {
   if count > 0 {
     wheel = @wheels[count - 1]
     @digits_never_carry(a, count - 1)
-    @digits_never_carry(b, count - 1)
     index_splits(wheel.digit_at(a), @low_digits(a, count - 1), wheel.place)
     index_splits(wheel.digit_at(b), @low_digits(b, count - 1), wheel.place)
     @symbol_fixes_digits(a, b, count - 1)
@@ -97,10 +92,17 @@ proof fn Cycle.turns_fix_position(self, a: Int, b: Int, count: Int) {
   claim a % @lap(count) == b % @lap(count)
 
   if count > 0 {
-    wheel = @wheels[count - 1]
     @turns_fix_position(a, b, count - 1)
     @lap_grows(count - 1)
-    remainders_combine(a, b, @lap(count - 1), wheel.length(), wheel.lap_inverse)
+
+    // This is why the wheels' lengths can't have a common factor.
+    remainders_combine(
+      a,
+      b,
+      @lap(count - 1),
+      @wheels[count - 1].length(),
+      @wheels[count - 1].lap_inverse,
+    )
   } else {
     one_to_any_power(@order)
   }
@@ -108,26 +110,12 @@ proof fn Cycle.turns_fix_position(self, a: Int, b: Int, count: Int) {
 
 proof fn one_to_any_power(exponent: Int) { claim Int(1).power(exponent) == 1 }
 
-// Whole laps leave a wheel where it is, if its length divides them.
-proof fn laps_keep_turn(position: Int, lap: Int, laps: Int, length: Int) {
-  require position >= 0, lap >= 1, laps >= 0, length >= 1, lap % length == 0
-
-  claim (position + lap * laps) % length == position % length
-
-  multiply_both_sides(lap, lap / length * length, laps)
-  remainder_ignores_multiples(position, lap / length * laps, length)
-}
-
 proof fn laps_close_gap(position: Int, lap: Int, inverse: Int, length: Int, turn: Int) {
   require position >= 0, lap >= 1, inverse >= 0, 0 <= turn < length, lap * inverse % length == 1
 
   spec gap = (turn - position).floor_mod(length)
 
   claim (position + lap * (gap * inverse % length)) % length == turn
-
-  inverse_cancels(lap, inverse, length, gap)
-  remainder_of_sum(lap * (gap * inverse % length), position, length)
-  division_is_unique(gap + position, length, -(turn - position).floor_div(length), turn)
 }
 
 // Says whether the first few wheels have turned that far, where it's less than their length.
@@ -154,18 +142,8 @@ proof fn Cycle.turning_one_more(self, position: Int, turns: [Int], index: Int, l
   claim every each in 0..=index { @lap(index + 1) % @wheels[each].length() == 0 }
 
   @lap_grows(index)
-  scaling_keeps_order(laps, wheel.length(), lap)
-  index_splits(lap, 0, wheel.length())
   if 0 <= turns[index] < wheel.length() {
     laps_close_gap(position, lap, wheel.lap_inverse, wheel.length(), turns[index])
-  }
-
-  prove every earlier in 0..index {
-    length = @wheels[earlier].length()
-    (position + lap * laps) % length == position % length and @lap(index + 1) % length == 0
-  } by {
-    laps_keep_turn(position, lap, laps, @wheels[earlier].length())
-    laps_keep_turn(0, lap, wheel.length(), @wheels[earlier].length())
   }
 }
 
@@ -190,7 +168,6 @@ proof fn Cycle.laps_keep_digits(self, position: Int, laps: Int, count: Int) {
     @laps_keep_digits(position, laps * wheel.length(), count - 1)
     remainder_ignores_multiples(position, laps * @lap(count - 1), wheel.length())
     wheel.goes_round(position, 0)
-    wheel.goes_round(position + laps * @lap(count), 0)
   }
 }
 
@@ -224,16 +201,6 @@ spec fn Cycle.are_loop_starts(self, turns: [Int], length: Int, count: Int) -> Bo
   }
 }
 
-proof fn Cycle.same_digits_add_up(self, a: Int, b: Int, count: Int) {
-  require 0 <= count <= @wheels.size
-  require every index in 0..count { @wheels[index].digit_at(a) == @wheels[index].digit_at(b) }
-  decreases count
-
-  claim @low_digits(a, count) == @low_digits(b, count)
-
-  if count > 0 { @same_digits_add_up(a, b, count - 1) }
-}
-
 proof fn Cycle.loops_with_its_wheels(self, turns: [Int], start: Int, length: Int) {
   require start >= 0, length >= 0, @are_loop_starts(turns, length, @wheels.size)
   require @has_turned(start, turns, @wheels.size)
@@ -245,12 +212,9 @@ proof fn Cycle.loops_with_its_wheels(self, turns: [Int], start: Int, length: Int
       @wheels[index].digit_at(start + at) == @wheels[index].digit_at(start + length + at)
     } by {
       wheel = @wheels[index]
-      prove wheel.is_loop_start(start % wheel.length(), length % wheel.length())
       wheel.goes_round(start, at)
       wheel.goes_round(start, length + at)
       wheel.goes_round(length, start % wheel.length() + at)
     }
-
-    @same_digits_add_up(start + at, start + length + at, @wheels.size)
   }
 }

@@ -51,26 +51,7 @@ proof fn Equations.index_is_free_values(self, window: [u8], digits: [u8]) {
 
   claim (@index_of(window) == number_of(digits, @field.size)) == (@free_values(window) == digits)
 
-  unfold @index_of(window)
   number_fixes_digits(@free_values(window), digits, @field.size)
-}
-
-proof fn later_weights_are_ignored(
-  field: Field,
-  weights: [u8],
-  value: u8,
-  window: [u8],
-  count: Int,
-) {
-  require 0 <= count <= weights.size
-  decreases count
-
-  claim field.weighted_sum(weights + [value], window, count)
-    == field.weighted_sum(weights, window, count)
-
-  if count > 0 {
-    later_weights_are_ignored(field, weights, value, window, count - 1)
-  }
 }
 
 proof fn scaling_keeps_solution(field: Field, row: [u8], scale: u8, scaled: [u8], window: [u8]) {
@@ -85,7 +66,6 @@ proof fn scaling_keeps_solution(field: Field, row: [u8], scale: u8, scaled: [u8]
     field.product_laws(scale, row[at], 0)
   }
 
-  prove scaled == field.plus_multiple(zeros, scale, row)
   field.weights_are_linear(zeros, scale, row, window, window.size)
   field.zero_terms_add_nothing(zeros, window, 0, window.size)
 }
@@ -112,8 +92,8 @@ proof fn first_unknown_splits_off(
     == field.sum(whole[first], field.weighted_sum(row[..whole.size], later, count))
 
   if count == first + 1 {
+    // The weights before the first unknown are zero, and so are the values in `later`.
     field.zero_terms_add_nothing(row, whole, 0, first)
-    field.zero_terms_add_nothing(row[..whole.size], later, 0, count)
   } else {
     first_unknown_splits_off(field, row, first, whole, later, count - 1)
     term = field.product(row[count - 1], whole[count - 1])
@@ -135,7 +115,6 @@ proof fn Equations.subtracting_row(self, rest: [u8], at: Int, row: [u8]) {
     @field.weights_are_linear(rest, factor, row, window, window.size)
   }
 
-  @field.sum_laws(rest[at], 0, 0)
   prove reduced == @field.plus_multiple(rest, factor, row)
 }
 

@@ -67,15 +67,12 @@ proof fn one_solution_is_zeros(
       zeros.at(x, y) == 0 and rule.weigh(rule.reaching(y * stride + x), blank) == 0
     }
   } by {
-    zeros.cell_is_inside(x, y)
     rule.field.zero_terms_add_nothing(rule.reaching(y * stride + x), blank, 0, rule.order())
   }
 
-  prove gives_patch(rule, stride, blank, zeros)
   prove every window: List<u8> {
     if gives_zeros(rule, stride, window, length, line_count) { window == blank }
   } by {
-    prove gives_patch(rule, stride, window, zeros)
     equations.full_rows_allow_one(window, blank, 0)
   }
 }
@@ -114,20 +111,13 @@ proof fn same_symbols_need_same_window(
   prove every y in 0..line_count {
     every x in 0..length { rule.weigh(rule.reaching(y * stride + x), difference) == 0 }
   } by {
-    prove rule.symbol_at(a + y * stride + x) == rule.symbol_at(b + y * stride + x)
     rule.weights_reach(y * stride + x, a)
     rule.weights_reach(y * stride + x, b)
     field.values_are_linear(rule.reaching(y * stride + x), a_window, field.minus_one(), b_window)
     field.difference_is_zero(rule.symbol_at(a + y * stride + x), rule.symbol_at(b + y * stride + x))
   }
 
-  unfold only_zeros_give_zeros(rule, stride, length, line_count)
-  prove gives_zeros(rule, stride, difference, length, line_count)
-  prove difference == repeated_byte(0, rule.order())
-  prove every at in 0..rule.order() { a_window[at] == b_window[at] } by {
-    prove difference[at] == 0
-    field.difference_is_zero(a_window[at], b_window[at])
-  }
+  prove every at in 0..rule.order() { a_window[at] == b_window[at] }
 }
 
 pub proof fn Fold.window_fixes_place(
@@ -157,20 +147,10 @@ pub proof fn Fold.window_fixes_place(
   } by {
     (x, y) = @lines.convert(along, line)
     prove @symbol_at(a.0 + x, a.1 + y) == @symbol_at(b.0 + x, b.1 + y)
-    unfold @symbol_at(a.0 + x, a.1 + y)
-    unfold @symbol_at(b.0 + x, b.1 + y)
   }
 
   same_symbols_need_same_window(rule, @stride, a_start, b_start, length, line_count)
-  (a_line, b_line, last_line) = if @lines is :rows {
-    (a.1, b.1, extent.height - window.height)
-  } else {
-    (a.0, b.0, extent.width - window.width)
-  }
 
-  scaling_keeps_order(a_line, last_line, @stride)
-  scaling_keeps_order(b_line, last_line, @stride)
-  scaling_keeps_order(a_line, b_line, @stride)
   rule.windows_differ(a_start, b_start)
 }
 
@@ -192,8 +172,6 @@ proof fn Fold.window_gives_what_it_shows(self, patch: Patch, lined: Patch, place
   claim gives_patch(@register.rule, @stride, @window_at(place), lined)
 
   rule = @register.rule
-  unfold @window_at(place)
-  unfold @shows(patch, place)
   prove every line in 0..lined.height {
     every along in 0..lined.width {
       lined.at(along, line) == rule.weigh(rule.reaching(line * @stride + along), @window_at(place))
@@ -201,7 +179,6 @@ proof fn Fold.window_gives_what_it_shows(self, patch: Patch, lined: Patch, place
   } by {
     (x, y) = @lines.convert(along, line)
     prove patch.at(x, y) == @symbol_at(place.0 + x, place.1 + y)
-    unfold @symbol_at(place.0 + x, place.1 + y)
     rule.weights_reach(line * @stride + along, @distance_to(place.0, place.1))
   }
 }
@@ -219,7 +196,6 @@ proof fn Fold.window_is_at_one_position(self, place: (Int, Int)) {
     rule.windows_differ(here, position)
   }
 
-  unfold @window_at(place)
   rule.is_periodic(@distance_to(place.0, place.1))
   rule.is_never_all_zeros(here)
 }
@@ -244,7 +220,5 @@ proof fn Fold.lines_limit_distance(self, line: Int, distance: Int, last: (Int, I
         distance <= line * @stride + last_along
       }
     }
-  } by {
-    scaling_keeps_order(@line_of(place), line, @stride)
   }
 }

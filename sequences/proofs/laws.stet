@@ -31,13 +31,6 @@ spec fn Tables.is_all_checked(self, powers: [u8], generator: u8) -> Bool {
     and every a in 0..@size { @is_checked(u8(a), powers, generator) }
 }
 
-proof fn strays_are_zero(tables: Tables, a: u8) {
-  claim every b: u8 { tables.sum(a, b) == tables.sum(tables.element(a), b) }
-  claim every b: u8 { tables.sum(b, a) == tables.sum(b, tables.element(a)) }
-  claim every b: u8 { tables.product(a, b) == tables.product(tables.element(a), b) }
-  claim every b: u8 { tables.product(b, a) == tables.product(b, tables.element(a)) }
-}
-
 proof fn checked_pair(tables: Tables, powers: [u8], generator: u8, a: u8, b: u8) {
   require tables.is_all_checked(powers, generator)
 
@@ -45,12 +38,7 @@ proof fn checked_pair(tables: Tables, powers: [u8], generator: u8, a: u8, b: u8)
   claim tables.sums_associate(1, a, b) and tables.scales(generator, a, b)
 
   prove tables.is_checked(tables.element(a), powers, generator)
-  prove tables.has_identities(tables.element(a))
   prove tables.is_checked_pair(tables.element(a), tables.element(b), generator)
-
-  unfold tables.is_checked_pair(tables.element(a), tables.element(b), generator)
-  strays_are_zero(tables, a)
-  strays_are_zero(tables, b)
 }
 
 proof fn power_scales(tables: Tables, powers: [u8], generator: u8, at: Int, b: u8, c: u8) {
@@ -67,8 +55,6 @@ proof fn power_scales(tables: Tables, powers: [u8], generator: u8, at: Int, b: u
     checked_pair(tables, powers, generator, c, 1)
     checked_pair(tables, powers, generator, tables.sum(b, c), 1)
     checked_pair(tables, powers, generator, tables.product(b, c), 1)
-    strays_are_zero(tables, b)
-    strays_are_zero(tables, c)
   } else {
     lower = powers[at - 1]
     power_scales(tables, powers, generator, at - 1, b, c)
@@ -87,14 +73,11 @@ proof fn element_scales(tables: Tables, powers: [u8], generator: u8, a: u8, b: u
   claim tables.scales(a, b, c)
 
   if tables.element(a) == 0 {
-    strays_are_zero(tables, a)
     checked_pair(tables, powers, generator, 0, 0)
     prove every other: u8 { tables.product(0, other) == 0 } by {
       checked_pair(tables, powers, generator, other, 0)
     }
   } else {
-    prove tables.is_checked(a, powers, generator)
-    prove powers.has(a)
     if powers.find(a) is some(at) { power_scales(tables, powers, generator, at, b, c) }
   }
 }
@@ -106,14 +89,10 @@ proof fn element_associates(tables: Tables, powers: [u8], generator: u8, a: u8, 
   claim tables.sums_associate(a, b, c)
 
   if tables.element(a) == 0 {
-    strays_are_zero(tables, a)
-    strays_are_zero(tables, b)
     checked_pair(tables, powers, generator, b, 0)
     checked_pair(tables, powers, generator, b, c)
     checked_pair(tables, powers, generator, tables.sum(b, c), 0)
   } else {
-    prove tables.is_checked(a, powers, generator)
-    prove tables.has_inverse(a)
     prove every inverse: u8 {
       if tables.product(a, inverse) == 1 { tables.sums_associate(a, b, c) }
     } by {
@@ -129,8 +108,6 @@ proof fn element_associates(tables: Tables, powers: [u8], generator: u8, a: u8, 
       element_scales(tables, powers, generator, a, 1, tables.sum(x, y))
       element_scales(tables, powers, generator, a, tables.sum(1, x), y)
       prove tables.sums_associate(a, tables.element(b), tables.element(c))
-      strays_are_zero(tables, b)
-      strays_are_zero(tables, c)
     }
   }
 }
@@ -148,6 +125,5 @@ proof fn pairs_are_enough(tables: Tables, powers: [u8], generator: u8) {
     checked_pair(tables, powers, generator, a, b)
     element_scales(tables, powers, generator, a, b, c)
     element_associates(tables, powers, generator, a, b, c)
-    unfold tables.obeys_laws_at(a, b, c)
   }
 }

@@ -9,11 +9,7 @@ proof fn Recurrence.same_future(self, a: Int, b: Int, steps: Int) {
 
   claim @window_at(a + steps) == @window_at(b + steps)
 
-  if steps > 0 {
-    @same_future(a, b, steps - 1)
-    unfold @window_at(a + steps)
-    unfold @window_at(b + steps)
-  }
+  if steps > 0 { @same_future(a, b, steps - 1) }
 }
 
 proof fn Recurrence.goes_round(self, lap: Int, position: Int) {
@@ -24,8 +20,9 @@ proof fn Recurrence.goes_round(self, lap: Int, position: Int) {
 
   if position >= lap {
     @goes_round(lap, position - lap)
+
+    // What follows the first lap is what followed the start.
     @same_future(lap, 0, position - lap)
-    remainder_ignores_multiples(position - lap, 1, lap)
   }
 }
 
@@ -41,7 +38,6 @@ proof fn Recurrence.weights_repeat_with_windows(self, distance: Int) {
       and @weigh(@reaching(0), @window_at(at)) == @window_at(0)[at]
   } by {
     @weights_reach(distance, at)
-    @weights_reach(0, at)
   }
 
   if @window_at(distance) == @window_at(0) {
@@ -59,20 +55,15 @@ proof fn Recurrence.no_shorter_lap(self, primes: [Int], lap: Int) {
   claim @window_at(lap) != @window_at(0)
 
   if @window_at(lap) != @window_at(0) { return }
-  @goes_round(lap, @period)
   if @period % lap != 0 {
     @no_shorter_lap(primes, @period % lap)
     return
   }
 
   laps = @period / lap
-  prove 2 <= laps <= @period
   division_is_unique(@period, laps, lap, 0)
-  prove 1 % laps != 0
   prove every prime in primes { laps % prime != 0 } by {
-    multiply_both_sides(laps, laps / prime * prime, lap)
     division_is_unique(@period, prime, laps / prime * lap, 0)
-    division_is_unique(@period / prime, lap, laps / prime, 0)
     @goes_round(lap, @period / prime)
   }
 }
@@ -82,10 +73,6 @@ pub proof fn Recurrence.is_periodic(self, position: Int) {
 
   claim @window_at(position % @period) == @window_at(position)
   claim @symbol_at(position % @period) == @symbol_at(position)
-
-  @goes_round(@period, position)
-  @symbol_in_window(position, 0)
-  @symbol_in_window(position % @period, 0)
 }
 
 pub proof fn Recurrence.shows_on_every_lap(self, symbols: [u8], from: Int) {
@@ -94,7 +81,6 @@ pub proof fn Recurrence.shows_on_every_lap(self, symbols: [u8], from: Int) {
   claim @shows(symbols, from)
 
   prove every at in 0..symbols.size { symbols[at] == @symbol_at(from + at) } by {
-    remainder_of_sum(from, at, @period)
     @is_periodic(from + at)
     @is_periodic(from % @period + at)
   }
@@ -106,7 +92,6 @@ pub proof fn Recurrence.windows_differ(self, a: Int, b: Int) {
   claim if a != b { @window_at(a) != @window_at(b) }
 
   if a != b and @window_at(a) == @window_at(b) {
-    unfold @has_full_period()
     @same_future(min(a, b), max(a, b), @period - max(a, b))
   }
 }
@@ -118,14 +103,9 @@ pub proof fn Recurrence.is_never_all_zeros(self, position: Int) {
 
   claim @window_at(position) != repeated_byte(0, @order())
 
-  if position == @period {
-    unfold @has_full_period()
-    unfold @window_at(0)
-    prove @window_at(0)[@order() - 1] == 1
-  } else if @window_at(position) == repeated_byte(0, @order()) {
+  if position < @period and @window_at(position) == repeated_byte(0, @order()) {
     @is_never_all_zeros(position + 1)
     @field.zero_terms_add_nothing(@feedback, @window_at(position), 0, @order())
-    unfold @window_at(position + 1)
   }
 }
 
@@ -139,13 +119,11 @@ proof fn Recurrence.has_every_window(self, window: [u8]) {
   base: Int = @field.size
   windows = range_list(0, @period).map(position => @window_at(position))
     + [window, repeated_byte(0, @order())]
-  prove every at in 0..windows.size { @is_window(windows[at]) }
   prove every a in 0..windows.size {
     every b in 0..a { value_of(windows[a], base) != value_of(windows[b], base) }
   } by {
     if a < @period { @windows_differ(a, b) }
     if b < @period { @is_never_all_zeros(b) }
-    prove windows[a] != windows[b]
     value_fixes_digits(windows[a], windows[b], base)
   }
 

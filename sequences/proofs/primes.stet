@@ -11,12 +11,6 @@ proof fn dividing_out(primes: [Int], number: Int, rest: Int, prime: Int) {
   claim covers_divisors(primes, number, rest / prime)
   claim every smaller in 2..prime { rest / prime % smaller != 0 }
 
-  division_is_unique(rest, rest / prime, prime, 0)
-  divides_in_turn(rest / prime, rest, number)
-  prove every smaller in 2..prime { rest / prime % smaller != 0 } by {
-    divides_in_turn(smaller, rest / prime, rest)
-  }
-
   prove every divisor in 2..=number {
     if rest % divisor == 0 and divisor % prime != 0 { rest / prime % divisor == 0 }
   } by {
@@ -30,14 +24,8 @@ proof fn one_factor_is_a_prime_power(primes: [Int], number: Int) {
 
   claim (primes.size == 1) == has_one_prime_factor(number)
 
-  prove number % number == 0 and 1 % number != 0
-  prove primes.size >= 1
-
-  if primes.size == 1 {
-    prove is_only_prime_factor(primes[0], number)
-  } else {
+  if primes.size != 1 {
     prove every prime in 2..=number { not is_only_prime_factor(prime, number) } by {
-      prove primes[0] % prime == 0 and primes[1] % prime == 0
       prove prime <= primes[0] < primes[1]
     }
   }

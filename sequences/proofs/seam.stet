@@ -9,14 +9,6 @@ proof fn Arc.windows_overlap(self, position: Int, at: Int) {
   spec next = if position + 1 < @length { position + 1 } else { 0 }
 
   claim @ahead_of(position, at + 1) == @ahead_of(next, at)
-
-  if @skipped is some(skipped) {
-    prove @cycle.symbol_at(@start + skipped + at) == @cycle.symbol_at(@start + skipped + 1 + at)
-  }
-
-  if @is_closed() {
-    prove @cycle.symbol_at(@start + at) == @cycle.symbol_at(@start + @span() + at)
-  }
 }
 
 proof fn Arc.follows_cycle(self, position: Int, at: Int) {
@@ -25,12 +17,10 @@ proof fn Arc.follows_cycle(self, position: Int, at: Int) {
 
   claim @symbol_at(position + at) == @ahead_of(position, at)
 
-  if at == 0 {
-    floor_mod_is_unique(position, @length, 0, position)
-  } else {
+  if at > 0 {
+    // This is the one place where the seam and the skipped symbol matter.
     @windows_overlap(position, at - 1)
     @follows_cycle(if position + 1 < @length { position + 1 } else { 0 }, at - 1)
-    floor_mod_is_unique(@length, @length, 1, 0)
     @goes_round(@length, at - 1)
   }
 }
@@ -59,9 +49,6 @@ proof fn Arc.laps_from_window(self, window: [u8], found: Int, position: Int) {
     == (@offset_of(position) % @cycle.length == (found - @start).floor_mod(@cycle.length))
 
   offset = @offset_of(position)
-  floor_mod_of_sum(@start + offset, -@start, @cycle.length)
-  floor_mod_of_sum(offset, @start, @cycle.length)
-  steps_undo(found, -@start, @cycle.length)
   if @window_at(position) == window { @cycle.window_fixes_position(@start + offset, found) }
   if (@start + offset) % @cycle.length == found {
     prove every at in 0..@order() { @window_at(position)[at] == window[at] } by {
@@ -77,13 +64,8 @@ pub proof fn Arc.window_fixes_position(self, a: Int, b: Int) {
   claim a == b
 
   (a_offset, b_offset) = (@offset_of(a), @offset_of(b))
-  prove every at in 0..@order() { @ahead_of(a, at) == @ahead_of(b, at) } by {
-    prove @window_at(a)[at] == @window_at(b)[at]
-  }
 
   @cycle.window_fixes_position(@start + a_offset, @start + b_offset)
-  steps_undo(a_offset, @start, @cycle.length)
-  steps_undo(b_offset, @start, @cycle.length)
 }
 
 // A run of one symbol looks the same from its second symbol, until its last.
@@ -114,10 +96,6 @@ proof fn Arc.stretch_is_unbroken(self, from: Int, end: Int) {
     @symbol_at(later)
       == @cycle.symbol_at((@start + @offset_of(position)) % @cycle.length + later - from)
   } by {
-    floor_mod_is_unique(later, @length, from.floor_div(@length), position + later - from)
     @cycle.goes_round(@start + @offset_of(position), later - from)
-    unfold @symbol_at(later)
   }
-
-  floor_mod_of_sum(from, end - position, @length)
 }

@@ -35,9 +35,7 @@ proof fn Field.tables_obey_laws(self, a: u8, b: u8, c: u8) {
   claim @tables.has_identities(a) and @tables.obeys_pair_laws(a, b)
   claim @tables.sums_associate(a, b, c) and @tables.scales(a, b, c)
 
-  prove @tables.obeys_laws_at(a, b, c) by { unfold @tables.obeys_every_law() }
-
-  unfold @tables.obeys_laws_at(a, b, c)
+  prove @tables.obeys_laws_at(a, b, c)
 }
 
 pub proof fn Field.sum_laws(self, a: u8, b: u8, c: u8) {
@@ -62,8 +60,6 @@ proof fn Field.one_more_term(self, total: Int, a: u8, b: u8) {
 
   @tables_obey_laws(a, b, 0)
   @tables_obey_laws(u8(total % @size), @product(a, b), 0)
-  arithmetic.remainder_of_sum(total, a * b % @size, @size)
-  arithmetic.remainder_of_sum(a * b, total, @size)
 }
 
 // Adds up the first `count` values, each multiplied by its weight.
@@ -203,7 +199,6 @@ pub proof fn Field.difference_is_zero(self, a: u8, b: u8) {
   negative = @product(b, @minus_one())
   @product_laws(b, @minus_one(), 0)
   @sum_laws(b, 0, 0)
-  @sum_cancels(a, negative)
   @sum_cancels(b, negative)
 }
 
@@ -227,6 +222,4 @@ pub proof fn Field.values_are_linear(self, weights: [u8], a: [u8], factor: u8, b
 
   @weights_are_linear(a, factor, b, weights, a.size)
   @weights_swap_with_values(weights, a, a.size)
-  @weights_swap_with_values(weights, b, a.size)
-  @weights_swap_with_values(weights, @plus_multiple(a, factor, b), a.size)
 }

@@ -40,26 +40,13 @@ pub spec fn Recurrence.combined(self, a: [u8], b: [u8], from: Int) -> [u8] {
   @field.plus_multiple(@moved_on(@combined(a, b, from + 1)), a[from], b)
 }
 
-pub proof fn Recurrence.one_further(self, distance: Int) {
-  require distance >= 0
-
-  claim @moved_on(@reaching(distance)) == @reaching(distance + 1)
-
-  unfold @reaching(distance + 1)
-}
-
 pub proof fn Recurrence.symbol_in_window(self, position: Int, at: Int) {
   require position >= 0, 0 <= at < @order()
   decreases at
 
   claim @window_at(position)[at] == @symbol_at(position + at)
 
-  if at > 0 {
-    @symbol_in_window(position + 1, at - 1)
-    unfold @window_at(position + 1)
-  } else {
-    unfold @symbol_at(position)
-  }
+  if at > 0 { @symbol_in_window(position + 1, at - 1) }
 }
 
 pub proof fn Recurrence.window_is_shown(self, position: Int) {
@@ -86,7 +73,6 @@ proof fn Recurrence.feedback_gives_next(self, position: Int) {
   claim @weigh(@feedback, @window_at(position)) == @symbol_at(position + @order())
 
   @symbol_in_window(position + 1, @order() - 1)
-  unfold @window_at(position + 1)
 }
 
 proof fn Recurrence.moving_on_reads_next(self, weights: [u8], position: Int) {
@@ -96,9 +82,6 @@ proof fn Recurrence.moving_on_reads_next(self, weights: [u8], position: Int) {
     == @weigh(weights, @window_at(position + 1))
 
   last = @order() - 1
-  @window_is_shown(position)
-  @window_is_shown(position + 1)
-  @feedback_gives_next(position)
   @field.weights_are_linear(
     [0] + weights[..last],
     weights[last],
@@ -122,11 +105,8 @@ pub proof fn Recurrence.weights_reach(self, distance: Int, position: Int) {
   claim @weigh(@reaching(distance), @window_at(position)) == @symbol_at(position + distance)
 
   if distance == 0 {
-    unfold @reaching(0)
     @field.zero_terms_add_nothing(@reaching(0), @window_at(position), 1, @order())
-    @symbol_in_window(position, 0)
   } else {
-    @one_further(distance - 1)
     @moving_on_reads_next(@reaching(distance - 1), position)
     @weights_reach(distance - 1, position + 1)
   }
@@ -165,7 +145,6 @@ pub proof fn Recurrence.starts_with_zeros(self, position: Int) {
   claim @symbol_at(position) == if position == @order() - 1 { 1 } else { 0 }
 
   @symbol_in_window(0, position)
-  unfold @window_at(0)
 }
 
 // One of the first windows has its first 1 at each place, so those windows tell any weights apart.
@@ -193,7 +172,6 @@ proof fn Recurrence.first_windows_fix_weights(self, a: [u8], b: [u8], from: Int)
     @field.equal_terms_cancel(a, b, window, from + 1, @order())
     @field.zero_terms_add_nothing(a, window, 0, from)
     @field.zero_terms_add_nothing(b, window, 0, from)
-    prove a[from] == b[from]
   }
 }
 
@@ -209,7 +187,6 @@ pub proof fn Recurrence.distances_add(self, first: Int, second: Int) {
   } by {
     @combining_reads_on(@reaching(first), second, position, 0)
     @weights_reach(first, position + second)
-    @weights_reach(first + second, position)
   }
 
   @first_windows_fix_weights(both, @reaching(first + second), 0)

@@ -36,11 +36,7 @@ proof fn Wheel.lap_follows_register(self, start: Int) {
   claim @digit_at(start) == 0 and (start + @length()) % @length() == 0
   claim every position in start + 1..start + @length() {
     @digit_at(position) == @register.rule.symbol_at(position - start - 1)
-  } by {
-    remainder_of_sum(start, position - start, @length())
   }
-
-  remainder_of_sum(start, @length(), @length())
 }
 
 // A window that runs on past the extra zero only reaches the zeros that the sequence starts with.
@@ -57,10 +53,8 @@ proof fn Wheel.has_registers_window(self, turn: Int, at: Int) {
   past = if turn == 0 { at } else { turn + at - @length() }
   remainder_ignores_multiples(past, 1, @length())
   if past % @length() > 0 { rule.starts_with_zeros(past % @length() - 1) }
-  rule.starts_with_zeros(past)
   rule.is_periodic(past)
   rule.is_periodic(past + rule.period)
-  remainder_ignores_multiples(past, 1, rule.period)
 }
 
 proof fn Wheel.window_fixes_turn(self, a: Int, b: Int) {
@@ -77,6 +71,5 @@ proof fn Wheel.window_fixes_turn(self, a: Int, b: Int) {
     @has_registers_window(b, at)
   }
 
-  prove window == rule.window_at(high - 1)
   if low == 0 { rule.is_never_all_zeros(high - 1) } else { rule.windows_differ(low - 1, high - 1) }
 }
