@@ -41,6 +41,24 @@ test tracks_of_every_length {
   :ring, 15, 2  => 0xd13cdd11
 }
 
+fn whole_ring(size: Int, length: Int) -> u32 {
+  crc.crc32(0, track_of(:ring, size, 9, length).symbols())
+}
+
+// The first seed has none of these rings, and the second doesn't have the last two. Short cycles
+// are so few that different seeds often give the same one, so it takes long rings to pin the seeds'
+// order.
+test whole_ring {
+  6, 37      => 0x7b491968
+  6, 69      => 0xb9d1ae36
+  6, 1356    => 0xda8ca5b9
+  6, 3784    => 0x1d9e227e
+  10, 1644   => 0xe6138472
+  6, 141_017 => 0x68f32a64
+  6, 48_205  => 0xb93c741e
+  6, 128_702 => 0x8cad8d9d
+}
+
 fn tracks_of_every_alphabet(shape: Shape) -> u32 {
   var print = Fingerprint {}
   for size in 2..=256 { print.add(track_of(shape, size, 9, size + 100).symbols()) }
