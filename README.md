@@ -76,18 +76,41 @@ and their spacing are both the square root of the sequence's length. To trade me
 A glimpse that's smaller than a window takes several lookups, or hundreds with a large alphabet.
 
 ## What's proved
-- At every place that `locate` reports, `read` gives exactly your glimpse, and the direction is the
-  one that you asked for, if any. This is checked on every call, and the proof shows that no answer
-  skips the check.
-- A strip, ring or sheet that's built is within the limit in the table above. A refusal as
-  `:too_large` is only for one that's over it, and gives that limit. Working out q is only tested.
+These hold for every alphabet, window, extent and spacing. They're about calls that return, so they
+don't rule out a panic, or say how long a call takes.
+
+- **No window appears twice** in `symbols()`, even across a ring's seam.
+- **Every window decodes to the position that it came from,** if you give the direction or facing.
+  proved.stet states these two rules in terms of `symbols()` and `locate` alone.
+- **`read` agrees with `symbols()`,** in every direction and facing. It returns none only for a view
+  that isn't all on the pattern, or an empty view of a sheet.
+- **`locate` is exact.** It answers `:nowhere` if the glimpse fits no place, `:found` if it fits one,
+  and `:ambiguous` if it fits more, counting only your direction if you give one. Every place that it
+  names shows your whole glimpse, and none is named twice. If the glimpse covers a window, they're
+  all named.
+- **A pattern that's built** has the window and extent that you asked for, and is within the limit in
+  the table above. A sheet's q is the largest number up to k that has only one prime factor.
+- **A refusal's reason is true of the request,** and `:too_large` gives the exact limit. So a valid
+  track that fits its window is refused only if it takes more than 2^62 windows, or more checkpoints
+  than your limit. For a sheet, that's an area of more than 2^62 / q, or too many checkpoints, or
+  `:too_tight`. All that's proved of `:too_tight` is that the sheet isn't too large.
+- **No pattern is built** if the count of checkpoints that it needs is over `Checkpoints.limit`.
+  Working out that count is only tested.
+
+## What's checked as it runs
+The proofs rest on these checks, and show that nothing skips them.
+- Building a pattern checks that its tables of arithmetic obey the laws of a field. A track also
+  checks that its alphabet was split into sizes that have no common factor, and multiply to k. A
+  failed check would panic.
+- `locate` compares your whole glimpse with the pattern, at each place that it's about to name.
 
 ## What's only tested
-- That no window repeats, that each decodes to its position (across a ring's seam too), and that
-  `read` agrees with `symbols()`. The tests try every length and shape for small windows.
-- That `locate` misses no place, so that `:found` is the only fit. The tests compare it with a plain
-  search, on every short glimpse of small patterns.
-- That an extent within the limit is built. For an alphabet of 6, 10, 14 and so on, a ring comes from
-  a short search, which would panic if it ran out.
-- What longer glimpses expose and settle, and that patterns don't change between versions.
-- Patterns with billions of positions, at sample points (test/large.stet).
+- That calls return. The tests build patterns of every alphabet size, and locate glimpses on them.
+  For an alphabet of 2, 6, 10, 14 and so on, a ring comes from a short search, which would panic if
+  it ran out (test/searches.stet).
+- Which sheets are `:too_tight`, for every extent of some small windows.
+- That a pattern's symbols come from your alphabet, and that patterns don't change between versions
+  or with their checkpoints. tests/fingerprints.tests pins thousands, of every alphabet size.
+- What longer glimpses expose and settle.
+- That checkpoints are sparse, so that patterns with billions of positions are practical
+  (test/large.stet).
