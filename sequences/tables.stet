@@ -39,6 +39,7 @@ spec fn Tables.element(self, byte: u8) -> u8 {
 pub fn Tables.is_field(self, powers: [u8]) -> Bool {
   claim if result { @obeys_every_law() }
 
+  if powers.is_empty() { return false }
   generator = powers[1 % powers.size]
   for at, power in powers {
     if power >= @size or generator >= @size { return false }

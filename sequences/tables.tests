@@ -6,6 +6,7 @@ fn modulo(size: FieldSize) -> Tables {
 
 test "remainders of a prime pass the check, given all the powers of a generator" {
   expect modulo(5).is_field([1, 2, 4, 3])
+  expect not modulo(5).is_field([])
   expect not modulo(5).is_field([1, 4])
   expect not modulo(5).is_field([1, 2, 3, 4])
   expect not modulo(4).is_field([1, 3])
