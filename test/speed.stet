@@ -1,27 +1,44 @@
-// Checks that printing a pattern takes time in proportion to its symbols, whatever its shape.
+// Checks that a pattern's shape can't make it very slow to print. Each one here is timed against a
+// strip with as many symbols, so that the machine's own speed doesn't matter.
 
-import glimpse { Extent, Sheet }
+import glimpse { Extent, Sheet, Track }
+import unix { Process }
 
-const symbol_count = 2_000_000
+const symbol_count = 1_200_000
+
+// Starting a line of a sheet costs about as much as 40 symbols, and the shortest lines here have 5.
+// So they're due to be 9 times slower than the strip, and the rest is left for a busy machine.
+const max_slowdown = 30
+
+fn cpu_time() -> Duration { 1us * (Process.read_clock(:thread) / 1000) }
 
 // Returns the best of a few times, since other work on the machine can slow any one of them.
 fn time_of(print: fn() -> Int) -> Duration {
   var best = 1h
-  for _ in 0..5 {
-    start = Clock.monotonic()
+  for _ in 0..3 {
+    start = cpu_time()
     if print() != symbol_count { panic("the patterns all have as many symbols") }
-    best = min(best, Clock.monotonic() - start)
+    best = min(best, cpu_time() - start)
   }
 
   best
 }
 
-fn time_to_print(width: Int, height: Int) -> Duration {
-  sheet = Sheet("01", Extent { width: 5, height: 5 }, Extent { width, height })
-  time_of(() => sheet.symbols().symbols.size)
+fn check_speed(name: Str, print: fn() -> Int) {
+  strip = Track.strip("01", 25, symbol_count)
+  (usual, taken) = (time_of(() => strip.symbols().size), time_of(print))
+  if taken > usual * max_slowdown { panic("{name} took {taken}, and a strip took {usual}") }
 }
 
 fn main() {
-  (square, tape) = (time_to_print(1600, 1250), time_to_print(5, 400_000))
-  if tape > square * 30 { panic("a tape took {tape}, and a square took {square}") }
+  ring = Track.ring("01", 25, symbol_count)
+  check_speed("a ring", () => ring.symbols().size)
+
+  for narrow in [5, 6, 8, 20, 1000] {
+    long = symbol_count / narrow
+    for (width, height) in [(narrow, long), (long, narrow)] {
+      sheet = Sheet("01", Extent { width: 5, height: 5 }, Extent { width, height })
+      check_speed("a sheet of {width} by {height}", () => sheet.symbols().symbols.size)
+    }
+  }
 }
