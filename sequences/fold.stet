@@ -15,11 +15,16 @@ import ../refusal { Refusal }
 import ./arithmetic { next_with_remainder }
 import ./equations { Equations }
 import ./field { Field, FieldSize }
-import ./recurrence { Recurrence, period_of }
+import ./recurrence { Recurrence, Weights, period_of }
 import ./register { Register }
 
-pub type Fold { register: Register, stride: Int, lines: Lines }
-  claim @stride >= 1
+pub type Fold {
+  register: Register,
+  stride: Int,
+  next_line: Weights,  // These reach a stride on.
+  lines: Lines,
+}
+  claim @stride >= 1 and @next_line == @register.rule.reaching(@stride % @register.rule.period)
 
 // Some shapes can only be folded one way.
 type Lines = rows | columns
@@ -90,7 +95,9 @@ pub fn Fold.new(
     rule = Recurrence.draw(field, order, edit rng)
     (length, line_count) = lines.convert(window.width, window.height)
     if is_solvable(rule, stride, length, line_count) {
-      return Fold { register: Register(rule, spacing_for(checkpoints, period)), stride, lines }
+      next_line = rule.weights_at(stride % period)
+      register = Register(rule, spacing_for(checkpoints, period))
+      return Fold { register, stride, next_line, lines }
     }
   }
 
@@ -177,19 +184,35 @@ fn Fold.read_lines(self, along: Int, first_line: Int, length: Size, line_count: 
     }
   }
 
+  // Seeking a position takes a jump for each of its bits, but the next line is just one jump away.
+  start = i128(first_line) * @stride + along
+  var window = @register.symbols(Int(start % @register.rule.period), @register.rule.order())
+  proof rule.shows_on_every_lap(window, start)
+  proof rule.window_within(window, start, 0)
+
   var symbols = List<u8>()
   for line in 0..line_count {
-    invariant symbols.size == line * length
+    spec distance = (first_line + line) * @stride + along
+
+    invariant symbols.size == line * length and window == rule.window_at(distance)
     invariant every y in 0..line {
       every x in 0..length {
         symbols.get(y * length + x) == rule.symbol_at((first_line + y) * @stride + along + x)
       }
     }
 
-    distance = i128(first_line + line) * @stride + along
-    row = @register.symbols(Int(distance % @register.rule.period), length)
+    var row = copy window
+    proof rule.is_periodic(distance)
+    proof rule.window_is_shown(distance % rule.period)
+    @register.rule.extend(edit row, length)
+    row.truncate(length)
     proof rule.shows_on_every_lap(row, distance)
     symbols.append(row)
+
+    window = @register.rule.jump(window, @next_line)
+    proof rule.sum_ignores_laps(distance, @stride)
+    prove window == rule.window_at(distance + @stride)
+    prove distance + @stride == (first_line + line + 1) * @stride + along
   }
 
   Patch { width: length, height: line_count, symbols }

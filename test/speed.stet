@@ -7,7 +7,7 @@ import unix { Process }
 const symbol_count = 1_200_000
 
 // Starting a line of a sheet costs about as much as 40 symbols, and the shortest lines here have 5.
-// So they're due to be 9 times slower than the strip, and the rest is left for a busy machine.
+// That makes them about 10 times as slow as the strip, and the rest allows for other machines.
 const max_slowdown = 30
 
 fn cpu_time() -> Duration { 1us * (Process.read_clock(:thread) / 1000) }

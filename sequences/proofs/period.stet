@@ -75,6 +75,15 @@ pub proof fn Recurrence.is_periodic(self, position: Int) {
   claim @symbol_at(position % @period) == @symbol_at(position)
 }
 
+pub proof fn Recurrence.sum_ignores_laps(self, a: Int, b: Int) {
+  require @has_full_period(), a >= 0, b >= 0
+
+  claim @window_at(a % @period + b % @period) == @window_at(a + b)
+
+  @is_periodic(a + b)
+  @is_periodic(a % @period + b % @period)
+}
+
 pub proof fn Recurrence.shows_on_every_lap(self, symbols: [u8], from: Int) {
   require @has_full_period(), from >= 0, @shows(symbols, from % @period)
 
