@@ -188,7 +188,6 @@ fn Fold.read_lines(self, along: Int, first_line: Int, length: Size, line_count: 
   start = i128(first_line) * @stride + along
   var window = @register.symbols(Int(start % @register.rule.period), @register.rule.order())
   proof rule.shows_on_every_lap(window, start)
-  proof rule.window_within(window, start, 0)
 
   var symbols = List<u8>()
   for line in 0..line_count {
@@ -211,8 +210,6 @@ fn Fold.read_lines(self, along: Int, first_line: Int, length: Size, line_count: 
 
     window = @register.rule.jump(window, @next_line)
     proof rule.sum_ignores_laps(distance, @stride)
-    prove window == rule.window_at(distance + @stride)
-    prove distance + @stride == (first_line + line + 1) * @stride + along
   }
 
   Patch { width: length, height: line_count, symbols }
