@@ -1,5 +1,5 @@
 import glimpse { Checkpoints, Fix, Pose, Refusal, Sheet, Spacing, Track }
-import ./model { extent_of }
+import ./model { alphabet_of, extent_of }
 
 // These are how many checkpoints a sequence of 255 windows takes, with each spacing.
 const counts: List<(Spacing?, Int)> = [(none, 17), (1, 255), (10, 26), (255, 1), (9999, 1)]
@@ -19,6 +19,16 @@ test "a pattern that takes one more checkpoint than my limit is refused" {
   expect Track.strip("01", 8, 200, too_few) fails refusal
   expect Track.ring("01", 8, 200, too_few) fails refusal
   expect Sheet("01", extent_of(4, 2), extent_of(15, 15), too_few) fails refusal
+}
+
+test "by default, a pattern takes the square root of its sequence's length in checkpoints" {
+  expect Track.ring("01", 8, 256, Checkpoints { limit: 16 }) succeeds
+
+  // These take exactly the default limit. A refusal gives their count without building them.
+  (size, window) = each((2, 48), (4, 24), (16, 12), (256, 6))
+  expect Track.ring(alphabet_of(size), window, 1 << 48, Checkpoints {
+    limit: 0,
+  }) fails Refusal.too_many_checkpoints(16_777_216)
 }
 
 test "every window decodes to its position, whatever the spacing" {
