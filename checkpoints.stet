@@ -12,8 +12,18 @@ pub data Checkpoints {
   limit: Int = 1 << 24,
 }
 
+// Says whether a count is at most a number's square root, rounded up.
+spec fn is_within_root(count: Int, number: Int) -> Bool { (count - 1) * (count - 1) < number }
+
 pub fn spacing_for(checkpoints: Checkpoints, period: Int) -> Spacing {
   require period >= 1
+
+  // By default, neither a lookup's steps nor the checkpoints come to more than the square root.
+  claim if checkpoints.spacing is some(chosen) {
+    result == chosen
+  } else {
+    is_within_root(result, period) and is_within_root(period.ceil_div(result), period)
+  }
 
   checkpoints.spacing else period.isqrt()
 }
