@@ -6,7 +6,8 @@ pub type Spacing = Int where it >= 1
 
 // These settings never change a pattern's symbols.
 pub data Checkpoints {
-  // A lookup takes up to this many steps. The default is the square root of the sequence's length.
+  // A lookup takes up to this many steps. The default is the square root of the sequence's length,
+  // rounded up.
   spacing: Spacing? = none,
   // A pattern that would take more checkpoints is refused, before it can fill the memory.
   limit: Int = 1 << 24,
@@ -25,7 +26,7 @@ pub fn spacing_for(checkpoints: Checkpoints, period: Int) -> Spacing {
     is_within_root(result, period) and is_within_root(period.ceil_div(result), period)
   }
 
-  checkpoints.spacing else period.isqrt()
+  checkpoints.spacing else ((period - 1).isqrt() + 1)
 }
 
 // Returns how many checkpoints it takes for registers with these periods.

@@ -26,7 +26,7 @@ test "a request that makes no sense is refused" {
 
 test "a strip that the machine can't hold is refused" {
   expect Track.strip("01", 64, Int.max_value()) fails Refusal.too_many_windows
-  expect Track.strip("01", 50, 1 << 50) fails Refusal.too_many_checkpoints(33_554_433)
+  expect Track.strip("01", 50, 1 << 50) fails Refusal.too_many_checkpoints(33_554_432)
 }
 
 test "a wide window doesn't make a short strip costly" {
