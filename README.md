@@ -56,10 +56,15 @@ How much to read:
 - **One window** gives the position if you know the direction, as in `locate(seen, :forward)`, or
   `locate(patch, :north)`. But it can't be trusted to expose a misread, since most misread windows
   are valid somewhere else.
-- **Two windows in a row** expose any single misread, if you give the direction.
+- **Two windows in a row** expose any single misread, if you give the direction. If you don't, a few
+  misreads spell a stretch that's read the other way. On the ring above, 14 of the 6,480 possible
+  misreads of 18 marks do, and none of 21 marks.
 - **To settle the direction,** read on until the answer isn't ambiguous. That nearly always takes at
   most two windows of a track, or two more rows and columns than a sheet's window. A tiny pattern,
   such as a ring of six marks or fewer, may look the same both ways.
+
+If your sensor can misread, don't trust a `:found` from less than two windows. With a misread in the
+first window, the first answer that isn't ambiguous is often a wrong place.
 
 ## Time and memory
 A lookup runs a shift register on from the glimpse to the next checkpoint. By default their number

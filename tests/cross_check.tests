@@ -1,5 +1,5 @@
 import glimpse { Direction, Fix, Shape, Sheet, Track }
-import ./model { alphabet_of, every_pose, extent_of, seen_from, track_of }
+import ./model { alphabet_of, every_pose, extent_of, seen_from, track_fits, track_of }
 
 // Returns each glimpse that differs from this one in a single symbol.
 fn misreadings(seen: [u8], alphabet: [u8]) -> List<List<u8>> {
@@ -23,6 +23,29 @@ test "with the direction known, two windows' worth of a track exposes any one mi
       expect track.locate(wrong, direction) == :nowhere
     }
   }
+}
+
+// Counts the single misreads that are found somewhere, when `locate` isn't given the direction.
+fn unexposed_misreads(shape: Shape, size: Int, window: Int, length: Int, count: Size) -> Int {
+  track = track_of(shape, size, window, length)
+  var unexposed = 0
+  for position in 0..length {
+    seen = track.read(position, count) else continue
+    for wrong in misreadings(seen, alphabet_of(size)) {
+      :found(fix) = track.locate(wrong) else continue
+      expect track_fits(shape, track.symbols(), wrong, none) == [fix]
+      unexposed += 1
+    }
+  }
+
+  unexposed
+}
+
+// A misread can spell a stretch that's really there, the other way. The ring is README.md's.
+test unexposed_misreads {
+  :ring, 2, 9, 360, 18 => 14
+  :ring, 2, 9, 360, 21 => 0
+  :strip, 6, 2, 34, 6  => 18
 }
 
 test "two windows' worth of these strips, and three of these rings, settles the direction" {
