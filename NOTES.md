@@ -9,6 +9,14 @@
   shape and alphabet. A sheet uses the first q symbols, where q is the largest power of a prime that
   the alphabet reaches, and has room for all of their windows but one. A few sheets that are under
   two windows wide, and close to that limit, are refused as `too_tight`. Tracks have no such gaps.
+- **Should `locate` hold back an answer that one misread could have caused?** Today it answers
+  `:found` for any glimpse that fits one place, and the caller decides how much to read. A caller who
+  stops at the first `:found`, after a misread, is often at the wrong place. The alternative is a
+  fourth answer, "not confirmed yet", which takes more lookups.
+- **Does a glimpse that's smaller than a window have to be quick?** It gets an exact answer, which can
+  take minutes with some 250 symbols and billions of positions. The alternative is to refuse it.
+- **Should an alphabet of text be read as characters?** It's read as bytes, so `"·#"` is three symbols,
+  and its pattern isn't valid text. Refusing that would also refuse some fair alphabets of bytes.
 
 ## Rules that must always hold
 1. No window appears twice in a pattern, even across the seam of a ring.

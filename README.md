@@ -26,8 +26,8 @@ fn main() {
 ```
 
 ## Building a pattern
-An alphabet is 2 to 256 different bytes, such as `"RGB"` or `[0, 1]`. With k of them, and a window of
-n symbols:
+An alphabet is 2 to 256 different bytes, such as `"RGB"` or `[0, 1]`. Keep text to ASCII, since any
+other character counts as several symbols. With k symbols, and a window of n:
 
 | Call | Largest extent |
 |-|-|
@@ -40,7 +40,8 @@ A sheet uses the first q symbols, where q is the largest power of a prime up to 
 are under two windows wide and almost full are refused as `:too_tight`.
 
 `symbols()` returns the whole pattern, and `read` returns what a sensor would see at one place. The
-same request always gives the same pattern. Changing the extent changes the pattern.
+same request always gives the same pattern. A different extent may give different symbols, or the
+same ones in other places, so always decode with the request that you printed.
 
 ## Locating a glimpse
 `locate` takes symbols in the order that the sensor saw them, or for a sheet a `Patch`, which you can
@@ -51,6 +52,8 @@ make with `Patch.of_rows`. A position is that of the glimpse's first (or top lef
 | `:found(place)` | It fits there and nowhere else. |
 | `:ambiguous(places)` | It fits two or more. If it's smaller than a window, the list may not have them all. |
 | `:nowhere` | It was misread, or comes from another pattern. |
+
+Patterns of one alphabet often share long stretches, so `:found` doesn't tell you which one you're on.
 
 How much to read:
 - **One window** gives the position if you know the direction, as in `locate(seen, :forward)`, or
@@ -68,8 +71,8 @@ first window, the first answer that isn't ambiguous is often a wrong place.
 
 ## Time and memory
 A lookup runs a shift register on from the glimpse to the next checkpoint. By default their number
-and their spacing are both the square root of the sequence's length. To trade memory for time, pass
-`Checkpoints { spacing: 1000 }` as the last argument. A pattern that needs more than
+and their spacing are both the square root of the sequence's length, rounded up. To trade memory for
+time, pass `Checkpoints { spacing: 1000 }` as the last argument. A pattern that needs more than
 `Checkpoints.limit` of them (2^24, unless you change it) is refused.
 
 | Binary ring | To build | To locate |
@@ -78,7 +81,8 @@ and their spacing are both the square root of the sequence's length. To trade me
 | 4 billion | 0.1 s | 1.3 ms |
 | A trillion | 2.5 s | 70 ms |
 
-A glimpse that's smaller than a window takes several lookups, or hundreds with a large alphabet.
+A glimpse that's smaller than a window takes several lookups, or thousands with a large alphabet. On a
+sheet of 70,000 by 70,000 with 256 symbols, a window takes 50 ms, and a smaller glimpse takes minutes.
 
 ## What's proved
 These hold for every alphabet, window, extent and spacing. They're about calls that return, so they
@@ -91,8 +95,9 @@ don't rule out a panic, or say how long a call takes.
   that isn't all on the pattern, or an empty view of a sheet.
 - **`locate` is exact.** It answers `:nowhere` if the glimpse fits no place, `:found` if it fits one,
   and `:ambiguous` if it fits more, counting only your direction if you give one. Every place that it
-  names shows your whole glimpse, and none is named twice. If the glimpse covers a window, they're
-  all named.
+  names shows your whole glimpse, and none is named twice. Every place where the glimpse covers a
+  window is named. On a sheet that depends on the facing: a 4 by 2 glimpse doesn't cover a 4 by 2
+  window when it faces east or west, so `:ambiguous` may leave out some of those places.
 - **A pattern that's built** has the window and extent that you asked for, and is within the limit in
   the table above. A sheet's q is the largest number up to k that has only one prime factor.
 - **A refusal's reason is true of the request,** and `:too_large` gives the exact limit. So a valid
@@ -100,7 +105,8 @@ don't rule out a panic, or say how long a call takes.
   than your limit. For a sheet, that's an area of more than 2^62 / q, or too many checkpoints, or
   `:too_tight`. All that's proved of `:too_tight` is that the sheet isn't too large.
 - **No pattern is built** if the count of checkpoints that it needs is over `Checkpoints.limit`.
-  Working out that count is only tested.
+  A register's default spacing, and the count that it gives, are at most the square root above. That
+  a pattern keeps just that many checkpoints isn't proved.
 
 ## What's checked as it runs
 The proofs rest on these checks, and show that nothing skips them.
@@ -118,4 +124,4 @@ The proofs rest on these checks, and show that nothing skips them.
   or with their checkpoints. tests/fingerprints.tests pins thousands, of every alphabet size.
 - What longer glimpses expose and settle.
 - That checkpoints are sparse, so that patterns with billions of positions are practical
-  (test/large.stet).
+  (test/large.stet), and that a narrow sheet isn't very slow to print (test/speed.stet).
