@@ -47,3 +47,11 @@ pub fn Alphabet.numbers_of(self, symbols: [u8]) -> List<u8>? {
   for symbol in symbols { numbers.push(u8(try @symbols.find(symbol))) }
   numbers
 }
+
+// Returns the number of a damaged glimpse's symbol, or none if it's unreadable or foreign.
+pub fn Alphabet.number_of(self, seen: u8?) -> u8? { u8(try @symbols.find(try seen)) }
+
+// Counts the readable symbols that aren't in the alphabet. Each is one misread at every place.
+pub fn Alphabet.foreign_count(self, glimpse: [u8?]) -> Size {
+  glimpse.count(seen => seen is some(symbol) and not @symbols.has(symbol))
+}

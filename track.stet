@@ -1,13 +1,15 @@
 // A pattern with one dimension.
 
-part proofs/track
+part track_damage, proofs/track
 
 import ./alphabet { Alphabet, is_repeated }
 import ./capacity { Shape, longest_track, outgrows_every_sequence, shortest_track, track_order }
 import ./checkpoints { Checkpoints, checkpoints_needed }
+import ./damage { Allowance, Recovery, max_scanned, misreads_in }
 import ./location { Location, location_of, places_in }
 import ./refusal { Refusal }
 import ./sequences/arc { Arc }
+import ./sequences/arc_search { ArcSearch }
 import ./sequences/arithmetic { number_fixes_digits, number_of }
 import ./sequences/de_bruijn { wheel_periods }
 import ./sequences/field { are_below, digits_of }

@@ -1,6 +1,9 @@
 // Slow, plain versions of the rules, which look only at a pattern's symbols.
 
-import glimpse { Direction, Extent, Facing, Fix, Location, Patch, Pose, Shape, Track }
+import glimpse {
+  Direction, Extent, Facing, Fix, Location, Misread, Patch, Pose, Recovery, Shape, Track,
+}
+import random
 
 // Returns that many symbols, which differ from their own numbers.
 pub fn alphabet_of(size: Int) -> List<u8> { List.filled_by(size, at => u8(255 - at)) }
@@ -100,4 +103,67 @@ pub fn agrees<Place: Equal + Copy>(
       and places.all(place => fits.has(place) and places.count(other => other == place) == 1)
       and (places.size == fits.size or not has_whole_window)
   }
+}
+
+// A place where a damaged glimpse fits, and what was misread if it came from there.
+pub data NearFit<Place, Spot> { place: Place, misreads: List<Misread<Spot>> }
+
+// Lays a damaged glimpse on the track at every position.
+pub fn near_track_fits(
+  shape: Shape,
+  symbols: [u8],
+  glimpse: [u8?],
+  allowance: Int,
+  wanted: Direction?,
+) -> List<NearFit<Fix, Int>> {
+  var fits = List<NearFit<Fix, Int>>()
+  for (direction, step) in [(Direction.forward, 1), (Direction.backward, -1)] {
+    if wanted is some(only) and only != direction { continue }
+    for position in 0..symbols.size {
+      var misreads = List<Misread<Int>>(), checked = 0
+      for at, seen in glimpse {
+        printed = symbol_at(shape, symbols, position + at * step) else break
+        if seen is not none and seen != printed { misreads.push(Misread { at, printed }) }
+        if misreads.size > allowance { break }
+        checked += 1
+      }
+
+      if checked == glimpse.size {
+        fits.push(NearFit { place: Fix { position, direction }, misreads })
+      }
+    }
+  }
+
+  fits
+}
+
+// Says whether this is the right answer for a damaged glimpse that fits exactly these places.
+pub fn recovers<Place: Equal + Copy, Spot: Equal + Copy>(
+  answer: Recovery<Place, Spot>,
+  fits: [NearFit<Place, Spot>],
+) -> Bool {
+  match answer {
+    :too_damaged => false
+    :nowhere => fits.is_empty()
+    :found(place, misreads) => fits.size == 1 and fits[0] == NearFit { place, misreads }
+    :ambiguous(places) => agrees(:ambiguous(places), fits.map(fit => fit.place), false)
+  }
+}
+
+// Changes up to `misreads` of the symbols to others from an alphabet, and hides up to `unreadable`.
+pub fn scratched(
+  seen: [u8],
+  alphabet: [u8],
+  misreads: Int,
+  unreadable: Int,
+  edit rng: random.Rng,
+) -> List<u8?> {
+  var glimpse = seen.map(symbol => some(symbol)), spots = List.filled_by(seen.size, at => at)
+  rng.shuffle(edit spots)
+  for done, at in spots.first_items(misreads + unreadable) {
+    others = alphabet.filter(symbol => symbol != seen[at])
+    glimpse[at] = if done < misreads { others[rng.below(others.size)] } else { none }
+  }
+
+  glimpse
 }

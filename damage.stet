@@ -1,0 +1,41 @@
+// What tracks and sheets share, to locate a glimpse through scratches and dirt. A damaged glimpse
+// has none in place of each symbol that couldn't be read.
+
+// A pattern of up to this many symbols is small enough to write out and try at every place.
+pub const max_scanned = 65_536
+
+// How many of a glimpse's readable symbols may differ from the pattern.
+pub type Allowance = Int where 0 <= it <= 8
+
+// `at` is where the misread is in the glimpse, as the sensor saw it.
+pub data Misread<Spot> { at: Spot, printed: u8 }
+
+pub type Recovery<Place, Spot> =
+  | found(Place, List<Misread<Spot>>)  // It fits only here. The misreads are in reading order.
+  | ambiguous(List<Place>)             // It fits these two or more, and may fit others too.
+  | nowhere
+  | too_damaged  // Searching would be too much work, so it may fit any number of places.
+
+pub fn is_misread(seen: u8?, printed: u8) -> Bool { seen is some(symbol) and symbol != printed }
+
+// Says whether at most `limit` of the items pass a test. It stops counting as soon as it can.
+pub fn at_most<T>(limit: Size, items: [T], passes: fn(T) -> Bool) -> Bool {
+  var count = 0
+  for item in items {
+    count += Int(passes(item))
+    if count > limit { return false }
+  }
+
+  true
+}
+
+pub fn misreads_in(glimpse: [u8?], printed: [u8]) -> List<Misread<Int>> {
+  require glimpse.size == printed.size
+
+  var misreads = List<Misread<Int>>()
+  for at, seen in glimpse {
+    if is_misread(seen, printed[at]) { misreads.push(Misread { at, printed: printed[at] }) }
+  }
+
+  misreads
+}

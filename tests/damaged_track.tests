@@ -1,0 +1,93 @@
+import glimpse { Allowance, Direction, Fix, Misread, Shape, Track, damaged }
+import random
+import ./model { alphabet_of, every_word, near_track_fits, recovers, scratched, track_of }
+
+const directions: List<Direction?> = [none, :forward, :backward]
+
+fn forward(position: Int) -> Fix { Fix { position, direction: :forward } }
+
+fn backward(position: Int) -> Fix { Fix { position, direction: :backward } }
+
+test "a misread is named if it's allowed, even if it isn't in the alphabet" {
+  ring = Track.ring(".#", 9, 360)
+  seen = damaged(each("###.##..#.#....#.#########.", "###.x#..#.#....#.#########."))
+  expect ring.locate_damaged(seen, 1) == :found(backward(6), [Misread { at: 4, printed: '.' }])
+  expect ring.locate_damaged(seen, 0) == :nowhere
+  expect ring.locate_damaged(damaged("###.##..#.#....#.###.#####."), 1) == :nowhere
+}
+
+test "unreadable symbols aren't misreads" {
+  ring = Track.ring(".#", 9, 360)
+  seen = damaged("#..?#....#?##...#?..###.?##", '?')
+  expect ring.locate_damaged(seen, 0) == :found(forward(100), [])
+  expect ring.locate_damaged(damaged("?".repeat(27), '?'), 0) is :ambiguous(_)
+}
+
+test "a glimpse that fits two places is ambiguous, even if it fits one better" {
+  ring = Track.ring(".#", 9, 360)
+  seen = damaged(".#..####..#....#..")
+  expect ring.locate_damaged(seen, 1) == :ambiguous([forward(0), backward(11)])
+  expect ring.locate_damaged(seen, 0) == :found(forward(0), [])
+  expect ring.locate_damaged(seen, 1, :forward) == :found(forward(0), [])
+  expect ring.locate_damaged(seen, 1, :backward)
+    == :found(backward(11), [Misread { at: 13, printed: '#' }])
+}
+
+test "unreadable symbols have to be on the strip too" {
+  strip = Track.strip(".#", 3, 10)
+  expect strip.locate_damaged(damaged("...#?", '?'), 0, :forward) == :found(forward(0), [])
+  expect strip.locate_damaged(damaged("?...#", '?'), 0, :forward) == :nowhere
+}
+
+test "a symbol can be unreadable when the alphabet has every byte" {
+  ring = track_of(:ring, 256, 2, 1000)
+  printed = ring.read(998, 8) else panic("a ring has no ends")
+  var seen = damaged(printed)
+  seen[2] = none
+  seen[5] = ~printed[5]
+  expect ring.locate_damaged(seen, 1)
+    == :found(forward(998), [Misread { at: 5, printed: printed[5] }])
+}
+
+test "an allowance is 0 to 8" {
+  count = each(-1..=9)
+  expect (Allowance.of(count) is none) == (count == -1 or count == 9)
+}
+
+test "every damaged glimpse of a tiny track gets the answer that a plain search gives" {
+  (window, length) = each((1, 1), (1, 2), (2, 3), (3, 6), (3, 7), (3, 8), (4, 4))
+  shape = each(Shape.all)
+  track = track_of(shape, 2, window, length)
+  symbols = track.symbols()
+
+  // Of these four bytes, the third is foreign, and the fourth is unreadable.
+  for word in every_word(alphabet_of(4), each(0..=4)) {
+    seen = damaged(word, 252)
+    for allowance in 0..=2 {
+      for direction in directions {
+        fits = near_track_fits(shape, symbols, seen, allowance, direction)
+        expect recovers(track.locate_damaged(seen, allowance, direction), fits)
+      }
+    }
+  }
+}
+
+test "any damaged glimpse of a track gets the answer that a plain search gives" (seed: Int) {
+  (size, window, length) = each((2, 9, 360), (2, 7, 127), (3, 4, 70), (6, 2, 34), (255, 2, 300))
+  shape = each(Shape.all)
+  track = track_of(shape, size, window, length)
+
+  var rng = random.new(seed)
+  printed =
+    track.read(rng.below(length), rng.below(7 * window), Direction.all[rng.below(2)]) else return
+
+  (allowance, direction) = (rng.below(9), directions[rng.below(3)])
+  seen = scratched(printed, alphabet_of(size + 1), rng.below(allowance + 2), rng.below(9), edit rng)
+  fits = near_track_fits(shape, track.symbols(), seen, allowance, direction)
+  expect recovers(track.locate_damaged(seen, allowance, direction), fits)
+}
+
+test "no glimpse of a track of 65,536 symbols is too damaged" {
+  track = track_of(each(Shape.all), 2, 16, 65_536)
+  expect track.locate_damaged(damaged("?".repeat(each(0, 3, 99)), '?'), 8) is :ambiguous(_)
+}

@@ -1,0 +1,44 @@
+// Locates a glimpse of a track through scratches and dirt.
+
+part of track
+
+// Finds where a glimpse came from, if up to `allowance` of its readable symbols may be misread. An
+// unreadable symbol is none. Both directions are tried, unless you give one.
+pub fn Track.locate_damaged(
+  self,
+  glimpse: [u8?],
+  allowance: Allowance,
+  direction: Direction? = none,
+) -> Recovery<Fix, Int> {
+  var fits = List<Fix>()
+  for heading in Direction.all {
+    if fits.size < 2 and (direction is none or direction == heading) {
+      more = @near_fits(glimpse, allowance, heading) else return :too_damaged
+      fits.append(more)
+    }
+  }
+
+  if fits.size >= 2 { return :ambiguous(fits) }
+  fix = fits.first() else return :nowhere
+  printed = @read(fix.position, glimpse.size, fix.direction) else panic("a fit is on the track")
+  :found(fix, misreads_in(glimpse, printed))
+}
+
+// Returns the places where a damaged glimpse fits in one direction, or none if it's too damaged. It
+// stops looking once it has two.
+fn Track.near_fits(self, glimpse: [u8?], allowance: Allowance, direction: Direction) -> List<Fix>? {
+  spare = Allowance.of(allowance - @alphabet.foreign_count(glimpse)) else return []
+  span = max(glimpse.size - 1, 0)
+  last = if @shape is :ring { @length - 1 } else { @length - 1 - span }
+  if last < 0 { return [] }
+
+  var numbers = glimpse.map(seen => @alphabet.number_of(seen))
+  if direction is :backward { numbers.reverse() }
+
+  if @length > max_scanned { return none }
+  starts = ArcSearch(@arc, numbers, spare, last).scan()
+  starts.map(start => Fix {
+    position: if direction is :forward { start } else { (start + span) % @length },
+    direction,
+  })
+}
