@@ -2,6 +2,8 @@
 
 import ../damage { Allowance, at_most, is_misread }
 import ./arc { Arc }
+import ./field { FieldSize }
+import ./readings { max_readings, reading_count, readings }
 
 pub type ArcSearch {
   arc: read Arc,
@@ -31,4 +33,67 @@ pub fn ArcSearch.scan(self) -> List<Int> {
 // Says whether the stretch fits the first of these symbols.
 fn ArcSearch.is_near(self, symbols: [u8]) -> Bool {
   at_most(@allowance, @readable, at => is_misread(@seen[at], symbols[at]))
+}
+
+// Returns up to two positions where the stretch fits, by looking up the ways to read some of its
+// windows. It returns none if there are too many.
+pub fn ArcSearch.look_up(self, symbol_count: FieldSize) -> List<Int>? {
+  offsets = try @cheapest_windows(symbol_count)
+  var starts = List<Int>()
+  for offset in offsets {
+    for window in readings(@window_from(offset), symbol_count, @allowance / offsets.size) {
+      for start in @starts_with(window, offset) { starts.push_unique(start) }
+      if starts.size >= 2 { return starts }
+    }
+  }
+
+  starts
+}
+
+// Returns the positions where the stretch fits with this window of the cycle at an offset.
+fn ArcSearch.starts_with(self, window: [u8], offset: Int) -> List<Int> {
+  starts = @arc.positions_of(window).map(position => (position - offset).floor_mod(@arc.length))
+  starts.filter(start => start <= @last and @is_near(@arc.symbols(start, @seen.size)))
+}
+
+// Whatever lies past the end of the stretch is unknown.
+fn ArcSearch.window_from(self, offset: Int) -> List<u8?> {
+  List.filled_by(@arc.order(), at => if offset + at < @seen.size {
+    @seen[offset + at]
+  } else {
+    none
+  })
+}
+
+// Returns the offsets of the separate windows that take the fewest readings between them.
+fn ArcSearch.cheapest_windows(self, symbol_count: FieldSize) -> List<Int>? {
+  var cheapest: List<Int>? = none, fewest = max_readings + 1
+  for unknown in 0..=@arc.order() {
+    if symbol_count.pow(unknown) >= fewest { break }
+
+    offsets = @separate_windows(unknown)
+    for count in 1..=offsets.size {
+      each = reading_count(@arc.order() - unknown, unknown, symbol_count, @allowance / count)
+      if i128(count) * each < fewest { (cheapest, fewest) = (copy offsets[..count], count * each) }
+    }
+  }
+
+  cheapest
+}
+
+// Returns the offsets of as many windows as can help, which don't overlap, and each have at most
+// this many unknown symbols. Taking the earliest each time leaves the most room for the rest.
+fn ArcSearch.separate_windows(self, unknown: Int) -> List<Int> {
+  var offsets = List<Int>(), offset = 0
+  while offset < @seen.size and offsets.size <= @allowance {
+    known = @seen[offset..].first_items(@arc.order()).count(symbol => symbol is not none)
+    if known + unknown >= @arc.order() {
+      offsets.push(offset)
+      offset += @arc.order()
+    } else {
+      offset += 1
+    }
+  }
+
+  offsets
 }

@@ -91,3 +91,59 @@ test "no glimpse of a track of 65,536 symbols is too damaged" {
   track = track_of(each(Shape.all), 2, 16, 65_536)
   expect track.locate_damaged(damaged("?".repeat(each(0, 3, 99)), '?'), 8) is :ambiguous(_)
 }
+
+test "two misreads are found across the seam of a ring of four billion" {
+  ring = Track.ring(".#", 32, 4_000_000_000)
+  printed = ring.read(3_999_999_990, 96) else panic("a ring has no ends")
+  var seen = damaged(printed)
+  for at in [5, 40] {
+    seen[at] = if printed[at] == '#' { '.' } else { '#' }
+  }
+
+  misreads = [5, 40].map(at => Misread { at, printed: printed[at] })
+  expect ring.locate_damaged(seen, 2) == :found(forward(3_999_999_990), misreads)
+  expect ring.locate_damaged(seen, 1) == :nowhere
+}
+
+test "nine readable windows of a long track are enough, whichever one has no misread" {
+  track = track_of(each(Shape.all), 41, 3, 65_540)
+  fix = each(forward(0), backward(35), backward(65_539))
+  printed = track.read(fix.position, 36, fix.direction) else panic("that's on the track")
+  var seen = damaged(printed), misreads = List<Misread<Int>>()
+  clean = each(0, 4, 8)
+  for window in 0..9 {
+    seen[4 * window] = none
+    if window == clean { continue }
+
+    at = 4 * window + 1 + window % 3
+    seen[at] = if printed[at] == 255 { 254 } else { 255 }
+    misreads.push(Misread { at, printed: printed[at] })
+  }
+
+  expect track.locate_damaged(seen, 8) == :found(fix, misreads)
+}
+
+// Says whether one window, with its first few symbols unreadable, is too damaged for a long ring.
+fn is_too_damaged(size: Int, window: Int, unreadable: Int, allowance: Allowance) -> Bool {
+  ring = track_of(:ring, size, window, size.pow(window))
+  var seen = damaged(ring.read(77, window) else panic("a ring has no ends"))
+  for at in 0..unreadable { seen[at] = none }
+  ring.locate_damaged(seen, allowance) is :too_damaged
+}
+
+test is_too_damaged {
+  2, 17, 12, 0 => false  // There are 4,096 ways to read it.
+  2, 17, 13, 0 => true
+  2, 17, 0, 4  => false  // 3,214
+  2, 17, 0, 5  => true
+  2, 31, 0, 3  => false  // 4,992
+  17, 4, 3, 0  => false  // 4,913
+  71, 3, 2, 0  => true   // 5,041
+}
+
+test "a glimpse that can't fit a long strip is nowhere, however damaged it is" {
+  strip = Track.strip(".#", 17, 65_600)
+  expect strip.locate_damaged(damaged("?".repeat(65_601), '?'), 8) == :nowhere
+  expect strip.locate_damaged(damaged("x?x?x", '?'), 2) == :nowhere
+  expect strip.locate_damaged(damaged("x?x?x", '?'), 3) == :too_damaged
+}
