@@ -35,8 +35,8 @@ fn Track.near_fits(self, glimpse: [u8?], allowance: Allowance, direction: Direct
   var numbers = glimpse.map(seen => @alphabet.number_of(seen))
   if direction is :backward { numbers.reverse() }
 
-  search = ArcSearch(@arc, numbers, spare, last)
-  starts = if @length <= max_scanned { search.scan() } else { try search.look_up(@alphabet.size()) }
+  search = ArcSearch(@arc, @alphabet.size(), numbers, spare, last)
+  starts = if @length <= max_scanned { search.scan() } else { try search.look_up() }
   starts.map(start => Fix {
     position: if direction is :forward { start } else { (start + span) % @length },
     direction,

@@ -128,6 +128,16 @@ pub fn Arc.symbols(self, from: Int, count: Size) -> List<u8> {
   symbols
 }
 
+// Returns the windows where the arc stops following its cycle: at its end, and before a skip.
+pub fn Arc.joints(self) -> List<List<u8>> {
+  var positions: List<Int> = [@length - 1]
+  if @skipped is some(skipped) and skipped > 0 { positions.push(skipped - 1) }
+  positions.map(at => @cycle.symbols((@start + @offset_of(at)) % @cycle.length, @order()))
+}
+
+// Returns the symbol that follows any window but a joint, without finding where the window is.
+pub fn Arc.symbol_after(self, window: [u8]) -> u8 { @cycle.symbol_after(window) }
+
 // Returns the positions at which a window of the cycle starts. There can be two, since a strip may
 // end with a part of a window that it also starts with.
 pub fn Arc.positions_of(self, window: [u8]) -> List<Int> {

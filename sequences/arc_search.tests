@@ -20,10 +20,24 @@ test "lookups find the positions that a scan does, on an arc of any length" {
       for _ in 0..rng.below(allowance + 3) { seen[rng.below(count)] = u8(rng.below(size)) }
       for _ in 0..rng.below(count) / 2 { seen[rng.below(count)] = none }
 
-      search = ArcSearch(arc, seen, allowance, last)
-      found = search.look_up(size) else panic("these windows have few readings")
+      search = ArcSearch(arc, size, seen, allowance, last)
+      found = search.look_up() else panic("these windows have few readings")
       expect min(Set.of(found).size, 2) == search.scan().size
       if found.size == 1 { expect found == search.scan() }
     }
   }
+}
+
+test "the symbols on either side of a window rule out every wrong reading of it" {
+  arc = Arc.open(6, 7, 100_000, Checkpoints {})
+  symbols = arc.symbols(500, 14)
+  offset = each(0, 7)
+  var seen = symbols.map(symbol => some(symbol))
+  seen[offset + 2] = none
+  seen[offset + 4] = none
+
+  search = ArcSearch(arc, 6, seen, 0, 99_000)
+  kept = readings(search.window_from(offset), 6, 0)
+    .filter(window => not search.clashes(window, offset, arc.joints()))
+  expect kept.size == 1 and kept[0] == symbols[offset..offset + 7]
 }

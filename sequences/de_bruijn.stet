@@ -138,6 +138,13 @@ pub fn Cycle.position_of(self, window: [u8]) -> Int {
   position
 }
 
+// Returns the symbol that follows a window, without finding where the window is.
+pub fn Cycle.symbol_after(self, window: [u8]) -> u8 {
+  var symbol = 0
+  for wheel in @wheels { symbol += wheel.digit_after(window) * wheel.place }
+  u8(symbol)
+}
+
 // Returns some of the positions from which `length` symbols close into a loop, with no new window
 // across the join. That takes all of a window but its last symbol to come again `length` later.
 pub fn Cycle.loop_starts(self, length: Int) -> List<Int> {
@@ -237,6 +244,16 @@ fn Wheel.position_of(self, window: [u8]) -> Int {
   }
 
   turn
+}
+
+// Returns the wheel's digit of the symbol that follows a window.
+fn Wheel.digit_after(self, window: [u8]) -> u8 {
+  rule = @register.rule
+  digits = window.map(symbol => u8(symbol / @place % rule.field.size))
+  next = rule.field.dot(rule.feedback, digits)
+
+  // The extra zero comes just before the 1 that ends the register's first window.
+  if next <= 1 and digits[1..].all(digit => digit == 0) { 1 - next } else { next }
 }
 
 fn Wheel.loop_starts(self, distance: Int) -> List<Int> {

@@ -55,3 +55,12 @@ test "a loop's first symbols come again at its end" {
     }
   }
 }
+
+test "a window gives the symbol after it, even at a wheel's extra zero" {
+  (size, order) = (each(2, 3, 4, 6, 12), each(1, 2, 3))
+  cycle = Cycle(size, order, 0, Checkpoints {})
+  symbols = cycle.symbols(0, cycle.length + order)
+  for at in 0..cycle.length {
+    expect cycle.symbol_after(symbols[at..at + order]) == symbols[at + order]
+  }
+}
