@@ -1,6 +1,8 @@
 // What tracks and sheets share, to locate a glimpse through scratches and dirt. A damaged glimpse
 // has none in place of each symbol that couldn't be read.
 
+import ./patch { Extent, Patch }
+
 // A pattern of up to this many symbols is small enough to write out and try at every place.
 pub const max_scanned = 65_536
 
@@ -15,6 +17,26 @@ pub type Recovery<Place, Spot> =
   | ambiguous(List<Place>)             // It fits these two or more, and may fit others too.
   | nowhere
   | too_damaged  // Searching would be too much work, so it may fit any number of places.
+
+// A damaged glimpse of a sheet. The symbols go row by row, from the top left.
+pub data DamagedPatch { width: Size, height: Size, symbols: List<u8?> }
+  where width >= 1, height >= 1, symbols.size == i128(width) * height
+
+pub data Cell { row: Int, column: Int }
+
+// Copies a patch, with none in place of each byte that's `unreadable`.
+pub fn DamagedPatch.new(seen: Patch, unreadable: u8? = none) -> DamagedPatch {
+  DamagedPatch { width: seen.width, height: seen.height, symbols: marked(seen.symbols, unreadable) }
+}
+
+pub fn DamagedPatch.extent(self) -> Extent { Extent { width: @width, height: @height } }
+
+// Returns where one of `symbols` is.
+pub fn DamagedPatch.cell(self, at: Int) -> Cell { Cell { row: at / @width, column: at % @width } }
+
+pub fn marked(seen: [u8], unreadable: u8?) -> List<u8?> {
+  seen.map(symbol => if symbol == unreadable { none } else { some(symbol) })
+}
 
 pub fn is_misread(seen: u8?, printed: u8) -> Bool { seen is some(symbol) and symbol != printed }
 

@@ -29,12 +29,12 @@ pub type Spacing = checkpoints.Spacing
 pub type Refusal = refusal.Refusal
 
 pub type Allowance = damage.Allowance
+pub type DamagedPatch = damage.DamagedPatch
+pub type Cell = damage.Cell
 pub type Misread<Spot> = damage.Misread<Spot>
 pub type Recovery<Place, Spot> = damage.Recovery<Place, Spot>
 
 // Makes a glimpse for `locate_damaged`, with none in place of each byte that's `unreadable`. If
 // your alphabet leaves no byte for that, leave it out, and set the unreadable symbols to none
 // yourself.
-pub fn damaged(seen: [u8], unreadable: u8? = none) -> List<u8?> {
-  seen.map(symbol => if symbol == unreadable { none } else { some(symbol) })
-}
+pub fn damaged(seen: [u8], unreadable: u8? = none) -> List<u8?> { damage.marked(seen, unreadable) }

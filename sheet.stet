@@ -1,15 +1,17 @@
 // A pattern with two dimensions. x runs east from 0 at the left, and y south from 0 at the top.
 
-part proofs/sheet
+part sheet_damage, proofs/sheet
 
 import ./alphabet { Alphabet, is_repeated }
 import ./capacity { max_windows, sheet_order, sheet_symbol_count, window_places }
 import ./checkpoints { Checkpoints, checkpoints_needed }
+import ./damage { Allowance, Cell, DamagedPatch, Misread, Recovery, max_scanned, misreads_in }
 import ./location { Location, location_of, places_in }
 import ./patch { Extent, Patch, turned }
 import ./refusal { Refusal }
 import ./sequences/equations { Equations }
 import ./sequences/fold { Fold, is_within }
+import ./sequences/fold_search { FoldSearch, Mark }
 import ./sequences/recurrence { period_of }
 
 // Where the top of a glimpse points on the sheet. A sensor that faces north sees it upright.

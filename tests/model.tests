@@ -1,7 +1,8 @@
 // Slow, plain versions of the rules, which look only at a pattern's symbols.
 
 import glimpse {
-  Direction, Extent, Facing, Fix, Location, Misread, Patch, Pose, Recovery, Shape, Track,
+  Cell, DamagedPatch, Direction, Extent, Facing, Fix, Location, Misread, Patch, Pose, Recovery,
+  Shape, Track,
 }
 import random
 
@@ -135,6 +136,38 @@ pub fn near_track_fits(
   }
 
   fits
+}
+
+// Lays a damaged glimpse on the sheet in every pose.
+pub fn near_sheet_fits(
+  whole: Patch,
+  glimpse: DamagedPatch,
+  allowance: Int,
+  wanted: Facing?,
+) -> List<NearFit<Pose, Cell>> {
+  var fits = List<NearFit<Pose, Cell>>()
+  for pose in every_pose(whole) {
+    if wanted is some(only) and only != pose.facing { continue }
+    printed = seen_from(whole, pose, extent_of(glimpse.width, glimpse.height)) else continue
+    misreads = misread_cells(glimpse, printed)
+    if misreads.size <= allowance { fits.push(NearFit { place: pose, misreads }) }
+  }
+
+  fits
+}
+
+pub fn misread_cells(glimpse: DamagedPatch, patch: Patch) -> List<Misread<Cell>> {
+  var misreads = List<Misread<Cell>>()
+  for row in 0..patch.height {
+    for column, printed in patch.row(row) {
+      seen = glimpse.symbols[row * patch.width + column]
+      if seen is not none and seen != printed {
+        misreads.push(Misread { at: Cell { row, column }, printed })
+      }
+    }
+  }
+
+  misreads
 }
 
 // Says whether this is the right answer for a damaged glimpse that fits exactly these places.

@@ -1,0 +1,66 @@
+import glimpse { Cell, DamagedPatch, Facing, Misread, Patch, Pose, Sheet }
+import random
+import ./model { alphabet_of, every_word, extent_of, near_sheet_fits, recovers, scratched }
+
+const facings: List<Facing?> = [none, :north, :east, :south, :west]
+
+test "misreads are named as the sensor saw them, and a symbol that the sheet leaves unused is one" {
+  sheet = Sheet("abcdef", extent_of(2, 2), extent_of(25, 27))
+  pose = Pose { x: 10, y: 12, facing: each(Facing.all) }
+  printed = sheet.read(pose, extent_of(5, 4)) else panic("that's on the sheet")
+  var seen = DamagedPatch(printed)
+  seen.symbols[0] = none
+  seen.symbols[4] = 'f'
+  seen.symbols[16] = 'x'
+
+  misreads: List<Misread<Cell>> = [
+    Misread { at: Cell { row: 0, column: 4 }, printed: printed.row(0)[4] },
+    Misread { at: Cell { row: 3, column: 1 }, printed: printed.row(3)[1] },
+  ]
+
+  expect sheet.locate_damaged(seen, 2) == :found(pose, misreads)
+  expect sheet.locate_damaged(seen, 1) == :nowhere
+}
+
+test "every damaged glimpse of a tiny sheet gets the answer that a plain search gives" {
+  (side, extent) = each((1, extent_of(1, 1)), (2, extent_of(2, 2)), (2, extent_of(3, 4)))
+  sheet = Sheet("ab", extent_of(side, side), extent)
+  whole = sheet.symbols()
+  (width, height) = each((1, 1), (2, 1), (1, 3), (2, 2), (4, 1))
+  for symbols in every_word("abx?", width * height) {
+    seen = DamagedPatch(Patch { width, height, symbols }, '?')
+    for allowance in 0..=2 {
+      for facing in facings {
+        fits = near_sheet_fits(whole, seen, allowance, facing)
+        expect recovers(sheet.locate_damaged(seen, allowance, facing), fits)
+      }
+    }
+  }
+}
+
+test "any damaged glimpse of a sheet gets the answer that a plain search gives" (seed: Int) {
+  size = each(2, 3, 4, 6)
+  sheet = Sheet(alphabet_of(size), extent_of(4, 2), extent_of(13, 11))
+
+  var rng = random.new(seed)
+  pose = Pose { x: rng.below(13), y: rng.below(11), facing: Facing.all[rng.below(4)] }
+  (width, height) = (2 + rng.below(6), 2 + rng.below(6))
+  printed = sheet.read(pose, extent_of(width, height)) else return
+
+  (allowance, facing) = (rng.below(9), if rng.below(2) == 0 { none } else { some(pose.facing) })
+  (misreads, unreadable) = (rng.below(allowance + 2), rng.below(5))
+  symbols = scratched(printed.symbols, alphabet_of(size + 1), misreads, unreadable, edit rng)
+  seen = DamagedPatch { width, height, symbols }
+  fits = near_sheet_fits(sheet.symbols(), seen, allowance, facing)
+  expect recovers(sheet.locate_damaged(seen, allowance, facing), fits)
+}
+
+fn unreadable(width: Size, height: Size) -> DamagedPatch {
+  DamagedPatch { width, height, symbols: List.filled_by(width * height, _ => none) }
+}
+
+test "no glimpse of a sheet of 65,536 symbols is too damaged" {
+  sheet = Sheet(".#", extent_of(4, 4), extent_of(256, 256))
+  expect sheet.locate_damaged(unreadable(each(1, 9), 9), 8) is :ambiguous(_)
+  expect sheet.locate_damaged(unreadable(256, 256), 8, :north) == :found(Pose { x: 0, y: 0 }, [])
+}
