@@ -40,7 +40,7 @@ fn Sheet.near_fits(
 
   marks = @upright_marks(glimpse, facing)
   search = FoldSearch { fold: @fold, marks, covered, allowance: spare, last }
-  corners = if @is_small() { search.scan() } else { return none }
+  corners = if @is_small() { search.scan() } else { try search.look_up() }
 
   (right, down) = first_symbol_in(covered, facing)
   corners.map(((left, top)) => Pose { x: left + right, y: top + down, facing })

@@ -236,6 +236,23 @@ pub fn Fold.equations_of(self, patch: Patch) -> Equations? {
   equations_for(@register.rule, @stride, lined)
 }
 
+pub fn Fold.rule(self) -> read Recurrence { @register.rule }
+
+// Returns the weights that reach from a place to each of the first `count` in a row or a column.
+// The step is (1, 0) or (0, 1).
+pub fn Fold.weights_along(self, step: (Int, Int), count: Size) -> List<Weights> {
+  rule = @register.rule
+  (along, line) = @lines.convert(step.0, step.1)
+  hop = rule.weights_at(line * @stride + along)
+  var reached = List<Weights>(), weights = rule.weights_at(0)
+  for _ in 0..count {
+    reached.push(weights)
+    weights = rule.combine(weights, hop)
+  }
+
+  reached
+}
+
 pub spec fn is_within(place: (Int, Int), last: (Int, Int)) -> Bool {
   0 <= place.0 <= last.0 and 0 <= place.1 <= last.1
 }

@@ -2,7 +2,12 @@
 
 import ../damage { Allowance, at_most }
 import ../patch { Extent, Patch }
+import ./clues { Clue, windows_near }
 import ./fold { Fold }
+
+// This many marks nearly always fill nine groups of clues, even for the longest register. A larger
+// glimpse is spared making clues of the rest, unless they're needed.
+const first_marks = 1000
 
 // A symbol that's known, and how far east and south it is from the patch's top left corner.
 pub data Mark { x: Size, y: Size, symbol: u8 }
@@ -33,4 +38,31 @@ pub fn FoldSearch.scan(self) -> List<(Int, Int)> {
 // Says whether the patch fits some printed symbols, with its corner at a place among them.
 fn FoldSearch.is_near(self, printed: Patch, left: Int, top: Int) -> Bool {
   at_most(@allowance, @marks, mark => mark.symbol != printed.row(top + mark.y)[left + mark.x])
+}
+
+// Returns up to two corners where the patch fits, by solving for the register's window there and
+// looking that up. It returns none if there are too many ways to read the patch.
+pub fn FoldSearch.look_up(self) -> List<(Int, Int)>? {
+  windows = try (@windows_near(@marks.first_items(first_marks)) else @windows_near(@marks))
+  var corners = List<(Int, Int)>()
+  for window in windows {
+    for (left, top) in @fold.places_of(window, @last) {
+      if @is_near(@fold.read(left, top, @covered), 0, 0) { corners.push_unique((left, top)) }
+      if corners.size >= 2 { return corners }
+    }
+  }
+
+  corners
+}
+
+fn FoldSearch.windows_near(self, marks: [Mark]) -> Set<List<u8>>? {
+  rule = @fold.rule()
+  across = @fold.weights_along((1, 0), @covered.width)
+  down = @fold.weights_along((0, 1), @covered.height)
+  clues = marks.map(mark => Clue {
+    weights: rule.combine(across[mark.x], down[mark.y]),
+    symbol: mark.symbol,
+  })
+
+  windows_near(rule, clues, @allowance)
 }

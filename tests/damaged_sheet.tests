@@ -1,6 +1,8 @@
 import glimpse { Cell, DamagedPatch, Facing, Misread, Patch, Pose, Sheet }
 import random
-import ./model { alphabet_of, every_word, extent_of, near_sheet_fits, recovers, scratched }
+import ./model {
+  alphabet_of, every_word, extent_of, misread_cells, near_sheet_fits, recovers, scratched,
+}
 
 const facings: List<Facing?> = [none, :north, :east, :south, :west]
 
@@ -63,4 +65,76 @@ test "no glimpse of a sheet of 65,536 symbols is too damaged" {
   sheet = Sheet(".#", extent_of(4, 4), extent_of(256, 256))
   expect sheet.locate_damaged(unreadable(each(1, 9), 9), 8) is :ambiguous(_)
   expect sheet.locate_damaged(unreadable(256, 256), 8, :north) == :found(Pose { x: 0, y: 0 }, [])
+}
+
+test "a misread is found on a large sheet, in a glimpse with no readable window to spare" {
+  sheet = Sheet(".#", extent_of(5, 5), extent_of(900, 600))
+  rows = [
+    "####.#..", ".###....", "#....#..", "###..#..", "...?####", ".#.#.#.#", "...#.#..", "####..##",
+  ]
+  seen = DamagedPatch(Patch.of_rows(rows) else panic("it's a rectangle"), '?')
+  misread = Misread { at: Cell { row: 3, column: 4 }, printed: '#' }
+  expect sheet.locate_damaged(seen, 1) == :found(Pose { x: 70, y: 40, facing: :east }, [misread])
+}
+
+test "more readable windows than the allowance are enough, wherever they are" {
+  (size, window) = each((2, extent_of(6, 3)), (17, extent_of(2, 2)), (256, extent_of(3, 1)))
+  sheet = Sheet(alphabet_of(size), window, extent_of(300, 250))
+  var rng = random.new(each(0..100))
+  pose = Pose { x: 30 + rng.below(200), y: 30 + rng.below(190), facing: Facing.all[rng.below(4)] }
+  printed = sheet.read(pose, extent_of(27, 27)) else panic("that's on the sheet")
+
+  // Each ninth of the view can have a readable window somewhere, and all but one of those a
+  // misread.
+  allowance = rng.below(9)
+  clean = rng.below(allowance + 1)
+  view = if pose.facing is :north | :south {
+    window
+  } else {
+    extent_of(window.height, window.width)
+  }
+
+  var seen = unreadable(27, 27)
+  for part in 0..=allowance {
+    left = part % 3 * 9 + rng.below(10 - view.width)
+    top = part / 3 * 9 + rng.below(10 - view.height)
+    cells = List.filled_by(
+      view.width * view.height,
+      at => (top + at / view.width) * 27 + left + at % view.width,
+    )
+    for at in cells { seen.symbols[at] = printed.symbols[at] }
+
+    wrong = cells[rng.below(cells.size)]
+    if part != clean {
+      seen.symbols[wrong] = if printed.symbols[wrong] == 255 { 254 } else { 255 }
+    }
+  }
+
+  expect sheet.locate_damaged(seen, allowance, pose.facing)
+    == :found(pose, misread_cells(seen, printed))
+}
+
+test "one window of a large sheet is searched for, if it can be read in 5,000 ways" {
+  (size, window, hidden, allowance, is_too_damaged) = each(
+    (2, extent_of(6, 3), 12, 0, false),  // There are 4,096 ways.
+    (2, extent_of(6, 3), 13, 0, true),
+    (2, extent_of(6, 3), 0, 4, false),  // 4,048
+    (2, extent_of(6, 3), 0, 5, true),
+    (19, extent_of(2, 2), 0, 2, false),  // 2,017
+    (19, extent_of(2, 2), 3, 0, true),   // 6,859
+  )
+
+  sheet = Sheet(alphabet_of(size), window, extent_of(if size == 2 { 500 } else { 300 }, 300))
+  var seen = DamagedPatch(sheet.read(Pose { x: 70, y: 40 }, window) else panic("it's on the sheet"))
+  for at in 0..hidden { seen.symbols[at] = none }
+
+  answer = sheet.locate_damaged(seen, allowance, :north)
+  expect if is_too_damaged { answer is :too_damaged } else { answer is :ambiguous(_) }
+}
+
+test "a glimpse that can't fit a large sheet is nowhere, however damaged it is" {
+  sheet = Sheet(".#", extent_of(5, 5), extent_of(9, 9000))
+  expect sheet.locate_damaged(unreadable(10, 10), 8) == :nowhere
+  expect sheet.locate_damaged(unreadable(10, 9), 8, :north) == :nowhere
+  expect sheet.locate_damaged(unreadable(10, 9), 8) == :too_damaged
 }

@@ -1,0 +1,43 @@
+import random
+import ../checkpoints { Checkpoints }
+
+// Only large sheets use lookups, but small ones put far more glimpses at an edge.
+test "lookups find the corners that a scan does, on a fold of any shape" {
+  (size, order, width, height) =
+    each((2, 6, 9, 10), (2, 6, 3, 30), (2, 6, 40, 2), (3, 5, 14, 12), (4, 4, 7, 19), (9, 2, 8, 8))
+
+  fold = Fold(size, order, Extent { width: 3, height: 2 }, Extent { width, height }, Checkpoints {})
+  var rng = random.new(width)
+  for _ in 0..400 {
+    covered = Extent { width: 1 + rng.below(min(width, 7)), height: 1 + rng.below(min(height, 7)) }
+    last = (width - covered.width, height - covered.height)
+    allowance = rng.below(5)
+    var seen = fold.read(rng.below(last.0 + 1), rng.below(last.1 + 1), covered)
+    for _ in 0..rng.below(allowance + 4) {
+      seen.symbols[rng.below(seen.symbols.size)] = u8(rng.below(size))
+    }
+
+    var marks = List<Mark>()
+    for at, symbol in seen.symbols {
+      if rng.below(4) > 0 {
+        marks.push(Mark { x: at % seen.width, y: at / seen.width, symbol })
+      }
+    }
+
+    search = FoldSearch { fold, marks, covered, allowance, last }
+    found = search.look_up() else panic("these windows have few readings")
+    expect min(Set.of(found).size, 2) == search.scan().size
+    if found.size == 1 { expect found == search.scan() }
+  }
+}
+
+test "later marks are used, if the first ones only repeat each other" {
+  (window, covered) = (Extent { width: 5, height: 5 }, Extent { width: 9, height: 9 })
+  fold = Fold(2, 20, window, Extent { width: 900, height: 600 }, Checkpoints {})
+  seen = fold.read(70, 40, covered)
+  var marks = List.filled(first_marks, Mark { x: 0, y: 0, symbol: seen.symbols[0] })
+  for at, symbol in seen.symbols { marks.push(Mark { x: at % 9, y: at / 9, symbol }) }
+
+  search = FoldSearch { fold, marks, covered, allowance: 1, last: (891, 591) }
+  expect search.look_up() is some(found) and found == [(70, 40)]
+}
