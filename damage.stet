@@ -61,3 +61,26 @@ pub fn misreads_in(glimpse: [u8?], printed: [u8]) -> List<Misread<Int>> {
 
   misreads
 }
+
+// How many of a glimpse's symbols may be unreadable, when you ask how much to read.
+pub type UnreadableCount = Int where 0 <= it <= 64
+
+pub type Enough =
+  | at_least(Int)  // This is a length for a track, and the side of a square for a sheet.
+  | never
+
+// The pattern has more than 65,536 symbols. Some size may well be enough, but it wasn't worked out.
+pub data TooLargeToMeasure {}
+
+TooLargeToMeasure is Shown {
+  fn text(self) -> Text {
+    "only a pattern of up to {max_scanned} symbols can say how much is enough to read"
+  }
+}
+
+// Returns how many symbols two places must differ in, so that such damage can't confuse them. An
+// unreadable symbol hides one difference. A misread turns one in the wrong place's favor, and the
+// allowance for it forgives that place another.
+pub fn safe_distance(misreads: Allowance, unreadable: UnreadableCount) -> Int {
+  2 * misreads + unreadable + 1
+}

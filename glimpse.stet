@@ -34,6 +34,10 @@ pub type Cell = damage.Cell
 pub type Misread<Spot> = damage.Misread<Spot>
 pub type Recovery<Place, Spot> = damage.Recovery<Place, Spot>
 
+pub type UnreadableCount = damage.UnreadableCount
+pub type Enough = damage.Enough
+pub type TooLargeToMeasure = damage.TooLargeToMeasure
+
 // Makes a glimpse for `locate_damaged`, with none in place of each byte that's `unreadable`. If
 // your alphabet leaves no byte for that, leave it out, and set the unreadable symbols to none
 // yourself.

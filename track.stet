@@ -5,9 +5,14 @@ part track_damage, proofs/track
 import ./alphabet { Alphabet, is_repeated }
 import ./capacity { Shape, longest_track, outgrows_every_sequence, shortest_track, track_order }
 import ./checkpoints { Checkpoints, checkpoints_needed }
-import ./damage { Allowance, Recovery, max_scanned, misreads_in }
+import ./damage {
+  Allowance, Enough, Recovery, TooLargeToMeasure, UnreadableCount, max_scanned, misreads_in,
+  safe_distance,
+}
 import ./location { Location, location_of, places_in }
+import ./patch { Patch }
 import ./refusal { Refusal }
+import ./separation { Views, separating_side }
 import ./sequences/arc { Arc }
 import ./sequences/arc_search { ArcSearch }
 import ./sequences/arithmetic { number_fixes_digits, number_of }

@@ -1,4 +1,4 @@
-// Locates a glimpse of a track through scratches and dirt.
+// Locates a glimpse of a track through scratches and dirt, and says how much to read.
 
 part of track
 
@@ -41,4 +41,31 @@ fn Track.near_fits(self, glimpse: [u8?], allowance: Allowance, direction: Direct
     position: if direction is :forward { start } else { (start + span) % @length },
     direction,
   })
+}
+
+// Returns the shortest length, of at least a window, at which `locate_damaged` finds every glimpse
+// that has at most this much damage, when `misreads` is the allowance. It can take seconds.
+pub fn Track.enough_to_read(
+  self,
+  misreads: Allowance,
+  unreadable: UnreadableCount,
+  knows_direction: Bool = false,
+) -> Enough fails TooLargeToMeasure {
+  if @length > max_scanned { fail TooLargeToMeasure {} }
+
+  // If two places on a ring differ at all, they do so on every lap.
+  distance = safe_distance(misreads, unreadable)
+  longest = if @shape is :ring { distance * @length } else { @length }
+
+  turned: List<Views> = if knows_direction { [] } else { [@views(:backward, longest)] }
+  length = separating_side(@views(:forward, longest), turned, distance, longest) else return :never
+  :at_least(max(length, @window))
+}
+
+// Writes out the track in one direction, far enough for views of up to `longest` symbols.
+fn Track.views(self, direction: Direction, longest: Int) -> Views {
+  width = if @shape is :ring { @length + longest - 1 } else { @length }
+  first = if direction is :forward { 0 } else { @length - 1 }
+  symbols = @read(first, width, direction) else panic("that's all on the track")
+  Views { patch: Patch { width, height: 1, symbols }, starts: @length }
 }
