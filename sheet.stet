@@ -5,10 +5,14 @@ part sheet_damage, proofs/sheet
 import ./alphabet { Alphabet, is_repeated }
 import ./capacity { max_windows, sheet_order, sheet_symbol_count, window_places }
 import ./checkpoints { Checkpoints, checkpoints_needed }
-import ./damage { Allowance, Cell, DamagedPatch, Misread, Recovery, max_scanned, misreads_in }
+import ./damage {
+  Allowance, Cell, DamagedPatch, Enough, Misread, Recovery, TooLargeToMeasure, UnreadableCount,
+  max_scanned, misreads_in, safe_distance,
+}
 import ./location { Location, location_of, places_in }
 import ./patch { Extent, Patch, turned }
 import ./refusal { Refusal }
+import ./separation { Views, separating_side }
 import ./sequences/equations { Equations }
 import ./sequences/fold { Fold, is_within }
 import ./sequences/fold_search { FoldSearch, Mark }

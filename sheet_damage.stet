@@ -1,4 +1,4 @@
-// Locates a glimpse of a sheet through scratches and dirt.
+// Locates a glimpse of a sheet through scratches and dirt, and says how much to read.
 
 part of sheet
 
@@ -69,4 +69,30 @@ fn place_in_footprint(cell: Cell, view: Extent, facing: Facing) -> (Int, Int) {
     :south => (view.width - 1 - cell.column, view.height - 1 - cell.row)
     :west => (cell.row, view.width - 1 - cell.column)
   }
+}
+
+// Returns the side of the smallest square that covers a window, at which `locate_damaged` finds
+// every glimpse that has at most this much damage, when `misreads` is the allowance. It can take
+// seconds.
+pub fn Sheet.enough_to_read(
+  self,
+  misreads: Allowance,
+  unreadable: UnreadableCount,
+  knows_facing: Bool = false,
+) -> Enough fails TooLargeToMeasure {
+  if not @is_small() { fail TooLargeToMeasure {} }
+
+  (smallest, largest) = (max(@window.width, @window.height), min(@extent.width, @extent.height))
+  if smallest > largest { return :never }
+
+  // Turning two views together doesn't change how they differ. So one can always face north, while
+  // the other is at most two quarter turns on from it.
+  others: List<Views> = if knows_facing { [] } else { [@views(:east), @views(:south)] }
+  distance = safe_distance(misreads, unreadable)
+  side = separating_side(@views(:north), others, distance, largest) else return :never
+  :at_least(max(side, smallest))
+}
+
+fn Sheet.views(self, facing: Facing) -> Views {
+  Views { patch: turned(@symbols(), Int(facing)), starts: @extent.width * @extent.height }
 }

@@ -1,8 +1,8 @@
 import glimpse {
-  Allowance, Direction, Enough, Fix, Misread, Shape, TooLargeToMeasure, Track, UnreadableCount,
-  damaged,
+  Allowance, DamagedPatch, Direction, Enough, Facing, Fix, Misread, Patch, Shape, Sheet,
+  TooLargeToMeasure, Track, UnreadableCount, damaged,
 }
-import ./model { alphabet_of, track_of }
+import ./model { alphabet_of, every_pose, extent_of, misread_cells, seen_from, track_of }
 
 fn enough_on_track(
   shape: Shape,
@@ -139,4 +139,86 @@ test "a track of any length gives the answer that comparing all its views does" 
       }
     }
   }
+}
+
+fn enough_on_sheet(
+  window: (Int, Int),
+  extent: (Int, Int),
+  misreads: Allowance,
+) -> (Enough, Enough) {
+  sheet = Sheet(".#", extent_of(window.0, window.1), extent_of(extent.0, extent.1))
+  (sheet.enough_to_read(misreads, 0, true), sheet.enough_to_read(misreads, 0))
+}
+
+// The facing is known for the first answer, and not for the second.
+test enough_on_sheet {
+  (4, 4), (40, 30), 0 => (:at_least(4), :at_least(5))
+  (4, 4), (40, 30), 1 => (:at_least(5), :at_least(6))
+  (4, 4), (40, 30), 2 => (:at_least(5), :at_least(7))
+  (9, 1), (40, 8), 0  => (:never, :never)  // No square that covers a window fits on the sheet.
+  (1, 1), (1, 1), 8   => (:at_least(1), :never)
+}
+
+test "a sheet of more than 65,536 symbols is refused" {
+  sheet = Sheet(".#", extent_of(4, 4), each(extent_of(257, 256), extent_of(198, 331)))
+  expect sheet.enough_to_read(0, 0) fails TooLargeToMeasure {}
+}
+
+fn sheet_always_finds(
+  sheet: Sheet,
+  side: Size,
+  misreads: Allowance,
+  unreadable: Int,
+  is_known: Bool,
+) -> Bool {
+  whole = sheet.symbols()
+  for pose in every_pose(whole) {
+    printed = seen_from(whole, pose, extent_of(side, side)) else continue
+    for symbols in every_damage(printed.symbols, "abc", misreads, unreadable) {
+      seen = DamagedPatch { width: side, height: side, symbols }
+      answer = sheet.locate_damaged(seen, misreads, if is_known { some(pose.facing) } else { none })
+      if answer != :found(pose, misread_cells(seen, printed)) { return false }
+    }
+  }
+
+  true
+}
+
+test "every damaged glimpse of a sheet is found if it's large enough, and a smaller one isn't" {
+  sheet = Sheet(each("ab", "abc"), extent_of(3, 2), extent_of(7, 6))
+  (misreads, unreadable) = each((0, 0), (0, 2), (1, 0), (1, 1))
+  is_known = each(false, true)
+  enough = sheet.enough_to_read(misreads, unreadable, is_known)
+  for side in 3..=6 {
+    expect sheet_always_finds(sheet, side, misreads, unreadable, is_known)
+      == (enough is :at_least(smallest) and side >= smallest)
+  }
+}
+
+fn is_safe_side(whole: Patch, side: Int, misreads: Int, unreadable: Int, is_known: Bool) -> Bool {
+  views = Facing.all.map(facing => {
+    poses = every_pose(whole).filter(pose => pose.facing == facing)
+    poses
+      .filter_map(pose => seen_from(whole, pose, extent_of(side, side)))
+      .map(seen => seen.symbols)
+  })
+
+  if not is_known { return not can_confuse(views.join([]), misreads, unreadable) }
+  not views.any(one_way => can_confuse(one_way, misreads, unreadable))
+}
+
+test "a sheet of any shape gives the answer that comparing all its views does" {
+  (size, window) =
+    each((2, extent_of(3, 3)), (3, extent_of(2, 3)), (16, extent_of(2, 1)), (256, extent_of(1, 1)))
+  extent = extent_of(each(3, 4, 7, 13), each(3, 5, 8, 12))
+  sheet = Sheet(alphabet_of(size), window, extent)
+  (misreads, unreadable) = each((0, 0), (1, 0), (2, 3), (5, 11), (8, 64))
+  (whole, is_known) = (sheet.symbols(), each(false, true))
+
+  var expected = Enough.never
+  for side in reverse max(window.width, window.height)..=min(extent.width, extent.height) {
+    if is_safe_side(whole, side, misreads, unreadable, is_known) { expected = :at_least(side) }
+  }
+
+  expect sheet.enough_to_read(misreads, unreadable, is_known) == expected
 }
