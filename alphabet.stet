@@ -49,7 +49,15 @@ pub fn Alphabet.numbers_of(self, symbols: [u8]) -> List<u8>? {
 }
 
 // Returns the number of a damaged glimpse's symbol, or none if it's unreadable or foreign.
-pub fn Alphabet.number_of(self, seen: u8?) -> u8? { u8(try @symbols.find(try seen)) }
+pub fn Alphabet.number_of(self, seen: u8?) -> u8? {
+  claim if result is some(number) {
+    number < @size() and seen == @symbol_of(number)
+  } else {
+    not (seen is some(symbol) and @has(symbol))
+  }
+
+  u8(try @symbols.find(try seen))
+}
 
 // Counts the readable symbols that aren't in the alphabet. Each is one misread at every place.
 pub fn Alphabet.foreign_count(self, glimpse: [u8?]) -> Size {

@@ -38,10 +38,15 @@ pub fn marked(seen: [u8], unreadable: u8?) -> List<u8?> {
   seen.map(symbol => if symbol == unreadable { none } else { some(symbol) })
 }
 
+// Says whether a symbol was readable, and isn't the one that's printed.
+pub spec fn differs(seen: u8?, printed: u8) -> Bool { not (seen is none or seen == printed) }
+
 pub fn is_misread(seen: u8?, printed: u8) -> Bool { seen is some(symbol) and symbol != printed }
 
 // Says whether at most `limit` of the items pass a test. It stops counting as soon as it can.
-pub fn at_most<T>(limit: Size, items: [T], passes: fn(T) -> Bool) -> Bool {
+pub fn at_most<T>(limit: Size, items: [T], passes: pure fn(T) -> Bool) -> Bool {
+  claim result == (items.count(passes) <= limit)
+
   var count = 0
   for item in items {
     count += Int(passes(item))
@@ -53,6 +58,16 @@ pub fn at_most<T>(limit: Size, items: [T], passes: fn(T) -> Bool) -> Bool {
 
 pub fn misreads_in(glimpse: [u8?], printed: [u8]) -> List<Misread<Int>> {
   require glimpse.size == printed.size
+
+  claim every at in 0..glimpse.size {
+    result.any(each => each.at == at) == differs(glimpse[at], printed[at])
+  }
+
+  claim every each in result {
+    0 <= each.at < printed.size and each.printed == printed[each.at]
+  }
+
+  claim every later in 1..result.size { result[later - 1].at < result[later].at }
 
   var misreads = List<Misread<Int>>()
   for at, seen in glimpse {

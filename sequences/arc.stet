@@ -128,15 +128,48 @@ pub fn Arc.symbols(self, from: Int, count: Size) -> List<u8> {
   symbols
 }
 
+pub spec fn Arc.is_joint(self, position: Int) -> Bool {
+  position == @length - 1 or (@skipped is some(skipped) and position == skipped - 1)
+}
+
 // Returns the windows where the arc stops following its cycle: at its end, and before a skip.
 pub fn Arc.joints(self) -> List<List<u8>> {
+  claim every position in 0..@length {
+    if @is_joint(position) {
+      any joint in result { joint == @window_at(position) }
+    }
+  }
+
   var positions: List<Int> = [@length - 1]
   if @skipped is some(skipped) and skipped > 0 { positions.push(skipped - 1) }
-  positions.map(at => @cycle.symbols((@start + @offset_of(at)) % @cycle.length, @order()))
+  positions.map(position => @window_from(position))
+}
+
+fn Arc.window_from(self, position: Int) -> List<u8> {
+  require position >= 0
+
+  claim result == @window_at(position)
+
+  window = @cycle.symbols((@start + @offset_of(position)) % @cycle.length, @order())
+  prove every at in 0..@order() { window[at] == @window_at(position)[at] } by {
+    @cycle.goes_round(@start + @offset_of(position), at)
+  }
+
+  window
 }
 
 // Returns the symbol that follows any window but a joint, without finding where the window is.
-pub fn Arc.symbol_after(self, window: [u8]) -> u8 { @cycle.symbol_after(window) }
+pub fn Arc.symbol_after(self, window: [u8]) -> u8 {
+  claim every position in 0..@length {
+    if @window_at(position) == window and not @is_joint(position) {
+      @window_at(position + 1) == window[1..] + [result]
+    }
+  } by {
+    @next_window_follows(position)
+  }
+
+  @cycle.symbol_after(window)
+}
 
 // Returns the positions at which a window of the cycle starts. There can be two, since a strip may
 // end with a part of a window that it also starts with.

@@ -46,6 +46,11 @@ pub spec fn Cycle.agrees(self, a: Int, b: Int, count: Int) -> Bool {
   every at in 0..count { @symbol_at(a + at) == @symbol_at(b + at) }
 }
 
+pub spec fn Cycle.has_window(self, window: [u8], position: Int) -> Bool {
+  opaque
+  window.size == @order and every at, symbol in window { symbol == @symbol_at(position + at) }
+}
+
 // Each seed gives its own cycle.
 pub fn Cycle.new(
   symbol_count: FieldSize,
@@ -140,8 +145,25 @@ pub fn Cycle.position_of(self, window: [u8]) -> Int {
 
 // Returns the symbol that follows a window, without finding where the window is.
 pub fn Cycle.symbol_after(self, window: [u8]) -> u8 {
+  claim every position in 0..@length {
+    if @has_window(window, position) { result == @symbol_at(position + @order) }
+  }
+
   var symbol = 0
-  for wheel in @wheels { symbol += wheel.digit_after(window) * wheel.place }
+  for index, wheel in @wheels {
+    invariant every position in 0..@length {
+      if @has_window(window, position) { symbol == @low_digits(position + @order, index) }
+    }
+
+    prove every position in 0..@length {
+      if @has_window(window, position) { wheel.has_window(window, position) }
+    } by {
+      @wheel_has_window(window, position, index)
+    }
+
+    symbol += wheel.digit_after(window) * wheel.place
+  }
+
   u8(symbol)
 }
 
@@ -248,9 +270,18 @@ fn Wheel.position_of(self, window: [u8]) -> Int {
 
 // Returns the wheel's digit of the symbol that follows a window.
 fn Wheel.digit_after(self, window: [u8]) -> u8 {
+  claim every position: Int {
+    if @has_window(window, position) { result == @digit_at(position + @register.rule.order()) }
+  }
+
   rule = @register.rule
   digits = window.map(symbol => u8(symbol / @place % rule.field.size))
   next = rule.field.dot(rule.feedback, digits)
+  prove every position: Int {
+    if @has_window(window, position) { @digit_at(position + rule.order()) == @follower(digits) }
+  } by {
+    @window_gives_next(digits, position)
+  }
 
   // The extra zero comes just before the 1 that ends the register's first window.
   if next <= 1 and digits[1..].all(digit => digit == 0) { 1 - next } else { next }

@@ -218,3 +218,52 @@ proof fn Cycle.loops_with_its_wheels(self, turns: [Int], start: Int, length: Int
     }
   }
 }
+
+// Higher wheels only add multiples of what the lower ones can make.
+proof fn Cycle.low_digits_are_remainder(self, position: Int, low: Int, count: Int) {
+  require 0 <= low <= count <= @wheels.size
+  decreases count
+
+  claim symbols_made(@wheels, count) % symbols_made(@wheels, low) == 0
+  claim @low_digits(position, count) % symbols_made(@wheels, low) == @low_digits(position, low)
+
+  if count == low {
+    @digits_never_carry(position, low)
+  } else {
+    (wheel, made) = (@wheels[count - 1], symbols_made(@wheels, low))
+    @low_digits_are_remainder(position, low, count - 1)
+    remainder_ignores_multiples(0, wheel.place / made * wheel.size(), made)
+    remainder_ignores_multiples(
+      @low_digits(position, count - 1),
+      wheel.place / made * wheel.digit_at(position),
+      made,
+    )
+  }
+}
+
+proof fn Cycle.symbol_gives_digit(self, position: Int, index: Int) {
+  require 0 <= index < @wheels.size
+
+  spec wheel = @wheels[index]
+
+  claim wheel.digit_at(position) == wheel.digit_of(@symbol_at(position))
+
+  prove @symbol_at(position) == @low_digits(position, @wheels.size)
+  @low_digits_are_remainder(position, index, @wheels.size)
+  @low_digits_are_remainder(position, index + 1, @wheels.size)
+  remainder_splits(@symbol_at(position), wheel.place, wheel.size())
+}
+
+proof fn Cycle.wheel_has_window(self, window: [u8], position: Int, index: Int) {
+  require position >= 0, 0 <= index < @wheels.size, @has_window(window, position)
+
+  spec wheel = @wheels[index]
+
+  claim wheel.has_window(window, position)
+
+  prove every at in 0..window.size {
+    wheel.digit_at(position + at) == wheel.digit_of(window[at])
+  } by {
+    @symbol_gives_digit(position + at, index)
+  }
+}

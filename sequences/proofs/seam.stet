@@ -99,3 +99,19 @@ proof fn Arc.stretch_is_unbroken(self, from: Int, end: Int) {
     @cycle.goes_round(@start + @offset_of(position), later - from)
   }
 }
+
+proof fn Arc.next_window_follows(self, position: Int) {
+  require 0 <= position < @length, not @is_joint(position)
+
+  spec here = (@start + @offset_of(position)) % @cycle.length
+
+  claim @cycle.has_window(@window_at(position), here)
+  claim @window_at(position + 1)
+    == @window_at(position)[1..] + [u8(@cycle.symbol_at(here + @order()))]
+
+  prove every at in 0..=@order() { @ahead_of(position, at) == @cycle.symbol_at(here + at) } by {
+    @cycle.goes_round(@start + @offset_of(position), at)
+  }
+
+  prove every at in 0..@order() { @window_at(position + 1)[at] == @ahead_of(position, at + 1) }
+}
