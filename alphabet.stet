@@ -1,5 +1,6 @@
 // The user's symbols, which the sequences know only by their numbers.
 
+import ./damage { differs }
 import ./refusal { Refusal }
 import ./sequences/field { FieldSize }
 
@@ -48,18 +49,33 @@ pub fn Alphabet.numbers_of(self, symbols: [u8]) -> List<u8>? {
   numbers
 }
 
+pub spec fn Alphabet.is_foreign(self, seen: u8?) -> Bool {
+  seen is some(symbol) and not @has(symbol)
+}
+
+pub spec fn Alphabet.is_number_of(self, known: u8?, seen: u8?) -> Bool {
+  number = known else return seen is none or @is_foreign(seen)
+  number < @size() and seen == @symbol_of(number)
+}
+
+// A misread is a foreign symbol, or else one that has the wrong number.
+pub proof fn Alphabet.misread_is_one_kind(self, known: u8?, seen: u8?, printed: u8) {
+  require @is_number_of(known, seen), printed < @size()
+
+  claim Int(differs(seen, @symbol_of(printed)))
+    == Int(@is_foreign(seen)) + Int(differs(known, printed))
+}
+
 // Returns the number of a damaged glimpse's symbol, or none if it's unreadable or foreign.
 pub fn Alphabet.number_of(self, seen: u8?) -> u8? {
-  claim if result is some(number) {
-    number < @size() and seen == @symbol_of(number)
-  } else {
-    not (seen is some(symbol) and @has(symbol))
-  }
+  claim @is_number_of(result, seen)
 
   u8(try @symbols.find(try seen))
 }
 
 // Counts the readable symbols that aren't in the alphabet. Each is one misread at every place.
 pub fn Alphabet.foreign_count(self, glimpse: [u8?]) -> Size {
+  claim result == glimpse.count(seen => @is_foreign(seen))
+
   glimpse.count(seen => seen is some(symbol) and not @symbols.has(symbol))
 }

@@ -18,6 +18,14 @@ pub type Recovery<Place, Spot> =
   | nowhere
   | too_damaged  // Searching would be too much work, so it may fit any number of places.
 
+pub spec fn places_named<Place: Copy, Spot>(recovery: Recovery<Place, Spot>) -> [Place] {
+  match recovery {
+    :found(place, _) => [place]
+    :ambiguous(places) => places
+    :nowhere | :too_damaged => []
+  }
+}
+
 // A damaged glimpse of a sheet. The symbols go row by row, from the top left.
 pub data DamagedPatch { width: Size, height: Size, symbols: List<u8?> }
   where width >= 1, height >= 1, symbols.size == i128(width) * height

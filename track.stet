@@ -1,21 +1,21 @@
 // A pattern with one dimension.
 
-part track_damage, proofs/track
+part track_damage, proofs/track, proofs/track_damage
 
 import ./alphabet { Alphabet, is_repeated }
 import ./capacity { Shape, longest_track, outgrows_every_sequence, shortest_track, track_order }
 import ./checkpoints { Checkpoints, checkpoints_needed }
 import ./damage {
-  Allowance, Enough, Recovery, TooLargeToMeasure, UnreadableCount, max_scanned, misreads_in,
-  safe_distance,
+  Allowance, Enough, Misread, Recovery, TooLargeToMeasure, UnreadableCount, differs, max_scanned,
+  misreads_in, places_named, safe_distance,
 }
 import ./location { Location, location_of, places_in }
 import ./patch { Patch }
 import ./refusal { Refusal }
 import ./separation { Views, separating_side }
 import ./sequences/arc { Arc }
-import ./sequences/arc_search { ArcSearch }
-import ./sequences/arithmetic { number_fixes_digits, number_of }
+import ./sequences/arc_search { ArcSearch, misreads_on }
+import ./sequences/arithmetic { number_fixes_digits, number_of, steps_undo }
 import ./sequences/de_bruijn { wheel_periods }
 import ./sequences/field { are_below, digits_of }
 

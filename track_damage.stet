@@ -2,6 +2,32 @@
 
 part of track
 
+// Says whether a symbol of a glimpse was misread, if the glimpse came from this place.
+pub spec fn Track.is_misread(self, glimpse: [u8?], fix: Fix, at: Int) -> Bool {
+  0 <= at < glimpse.size and differs(glimpse[at], @symbol_at(fix.after(at)))
+}
+
+// Says whether a damaged glimpse fits at a place.
+pub spec fn Track.nearly_shows(self, glimpse: [u8?], allowance: Int, fix: Fix) -> Bool {
+  opaque
+
+  claim if result { @has_room(fix, glimpse.size) }
+
+  @has_room(fix, glimpse.size)
+    and range_list(0, glimpse.size).count(at => @is_misread(glimpse, fix, at)) <= allowance
+}
+
+// Says whether these are exactly the misreads at a place, in reading order.
+pub spec fn Track.are_misreads(self, named: [Misread<Int>], glimpse: [u8?], fix: Fix) -> Bool {
+  every at in 0..glimpse.size {
+    named.any(each => each.at == at) == @is_misread(glimpse, fix, at)
+  }
+    and every each in named {
+      0 <= each.at < glimpse.size and each.printed == @symbol_at(fix.after(each.at))
+    }
+    and every later in 1..named.size { named[later - 1].at < named[later].at }
+}
+
 // Finds where a glimpse came from, if up to `allowance` of its readable symbols may be misread. An
 // unreadable symbol is none. Both directions are tried, unless you give one.
 pub fn Track.locate_damaged(
@@ -10,8 +36,38 @@ pub fn Track.locate_damaged(
   allowance: Allowance,
   direction: Direction? = none,
 ) -> Recovery<Fix, Int> {
+  claim every fix in places_named(result) {
+    @nearly_shows(glimpse, allowance, fix) and (direction is none or direction == fix.direction)
+  }
+
+  // It's never found when a second place fits, or nowhere when one does.
+  claim every fix: Fix {
+    if @nearly_shows(glimpse, allowance, fix)
+        and (direction is none or direction == fix.direction) {
+      result is :ambiguous(_) | :too_damaged or (result is :found(place, _) and place == fix)
+    }
+  }
+
+  claim if result is :found(fix, named) { @are_misreads(named, glimpse, fix) }
+  claim if result is :ambiguous(fixes) { fixes.size >= 2 and fixes.all_distinct(fix => fix) }
+  claim if result is :too_damaged { @length > 65_536 }
+
   var fits = List<Fix>()
-  for heading in Direction.all {
+  for done, heading in Direction.all {
+    invariant fits.all_distinct(fix => fix) and every fix in fits {
+      Int(fix.direction) < done
+        and @nearly_shows(glimpse, allowance, fix)
+        and (direction is none or direction == fix.direction)
+    }
+
+    invariant every fix: Fix {
+      if Int(fix.direction) < done
+          and @nearly_shows(glimpse, allowance, fix)
+          and (direction is none or direction == fix.direction) {
+        fits.has(fix) or fits.size >= 2
+      }
+    }
+
     if fits.size < 2 and (direction is none or direction == heading) {
       more = @near_fits(glimpse, allowance, heading) else return :too_damaged
       fits.append(more)
@@ -27,20 +83,80 @@ pub fn Track.locate_damaged(
 // Returns the places where a damaged glimpse fits in one direction, or none if it's too damaged. It
 // stops looking once it has two.
 fn Track.near_fits(self, glimpse: [u8?], allowance: Allowance, direction: Direction) -> List<Fix>? {
-  spare = Allowance.of(allowance - @alphabet.foreign_count(glimpse)) else return []
-  span = max(glimpse.size - 1, 0)
-  last = if @shape is :ring { @length - 1 } else { @length - 1 - span }
-  if last < 0 { return [] }
+  claim if result is some(fixes) {
+    fixes.all_distinct(fix => fix) and every fix in fixes {
+      fix.direction == direction and @nearly_shows(glimpse, allowance, fix)
+    }
+  } else {
+    @length > max_scanned
+  }
 
-  var numbers = glimpse.map(seen => @alphabet.number_of(seen))
-  if direction is :backward { numbers.reverse() }
+  claim every fix: Fix {
+    if result is some(fixes)
+        and fix.direction == direction
+        and @nearly_shows(glimpse, allowance, fix) {
+      fixes.has(fix) or fixes.size >= 2
+    }
+  }
+
+  foreign = @alphabet.foreign_count(glimpse)
+  numbers = @numbers_in_track_order(glimpse, direction)
+  prove every fix: Fix {
+    if fix.direction == direction and @has_room(fix, glimpse.size) {
+      lowest = @lowest_of(fix, glimpse.size)
+      @nearly_shows(glimpse, allowance, fix)
+        == (misreads_on(@arc, numbers, lowest) + foreign <= allowance)
+    }
+  } by {
+    @misreads_are_foreign_or_on_arc(glimpse, numbers, fix)
+  }
+
+  spare = Allowance.of(allowance - foreign) else return []
+  last = if @shape is :ring { @length - 1 } else { @length - max(glimpse.size, 1) }
+  if last < 0 { return [] }
 
   search = ArcSearch(@arc, @alphabet.size(), numbers, spare, last)
   starts = if @length <= max_scanned { search.scan() } else { try search.look_up() }
-  starts.map(start => Fix {
-    position: if direction is :forward { start } else { (start + span) % @length },
-    direction,
-  })
+  prove every fix: Fix {
+    if fix.direction == direction and @nearly_shows(glimpse, allowance, fix) {
+      search.fits(@lowest_of(fix, glimpse.size))
+    }
+  } by {
+    @lowest_fixes_position(fix, glimpse.size)
+  }
+
+  starts.map(start => @fix_from(start, glimpse.size, direction))
+}
+
+// Returns a glimpse as the arc would have it, with none for each unreadable or foreign symbol.
+fn Track.numbers_in_track_order(self, glimpse: [u8?], direction: Direction) -> List<u8?> {
+  claim @are_numbers(result, glimpse, direction)
+
+  numbers = glimpse.map(seen => @alphabet.number_of(seen))
+  if direction is :forward { numbers } else { numbers.reversed() }
+}
+
+// Returns the place of a glimpse whose lowest symbol is at a position.
+fn Track.fix_from(self, lowest: Int, count: Size, direction: Direction) -> Fix {
+  spec is_on_track = 0 <= lowest < @length and (@shape is :ring or lowest + count <= @length)
+
+  claim result.direction == direction
+  claim if is_on_track {
+    @has_room(result, count) and @lowest_of(result, count) == lowest
+  } by {
+    steps_undo(lowest, max(count - 1, 0), @length)
+  }
+
+  claim every fix: Fix {
+    if fix.direction == direction and @has_room(fix, count) and @lowest_of(fix, count) == lowest {
+      fix == result
+    }
+  } by {
+    @lowest_fixes_position(fix, count)
+  }
+
+  highest = (lowest + max(count - 1, 0)).floor_mod(@length)
+  Fix { position: if direction is :forward { lowest } else { highest }, direction }
 }
 
 // Returns the shortest length, of at least a window, at which `locate_damaged` finds every glimpse

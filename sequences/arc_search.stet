@@ -1,9 +1,12 @@
 // Searches an arc for a stretch of symbols, of which some are unknown and a few may be wrong.
 
-import ../damage { Allowance, at_most, is_misread }
+part proofs/arc_search
+
+import ../damage { Allowance, at_most, differs, is_misread }
 import ./arc { Arc }
-import ./field { FieldSize }
-import ./readings { max_readings, reading_count, readings }
+import ./arithmetic { floor_mod_of_sum, steps_undo }
+import ./field { FieldSize, are_below }
+import ./readings { is_reading, max_readings, misreads_of, reading_count, readings }
 
 // A reading is followed for at most this many symbols each way. Crossing a longer gap in the
 // glimpse could cost more than the lookup that it might save.
@@ -17,6 +20,30 @@ pub type ArcSearch {
   allowance: Allowance,
   last: Size,  // The stretch starts at a position up to this one.
 }
+  claim @symbol_count == @arc.symbol_count() and has_room(@arc, @seen.size, @last)
+  claim @readable == range_list(0, @seen.size).filter(at => @seen[at] is not none)
+
+spec fn has_room(arc: Arc, count: Int, last: Int) -> Bool {
+  last < arc.length and (arc.is_closed() or last + count <= arc.length)
+}
+
+pub spec fn misreads_on(arc: Arc, seen: [u8?], start: Int) -> Int {
+  opaque
+  range_list(0, seen.size).count(at => differs(seen[at], arc.symbol_at(start + at)))
+}
+
+pub spec fn ArcSearch.fits(self, start: Int) -> Bool {
+  0 <= start <= @last and misreads_on(@arc, @seen, start) <= @allowance
+}
+
+// Says whether these are all the positions where the stretch fits, or else two or more of them.
+pub spec fn ArcSearch.is_answer(self, starts: [Int]) -> Bool {
+  starts.all_distinct(start => start)
+    and every start in starts { @fits(start) }
+    and every start: Int {
+      if @fits(start) { starts.size >= 2 or starts.has(start) }
+    }
+}
 
 pub fn ArcSearch.new(
   arc: Arc,
@@ -25,15 +52,26 @@ pub fn ArcSearch.new(
   allowance: Allowance,
   last: Size,
 ) -> ArcSearch {
+  proved require symbol_count == arc.symbol_count() and has_room(arc, seen.size, last)
+
+  claim every start: Int {
+    result.fits(start) == (0 <= start <= last and misreads_on(arc, seen, start) <= allowance)
+  }
+
   readable = List.filled_by(seen.size, at => at).filter(at => seen[at] is not none)
   ArcSearch { arc, symbol_count, seen, readable, allowance, last }
 }
 
 // Returns the first two positions where the stretch fits, by writing out the whole arc.
 pub fn ArcSearch.scan(self) -> List<Int> {
+  claim @is_answer(result)
+
   symbols = @arc.symbols(0, @last + @seen.size)
   var starts = List<Int>()
   for start in 0..@last + 1 {
+    invariant starts.all_distinct(each => each)
+      and every each: Int { starts.has(each) == (each < start and @fits(each)) }
+
     if @is_near(symbols[start..]) { starts.push(start) }
     if starts.size >= 2 { break }
   }
@@ -43,20 +81,69 @@ pub fn ArcSearch.scan(self) -> List<Int> {
 
 // Says whether the stretch fits the first of these symbols.
 fn ArcSearch.is_near(self, symbols: [u8]) -> Bool {
+  claim every start in 0..=@last {
+    if symbols.size >= @seen.size
+        and every at in 0..@seen.size { symbols[at] == @arc.symbol_at(start + at) } {
+      result == @fits(start)
+    }
+  }
+
   at_most(@allowance, @readable, at => is_misread(@seen[at], symbols[at]))
 }
 
 // Returns up to two positions where the stretch fits, by looking up the ways to read some of its
 // windows. It returns none if there are too many.
 pub fn ArcSearch.look_up(self) -> List<Int>? {
+  claim if result is some(found) { @is_answer(found) }
+
   offsets = try @cheapest_windows()
   joints = @arc.joints()
+  tolerance = @allowance / offsets.size
   var starts = List<Int>()
-  for offset in offsets {
-    for window in readings(@window_from(offset), @symbol_count, @allowance / offsets.size) {
+  for done, offset in offsets {
+    invariant starts.all_distinct(start => start) and every start in starts { @fits(start) }
+
+    // A position that hasn't been found has too many misreads in each of the windows so far.
+    invariant every start: Int {
+      if done > 0 and @fits(start) and not starts.has(start) {
+        done * (tolerance + 1)
+          <= @misreads_before(start, offsets[done - 1] + @arc.order())
+          <= @allowance
+      }
+    }
+
+    part = @window_from(offset)
+    windows = readings(part, @symbol_count, tolerance)
+    prove every start: Int {
+      if @fits(start) and not starts.has(start) {
+        (done + 1) * (tolerance + 1) <= @misreads_before(start, offset + @arc.order()) <= @allowance
+          or any window in windows { @fits_with(start, window, offset) }
+      }
+    } by {
+      @window_has_its_misreads(start, offset, part, part.size)
+      @prefix_fits(start, offset + @arc.order())
+      if done > 0 {
+        @misreads_grow(start, offsets[done - 1] + @arc.order(), offset)
+      }
+
+      prove if is_reading(@window_under(start, offset), part, @symbol_count, tolerance) {
+        any window in windows { window == @window_under(start, offset) }
+      }
+    }
+
+    spec earlier = starts
+    for tried, window in windows {
+      invariant starts.all_distinct(start => start) and every start in starts { @fits(start) }
+      invariant every start in earlier { starts.has(start) }
+      invariant every start: Int {
+        every index in 0..tried {
+          if @fits_with(start, windows[index], offset) { starts.has(start) }
+        }
+      }
+
       // Most wrong readings clash with the symbols around them, long before a lookup would end.
       if @clashes(window, offset, joints) { continue }
-      for start in @starts_with(window, offset) { starts.push_unique(start) }
+      add_new(edit starts, @starts_with(window, offset))
       if starts.size >= 2 { return starts }
     }
   }
@@ -64,18 +151,76 @@ pub fn ArcSearch.look_up(self) -> List<Int>? {
   starts
 }
 
+fn add_new(edit starts: List<Int>, more: [Int]) {
+  claim every start: Int {
+    starts.has(start) == ((old starts).has(start) or more.has(start))
+  }
+
+  claim if (old starts).all_distinct(start => start) { starts.all_distinct(start => start) }
+
+  for start in more { starts.push_unique(start) }
+}
+
 // Says whether a window at an offset leads to too many misreads among the symbols around it.
 fn ArcSearch.clashes(self, window: [u8], offset: Int, joints: [List<u8>]) -> Bool {
+  proved require @has_joints(joints)
+
+  claim every start: Int {
+    if @fits_with(start, window, offset) { not result }
+  }
+
   var misreads = 0, later = copy window
+  spec var end = offset + window.size
   for at in offset + window.size..min(offset + max_followed, @seen.size) {
+    invariant end == at and every start: Int {
+      if @fits_with(start, window, offset) {
+        later == @window_under(start, at - window.size)
+          and misreads
+            == @misreads_before(start, at) - @misreads_before(start, offset + window.size)
+      }
+    }
+
     later = @window_after(later, joints) else break
+    spec end += 1
+    prove every start: Int {
+      if @fits_with(start, window, offset) {
+        later == @window_under(start, at + 1 - window.size)
+          and later[later.size - 1] == @arc.symbol_at(start + at)
+          and @misreads_before(start, at + 1) <= @allowance
+      }
+    } by {
+      @windows_step(start, at - window.size)
+      @window_is_printed(start, at + 1 - window.size, window.size - 1)
+      @prefix_fits(start, at + 1)
+    }
+
     misreads += Int(is_misread(@seen[at], later[later.size - 1]))
     if misreads > @allowance { return true }
   }
 
   var earlier = copy window
   for at in reverse max(offset - max_followed, 0)..min(offset + window.size, @seen.size) {
+    invariant every start: Int {
+      if @fits_with(start, window, offset) {
+        earlier == @window_under(start, min(at, offset))
+          and misreads
+            == @misreads_before(start, min(end, @seen.size)) - @misreads_before(start, at)
+      }
+    }
+
     if at < offset { earlier = @window_before(earlier, joints) else break }
+    prove every start: Int {
+      if @fits_with(start, window, offset) {
+        earlier == @window_under(start, min(at, offset))
+          and earlier[max(at - offset, 0)] == @arc.symbol_at(start + at)
+          and @misreads_before(start, min(end, @seen.size)) <= @allowance
+      }
+    } by {
+      if at < offset { @windows_step(start, at) }
+      @window_is_printed(start, min(at, offset), max(at - offset, 0))
+      @prefix_fits(start, min(end, @seen.size))
+    }
+
     misreads += Int(is_misread(@seen[at], earlier[max(at - offset, 0)]))
     if misreads > @allowance { return true }
   }
@@ -85,32 +230,75 @@ fn ArcSearch.clashes(self, window: [u8], offset: Int, joints: [List<u8>]) -> Boo
 
 // Returns the next window of the arc, or none at a joint.
 fn ArcSearch.window_after(self, window: [u8], joints: [List<u8>]) -> List<u8>? {
+  proved require @has_joints(joints)
+
+  claim every position in 0..@arc.length {
+    if @arc.window_at(position) == window and result is some(next) {
+      position + 1 < @arc.length and next == @arc.window_at(position + 1)
+    }
+  }
+
   if joints.any(joint => joint == window) { return none }
   window[1..] + [@arc.symbol_after(window)]
 }
 
 // Returns the window before this one, or none if it could be a joint.
 fn ArcSearch.window_before(self, window: [u8], joints: [List<u8>]) -> List<u8>? {
+  proved require @has_joints(joints)
+
+  claim every position in 0..@arc.length {
+    if @is_step(position, @arc.window_at(position), window) and result is some(previous) {
+      previous == @arc.window_at(position)
+    }
+  }
+
   last = window.size - 1
   if joints.any(joint => joint[1..] == window[..last]) { return none }
 
-  var tried: List<u8> = [0] + window[..last]
+  // Just one symbol in front of the rest leads to the window's last.
+  var tried: List<u8> = [0] + window[..last], firsts = List<u8>()
   for symbol in 0..@symbol_count {
+    invariant tried.size == window.size and tried[1..] == window[..last]
+    invariant every position in 0..@arc.length {
+      previous = @arc.window_at(position)
+      if @is_step(position, previous, window) and previous[0] < symbol { firsts.has(previous[0]) }
+    }
+
     tried[0] = u8(symbol)
-    if @arc.symbol_after(tried) == window[last] { return tried }
+    prove every position in 0..@arc.length {
+      previous = @arc.window_at(position)
+      if @is_step(position, previous, window) and previous[0] == symbol {
+        previous == tried and not @arc.is_joint(position)
+      }
+    }
+
+    if @arc.symbol_after(tried) == window[last] { firsts.push(u8(symbol)) }
   }
 
-  panic("every window of a cycle comes after another")
+  [first] = firsts else panic("each window of a cycle comes after just one other")
+  [first] + window[..last]
 }
 
 // Returns the positions where the stretch fits with this window of the cycle at an offset.
 fn ArcSearch.starts_with(self, window: [u8], offset: Int) -> List<Int> {
+  claim every start in result { @fits(start) }
+  claim every start: Int {
+    if @fits_with(start, window, offset) { result.has(start) }
+  } by {
+    if @fits(start) { steps_undo(start, offset, @arc.length) }
+  }
+
   starts = @arc.positions_of(window).map(position => (position - offset).floor_mod(@arc.length))
   starts.filter(start => start <= @last and @is_near(@arc.symbols(start, @seen.size)))
 }
 
 // Whatever lies past the end of the stretch is unknown.
 fn ArcSearch.window_from(self, offset: Int) -> List<u8?> {
+  proved require offset >= 0
+
+  claim result.size == @arc.order()
+    and every at, symbol in result { symbol == @seen_at(offset + at) }
+
   List.filled_by(@arc.order(), at => if offset + at < @seen.size {
     @seen[offset + at]
   } else {
@@ -120,6 +308,8 @@ fn ArcSearch.window_from(self, offset: Int) -> List<u8?> {
 
 // Returns the offsets of the separate windows that take the fewest readings between them.
 fn ArcSearch.cheapest_windows(self) -> List<Int>? {
+  claim if result is some(chosen) { chosen.size >= 1 and @are_separate(chosen) }
+
   var cheapest: List<Int>? = none, fewest = max_readings + 1
   for unknown in 0..=@arc.order() {
     if @symbol_count.pow(unknown) >= fewest { break }
@@ -137,8 +327,14 @@ fn ArcSearch.cheapest_windows(self) -> List<Int>? {
 // Returns the offsets of as many windows as can help, which don't overlap, and each have at most
 // this many unknown symbols. Taking the earliest each time leaves the most room for the rest.
 fn ArcSearch.separate_windows(self, unknown: Int) -> List<Int> {
+  claim @are_separate(result)
+
   var offsets = List<Int>(), offset = 0
   while offset < @seen.size and offsets.size <= @allowance {
+    invariant @are_separate(offsets)
+      and offset >= 0
+      and (offsets.size == 0 or offsets[offsets.size - 1] + @arc.order() <= offset)
+
     known = @seen[offset..].first_items(@arc.order()).count(symbol => symbol is not none)
     if known + unknown >= @arc.order() {
       offsets.push(offset)

@@ -3,7 +3,7 @@
 part of arc
 
 // The cycle's symbols after one position are those from the next, as far as their windows overlap.
-proof fn Arc.windows_overlap(self, position: Int, at: Int) {
+pub proof fn Arc.windows_overlap(self, position: Int, at: Int) {
   require 0 <= position < @length, 0 <= at < @order() - 1, @is_closed() or position + 1 < @length
 
   spec next = if position + 1 < @length { position + 1 } else { 0 }

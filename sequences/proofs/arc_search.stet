@@ -1,0 +1,118 @@
+// Why looking up a few windows of a stretch misses no position where it fits.
+
+part of arc_search
+
+spec fn ArcSearch.seen_at(self, at: Int) -> u8? {
+  if 0 <= at < @seen.size { @seen[at] } else { none }
+}
+
+// Counts the misreads among the stretch's first few symbols, if it starts at a position.
+spec fn ArcSearch.misreads_before(self, start: Int, end: Int) -> Int {
+  decreases end
+  claim result >= 0
+
+  if end <= 0 { return 0 }
+  @misreads_before(start, end - 1)
+    + Int(differs(@seen_at(end - 1), @arc.symbol_at(start + end - 1)))
+}
+
+proof fn ArcSearch.counts_a_prefix(self, start: Int, end: Int) {
+  require end >= 0
+  decreases end
+
+  claim @misreads_before(start, end) == range_list(0, min(end, @seen.size))
+    .count(at => differs(@seen[at], @arc.symbol_at(start + at)))
+
+  if end > 0 { @counts_a_prefix(start, end - 1) }
+}
+
+proof fn ArcSearch.prefix_fits(self, start: Int, end: Int) {
+  require @fits(start), end >= 0
+
+  claim @misreads_before(start, end) <= @allowance
+
+  @counts_a_prefix(start, end)
+}
+
+// Returns the window of the cycle that's under one of the stretch's symbols.
+spec fn ArcSearch.window_under(self, start: Int, offset: Int) -> [u8] {
+  opaque
+
+  claim result.size == @arc.order() and are_below(result, @symbol_count)
+
+  @arc.window_at((start + offset).floor_mod(@arc.length))
+}
+
+// Says whether the stretch fits at a position, with this window under an offset.
+spec fn ArcSearch.fits_with(self, start: Int, window: [u8], offset: Int) -> Bool {
+  @fits(start) and 0 <= offset < @seen.size and @window_under(start, offset) == window
+}
+
+spec fn ArcSearch.has_joints(self, joints: [List<u8>]) -> Bool {
+  opaque
+  every position in 0..@arc.length {
+    if @arc.is_joint(position) {
+      any joint in joints { joint == @arc.window_at(position) }
+    }
+  }
+}
+
+spec fn ArcSearch.are_separate(self, offsets: [Int]) -> Bool {
+  every index, offset in offsets {
+    0 <= offset < @seen.size and (index == 0 or offsets[index - 1] + @arc.order() <= offset)
+  }
+}
+
+proof fn ArcSearch.window_is_printed(self, start: Int, offset: Int, at: Int) {
+  require @fits(start), offset >= 0, 0 <= at < @arc.order(), offset + at < @seen.size
+
+  claim @window_under(start, offset)[at] == @arc.symbol_at(start + offset + at)
+
+  @arc.shows_window((start + offset).floor_mod(@arc.length), at)
+  @arc.goes_round(start + offset, at)
+}
+
+proof fn ArcSearch.window_has_its_misreads(self, start: Int, offset: Int, part: [u8?], count: Int) {
+  require @fits(start), offset >= 0, 0 <= count <= part.size, part.size == @arc.order()
+  require every at, symbol in part { symbol == @seen_at(offset + at) }
+  decreases count
+
+  claim misreads_of(part, @window_under(start, offset), count)
+    == @misreads_before(start, offset + count) - @misreads_before(start, offset)
+
+  if count == 0 { return }
+  @window_has_its_misreads(start, offset, part, count - 1)
+  if offset + count <= @seen.size { @window_is_printed(start, offset, count - 1) }
+}
+
+// Says whether one window of the arc is followed by another.
+spec fn ArcSearch.is_step(self, position: Int, from: [u8], to: [u8]) -> Bool {
+  0 <= position < @arc.length
+    and @arc.window_at(position) == from
+    and @arc.window_at(if position + 1 < @arc.length { position + 1 } else { 0 }) == to
+    and from[1..] == to[..to.size - 1]
+}
+
+proof fn ArcSearch.windows_step(self, start: Int, offset: Int) {
+  require @fits(start), 0 <= offset < @seen.size - 1
+
+  spec position = (start + offset).floor_mod(@arc.length)
+
+  claim @is_step(position, @window_under(start, offset), @window_under(start, offset + 1))
+
+  floor_mod_of_sum(start + offset, 1, @arc.length)
+  prove every at in 0..@arc.order() - 1 {
+    @window_under(start, offset)[at + 1] == @window_under(start, offset + 1)[at]
+  } by {
+    @arc.windows_overlap(position, at)
+  }
+}
+
+proof fn ArcSearch.misreads_grow(self, start: Int, short: Int, long: Int) {
+  require short <= long
+  decreases long - short
+
+  claim @misreads_before(start, short) <= @misreads_before(start, long)
+
+  if short < long { @misreads_grow(start, short, long - 1) }
+}
