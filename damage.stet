@@ -39,8 +39,19 @@ pub fn DamagedPatch.new(seen: Patch, unreadable: u8? = none) -> DamagedPatch {
 
 pub fn DamagedPatch.extent(self) -> Extent { Extent { width: @width, height: @height } }
 
+pub spec fn DamagedPatch.index_of(self, cell: Cell) -> Int {
+  opaque
+  cell.row * @width + cell.column
+}
+
 // Returns where one of `symbols` is.
-pub fn DamagedPatch.cell(self, at: Int) -> Cell { Cell { row: at / @width, column: at % @width } }
+pub fn DamagedPatch.cell(self, at: Int) -> Cell {
+  require 0 <= at < @symbols.size
+
+  claim 0 <= result.row < @height and 0 <= result.column < @width and @index_of(result) == at
+
+  Cell { row: at / @width, column: at % @width }
+}
 
 pub fn marked(seen: [u8], unreadable: u8?) -> List<u8?> {
   seen.map(symbol => if symbol == unreadable { none } else { some(symbol) })
@@ -50,19 +61,6 @@ pub fn marked(seen: [u8], unreadable: u8?) -> List<u8?> {
 pub spec fn differs(seen: u8?, printed: u8) -> Bool { not (seen is none or seen == printed) }
 
 pub fn is_misread(seen: u8?, printed: u8) -> Bool { seen is some(symbol) and symbol != printed }
-
-// Says whether at most `limit` of the items pass a test. It stops counting as soon as it can.
-pub fn at_most<T>(limit: Size, items: [T], passes: pure fn(T) -> Bool) -> Bool {
-  claim result == (items.count(passes) <= limit)
-
-  var count = 0
-  for item in items {
-    count += Int(passes(item))
-    if count > limit { return false }
-  }
-
-  true
-}
 
 pub fn misreads_in(glimpse: [u8?], printed: [u8]) -> List<Misread<Int>> {
   require glimpse.size == printed.size

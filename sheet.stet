@@ -1,13 +1,13 @@
 // A pattern with two dimensions. x runs east from 0 at the left, and y south from 0 at the top.
 
-part sheet_damage, proofs/sheet
+part sheet_damage, proofs/sheet, proofs/sheet_damage
 
 import ./alphabet { Alphabet, is_repeated }
 import ./capacity { max_windows, sheet_order, sheet_symbol_count, window_places }
 import ./checkpoints { Checkpoints, checkpoints_needed }
 import ./damage {
   Allowance, Cell, DamagedPatch, Enough, Misread, Recovery, TooLargeToMeasure, UnreadableCount,
-  max_scanned, misreads_in, safe_distance,
+  differs, max_scanned, misreads_in, places_named, safe_distance,
 }
 import ./location { Location, location_of, places_in }
 import ./patch { Extent, Patch, turned }
@@ -15,7 +15,7 @@ import ./refusal { Refusal }
 import ./separation { Views, separating_side }
 import ./sequences/equations { Equations }
 import ./sequences/fold { Fold, is_within }
-import ./sequences/fold_search { FoldSearch, Mark }
+import ./sequences/fold_search { FoldSearch, Mark, misreads_on }
 import ./sequences/recurrence { period_of }
 
 // Where the top of a glimpse points on the sheet. A sensor that faces north sees it upright.

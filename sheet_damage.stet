@@ -2,6 +2,54 @@
 
 part of sheet
 
+// Returns what's printed under one of a view's symbols, counting them in reading order.
+pub spec fn Sheet.symbol_under(self, pose: Pose, width: Int, at: Int) -> u8 {
+  opaque
+
+  require width >= 1
+
+  (x, y) = pose.under(at % width, at / width)
+  @symbol_at(x, y)
+}
+
+// Says whether a symbol of a glimpse was misread, if the glimpse was taken in this pose.
+pub spec fn Sheet.is_misread(self, glimpse: DamagedPatch, pose: Pose, at: Int) -> Bool {
+  0 <= at < glimpse.symbols.size
+    and differs(glimpse.symbols[at], @symbol_under(pose, glimpse.width, at))
+}
+
+// Says whether a damaged glimpse fits in a pose.
+pub spec fn Sheet.nearly_shows(self, glimpse: DamagedPatch, allowance: Int, pose: Pose) -> Bool {
+  opaque
+
+  claim if result { @has_room(pose, glimpse.width, glimpse.height) }
+
+  @has_room(pose, glimpse.width, glimpse.height)
+    and range_list(0, glimpse.symbols.size).count(at => @is_misread(glimpse, pose, at)) <= allowance
+}
+
+// Says whether these are exactly the misreads in a pose, in reading order.
+pub spec fn Sheet.are_misreads(
+  self,
+  named: [Misread<Cell>],
+  glimpse: DamagedPatch,
+  pose: Pose,
+) -> Bool {
+  opaque
+
+  every at in 0..glimpse.symbols.size {
+    named.any(each => glimpse.index_of(each.at) == at) == @is_misread(glimpse, pose, at)
+  }
+    and every each in named {
+      0 <= each.at.row < glimpse.height
+        and 0 <= each.at.column < glimpse.width
+        and each.printed == @symbol_under(pose, glimpse.width, glimpse.index_of(each.at))
+    }
+    and every later in 1..named.size {
+      glimpse.index_of(named[later - 1].at) < glimpse.index_of(named[later].at)
+    }
+}
+
 // Finds where a glimpse came from, if up to `allowance` of its readable symbols may be misread. All
 // four facings are tried, unless you give one.
 pub fn Sheet.locate_damaged(
@@ -10,8 +58,38 @@ pub fn Sheet.locate_damaged(
   allowance: Allowance,
   facing: Facing? = none,
 ) -> Recovery<Pose, Cell> {
+  claim every pose in places_named(result) {
+    @nearly_shows(glimpse, allowance, pose) and (facing is none or facing == pose.facing)
+  }
+
+  // It's never found when a second place fits, or nowhere when one does.
+  claim every pose: Pose {
+    if @nearly_shows(glimpse, allowance, pose) and (facing is none or facing == pose.facing) {
+      result is :ambiguous(_) | :too_damaged or (result is :found(place, _) and place == pose)
+    }
+  }
+
+  claim if result is :found(pose, named) { @are_misreads(named, glimpse, pose) }
+  claim if result is :ambiguous(poses) { poses.size >= 2 and poses.all_distinct(pose => pose) }
+  claim if result is :too_damaged { @extent.width * @extent.height > 65_536 }
+
   var fits = List<Pose>()
-  for tried in Facing.all {
+  for done, tried in Facing.all {
+    invariant fits.all_distinct(pose => pose) and every pose in fits {
+      Int(pose.facing) < done
+        and @nearly_shows(glimpse, allowance, pose)
+        and (facing is none or facing == pose.facing)
+    }
+
+    invariant every pose: Pose {
+      if Int(pose.facing) < done
+          and @nearly_shows(glimpse, allowance, pose)
+          and (facing is none or facing == pose.facing) {
+        fits.has(pose) or fits.size >= 2
+      }
+    }
+
+    prove Int(tried) == done
     if fits.size < 2 and (facing is none or facing == tried) {
       more = @near_fits(glimpse, allowance, tried) else return :too_damaged
       fits.append(more)
@@ -20,9 +98,18 @@ pub fn Sheet.locate_damaged(
 
   if fits.size >= 2 { return :ambiguous(fits) }
   pose = fits.first() else return :nowhere
+  :found(pose, @misreads_at(glimpse, pose))
+}
+
+fn Sheet.misreads_at(self, glimpse: DamagedPatch, pose: Pose) -> List<Misread<Cell>> {
+  claim @are_misreads(result, glimpse, pose)
+
   printed = @read(pose, glimpse.extent()) else panic("a fit is on the sheet")
+  proof @shows_in_reading_order(printed, pose)
   misreads = misreads_in(glimpse.symbols, printed.symbols)
-  :found(pose, misreads.map(each => Misread { at: glimpse.cell(each.at), printed: each.printed }))
+  named = misreads.map(each => Misread { at: glimpse.cell(each.at), printed: each.printed })
+  prove every index, each in named { glimpse.index_of(each.at) == misreads[index].at }
+  named
 }
 
 // Returns the places where a damaged glimpse fits with one facing, or none if it's too damaged. It
@@ -33,16 +120,46 @@ fn Sheet.near_fits(
   allowance: Allowance,
   facing: Facing,
 ) -> List<Pose>? {
-  spare = Allowance.of(allowance - @alphabet.foreign_count(glimpse.symbols)) else return []
+  claim if result is some(poses) {
+    poses.all_distinct(pose => pose) and every pose in poses {
+      pose.facing == facing and @nearly_shows(glimpse, allowance, pose)
+    }
+  } else {
+    not @is_small()
+  }
+
+  claim every pose: Pose {
+    if result is some(poses) and pose.facing == facing and @nearly_shows(glimpse, allowance, pose) {
+      poses.has(pose) or poses.size >= 2
+    }
+  }
+
+  foreign = @alphabet.foreign_count(glimpse.symbols)
+  marks = @upright_marks(glimpse, facing)
   covered = footprint(glimpse.extent(), facing)
   last = (@extent.width - covered.width, @extent.height - covered.height)
+  (right, down) = first_symbol_in(covered, facing)
+  prove every pose: Pose {
+    if pose.facing == facing {
+      corner = corner_under(pose, glimpse)
+      corner == (pose.x - right, pose.y - down)
+        and @nearly_shows(glimpse, allowance, pose)
+          == (is_within(corner, last)
+            and misreads_on(@fold, marks, corner.0, corner.1) + foreign <= allowance)
+    }
+  }
+
+  spare = Allowance.of(allowance - foreign) else return []
   if last.0 < 0 or last.1 < 0 { return [] }
 
-  marks = @upright_marks(glimpse, facing)
   search = FoldSearch { fold: @fold, marks, covered, allowance: spare, last }
   corners = if @is_small() { search.scan() } else { try search.look_up() }
+  prove every pose: Pose {
+    if pose.facing == facing and @nearly_shows(glimpse, allowance, pose) {
+      search.fits(corner_under(pose, glimpse))
+    }
+  }
 
-  (right, down) = first_symbol_in(covered, facing)
   corners.map(((left, top)) => Pose { x: left + right, y: top + down, facing })
 }
 
@@ -51,11 +168,42 @@ fn Sheet.is_small(self) -> Bool { i128(@extent.width) * @extent.height <= max_sc
 // Returns the glimpse's symbols as the fold would have them, but for the unreadable and foreign
 // ones.
 fn Sheet.upright_marks(self, glimpse: DamagedPatch, facing: Facing) -> List<Mark> {
+  claim every pose: Pose {
+    (left, top) = corner_under(pose, glimpse)
+    if pose.facing == facing {
+      @misreads_before(glimpse, pose, glimpse.symbols.size)
+        == glimpse.symbols.count(seen => @alphabet.is_foreign(seen))
+          + misreads_on(@fold, result, left, top)
+    }
+  }
+
   var marks = List<Mark>()
   for at, seen in glimpse.symbols {
-    symbol = @alphabet.number_of(seen) else continue
+    invariant every pose: Pose {
+      (left, top) = corner_under(pose, glimpse)
+      if pose.facing == facing {
+        @misreads_before(glimpse, pose, at)
+          == glimpse.symbols[..at].count(each => @alphabet.is_foreign(each))
+            + misreads_on(@fold, marks, left, top)
+      }
+    }
+
+    number = @alphabet.number_of(seen)
     (x, y) = place_in_footprint(glimpse.cell(at), glimpse.extent(), facing)
-    marks.push(Mark { x, y, symbol })
+    prove every pose: Pose {
+      (left, top) = corner_under(pose, glimpse)
+      if pose.facing == facing {
+        Int(@is_misread(glimpse, pose, at))
+          == Int(@alphabet.is_foreign(seen))
+            + Int(differs(number, @fold.symbol_at(left + x, top + y)))
+      }
+    } by {
+      if pose.facing == facing {
+        @misread_is_foreign_or_on_fold(glimpse, pose, at, number, (x, y))
+      }
+    }
+
+    if number is some(symbol) { marks.push(Mark { x, y, symbol }) }
   }
 
   marks

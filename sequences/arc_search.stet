@@ -2,7 +2,7 @@
 
 part proofs/arc_search
 
-import ../damage { Allowance, at_most, differs, is_misread }
+import ../damage { Allowance, differs, is_misread }
 import ./arc { Arc }
 import ./arithmetic { floor_mod_of_sum, steps_undo }
 import ./field { FieldSize, are_below }
@@ -72,23 +72,31 @@ pub fn ArcSearch.scan(self) -> List<Int> {
     invariant starts.all_distinct(each => each)
       and every each: Int { starts.has(each) == (each < start and @fits(each)) }
 
-    if @is_near(symbols[start..]) { starts.push(start) }
+    if @fits_on(symbols[start..], start) { starts.push(start) }
     if starts.size >= 2 { break }
   }
 
   starts
 }
 
-// Says whether the stretch fits the first of these symbols.
-fn ArcSearch.is_near(self, symbols: [u8]) -> Bool {
-  claim every start in 0..=@last {
-    if symbols.size >= @seen.size
-        and every at in 0..@seen.size { symbols[at] == @arc.symbol_at(start + at) } {
-      result == @fits(start)
-    }
+// Says whether the stretch fits at a position, given the arc's symbols from there on.
+fn ArcSearch.fits_on(self, symbols: [u8], start: Int) -> Bool {
+  proved require every at, symbol in symbols { symbol == @arc.symbol_at(start + at) }
+
+  claim result == (misreads_on(@arc, @seen, start) <= @allowance)
+
+  proof @only_readable_are_misread(start, @seen.size)
+  var misreads = 0
+  for done, at in @readable {
+    invariant misreads <= @allowance
+      and misreads
+        == @readable[..done].count(each => differs(@seen_at(each), @arc.symbol_at(start + each)))
+
+    misreads += Int(is_misread(@seen[at], symbols[at]))
+    if misreads > @allowance { return false }
   }
 
-  at_most(@allowance, @readable, at => is_misread(@seen[at], symbols[at]))
+  true
 }
 
 // Returns up to two positions where the stretch fits, by looking up the ways to read some of its
@@ -288,8 +296,20 @@ fn ArcSearch.starts_with(self, window: [u8], offset: Int) -> List<Int> {
     if @fits(start) { steps_undo(start, offset, @arc.length) }
   }
 
-  starts = @arc.positions_of(window).map(position => (position - offset).floor_mod(@arc.length))
-  starts.filter(start => start <= @last and @is_near(@arc.symbols(start, @seen.size)))
+  var starts = List<Int>()
+  positions = @arc.positions_of(window)
+  for done, position in positions {
+    invariant every start in starts { @fits(start) }
+    invariant every earlier in positions[..done] {
+      start = (earlier - offset).floor_mod(@arc.length)
+      if @fits(start) { starts.has(start) }
+    }
+
+    start = (position - offset).floor_mod(@arc.length)
+    if start <= @last and @fits_on(@arc.symbols(start, @seen.size), start) { starts.push(start) }
+  }
+
+  starts
 }
 
 // Whatever lies past the end of the stretch is unknown.

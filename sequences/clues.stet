@@ -1,30 +1,100 @@
 // Finds the windows of a register that agree with all but a few of some symbols.
 
-import ../damage { Allowance, at_most }
+part proofs/clues
+
+import ../damage { Allowance }
 import ./equations { Equations }
+import ./field { are_below }
 import ./grouping { independent_groups }
-import ./readings { max_readings, reading_count, readings }
+import ./readings { is_reading, max_readings, misreads_of, reading_count, readings }
 import ./recurrence { Recurrence, Weights }
 
 // A symbol that was seen, and the weights that make it from the window, unless it was misread.
 pub data Clue { weights: Weights, symbol: u8 }
 
+pub spec fn is_wrong(rule: Recurrence, clue: Clue, window: [u8]) -> Bool {
+  rule.weigh(clue.weights, window) != clue.symbol
+}
+
+pub spec fn wrong_count(rule: Recurrence, clues: [Clue], window: [u8]) -> Int {
+  clues.count(clue => is_wrong(rule, clue, window))
+}
+
+pub spec fn is_near(rule: Recurrence, clues: [Clue], allowance: Int, window: [u8]) -> Bool {
+  opaque
+
+  claim if result { rule.is_window(window) }
+
+  rule.is_window(window) and wrong_count(rule, clues, window) <= allowance
+}
+
 // Returns each window that at most `allowance` clues disagree with, or none if that's too much
 // work.
 pub fn windows_near(rule: Recurrence, clues: [Clue], allowance: Allowance) -> Set<List<u8>>? {
+  proved require every clue in clues { rule.is_window(clue.weights) }
+
+  claim every wanted: List<u8> {
+    if result is some(found) and is_near(rule, clues, allowance, wanted) { found.has(wanted) }
+  }
+
   group_of = independent_groups(rule.field, clues.map(clue => clue.weights), allowance + 1)
   count = try cheapest_count(rule, group_of, allowance)
+  tolerance = allowance / count
 
   var windows = Set<List<u8>>()
   for group in 0..count {
-    for window in windows_from(rule, members(clues, group_of, group), allowance / count) {
-      if at_most(allowance, clues, clue => rule.field.dot(clue.weights, window) != clue.symbol) {
-        windows.add(window)
+    // A window that hasn't been found has too many wrong clues in each of the groups so far.
+    invariant every wanted: List<u8> {
+      if group > 0 and is_near(rule, clues, allowance, wanted) and not windows.has(wanted) {
+        group * (tolerance + 1)
+          <= wrong_before(rule, clues, group_of, wanted, group, clues.size)
+          <= allowance
       }
+    }
+
+    proposed = windows_from(rule, members(clues, group_of, group), tolerance)
+    prove every wanted: List<u8> {
+      if is_near(rule, clues, allowance, wanted)
+          and not windows.has(wanted)
+          and not proposed.has(wanted) {
+        (group + 1) * (tolerance + 1)
+          <= wrong_before(rule, clues, group_of, wanted, group + 1, clues.size)
+          <= allowance
+      }
+    } by {
+      groups_share_wrong_clues(rule, clues, group_of, wanted, group, clues.size)
+    }
+
+    spec earlier = windows
+    for done, window in proposed {
+      invariant every wanted: List<u8> {
+        if earlier.has(wanted)
+            or (proposed[..done].has(wanted) and is_near(rule, clues, allowance, wanted)) {
+          windows.has(wanted)
+        }
+      }
+
+      if agrees(rule, clues, allowance, window) { windows.add(window) }
     }
   }
 
   windows
+}
+
+fn agrees(rule: Recurrence, clues: [Clue], allowance: Allowance, window: [u8]) -> Bool {
+  proved require every clue in clues { rule.is_window(clue.weights) }
+
+  claim if is_near(rule, clues, allowance, window) { result }
+
+  var wrong = 0
+  for done, clue in clues {
+    invariant if rule.is_window(window) { wrong == wrong_count(rule, clues[..done], window) }
+
+    wrong += Int(rule.field.dot(clue.weights, window) != clue.symbol)
+    if wrong > allowance { return false }
+  }
+
+  true
 }
 
 // Returns how many of the groups to use. With more of them, each can be allowed fewer misreads, but
@@ -45,8 +115,12 @@ fn cheapest_count(rule: Recurrence, group_of: [Int?], allowance: Allowance) -> I
 }
 
 fn members(clues: [Clue], group_of: [Int?], group: Int) -> List<Clue> {
+  claim result == members_before(clues, group_of, group, clues.size)
+
   var chosen = List<Clue>()
   for at, clue in clues {
+    invariant chosen == members_before(clues, group_of, group, at)
+
     if group_of[at] == group { chosen.push(clue) }
   }
 
@@ -55,8 +129,31 @@ fn members(clues: [Clue], group_of: [Int?], group: Int) -> List<Clue> {
 
 // Solves for the window with each way to read some independent clues.
 fn windows_from(rule: Recurrence, clues: [Clue], tolerance: Allowance) -> List<List<u8>> {
+  claim every wanted: List<u8> {
+    if is_near(rule, clues, tolerance, wanted) { result.has(wanted) }
+  }
+
+  seen = clues.map(clue => some(clue.symbol))
+  ways = readings(seen, rule.field.size, tolerance)
+  prove every wanted: List<u8> {
+    if is_near(rule, clues, tolerance, wanted) {
+      any way in ways { way == true_reading(rule, clues, wanted) }
+    }
+  } by {
+    wrong_clues_are_misreads(rule, clues, seen, wanted, clues.size)
+    prove is_reading(true_reading(rule, clues, wanted), seen, rule.field.size, tolerance)
+  }
+
   var windows = List<List<u8>>()
-  for reading in readings(clues.map(clue => some(clue.symbol)), rule.field.size, tolerance) {
+  for done, reading in ways {
+    invariant every wanted: List<u8> {
+      every index in 0..done {
+        if rule.is_window(wanted) and ways[index] == true_reading(rule, clues, wanted) {
+          windows.has(wanted)
+        }
+      }
+    }
+
     windows.append(solutions(rule, clues, reading))
   }
 
@@ -65,10 +162,27 @@ fn windows_from(rule: Recurrence, clues: [Clue], tolerance: Allowance) -> List<L
 
 // Returns each window that gives these symbols in place of the clues' own.
 fn solutions(rule: Recurrence, clues: [Clue], symbols: [u8]) -> List<List<u8>> {
+  claim every wanted: List<u8> {
+    if rule.is_window(wanted) and symbols == true_reading(rule, clues, wanted) {
+      result.has(wanted)
+    }
+  }
+
   var equations = Equations(rule.field, rule.order())
   for at, clue in clues {
+    invariant identical(equations.field, rule.field) and every wanted: List<u8> {
+      if rule.is_window(wanted) and symbols == true_reading(rule, clues, wanted) {
+        equations.allows(wanted)
+      }
+    }
+
     if not equations.add(clue.weights, symbols[at]) { return [] }
   }
 
-  List.filled_by(equations.solution_count(), index => equations.solution(index))
+  windows = List.filled_by(equations.solution_count(), index => equations.solution(index))
+  prove every wanted: List<u8> {
+    if equations.allows(wanted) { windows[equations.index_of(wanted)] == wanted }
+  }
+
+  windows
 }

@@ -238,15 +238,30 @@ pub fn Fold.equations_of(self, patch: Patch) -> Equations? {
 
 pub fn Fold.rule(self) -> read Recurrence { @register.rule }
 
+// Returns the weights that reach from any place to the one that's this far east and south of it.
+pub spec fn Fold.reaching(self, x: Int, y: Int) -> [u8] {
+  @register.rule.reaching(@distance_to(x, y))
+}
+
 // Returns the weights that reach from a place to each of the first `count` in a row or a column.
-// The step is (1, 0) or (0, 1).
 pub fn Fold.weights_along(self, step: (Int, Int), count: Size) -> List<Weights> {
+  require step == (1, 0) or step == (0, 1)
+
+  claim result.size == count
+    and every at, each in result { each == @reaching(at * step.0, at * step.1) }
+
   rule = @register.rule
   (along, line) = @lines.convert(step.0, step.1)
-  hop = rule.weights_at(line * @stride + along)
+  distance = line * @stride + along
+  hop = rule.weights_at(distance)
   var reached = List<Weights>(), weights = rule.weights_at(0)
-  for _ in 0..count {
+  for done in 0..count {
+    invariant weights == rule.reaching(done * distance)
+    invariant reached.size == done
+      and every at, each in reached { each == rule.reaching(at * distance) }
+
     reached.push(weights)
+    proof rule.distances_add(done * distance, distance)
     weights = rule.combine(weights, hop)
   }
 

@@ -1,9 +1,9 @@
 // Searches a fold for an upright patch, of which some symbols are unknown and a few may be wrong.
 
-import ../damage { Allowance, at_most }
+import ../damage { Allowance }
 import ../patch { Extent, Patch }
-import ./clues { Clue, windows_near }
-import ./fold { Fold }
+import ./clues { Clue, is_near, windows_near, wrong_count }
+import ./fold { Fold, is_within }
 
 // This many marks nearly always fill nine groups of clues, even for the longest register. A larger
 // glimpse is spared making clues of the rest, unless they're needed.
@@ -20,14 +20,41 @@ pub data FoldSearch {
   last: (Int, Int),  // The corner's x and y are each at most these.
 }
 
+pub spec fn misreads_on(fold: Fold, marks: [Mark], left: Int, top: Int) -> Int {
+  marks.count(mark => mark.symbol != fold.symbol_at(left + mark.x, top + mark.y))
+}
+
+pub spec fn FoldSearch.fits(self, corner: (Int, Int)) -> Bool {
+  is_within(corner, @last) and misreads_on(@fold, @marks, corner.0, corner.1) <= @allowance
+}
+
+// Says whether these are all the corners where the patch fits, or else two or more of them.
+pub spec fn FoldSearch.is_answer(self, corners: [(Int, Int)]) -> Bool {
+  corners.all_distinct(corner => corner)
+    and every corner in corners { @fits(corner) }
+    and every corner: (Int, Int) {
+      if @fits(corner) { corners.size >= 2 or corners.has(corner) }
+    }
+}
+
 // Returns the first two corners where the patch fits, by writing out the whole sheet.
 pub fn FoldSearch.scan(self) -> List<(Int, Int)> {
+  claim @is_answer(result)
+
   extent = Extent { width: @last.0 + @covered.width, height: @last.1 + @covered.height }
   whole = @fold.read(0, 0, extent)
   var corners = List<(Int, Int)>()
   for top in 0..@last.1 + 1 {
+    invariant corners.all_distinct(corner => corner)
+      and every corner: (Int, Int) { corners.has(corner) == (@fits(corner) and corner.1 < top) }
+
     for left in 0..@last.0 + 1 {
-      if @is_near(whole, left, top) { corners.push((left, top)) }
+      invariant corners.all_distinct(corner => corner) and every corner: (Int, Int) {
+        corners.has(corner)
+          == (@fits(corner) and (corner.1 < top or (corner.1 == top and corner.0 < left)))
+      }
+
+      if @fits_on(whole, (0, 0), (left, top)) { corners.push((left, top)) }
       if corners.size >= 2 { return corners }
     }
   }
@@ -35,34 +62,122 @@ pub fn FoldSearch.scan(self) -> List<(Int, Int)> {
   corners
 }
 
-// Says whether the patch fits some printed symbols, with its corner at a place among them.
-fn FoldSearch.is_near(self, printed: Patch, left: Int, top: Int) -> Bool {
-  at_most(@allowance, @marks, mark => mark.symbol != printed.row(top + mark.y)[left + mark.x])
+// Says whether the patch fits at a corner, given the part of the sheet that starts at `origin`.
+fn FoldSearch.fits_on(self, printed: Patch, origin: (Int, Int), corner: (Int, Int)) -> Bool {
+  proved require every y in 0..printed.height {
+    every x in 0..printed.width {
+      printed.at(x, y) == @fold.symbol_at(origin.0 + x, origin.1 + y)
+    }
+  }
+
+  claim result == (misreads_on(@fold, @marks, corner.0, corner.1) <= @allowance)
+
+  (left, top) = (corner.0 - origin.0, corner.1 - origin.1)
+  var misreads = 0
+  for done, mark in @marks {
+    invariant misreads <= @allowance
+      and misreads == misreads_on(@fold, @marks[..done], corner.0, corner.1)
+
+    misreads += Int(mark.symbol != printed.row(top + mark.y)[left + mark.x])
+    if misreads > @allowance { return false }
+  }
+
+  true
 }
 
 // Returns up to two corners where the patch fits, by solving for the register's window there and
 // looking that up. It returns none if there are too many ways to read the patch.
 pub fn FoldSearch.look_up(self) -> List<(Int, Int)>? {
-  windows = try (@windows_near(@marks.first_items(first_marks)) else @windows_near(@marks))
+  claim if result is some(found) { @is_answer(found) }
+
+  windows =
+    (try (@windows_near(min(first_marks, @marks.size)) else @windows_near(@marks.size))).keys()
   var corners = List<(Int, Int)>()
-  for window in windows {
-    for (left, top) in @fold.places_of(window, @last) {
-      if @is_near(@fold.read(left, top, @covered), 0, 0) { corners.push_unique((left, top)) }
-      if corners.size >= 2 { return corners }
+  for done, window in windows {
+    invariant corners.all_distinct(corner => corner) and every corner: (Int, Int) {
+      corners.has(corner)
+        == (@fits(corner) and any index in 0..done { windows[index] == @fold.window_at(corner) })
     }
+
+    corners.append(@corners_with(window))
+    if corners.size >= 2 { break }
   }
 
   corners
 }
 
-fn FoldSearch.windows_near(self, marks: [Mark]) -> Set<List<u8>>? {
+// Returns the corners where the patch fits, and the register has this window.
+fn FoldSearch.corners_with(self, window: [u8]) -> List<(Int, Int)> {
+  claim result.all_distinct(corner => corner)
+  claim every corner: (Int, Int) {
+    result.has(corner) == (@fits(corner) and @fold.window_at(corner) == window)
+  }
+
+  var corners = List<(Int, Int)>()
+  places = @fold.places_of(window, @last)
+  for done, place in places {
+    invariant corners.all_distinct(corner => corner) and every corner: (Int, Int) {
+      corners.has(corner) == (@fits(corner) and places[..done].has(corner))
+    }
+
+    if @fits_on(@fold.read(place.0, place.1, @covered), place, place) { corners.push(place) }
+  }
+
+  corners
+}
+
+// Returns the register's windows that the first few marks allow.
+fn FoldSearch.windows_near(self, count: Size) -> Set<List<u8>>? {
+  claim every corner: (Int, Int) {
+    if result is some(windows) and @fits(corner) { windows.has(@fold.window_at(corner)) }
+  }
+
+  clues = @clues_of(@marks[..count])
+  prove every corner: (Int, Int) {
+    if @fits(corner) {
+      is_near(@fold.rule(), clues, @allowance, @fold.window_at(corner))
+    }
+  } by {
+    @fold.has_a_window(corner)
+  }
+
+  windows_near(@fold.rule(), clues, @allowance)
+}
+
+fn FoldSearch.clues_of(self, marks: [Mark]) -> List<Clue> {
+  claim every clue in result { @fold.rule().is_window(clue.weights) }
+  claim every corner: (Int, Int) {
+    if is_within(corner, @last) {
+      wrong_count(@fold.rule(), result, @fold.window_at(corner))
+        == misreads_on(@fold, marks, corner.0, corner.1)
+    }
+  }
+
   rule = @fold.rule()
   across = @fold.weights_along((1, 0), @covered.width)
   down = @fold.weights_along((0, 1), @covered.height)
-  clues = marks.map(mark => Clue {
-    weights: rule.combine(across[mark.x], down[mark.y]),
-    symbol: mark.symbol,
-  })
+  var clues = List<Clue>()
+  for done, mark in marks {
+    invariant every clue in clues { rule.is_window(clue.weights) }
+    invariant every corner: (Int, Int) {
+      if is_within(corner, @last) {
+        wrong_count(rule, clues, @fold.window_at(corner))
+          == misreads_on(@fold, marks[..done], corner.0, corner.1)
+      }
+    }
 
-  windows_near(rule, clues, @allowance)
+    weights = rule.combine(across[mark.x], down[mark.y])
+    prove every corner: (Int, Int) {
+      if is_within(corner, @last) {
+        rule.weigh(weights, @fold.window_at(corner))
+          == @fold.symbol_at(corner.0 + mark.x, corner.1 + mark.y)
+      }
+    } by {
+      @fold.weights_give_symbol(corner, mark.x, mark.y)
+    }
+
+    clues.push(Clue { weights, symbol: mark.symbol })
+  }
+
+  clues
 }

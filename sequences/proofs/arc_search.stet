@@ -116,3 +116,15 @@ proof fn ArcSearch.misreads_grow(self, start: Int, short: Int, long: Int) {
 
   if short < long { @misreads_grow(start, short, long - 1) }
 }
+
+proof fn ArcSearch.only_readable_are_misread(self, start: Int, end: Int) {
+  require 0 <= end <= @seen.size
+  decreases end
+
+  spec readable = range_list(0, end).filter(at => @seen[at] is not none)
+
+  claim readable.count(at => differs(@seen_at(at), @arc.symbol_at(start + at)))
+    == range_list(0, end).count(at => differs(@seen[at], @arc.symbol_at(start + at)))
+
+  if end > 0 { @only_readable_are_misread(start, end - 1) }
+}

@@ -222,3 +222,19 @@ proof fn Fold.lines_limit_distance(self, line: Int, distance: Int, last: (Int, I
     }
   }
 }
+
+pub proof fn Fold.has_a_window(self, place: (Int, Int)) {
+  claim @rule().is_window(@window_at(place))
+}
+
+// The weights for a column and a row combine to give the symbol where they cross.
+pub proof fn Fold.weights_give_symbol(self, place: (Int, Int), x: Int, y: Int) {
+  require place.0 >= 0, place.1 >= 0, x >= 0, y >= 0
+
+  spec weights = @rule().combined(@reaching(x, 0), @reaching(0, y), 0)
+
+  claim @rule().weigh(weights, @window_at(place)) == @symbol_at(place.0 + x, place.1 + y)
+
+  @register.rule.distances_add(@distance_to(x, 0), @distance_to(0, y))
+  @register.rule.weights_reach(@distance_to(x, y), @distance_to(place.0, place.1))
+}

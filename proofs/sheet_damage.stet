@@ -1,0 +1,54 @@
+// Why a damaged glimpse fits the sheet, facing any way, just where its upright marks fit the fold.
+
+part of sheet
+
+// Counts the misreads among a glimpse's first few symbols.
+spec fn Sheet.misreads_before(self, glimpse: DamagedPatch, pose: Pose, end: Int) -> Int {
+  range_list(0, end).count(at => @is_misread(glimpse, pose, at))
+}
+
+proof fn Sheet.misread_is_foreign_or_on_fold(
+  self,
+  glimpse: DamagedPatch,
+  pose: Pose,
+  at: Int,
+  number: u8?,
+  place: (Int, Int),
+) {
+  require 0 <= at < glimpse.symbols.size, @alphabet.is_number_of(number, glimpse.symbols[at])
+  require is_over(place, at, glimpse, pose)
+
+  spec corner = corner_under(pose, glimpse)
+
+  claim Int(@is_misread(glimpse, pose, at))
+    == Int(@alphabet.is_foreign(glimpse.symbols[at]))
+      + Int(differs(number, @fold.symbol_at(corner.0 + place.0, corner.1 + place.1)))
+
+  @alphabet.misread_is_one_kind(
+    number,
+    glimpse.symbols[at],
+    @fold.symbol_at(corner.0 + place.0, corner.1 + place.1),
+  )
+}
+
+// Returns the top left corner of the part of the sheet that a damaged glimpse covers.
+spec fn corner_under(pose: Pose, glimpse: DamagedPatch) -> (Int, Int) {
+  (far_x, far_y) = pose.under(glimpse.width - 1, glimpse.height - 1)
+  (min(pose.x, far_x), min(pose.y, far_y))
+}
+
+// Says whether one of a glimpse's symbols is this far east and south of that corner.
+spec fn is_over(place: (Int, Int), at: Int, glimpse: DamagedPatch, pose: Pose) -> Bool {
+  (left, top) = corner_under(pose, glimpse)
+  pose.under(at % glimpse.width, at / glimpse.width) == (left + place.0, top + place.1)
+}
+
+proof fn Sheet.shows_in_reading_order(self, printed: Patch, pose: Pose) {
+  require @shows(printed, pose)
+
+  claim every at in 0..printed.symbols.size {
+    printed.symbols[at] == @symbol_under(pose, printed.width, at)
+  } by {
+    printed.cell_is_inside(at % printed.width, at / printed.width)
+  }
+}
