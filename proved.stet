@@ -1,8 +1,9 @@
 // The package's main rules, in terms of nothing but what a caller prints and what `locate` answers.
 
+import ./damage { Allowance, UnreadableCount }
 import ./patch { Patch }
 import ./sheet { Pose, Sheet }
-import ./track { Fix, Track }
+import ./track { Direction, Fix, Track }
 
 // Says whether the printed symbols have a window at a position. Only a ring's can cross the seam.
 spec fn is_track_window(track: Track, printed: [u8], window: [u8], position: Int) -> Bool {
@@ -84,4 +85,36 @@ proof fn sheet_shows_window(sheet: Sheet, printed: Patch, window: Patch, x: Int,
   require is_sheet_window(sheet, printed, window, x, y)
 
   claim sheet.shows(window, Pose { x, y })
+}
+
+// A glimpse that's at least as long as the track said, with no more damage than was asked about, is
+// found at its true place, with exactly its misreads named.
+pub proof fn enough_of_a_track_is_found(
+  track: Track,
+  misreads: Allowance,
+  unreadable: UnreadableCount,
+  direction: Direction?,
+  glimpse: [u8?],
+  fix: Fix,
+  enough: Int,
+) {
+  require track.enough_to_read(misreads, unreadable, direction is not none) returns size
+    and size == :at_least(enough)
+  require enough <= glimpse.size <= Size.max_items(),
+    direction is none or direction == fix.direction
+  require track.nearly_shows(glimpse, misreads, fix),
+    glimpse.count(seen => seen is none) <= unreadable
+
+  claim if track.locate_damaged(glimpse, misreads, direction) returns answer {
+    answer is :found(place, named) and place == fix and track.are_misreads(named, glimpse, fix)
+  }
+
+  prove every other: Fix {
+    if track.nearly_shows(glimpse, misreads, other)
+        and (direction is none or direction == other.direction) {
+      other == fix
+    }
+  } by {
+    track.fits_are_close(glimpse, misreads, fix, other, enough)
+  }
 }

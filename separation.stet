@@ -1,11 +1,63 @@
 // Finds how large a view has to be, for any two places to differ in some number of symbols. It
 // compares every pair of places, so the answer is exact.
 
+part proofs/separation
+
 import ./patch { Patch }
 
 // All that a sensor can see in one direction or facing. The pattern is laid out as that sensor
 // would see it, and a view is known by the index of its first symbol, which is less than `starts`.
 pub data Views { patch: Patch, starts: Size }
+
+pub spec fn Views.symbol(self, at: Int) -> u8 {
+  opaque
+  @patch.symbols.get(at) else 0
+}
+
+// Says whether a view starts at an index, and is all on the pattern.
+pub spec fn Views.holds(self, start: Int, side: Int) -> Bool {
+  0 <= start < @starts
+    and start % @patch.width + side <= @patch.width
+    and start + (min(side, @patch.height) - 1) * @patch.width + side <= @patch.symbols.size
+}
+
+pub spec fn column_distance(a: Views, b: Views, p: Int, q: Int, rows: Int) -> Int {
+  decreases rows
+  claim 0 <= result <= max(rows, 0)
+
+  if rows <= 0 { return 0 }
+  column_distance(a, b, p, q, rows - 1)
+    + Int(a.symbol(p + (rows - 1) * a.patch.width) != b.symbol(q + (rows - 1) * b.patch.width))
+}
+
+// Counts the symbols that differ between the blocks that start at `p` in `a`, and `q` in `b`.
+pub spec fn block_distance(a: Views, b: Views, p: Int, q: Int, columns: Int, rows: Int) -> Int {
+  decreases columns
+
+  if columns <= 0 { return 0 }
+  block_distance(a, b, p, q, columns - 1, rows)
+    + column_distance(a, b, p + columns - 1, q + columns - 1, rows)
+}
+
+pub spec fn are_apart(a: Views, b: Views, p: Int, q: Int, side: Int, distance: Int) -> Bool {
+  opaque
+  not (a.holds(p, side) and b.holds(q, side))
+    or block_distance(a, b, p, q, side, min(side, a.patch.height)) >= distance
+}
+
+pub spec fn separates(a: Views, b: Views, first_shift: Int, side: Int, distance: Int) -> Bool {
+  every p in 0..a.starts {
+    every q in 0..b.starts {
+      if q - p >= first_shift { are_apart(a, b, p, q, side, distance) }
+    }
+  }
+}
+
+pub spec fn separates_all(upright: Views, turned: [Views], side: Int, distance: Int) -> Bool {
+  separates(upright, upright, 1, side, distance) and every other in turned {
+    separates(upright, other, 1 - upright.starts, side, distance)
+  }
+}
 
 // A view is a square, or a single row if that's all there is.
 fn Views.row_count(self, side: Int) -> Int { min(side, @patch.height) }
@@ -22,23 +74,62 @@ fn Views.has(self, start: Int, side: Int) -> Bool {
 // Returns the smallest side, up to `largest`, at which each upright view differs from every other
 // view, upright or turned, in at least `distance` symbols.
 pub fn separating_side(upright: Views, turned: [Views], distance: Int, largest: Int) -> Int? {
-  var side = 1
-  for other in turned {
-    side = try grown(side, upright, other, 1 - upright.starts, distance, largest)
+  claim if result is some(found) {
+    1 <= found <= max(largest, 1) and separates_all(upright, turned, found, distance)
   }
 
-  grown(side, upright, upright, 1, distance, largest)
+  var side = try grown(1, upright, upright, 1, distance, largest)
+  for done, other in turned {
+    invariant 1 <= side <= max(largest, 1)
+      and separates_all(upright, turned[..done], side, distance)
+
+    spec smaller = side
+    side = try grown(side, upright, other, 1 - upright.starts, distance, largest)
+    proof stay_separate(upright, upright, 1, smaller, side, distance)
+    prove every index in 0..done {
+      separates(upright, turned[index], 1 - upright.starts, side, distance)
+    } by {
+      stay_separate(upright, turned[index], 1 - upright.starts, smaller, side, distance)
+    }
+  }
+
+  side
 }
 
 // Increases a side until it separates each pair of views whose second starts at least `first_shift`
 // after its first. Pairs that are already separated stay so, since larger views only differ more.
 fn grown(from: Int, a: Views, b: Views, first_shift: Int, distance: Int, largest: Int) -> Int? {
-  var side = from
-  for shift in first_shift..b.starts {
-    while has_close_pair(a, b, shift, side, distance) {
-      if side >= largest { return none }
-      side += 1
+  require from >= 1
+
+  claim if result is some(found) {
+    from <= found <= max(largest, from) and separates(a, b, first_shift, found, distance)
+  }
+
+  var side = from, shift = first_shift
+  while shift < b.starts {
+    invariant from <= side <= max(largest, from) and every p in 0..a.starts {
+      every q in 0..b.starts {
+        if first_shift <= q - p < shift { are_apart(a, b, p, q, side, distance) }
+      }
     }
+
+    decreases b.starts - shift + max(largest - side, 0)
+
+    if not has_close_pair(a, b, shift, side, distance) {
+      shift += 1
+      continue
+    }
+
+    if side >= largest { return none }
+    prove every p in 0..a.starts {
+      every q in 0..b.starts {
+        if first_shift <= q - p < shift { are_apart(a, b, p, q, side + 1, distance) }
+      }
+    } by {
+      stay_apart(a, b, p, q, side, distance)
+    }
+
+    side += 1
   }
 
   side
@@ -47,18 +138,38 @@ fn grown(from: Int, a: Views, b: Views, first_shift: Int, distance: Int, largest
 // Says whether some view of `a` differs in fewer than `distance` symbols from the view of `b` that
 // starts `shift` later. Each such pair shares all but one of its columns with the next.
 fn has_close_pair(a: Views, b: Views, shift: Int, side: Int, distance: Int) -> Bool {
+  require side >= 1
+
+  spec rows = min(side, a.patch.height)
+
+  claim result or every p in 0..a.starts {
+    every q in 0..b.starts {
+      if q - p == shift { are_apart(a, b, p, q, side, distance) }
+    }
+  }
+
   (first, end) = (max(0, -shift), min(a.end(side), b.end(side) - shift))
   if first >= end { return false }
 
   columns = column_differences(a, b, first, first + shift, end - first + side - 1, side)
   var total = 0
-  for at in 0..side - 1 { total += columns[at] }
+  for at in 0..side - 1 {
+    invariant total == block_distance(a, b, first, first + shift, at, rows)
+
+    total += columns[at]
+  }
+
   for at in 0..end - first {
+    invariant total == block_distance(a, b, first + at, first + at + shift, side - 1, rows)
+    invariant every p in first..first + at { are_apart(a, b, p, p + shift, side, distance) }
+
+    proof distance_slides(a, b, first + at, first + at + shift, side - 1, rows)
     total += columns[at + side - 1]
     if total < distance and a.has(first + at, side) and b.has(first + at + shift, side) {
       return true
     }
 
+    prove are_apart(a, b, first + at, first + at + shift, side, distance)
     total -= columns[at]
   }
 
@@ -74,10 +185,25 @@ fn column_differences(
   count: Size,
   side: Int,
 ) -> List<u16> {
+  require side >= 1, a.row_count(side) <= 256
+
+  claim result.size == count and every at in 0..count {
+    result[at] == column_distance(a, b, a_start + at, b_start + at, min(side, a.patch.height))
+  }
+
   var columns = List.filled(count, u16(0))
   for row in 0..a.row_count(side) {
+    invariant columns.size == count and every at in 0..count {
+      columns[at] == column_distance(a, b, a_start + at, b_start + at, row)
+    }
+
     a_row = a.patch.symbols[a_start + row * a.patch.width..][..count]
     b_row = b.patch.symbols[b_start + row * b.patch.width..][..count]
+    prove every at in 0..count {
+      a_row[at] == a.symbol(a_start + at + row * a.patch.width)
+        and b_row[at] == b.symbol(b_start + at + row * b.patch.width)
+    }
+
     add_differences(edit columns, a_row, b_row)
   }
 

@@ -1,6 +1,6 @@
 // A pattern with one dimension.
 
-part track_damage, proofs/track, proofs/track_damage
+part track_damage, proofs/track, proofs/track_damage, proofs/track_enough
 
 import ./alphabet { Alphabet, is_repeated }
 import ./capacity { Shape, longest_track, outgrows_every_sequence, shortest_track, track_order }
@@ -12,7 +12,7 @@ import ./damage {
 import ./location { Location, location_of, places_in }
 import ./patch { Patch }
 import ./refusal { Refusal }
-import ./separation { Views, separating_side }
+import ./separation { Views, are_apart, block_distance, separates_all, separating_side }
 import ./sequences/arc { Arc }
 import ./sequences/arc_search { ArcSearch, misreads_on }
 import ./sequences/arithmetic { number_fixes_digits, number_of, steps_undo }

@@ -159,6 +159,11 @@ fn Track.fix_from(self, lowest: Int, count: Size, direction: Direction) -> Fix {
   Fix { position: if direction is :forward { lowest } else { highest }, direction }
 }
 
+// Counts the symbols that differ between what a sensor reads from two places.
+pub spec fn Track.distance(self, a: Fix, b: Fix, count: Int) -> Int {
+  range_list(0, count).count(at => @symbol_at(a.after(at)) != @symbol_at(b.after(at)))
+}
+
 // Returns the shortest length, of at least a window, at which `locate_damaged` finds every glimpse
 // that has at most this much damage, when `misreads` is the allowance. It can take seconds.
 pub fn Track.enough_to_read(
@@ -167,6 +172,23 @@ pub fn Track.enough_to_read(
   unreadable: UnreadableCount,
   knows_direction: Bool = false,
 ) -> Enough fails TooLargeToMeasure {
+  claim fails == (@length > 65_536)
+  claim if succeeds and result is :at_least(count) { count >= @window }
+
+  // proved.stet shows that a glimpse is then found.
+  claim every a: Fix {
+    every b: Fix {
+      if succeeds
+          and result is :at_least(count)
+          and a != b
+          and @has_room(a, count)
+          and @has_room(b, count)
+          and (a.direction == b.direction or not knows_direction) {
+        @distance(a, b, count) > 2 * misreads + unreadable
+      }
+    }
+  }
+
   if @length > max_scanned { fail TooLargeToMeasure {} }
 
   // If two places on a ring differ at all, they do so on every lap.
@@ -174,12 +196,28 @@ pub fn Track.enough_to_read(
   longest = if @shape is :ring { distance * @length } else { @length }
 
   turned: List<Views> = if knows_direction { [] } else { [@views(:backward, longest)] }
-  length = separating_side(@views(:forward, longest), turned, distance, longest) else return :never
+  upright = @views(:forward, longest)
+  length = separating_side(upright, turned, distance, longest) else return :never
+  prove every a: Fix {
+    every b: Fix {
+      if a != b
+          and @has_room(a, length)
+          and @has_room(b, length)
+          and (a.direction == b.direction or not knows_direction) {
+        @distance(a, b, max(length, @window)) >= distance
+      }
+    }
+  } by {
+    @all_are_apart(upright, turned, a, b, length, longest, distance)
+  }
+
   :at_least(max(length, @window))
 }
 
 // Writes out the track in one direction, far enough for views of up to `longest` symbols.
 fn Track.views(self, direction: Direction, longest: Int) -> Views {
+  claim @are_views(result, direction, longest)
+
   width = if @shape is :ring { @length + longest - 1 } else { @length }
   first = if direction is :forward { 0 } else { @length - 1 }
   symbols = @read(first, width, direction) else panic("that's all on the track")
