@@ -1,8 +1,8 @@
 // The package's main rules, in terms of nothing but what a caller prints and what `locate` answers.
 
-import ./damage { Allowance, UnreadableCount }
+import ./damage { Allowance, DamagedPatch, UnreadableCount }
 import ./patch { Patch }
-import ./sheet { Pose, Sheet }
+import ./sheet { Facing, Pose, Sheet }
 import ./track { Direction, Fix, Track }
 
 // Says whether the printed symbols have a window at a position. Only a ring's can cross the seam.
@@ -116,5 +116,34 @@ pub proof fn enough_of_a_track_is_found(
     }
   } by {
     track.fits_are_close(glimpse, misreads, fix, other, enough)
+  }
+}
+
+// The same holds for a glimpse of a sheet that's at least that wide and that high.
+pub proof fn enough_of_a_sheet_is_found(
+  sheet: Sheet,
+  misreads: Allowance,
+  unreadable: UnreadableCount,
+  facing: Facing?,
+  glimpse: DamagedPatch,
+  pose: Pose,
+  enough: Int,
+) {
+  require sheet.enough_to_read(misreads, unreadable, facing is not none) returns size
+    and size == :at_least(enough)
+  require enough <= min(glimpse.width, glimpse.height), facing is none or facing == pose.facing
+  require sheet.nearly_shows(glimpse, misreads, pose),
+    glimpse.symbols.count(seen => seen is none) <= unreadable
+
+  claim if sheet.locate_damaged(glimpse, misreads, facing) returns answer {
+    answer is :found(place, named) and place == pose and sheet.are_misreads(named, glimpse, pose)
+  }
+
+  prove every other: Pose {
+    if sheet.nearly_shows(glimpse, misreads, other) and (facing is none or facing == other.facing) {
+      other == pose
+    }
+  } by {
+    sheet.fits_are_close(glimpse, misreads, pose, other, enough)
   }
 }

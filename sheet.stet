@@ -1,6 +1,6 @@
 // A pattern with two dimensions. x runs east from 0 at the left, and y south from 0 at the top.
 
-part sheet_damage, proofs/sheet, proofs/sheet_damage
+part sheet_damage, proofs/sheet, proofs/sheet_damage, proofs/sheet_enough
 
 import ./alphabet { Alphabet, is_repeated }
 import ./capacity { max_windows, sheet_order, sheet_symbol_count, window_places }
@@ -12,7 +12,9 @@ import ./damage {
 import ./location { Location, location_of, places_in }
 import ./patch { Extent, Patch, turned }
 import ./refusal { Refusal }
-import ./separation { Views, separating_side }
+import ./separation {
+  Views, block_distance, column_distance, separates, separates_all, separating_side,
+}
 import ./sequences/equations { Equations }
 import ./sequences/fold { Fold, is_within }
 import ./sequences/fold_search { FoldSearch, Mark, misreads_on }

@@ -219,6 +219,26 @@ fn place_in_footprint(cell: Cell, view: Extent, facing: Facing) -> (Int, Int) {
   }
 }
 
+pub spec fn Sheet.symbol_seen(self, pose: Pose, right: Int, down: Int) -> u8 {
+  opaque
+
+  (x, y) = pose.under(right, down)
+  @symbol_at(x, y)
+}
+
+// Counts the symbols that differ between what a sensor sees in two poses.
+pub spec fn Sheet.distance(self, a: Pose, b: Pose, width: Int, height: Int) -> Int {
+  decreases width
+  claim result >= 0 and (height > 0 or result == 0)
+
+  if width <= 0 { return 0 }
+  @distance(a, b, width - 1, height) + @distance_in_column(a, b, width - 1, height)
+}
+
+pub spec fn Sheet.distance_in_column(self, a: Pose, b: Pose, right: Int, height: Int) -> Int {
+  range_list(0, height).count(down => @symbol_seen(a, right, down) != @symbol_seen(b, right, down))
+}
+
 // Returns the side of the smallest square that covers a window, at which `locate_damaged` finds
 // every glimpse that has at most this much damage, when `misreads` is the allowance. It can take
 // seconds.
@@ -228,6 +248,25 @@ pub fn Sheet.enough_to_read(
   unreadable: UnreadableCount,
   knows_facing: Bool = false,
 ) -> Enough fails TooLargeToMeasure {
+  claim fails == (@extent.width * @extent.height > 65_536)
+  claim if succeeds and result is :at_least(size) {
+    size >= 1 and size >= @window.width and size >= @window.height
+  }
+
+  // proved.stet shows that a glimpse is then found.
+  claim every a: Pose {
+    every b: Pose {
+      if succeeds
+          and result is :at_least(size)
+          and a != b
+          and @has_room(a, size, size)
+          and @has_room(b, size, size)
+          and (a.facing == b.facing or not knows_facing) {
+        @distance(a, b, size, size) > 2 * misreads + unreadable
+      }
+    }
+  }
+
   if not @is_small() { fail TooLargeToMeasure {} }
 
   (smallest, largest) = (max(@window.width, @window.height), min(@extent.width, @extent.height))
@@ -237,10 +276,28 @@ pub fn Sheet.enough_to_read(
   // the other is at most two quarter turns on from it.
   others: List<Views> = if knows_facing { [] } else { [@views(:east), @views(:south)] }
   distance = safe_distance(misreads, unreadable)
-  side = separating_side(@views(:north), others, distance, largest) else return :never
+  upright = @views(:north)
+  side = separating_side(upright, others, distance, largest) else return :never
+  spec answer = max(side, smallest)
+  prove every a: Pose {
+    every b: Pose {
+      if a != b
+          and @has_room(a, answer, answer)
+          and @has_room(b, answer, answer)
+          and (a.facing == b.facing or not knows_facing) {
+        @distance(a, b, answer, answer) >= distance
+      }
+    }
+  } by {
+    @all_are_apart(upright, others, a, b, side, distance)
+    @distance_grows(a, b, (side, side), (answer, answer))
+  }
+
   :at_least(max(side, smallest))
 }
 
 fn Sheet.views(self, facing: Facing) -> Views {
+  claim @are_views(result, facing)
+
   Views { patch: turned(@symbols(), Int(facing)), starts: @extent.width * @extent.height }
 }
