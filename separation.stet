@@ -85,7 +85,6 @@ pub fn separating_side(upright: Views, turned: [Views], distance: Int, largest: 
 
     spec smaller = side
     side = try grown(side, upright, other, 1 - upright.starts, distance, largest)
-    proof stay_separate(upright, upright, 1, smaller, side, distance)
     prove every index in 0..done {
       separates(upright, turned[index], 1 - upright.starts, side, distance)
     } by {
@@ -169,7 +168,6 @@ fn has_close_pair(a: Views, b: Views, shift: Int, side: Int, distance: Int) -> B
       return true
     }
 
-    prove are_apart(a, b, first + at, first + at + shift, side, distance)
     total -= columns[at]
   }
 
@@ -193,17 +191,8 @@ fn column_differences(
 
   var columns = List.filled(count, u16(0))
   for row in 0..a.row_count(side) {
-    invariant columns.size == count and every at in 0..count {
-      columns[at] == column_distance(a, b, a_start + at, b_start + at, row)
-    }
-
     a_row = a.patch.symbols[a_start + row * a.patch.width..][..count]
     b_row = b.patch.symbols[b_start + row * b.patch.width..][..count]
-    prove every at in 0..count {
-      a_row[at] == a.symbol(a_start + at + row * a.patch.width)
-        and b_row[at] == b.symbol(b_start + at + row * b.patch.width)
-    }
-
     add_differences(edit columns, a_row, b_row)
   }
 

@@ -89,7 +89,6 @@ pub fn Sheet.locate_damaged(
       }
     }
 
-    prove Int(tried) == done
     if fits.size < 2 and (facing is none or facing == tried) {
       more = @near_fits(glimpse, allowance, tried) else return :too_damaged
       fits.append(more)
@@ -107,9 +106,7 @@ fn Sheet.misreads_at(self, glimpse: DamagedPatch, pose: Pose) -> List<Misread<Ce
   printed = @read(pose, glimpse.extent()) else panic("a fit is on the sheet")
   proof @shows_in_reading_order(printed, pose)
   misreads = misreads_in(glimpse.symbols, printed.symbols)
-  named = misreads.map(each => Misread { at: glimpse.cell(each.at), printed: each.printed })
-  prove every index, each in named { glimpse.index_of(each.at) == misreads[index].at }
-  named
+  misreads.map(each => Misread { at: glimpse.cell(each.at), printed: each.printed })
 }
 
 // Returns the places where a damaged glimpse fits with one facing, or none if it's too damaged. It
@@ -154,12 +151,6 @@ fn Sheet.near_fits(
 
   search = FoldSearch { fold: @fold, marks, covered, allowance: spare, last }
   corners = if @is_small() { search.scan() } else { try search.look_up() }
-  prove every pose: Pose {
-    if pose.facing == facing and @nearly_shows(glimpse, allowance, pose) {
-      search.fits(corner_under(pose, glimpse))
-    }
-  }
-
   corners.map(((left, top)) => Pose { x: left + right, y: top + down, facing })
 }
 

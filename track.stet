@@ -15,7 +15,7 @@ import ./refusal { Refusal }
 import ./separation { Views, are_apart, block_distance, separates_all, separating_side }
 import ./sequences/arc { Arc }
 import ./sequences/arc_search { ArcSearch, misreads_on }
-import ./sequences/arithmetic { number_fixes_digits, number_of, steps_undo }
+import ./sequences/arithmetic { number_fixes_digits, number_of }
 import ./sequences/de_bruijn { wheel_periods }
 import ./sequences/field { are_below, digits_of }
 

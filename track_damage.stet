@@ -143,16 +143,12 @@ fn Track.fix_from(self, lowest: Int, count: Size, direction: Direction) -> Fix {
   claim result.direction == direction
   claim if is_on_track {
     @has_room(result, count) and @lowest_of(result, count) == lowest
-  } by {
-    steps_undo(lowest, max(count - 1, 0), @length)
   }
 
   claim every fix: Fix {
     if fix.direction == direction and @has_room(fix, count) and @lowest_of(fix, count) == lowest {
       fix == result
     }
-  } by {
-    @lowest_fixes_position(fix, count)
   }
 
   highest = (lowest + max(count - 1, 0)).floor_mod(@length)

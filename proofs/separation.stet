@@ -12,22 +12,10 @@ proof fn distance_slides(a: Views, b: Views, p: Int, q: Int, columns: Int, rows:
   if columns > 0 { distance_slides(a, b, p, q, columns - 1, rows) }
 }
 
-proof fn another_row_adds(a: Views, b: Views, p: Int, q: Int, columns: Int, rows: Int) {
-  decreases columns
-
-  claim block_distance(a, b, p, q, columns, rows) <= block_distance(a, b, p, q, columns, rows + 1)
-
-  if columns > 0 { another_row_adds(a, b, p, q, columns - 1, rows) }
-}
-
 proof fn stay_apart(a: Views, b: Views, p: Int, q: Int, side: Int, distance: Int) {
   require side >= 1
 
   claim if are_apart(a, b, p, q, side, distance) { are_apart(a, b, p, q, side + 1, distance) }
-
-  another_row_adds(a, b, p, q, side, min(side, a.patch.height))
-  prove if a.holds(p, side + 1) { a.holds(p, side) }
-  prove if b.holds(q, side + 1) { b.holds(q, side) }
 }
 
 proof fn stay_separate(
@@ -43,14 +31,5 @@ proof fn stay_separate(
 
   claim separates(a, b, first_shift, larger, distance)
 
-  if side == larger { return }
-  prove every p in 0..a.starts {
-    every q in 0..b.starts {
-      if q - p >= first_shift { are_apart(a, b, p, q, side + 1, distance) }
-    }
-  } by {
-    stay_apart(a, b, p, q, side, distance)
-  }
-
-  stay_separate(a, b, first_shift, side + 1, larger, distance)
+  if side < larger { stay_separate(a, b, first_shift, side + 1, larger, distance) }
 }

@@ -23,12 +23,6 @@ proof fn Sheet.misread_is_foreign_or_on_fold(
   claim Int(@is_misread(glimpse, pose, at))
     == Int(@alphabet.is_foreign(glimpse.symbols[at]))
       + Int(differs(number, @fold.symbol_at(corner.0 + place.0, corner.1 + place.1)))
-
-  @alphabet.misread_is_one_kind(
-    number,
-    glimpse.symbols[at],
-    @fold.symbol_at(corner.0 + place.0, corner.1 + place.1),
-  )
 }
 
 // Returns the top left corner of the part of the sheet that a damaged glimpse covers.

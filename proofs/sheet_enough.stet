@@ -42,9 +42,7 @@ proof fn Sheet.view_has_symbol(self, views: Views, pose: Pose, side: Int, right:
 
   (x, y) = @point_of(pose)
   views.patch.cell_is_inside(x + right, y + down)
-  prove views.patch.at(x + right, y + down) == @symbol_seen(pose, right, down) by {
-    cases pose.facing
-  }
+  prove views.patch.at(x + right, y + down) == @symbol_seen(pose, right, down)
 }
 
 proof fn Sheet.views_hold_pose(self, views: Views, pose: Pose, side: Int) {
@@ -54,9 +52,7 @@ proof fn Sheet.views_hold_pose(self, views: Views, pose: Pose, side: Int) {
   claim @view_start(views, pose) % views.patch.width == @point_of(pose).0
   claim @view_start(views, pose) / views.patch.width == @point_of(pose).1
 
-  @view_has_symbol(views, pose, side, 0, 0)
   @view_has_symbol(views, pose, side, side - 1, side - 1)
-  index_splits(@point_of(pose).1, @point_of(pose).0, views.patch.width)
 }
 
 proof fn Sheet.distance_is_blocks(
@@ -203,13 +199,10 @@ proof fn Sheet.all_are_apart(
     @all_are_apart(upright, others, a_turned, b_turned, side, distance)
   } else if b.facing is :north {
     @views_hold_pose(upright, a, side)
-    @views_hold_pose(upright, b, side)
     @views_keep_apart(upright, upright, a, b, side, 1, distance)
     @views_keep_apart(upright, upright, b, a, side, 1, distance)
   } else {
     other = others[Int(b.facing) - 1]
-    @views_hold_pose(upright, a, side)
-    @views_hold_pose(other, b, side)
     @views_keep_apart(upright, other, a, b, side, 1 - upright.starts, distance)
   }
 }
@@ -265,7 +258,6 @@ proof fn Sheet.damage_covers_a_row(
   @damage_covers_a_row(glimpse, a, b, width - 1, row)
   at = start + width - 1
   index_splits(row, width - 1, glimpse.width)
-  prove 0 <= at < glimpse.symbols.size
   prove @symbol_under(a, glimpse.width, at) == @symbol_seen(a, width - 1, row)
   prove @symbol_under(b, glimpse.width, at) == @symbol_seen(b, width - 1, row)
   prove @damage_before(glimpse, a, b, at + 1) - @damage_before(glimpse, a, b, at)

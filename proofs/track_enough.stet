@@ -33,8 +33,6 @@ proof fn Track.distance_is_blocks(
 
   if count == 0 { return }
   @distance_is_blocks(a_views, b_views, a, b, count - 1, longest)
-  prove a_views.symbol(@view_start(a) + count - 1) == @symbol_at(a.after(count - 1))
-  prove b_views.symbol(@view_start(b) + count - 1) == @symbol_at(b.after(count - 1))
 }
 
 proof fn Track.views_keep_apart(
@@ -103,8 +101,6 @@ proof fn Track.all_are_apart(
     (low, high) = if a.position < b.position { (a, b) } else { (b, a) }
     @views_keep_apart(upright, upright, low, high, count, longest, distance)
   } else {
-    steps_undo(a.position, 1 - count, @length)
-    steps_undo(b.position, 1 - count, @length)
     @turning_keeps_distance(a, b, count, count)
     @all_are_apart(
       upright,

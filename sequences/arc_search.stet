@@ -4,7 +4,7 @@ part proofs/arc_search
 
 import ../damage { Allowance, differs, is_misread }
 import ./arc { Arc }
-import ./arithmetic { floor_mod_of_sum, steps_undo }
+import ./arithmetic { steps_undo }
 import ./field { FieldSize, are_below }
 import ./readings { is_reading, max_readings, misreads_of, reading_count, readings }
 
@@ -139,10 +139,8 @@ pub fn ArcSearch.look_up(self) -> List<Int>? {
       }
     }
 
-    spec earlier = starts
     for tried, window in windows {
       invariant starts.all_distinct(start => start) and every start in starts { @fits(start) }
-      invariant every start in earlier { starts.has(start) }
       invariant every start: Int {
         every index in 0..tried {
           if @fits_with(start, windows[index], offset) { starts.has(start) }
@@ -226,7 +224,6 @@ fn ArcSearch.clashes(self, window: [u8], offset: Int, joints: [List<u8>]) -> Boo
     } by {
       if at < offset { @windows_step(start, at) }
       @window_is_printed(start, min(at, offset), max(at - offset, 0))
-      @prefix_fits(start, min(end, @seen.size))
     }
 
     misreads += Int(is_misread(@seen[at], earlier[max(at - offset, 0)]))
@@ -266,20 +263,12 @@ fn ArcSearch.window_before(self, window: [u8], joints: [List<u8>]) -> List<u8>? 
   // Just one symbol in front of the rest leads to the window's last.
   var tried: List<u8> = [0] + window[..last], firsts = List<u8>()
   for symbol in 0..@symbol_count {
-    invariant tried.size == window.size and tried[1..] == window[..last]
     invariant every position in 0..@arc.length {
       previous = @arc.window_at(position)
       if @is_step(position, previous, window) and previous[0] < symbol { firsts.has(previous[0]) }
     }
 
     tried[0] = u8(symbol)
-    prove every position in 0..@arc.length {
-      previous = @arc.window_at(position)
-      if @is_step(position, previous, window) and previous[0] == symbol {
-        previous == tried and not @arc.is_joint(position)
-      }
-    }
-
     if @arc.symbol_after(tried) == window[last] { firsts.push(u8(symbol)) }
   }
 
@@ -299,7 +288,6 @@ fn ArcSearch.starts_with(self, window: [u8], offset: Int) -> List<Int> {
   var starts = List<Int>()
   positions = @arc.positions_of(window)
   for done, position in positions {
-    invariant every start in starts { @fits(start) }
     invariant every earlier in positions[..done] {
       start = (earlier - offset).floor_mod(@arc.length)
       if @fits(start) { starts.has(start) }

@@ -6,7 +6,7 @@ import ../damage { Allowance }
 import ./equations { Equations }
 import ./field { are_below }
 import ./grouping { independent_groups }
-import ./readings { is_reading, max_readings, misreads_of, reading_count, readings }
+import ./readings { max_readings, misreads_of, reading_count, readings }
 import ./recurrence { Recurrence, Weights }
 
 // A symbol that was seen, and the weights that make it from the window, unless it was misread.
@@ -119,8 +119,6 @@ fn members(clues: [Clue], group_of: [Int?], group: Int) -> List<Clue> {
 
   var chosen = List<Clue>()
   for at, clue in clues {
-    invariant chosen == members_before(clues, group_of, group, at)
-
     if group_of[at] == group { chosen.push(clue) }
   }
 
@@ -141,7 +139,6 @@ fn windows_from(rule: Recurrence, clues: [Clue], tolerance: Allowance) -> List<L
     }
   } by {
     wrong_clues_are_misreads(rule, clues, seen, wanted, clues.size)
-    prove is_reading(true_reading(rule, clues, wanted), seen, rule.field.size, tolerance)
   }
 
   var windows = List<List<u8>>()

@@ -2,7 +2,7 @@
 
 import ../damage { Allowance }
 import ../patch { Extent, Patch }
-import ./clues { Clue, is_near, windows_near, wrong_count }
+import ./clues { Clue, windows_near, wrong_count }
 import ./fold { Fold, is_within }
 
 // This many marks nearly always fill nine groups of clues, even for the longest register. A larger
@@ -45,9 +45,6 @@ pub fn FoldSearch.scan(self) -> List<(Int, Int)> {
   whole = @fold.read(0, 0, extent)
   var corners = List<(Int, Int)>()
   for top in 0..@last.1 + 1 {
-    invariant corners.all_distinct(corner => corner)
-      and every corner: (Int, Int) { corners.has(corner) == (@fits(corner) and corner.1 < top) }
-
     for left in 0..@last.0 + 1 {
       invariant corners.all_distinct(corner => corner) and every corner: (Int, Int) {
         corners.has(corner)
@@ -74,10 +71,7 @@ fn FoldSearch.fits_on(self, printed: Patch, origin: (Int, Int), corner: (Int, In
 
   (left, top) = (corner.0 - origin.0, corner.1 - origin.1)
   var misreads = 0
-  for done, mark in @marks {
-    invariant misreads <= @allowance
-      and misreads == misreads_on(@fold, @marks[..done], corner.0, corner.1)
-
+  for mark in @marks {
     misreads += Int(mark.symbol != printed.row(top + mark.y)[left + mark.x])
     if misreads > @allowance { return false }
   }
@@ -133,14 +127,6 @@ fn FoldSearch.windows_near(self, count: Size) -> Set<List<u8>>? {
   }
 
   clues = @clues_of(@marks[..count])
-  prove every corner: (Int, Int) {
-    if @fits(corner) {
-      is_near(@fold.rule(), clues, @allowance, @fold.window_at(corner))
-    }
-  } by {
-    @fold.has_a_window(corner)
-  }
-
   windows_near(@fold.rule(), clues, @allowance)
 }
 
@@ -158,7 +144,6 @@ fn FoldSearch.clues_of(self, marks: [Mark]) -> List<Clue> {
   down = @fold.weights_along((0, 1), @covered.height)
   var clues = List<Clue>()
   for done, mark in marks {
-    invariant every clue in clues { rule.is_window(clue.weights) }
     invariant every corner: (Int, Int) {
       if is_within(corner, @last) {
         wrong_count(rule, clues, @fold.window_at(corner))

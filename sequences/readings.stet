@@ -46,10 +46,6 @@ pub fn readings(seen: [u8?], symbol_count: FieldSize, tolerance: Allowance) -> L
       }
     }
 
-    prove every whole: List<u8> {
-      if whole.size == seen.size { whole[..done + 1] == whole[..done] + [whole[done]] }
-    }
-
     words = extended(words, next, symbol_count, tolerance)
   }
 

@@ -100,11 +100,8 @@ proof fn ArcSearch.windows_step(self, start: Int, offset: Int) {
 
   claim @is_step(position, @window_under(start, offset), @window_under(start, offset + 1))
 
-  floor_mod_of_sum(start + offset, 1, @arc.length)
   prove every at in 0..@arc.order() - 1 {
     @window_under(start, offset)[at + 1] == @window_under(start, offset + 1)[at]
-  } by {
-    @arc.windows_overlap(position, at)
   }
 }
 

@@ -227,18 +227,7 @@ proof fn Cycle.low_digits_are_remainder(self, position: Int, low: Int, count: In
   claim symbols_made(@wheels, count) % symbols_made(@wheels, low) == 0
   claim @low_digits(position, count) % symbols_made(@wheels, low) == @low_digits(position, low)
 
-  if count == low {
-    @digits_never_carry(position, low)
-  } else {
-    (wheel, made) = (@wheels[count - 1], symbols_made(@wheels, low))
-    @low_digits_are_remainder(position, low, count - 1)
-    remainder_ignores_multiples(0, wheel.place / made * wheel.size(), made)
-    remainder_ignores_multiples(
-      @low_digits(position, count - 1),
-      wheel.place / made * wheel.digit_at(position),
-      made,
-    )
-  }
+  if count > low { @low_digits_are_remainder(position, low, count - 1) }
 }
 
 proof fn Cycle.symbol_gives_digit(self, position: Int, index: Int) {

@@ -223,10 +223,6 @@ proof fn Fold.lines_limit_distance(self, line: Int, distance: Int, last: (Int, I
   }
 }
 
-pub proof fn Fold.has_a_window(self, place: (Int, Int)) {
-  claim @rule().is_window(@window_at(place))
-}
-
 // The weights for a column and a row combine to give the symbol where they cross.
 pub proof fn Fold.weights_give_symbol(self, place: (Int, Int), x: Int, y: Int) {
   require place.0 >= 0, place.1 >= 0, x >= 0, y >= 0

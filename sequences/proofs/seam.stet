@@ -3,7 +3,7 @@
 part of arc
 
 // The cycle's symbols after one position are those from the next, as far as their windows overlap.
-pub proof fn Arc.windows_overlap(self, position: Int, at: Int) {
+proof fn Arc.windows_overlap(self, position: Int, at: Int) {
   require 0 <= position < @length, 0 <= at < @order() - 1, @is_closed() or position + 1 < @length
 
   spec next = if position + 1 < @length { position + 1 } else { 0 }
@@ -112,6 +112,4 @@ proof fn Arc.next_window_follows(self, position: Int) {
   prove every at in 0..=@order() { @ahead_of(position, at) == @cycle.symbol_at(here + at) } by {
     @cycle.goes_round(@start + @offset_of(position), at)
   }
-
-  prove every at in 0..@order() { @window_at(position + 1)[at] == @ahead_of(position, at + 1) }
 }

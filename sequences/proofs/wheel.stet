@@ -96,35 +96,28 @@ proof fn Wheel.window_gives_next(self, digits: [u8], position: Int) {
   (rule, turn, last) = (@register.rule, position % @length(), digits.size - 1)
   window = if turn == 0 { repeated_byte(0, rule.order()) } else { rule.window_at(turn - 1) }
   prove every at in 0..digits.size { digits[at] == window[at] } by {
-    @goes_round(position, at)
     @has_registers_window(turn, at)
   }
-
-  prove digits == window
 
   @goes_round(position, digits.size)
   @goes_round(turn + 1, last)
   @has_registers_window((turn + 1) % @length(), last)
-  prove rule.window_at(0) == repeated_byte(0, last) + [1] by { unfold rule.window_at(0) }
+  prove rule.window_at(0) == repeated_byte(0, last) + [1]
   if turn == 0 {
     rule.field.zero_terms_add_nothing(rule.feedback, digits, 0, rule.order())
     return
   }
 
   next = rule.weigh(rule.feedback, digits)
-  prove rule.window_at(turn) == digits[1..] + [next] by { unfold rule.window_at(turn) }
+  prove rule.window_at(turn) == digits[1..] + [next]
   rule.is_never_all_zeros(turn)
-  rule.is_periodic(turn)
   if turn == rule.period {
     prove rule.window_at(turn)[last] == 1
-    prove every at in 1..digits.size { digits[at] == 0 } by {
-      prove rule.window_at(turn)[at - 1] == 0
-    }
+    prove every at in 1..digits.size { digits[at] == 0 }
   } else {
     rule.windows_differ(0, turn)
     if every at in 1..digits.size { digits[at] == 0 } {
       prove digits[1..] == repeated_byte(0, last)
-      prove repeated_byte(0, last) + [0] == repeated_byte(0, last + 1)
       prove next > 1
     }
   }
