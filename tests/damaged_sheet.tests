@@ -138,3 +138,19 @@ test "a glimpse that can't fit a large sheet is nowhere, however damaged it is" 
   expect sheet.locate_damaged(unreadable(10, 9), 8, :north) == :nowhere
   expect sheet.locate_damaged(unreadable(10, 9), 8) == :too_damaged
 }
+
+test "a large sheet gives a plain search's answer, whichever way it's folded" {
+  (size, width, height) = each((2, 257, 256), (2, 7, 9400), (4, 9400, 7), (6, 300, 220))
+  sheet = Sheet(alphabet_of(size), extent_of(5, 4), extent_of(width, height))
+  whole = sheet.symbols()
+  var rng = random.new(size + width)
+  for pose in [
+    Pose { x: 6, y: 0, facing: :east },
+    Pose { x: width - 1, y: height - 1, facing: :south },
+  ] {
+    printed = sheet.read(pose, extent_of(7, 6)) else panic("that's on the sheet")
+    symbols = scratched(printed.symbols, alphabet_of(size + 1), 2 + rng.below(3), 4, edit rng)
+    seen = DamagedPatch { width: 7, height: 6, symbols }
+    expect recovers(sheet.locate_damaged(seen, 3), near_sheet_fits(whole, seen, 3, none))
+  }
+}

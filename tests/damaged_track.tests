@@ -1,6 +1,8 @@
 import glimpse { Allowance, Direction, Fix, Misread, Shape, Track, damaged }
 import random
-import ./model { alphabet_of, every_word, near_track_fits, recovers, scratched, track_of }
+import ./model {
+  alphabet_of, every_word, near_track_fits, recovers, scratched, track_of, ways_to_read,
+}
 
 const directions: List<Direction?> = [none, :forward, :backward]
 
@@ -146,4 +148,34 @@ test "a glimpse that can't fit a long strip is nowhere, however damaged it is" {
   expect strip.locate_damaged(damaged("?".repeat(65_601), '?'), 8) == :nowhere
   expect strip.locate_damaged(damaged("x?x?x", '?'), 2) == :nowhere
   expect strip.locate_damaged(damaged("x?x?x", '?'), 3) == :too_damaged
+}
+
+// Says whether README.md promises an answer, however long the track is.
+fn is_promised(seen: [u8?], symbol_count: Int, window: Int, allowance: Size) -> Bool {
+  readable_windows = seen.split_where(symbol => symbol is none).sum(run => run.size / window)
+  for at in 0..=seen.size - window {
+    if ways_to_read(seen[at..at + window], symbol_count, allowance) <= 5000 { return true }
+  }
+
+  readable_windows > allowance
+}
+
+test "a long track gives a plain search's answer, and is too damaged only when it may be" {
+  (size, window) = each((2, 17), (2, 20), (3, 11), (6, 7), (41, 3), (254, 3))
+  shape = each(Shape.all)
+  track = track_of(shape, size, window, 65_537)
+  symbols = track.symbols()
+  var rng = random.new(size + window + Int(shape))
+  for _ in 0..20 {
+    position = (rng.below(400) - 200).floor_mod(track.length)
+    printed =
+      track.read(position, rng.below(12 * window), Direction.all[rng.below(2)]) else continue
+    (allowance, direction) = (rng.below(9), directions[rng.below(3)])
+    (misreads, unreadable) = (rng.below(allowance + 2), rng.below(printed.size / 3 + 1))
+    seen = scratched(printed, alphabet_of(size + 1), misreads, unreadable, edit rng)
+    match track.locate_damaged(seen, allowance, direction) {
+      :too_damaged => expect not is_promised(seen, size, window, allowance)
+      answer => expect recovers(answer, near_track_fits(shape, symbols, seen, allowance, direction))
+    }
+  }
 }

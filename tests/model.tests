@@ -200,3 +200,19 @@ pub fn scratched(
 
   glimpse
 }
+
+// Counts the ways to read a window, by how many misreads each takes.
+pub fn ways_to_read(window: [u8?], symbol_count: Int, allowance: Size) -> Int {
+  var ways = List.filled_by(allowance + 1, misreads => Int(misreads == 0))
+  for seen in window {
+    for misreads in reverse 0..=allowance {
+      if seen is none {
+        ways[misreads] *= symbol_count
+      } else if misreads > 0 {
+        ways[misreads] += ways[misreads - 1] * (symbol_count - 1)
+      }
+    }
+  }
+
+  ways.sum()
+}
