@@ -175,9 +175,12 @@ fn ArcSearch.clashes(self, window: [u8], offset: Int, joints: [List<u8>]) -> Boo
     if @fits_with(start, window, offset) { not result }
   }
 
+  first = max(offset - max_followed, @readable.first() else return false)
+  last = min(offset + max_followed, @readable[@readable.size - 1])
+
   var misreads = 0, later = copy window
   spec var end = offset + window.size
-  for at in offset + window.size..min(offset + max_followed, @seen.size) {
+  for at in offset + window.size..last + 1 {
     invariant end == at and every start: Int {
       if @fits_with(start, window, offset) {
         later == @window_under(start, at - window.size)
@@ -205,7 +208,7 @@ fn ArcSearch.clashes(self, window: [u8], offset: Int, joints: [List<u8>]) -> Boo
   }
 
   var earlier = copy window
-  for at in reverse max(offset - max_followed, 0)..min(offset + window.size, @seen.size) {
+  for at in reverse first..min(offset + window.size, @seen.size) {
     invariant every start: Int {
       if @fits_with(start, window, offset) {
         earlier == @window_under(start, min(at, offset))
