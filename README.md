@@ -1,7 +1,7 @@
 # glimpse
 Makes strips, rings and sheets of symbols in which every small window is unique, and tells a sensor
-where it is, and which way it's reading, from a glimpse of one. A pattern is never stored, so it can
-have billions of positions.
+where it is, and which way it's reading, from a glimpse of one, even through scratches and dirt. A
+pattern is never stored, so it can have billions of positions.
 
 Add it with `stet add DIR yours/glimpse`, where DIR is this folder. demo/main.stet is a whole program.
 
@@ -55,19 +55,83 @@ make with `Patch.of_rows`. A position is that of the glimpse's first (or top lef
 
 Patterns of one alphabet often share long stretches, so `:found` doesn't tell you which one you're on.
 
-How much to read:
+## Locating through damage
+`locate_damaged` takes a glimpse in which each unreadable symbol is `none`, an allowance of 0 to 8
+misreads, and the direction or facing if you know it. It works on patterns that are already printed.
+
+```stet
+import yours/glimpse { Track, damaged }
+
+fn main() {
+  ring = Track.ring(".#", window: 9, length: 360)
+  Console.print("{ring.enough_to_read(misreads: 1, unreadable: 2)}")  // at_least(37)
+
+  seen = damaged("###.##..#.#.?..#.#########...?.#..#.#", unreadable: '?')
+  match ring.locate_damaged(seen, allowance: 1) {
+    :found(fix, misreads) => {
+      Console.print("{fix.position} {fix.direction}")  // 6 backward
+      for each in misreads { Console.print("{each.at} is {Char(each.printed)}") }  // 4 is .
+    }
+    :ambiguous(_) | :too_damaged => Console.print("read some more marks")
+    :nowhere => Console.print("too many marks were misread")
+  }
+}
+```
+
+For a sheet, pass `DamagedPatch(patch, unreadable: '?')`. If your alphabet has no byte to spare, leave
+`unreadable` out, and write `seen[3] = none`, or `seen.symbols[3] = none` for a patch.
+
+A place fits if the whole glimpse, with its unreadable symbols, lies on the pattern there, and no more
+of its readable symbols differ than you allowed. A symbol that the pattern doesn't use is one misread.
+
+| Answer | Meaning |
+|-|-|
+| `:found(place, misreads)` | It fits there and nowhere else. The misreads are in reading order. Each has what's `printed`, and where it's `at` in your glimpse: an index from 0, or a `Cell` with a `row` and a `column`. |
+| `:ambiguous(places)` | It fits two or more, even if one fits better. The list may not have them all. |
+| `:nowhere` | No place fits. |
+| `:too_damaged` | Searching would be too much work. |
+
+A glimpse is never too damaged on a pattern of up to 65,536 symbols, which is written out for the call
+and tried at every place. Nor is it on a larger one if, in each direction or facing tried, it has:
+- more wholly readable windows, that don't overlap, than your allowance, or
+- a window that its unreadable symbols and your allowance let be read in at most 5,000 ways. A binary
+  window of 32 can have 12 unreadable symbols with no allowance, or 3 with an allowance of 2.
+
+## How much to read
+**Ask the pattern,** once, with `enough_to_read(misreads, unreadable)`. It takes 0 to 8 misreads and 0
+to 64 unreadable symbols. If you'll give the direction or facing, add `knows_direction: true` or
+`knows_facing: true`.
+
+| Answer | Meaning |
+|-|-|
+| `:at_least(size)` | Read that many symbols of a track, or a square of that side on a sheet, or more. With no more damage than you said, and those misreads as the allowance, you're always found at your true place. No smaller size that covers a window will do. |
+| `:never` | No glimpse that fits the strip or sheet will do, nor any number of laps of a ring. A tiny pattern may look the same both ways. |
+
+A pattern of more than 65,536 symbols fails with `TooLargeToMeasure`, which doesn't mean "never". Here
+and in `locate_damaged`, a number that's out of range panics, so check one that comes from outside
+with `Allowance.of` or `UnreadableCount.of`.
+
+| On the ring above | Direction known | Unknown |
+|-|-|-|
+| No damage | 9 | 18 |
+| One unreadable symbol | 15 | 20 |
+| One misread | 17 | 27 |
+| One misread and two unreadable symbols | 24 | 37 |
+
+If your pattern is too large to ask, or you only want `locate` to expose a misread:
 - **One window** gives the position if you know the direction, as in `locate(seen, :forward)`, or
   `locate(patch, :north)`. But it can't be trusted to expose a misread, since most misread windows
   are valid somewhere else.
 - **Two windows in a row** expose any single misread, if you give the direction. If you don't, a few
   misreads spell a stretch that's read the other way. On the ring above, 14 of the 6,480 possible
   misreads of 18 marks do, and none of 21 marks.
-- **To settle the direction,** read on until the answer isn't ambiguous. That nearly always takes at
-  most two windows of a track, or two more rows and columns than a sheet's window. A tiny pattern,
-  such as a ring of six marks or fewer, may look the same both ways.
+- **To be found through damage** when you give the direction, it's always enough to read one window,
+  two more for each misread, and one more for each unreadable symbol. Much less usually does.
+- **To settle the direction,** read on until the answer isn't ambiguous. Without damage, that nearly
+  always takes at most two windows of a track, or two more rows and columns than a sheet's window.
 
-If your sensor can misread, don't trust a `:found` from less than two windows. With a misread in the
-first window, the first answer that isn't ambiguous is often a wrong place.
+A `:found` is right if you had no more misreads than you allowed, and `locate` allows none. With a
+misread in the first window, its first answer that isn't ambiguous is often a wrong place.
 
 ## Time and memory
 A lookup runs a shift register on from the glimpse to the next checkpoint. By default their number
@@ -84,6 +148,29 @@ time, pass `Checkpoints { spacing: 1000 }` as the last argument. A pattern that 
 A glimpse that's smaller than a window takes several lookups, or thousands with a large alphabet. On a
 sheet of 70,000 by 70,000 with 256 symbols, a window takes 50 ms, and a smaller glimpse takes minutes.
 
+These times are with no direction or facing given. They're for `stet build`, and `stet run` can take
+ten times as long.
+
+| `locate_damaged` on a binary pattern | Allowance | Time |
+|-|-|-|
+| A ring of 360, and 27 marks | 1 | 0.04 ms |
+| A ring of 65,536, and 200 marks | 8 | 10 ms |
+| A ring of 4 billion, and 96 marks | 2 | 4 ms |
+| The same, with 36 of them unreadable | 0 | 7 ms |
+| A sheet of 900 by 600, and 8 by 8 dots | 1 | 1 ms |
+| A sheet of 70,000 by 70,000, and 10 by 10 dots | 2 | 15 ms |
+| The same, and 14 by 14 dots with 30% unreadable | 8 | 160 ms |
+
+`:too_damaged` takes milliseconds. The slow case is a large alphabet, with a glimpse that has little
+more than one readable window, since hundreds of ways to read it then have to be looked up. On a ring
+of 5 billion with 256 symbols and an allowance of 1, a bare window of 5 takes 30 s, and 8 symbols 0.2 s.
+
+| `enough_to_read` | Track | Sheet |
+|-|-|-|
+| 1,200 symbols | 3 ms | 3 ms |
+| 65,536 symbols | 5 to 9 s | 8 to 15 s |
+| The same, with the direction or facing known | 2 s | 2 s |
+
 ## What's proved
 These hold for every alphabet, window, extent and spacing. They're about calls that return, so they
 don't rule out a panic, or say how long a call takes.
@@ -98,6 +185,13 @@ don't rule out a panic, or say how long a call takes.
   names shows your whole glimpse, and none is named twice. Every place where the glimpse covers a
   window is named. On a sheet that depends on the facing: a 4 by 2 glimpse doesn't cover a 4 by 2
   window when it faces east or west, so `:ambiguous` may leave out some of those places.
+- **`locate_damaged` is exact, unless it answers `:too_damaged`.** Every place that it names fits
+  within your allowance, and none is named twice. It's `:found` only if no second place fits, and then
+  names exactly the misreads there, in reading order. It's `:nowhere` only if no place fits. It's never
+  `:too_damaged` on a pattern of up to 65,536 symbols. When it is on a larger one is only tested.
+- **Enough is enough.** If `enough_to_read` gives a size, a glimpse of at least that size, on the terms
+  that you asked about, is found at its true place, with exactly its misreads named (proved.stet). The
+  size covers a window, and only patterns of more than 65,536 symbols are refused.
 - **A pattern that's built** has the window and extent that you asked for, and is within the limit in
   the table above. A sheet's q is the largest number up to k that has only one prime factor.
 - **A refusal's reason is true of the request,** and `:too_large` gives the exact limit. So a valid
@@ -113,7 +207,8 @@ The proofs rest on these checks, and show that nothing skips them.
 - Building a pattern checks that its tables of arithmetic obey the laws of a field. A track also
   checks that its alphabet was split into sizes that have no common factor, and multiply to k. A
   failed check would panic.
-- `locate` compares your whole glimpse with the pattern, at each place that it's about to name.
+- `locate` and `locate_damaged` compare your whole glimpse with the pattern, at each place that
+  they're about to name.
 
 ## What's only tested
 - That calls return. The tests build patterns of every alphabet size, and locate glimpses on them.
@@ -122,6 +217,10 @@ The proofs rest on these checks, and show that nothing skips them.
 - Which sheets are `:too_tight`, for every extent of some small windows.
 - That a pattern's symbols come from your alphabet, and that patterns don't change between versions
   or with their checkpoints. tests/fingerprints.tests pins thousands, of every alphabet size.
-- What longer glimpses expose and settle.
+- That `enough_to_read` gives the smallest size, that it fits the pattern, and that `:never` is
+  deserved. tests/enough.tests compares small patterns' answers with every view and every damage.
+- That a glimpse with the windows described above isn't `:too_damaged` on a large pattern, and is
+  practical at billions of positions (test/damage.stet).
+- What longer glimpses expose and settle for `locate`.
 - That checkpoints are sparse, so that patterns with billions of positions are practical
   (test/large.stet), and that a narrow sheet isn't very slow to print (test/speed.stet).
