@@ -145,6 +145,8 @@ pub fn Cycle.position_of(self, window: [u8]) -> Int {
 
 // Returns the symbol that follows a window, without finding where the window is.
 pub fn Cycle.symbol_after(self, window: [u8]) -> u8 {
+  require window.size == @order
+
   claim every position in 0..@length {
     if @has_window(window, position) { result == @symbol_at(position + @order) }
   }
