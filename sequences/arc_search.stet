@@ -169,7 +169,7 @@ fn add_new(edit starts: List<Int>, more: [Int]) {
 
 // Says whether a window at an offset leads to too many misreads among the symbols around it.
 fn ArcSearch.clashes(self, window: [u8], offset: Int, joints: [List<u8>]) -> Bool {
-  require window.size == @arc.order()
+  require window.size == @arc.order(), window.all(symbol => symbol < @symbol_count)
   proved require @has_joints(joints)
 
   claim every start: Int {
