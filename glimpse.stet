@@ -16,6 +16,8 @@ pub type Track = track.Track
 pub type Shape = capacity.Shape
 pub type Direction = track.Direction
 pub type Fix = track.Fix
+pub type Reach = track.Reach
+pub type Vicinity = track.Vicinity
 
 pub type Sheet = sheet.Sheet
 pub type Extent = patch.Extent

@@ -25,6 +25,11 @@ pub type Direction = forward | backward
 // The position is that of the glimpse's first symbol, in either direction.
 pub data Fix { position: Int, direction: Direction }
 
+pub type Reach = Int where 0 <= it <= 10_000
+
+// Where a sensor last was, and how many symbols from there a glimpse may start, on either side.
+pub data Vicinity { last_position: Int, reach: Reach }
+
 pub type Track {
   pub readonly shape: Shape,
   pub readonly window: Int,
@@ -64,6 +69,18 @@ pub spec fn Track.shows(self, glimpse: [u8], fix: Fix) -> Bool {
 
   @has_room(fix, glimpse.size)
     and every at in 0..glimpse.size { glimpse[at] == @symbol_at(fix.after(at)) }
+}
+
+// Says whether a position is within reach. With no last position, they all are.
+pub spec fn Track.reaches(self, vicinity: Vicinity?, position: Int) -> Bool {
+  given = vicinity else return true
+  gap = (position - given.last_position).abs()
+  gap <= given.reach or (@shape is :ring and @length - gap <= given.reach)
+}
+
+// Says whether a place is in the direction and the vicinity that a caller gave, if any.
+pub spec fn Track.admits(self, direction: Direction?, vicinity: Vicinity?, fix: Fix) -> Bool {
+  (direction is none or direction == fix.direction) and @reaches(vicinity, fix.position)
 }
 
 // Builds a track with two ends. With k symbols, it can be up to k^window + window - 1 long.
@@ -193,6 +210,12 @@ fn Track.moved(self, position: Int, steps: Int) -> Int? {
     :strip => if 0 <= moved < @length { moved } else { none }
     :ring => moved.floor_mod(@length)
   }
+}
+
+// Says whether the last position is on the track, if there is one.
+pub fn Track.accepts(self, vicinity: Vicinity?) -> Bool {
+  given = vicinity else return true
+  0 <= given.last_position < @length
 }
 
 // Finds where a glimpse came from. Its symbols are in the order that the sensor saw them, and all

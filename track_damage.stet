@@ -29,47 +29,51 @@ pub spec fn Track.are_misreads(self, named: [Misread<Int>], glimpse: [u8?], fix:
 }
 
 // Finds where a glimpse came from, if up to `allowance` of its readable symbols may be misread. An
-// unreadable symbol is none. Both directions are tried, unless you give one.
+// unreadable symbol is none. Both directions are tried, unless you give one. If you give a
+// vicinity, only the places within its reach count.
 pub fn Track.locate_damaged(
   self,
   glimpse: [u8?],
   allowance: Allowance,
   direction: Direction? = none,
+  vicinity: Vicinity? = none,
 ) -> Recovery<Fix, Int> {
+  require @accepts(vicinity)
+
   claim every fix in places_named(result) {
-    @nearly_shows(glimpse, allowance, fix) and (direction is none or direction == fix.direction)
+    @nearly_shows(glimpse, allowance, fix) and @admits(direction, vicinity, fix)
   }
 
   // It's never found when a second place fits, or nowhere when one does.
   claim every fix: Fix {
-    if @nearly_shows(glimpse, allowance, fix)
-        and (direction is none or direction == fix.direction) {
-      result is :ambiguous(_) | :too_damaged or (result is :found(place, _) and place == fix)
+    if @nearly_shows(glimpse, allowance, fix) and @admits(direction, vicinity, fix) {
+      places_named(result).has(fix) or (vicinity is none and result is :ambiguous(_) | :too_damaged)
     }
   }
 
   claim if result is :found(fix, named) { @are_misreads(named, glimpse, fix) }
   claim if result is :ambiguous(fixes) { fixes.size >= 2 and fixes.all_distinct(fix => fix) }
-  claim if result is :too_damaged { @length > 65_536 }
+  claim if result is :too_damaged { @length > 65_536 and vicinity is none }
 
   var fits = List<Fix>()
   for done, heading in Direction.all {
     invariant fits.all_distinct(fix => fix) and every fix in fits {
       Int(fix.direction) < done
         and @nearly_shows(glimpse, allowance, fix)
-        and (direction is none or direction == fix.direction)
+        and @admits(direction, vicinity, fix)
     }
 
     invariant every fix: Fix {
       if Int(fix.direction) < done
           and @nearly_shows(glimpse, allowance, fix)
-          and (direction is none or direction == fix.direction) {
-        fits.has(fix) or fits.size >= 2
+          and @admits(direction, vicinity, fix) {
+        fits.has(fix) or (fits.size >= 2 and vicinity is none)
       }
     }
 
-    if fits.size < 2 and (direction is none or direction == heading) {
-      more = @near_fits(glimpse, allowance, heading) else return :too_damaged
+    if fits.size >= 2 and vicinity is none { break }
+    if direction is none or direction == heading {
+      more = @near_fits(glimpse, allowance, heading, vicinity) else return :too_damaged
       fits.append(more)
     }
   }
@@ -80,22 +84,30 @@ pub fn Track.locate_damaged(
   :found(fix, misreads_in(glimpse, printed))
 }
 
-// Returns the places where a damaged glimpse fits in one direction, or none if it's too damaged. It
-// stops looking once it has two.
-fn Track.near_fits(self, glimpse: [u8?], allowance: Allowance, direction: Direction) -> List<Fix>? {
+// Returns the places where a damaged glimpse fits in one direction, or none if it's too damaged.
+// Without a vicinity, it stops looking once it has two.
+fn Track.near_fits(
+  self,
+  glimpse: [u8?],
+  allowance: Allowance,
+  direction: Direction,
+  vicinity: Vicinity?,
+) -> List<Fix>? {
+  proved require @accepts(vicinity)
+
   claim if result is some(fixes) {
     fixes.all_distinct(fix => fix) and every fix in fixes {
-      fix.direction == direction and @nearly_shows(glimpse, allowance, fix)
+      @admits(direction, vicinity, fix) and @nearly_shows(glimpse, allowance, fix)
     }
   } else {
-    @length > max_scanned
+    @length > max_scanned and vicinity is none
   }
 
   claim every fix: Fix {
     if result is some(fixes)
-        and fix.direction == direction
+        and @admits(direction, vicinity, fix)
         and @nearly_shows(glimpse, allowance, fix) {
-      fixes.has(fix) or fixes.size >= 2
+      fixes.has(fix) or (fixes.size >= 2 and vicinity is none)
     }
   }
 
@@ -116,7 +128,17 @@ fn Track.near_fits(self, glimpse: [u8?], allowance: Allowance, direction: Direct
   if last < 0 { return [] }
 
   search = ArcSearch(@arc, @alphabet.size(), numbers, spare, last)
-  starts = if @length <= max_scanned { search.scan() } else { try search.look_up() }
+
+  // The other searches stop at two places, which may both be out of reach while a third isn't.
+  starts = if vicinity is some(given) {
+    (first, count) = @starts_within(given, glimpse.size, direction)
+    search.scan_from(first, count)
+  } else if @length <= max_scanned {
+    search.scan()
+  } else {
+    try search.look_up()
+  }
+
   prove every fix: Fix {
     if fix.direction == direction and @nearly_shows(glimpse, allowance, fix) {
       search.fits(@lowest_of(fix, glimpse.size))
@@ -126,6 +148,31 @@ fn Track.near_fits(self, glimpse: [u8?], allowance: Allowance, direction: Direct
   }
 
   starts.map(start => @fix_from(start, glimpse.size, direction))
+}
+
+// Returns the run of positions that a glimpse's lowest symbol can be at, if its first symbol is
+// within reach, as where the run starts and how long it is. On a ring, it may cross the seam.
+fn Track.starts_within(self, vicinity: Vicinity, count: Size, direction: Direction) -> (Int, Size) {
+  proved require @accepts(vicinity)
+
+  claim 0 <= result.0 < @length and result.1 <= @length
+  claim every fix: Fix {
+    if fix.direction == direction and @has_room(fix, count) {
+      @reaches(vicinity, fix.position)
+        == ((@lowest_of(fix, count) - result.0).floor_mod(@length) < result.1)
+    }
+  }
+
+  middle = vicinity.last_position - if direction is :forward { 0 } else { max(count - 1, 0) }
+  (low, high) = (middle - vicinity.reach, middle + vicinity.reach)
+  match @shape {
+    :strip => (max(low, 0), (high + 1).clamp(0, @length) - max(low, 0))
+    :ring => if high - low + 1 < @length {
+      (low.floor_mod(@length), high - low + 1)
+    } else {
+      (0, @length)
+    }
+  }
 }
 
 // Returns a glimpse as the arc would have it, with none for each unreadable or foreign symbol.

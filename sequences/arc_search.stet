@@ -79,6 +79,26 @@ pub fn ArcSearch.scan(self) -> List<Int> {
   starts
 }
 
+// Returns every position where the stretch fits, of `count` in a row. After the arc's last
+// position, it goes back to the first. Only that part of the arc is written out.
+pub fn ArcSearch.scan_from(self, first: Int, count: Size) -> List<Int> {
+  require 0 <= first < @arc.length, count <= @arc.length
+
+  claim result.all_distinct(start => start)
+  claim every start: Int {
+    result.has(start) == (@fits(start) and (start - first).floor_mod(@arc.length) < count)
+  }
+
+  symbols = @arc.symbols(first, count + @seen.size)
+  var starts = List<Int>()
+  for steps in 0..count {
+    start = (first + steps) % @arc.length
+    if start <= @last and @fits_on(symbols[steps..], start) { starts.push(start) }
+  }
+
+  starts
+}
+
 // Says whether the stretch fits at a position, given the arc's symbols from there on.
 fn ArcSearch.fits_on(self, symbols: [u8], start: Int) -> Bool {
   proved require every at, symbol in symbols { symbol == @arc.symbol_at(start + at) }

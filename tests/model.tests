@@ -2,7 +2,7 @@
 
 import glimpse {
   Cell, DamagedPatch, Direction, Extent, Facing, Fix, Location, Misread, Patch, Pose, Recovery,
-  Shape, Track,
+  Shape, Track, Vicinity,
 }
 import random
 
@@ -49,6 +49,23 @@ pub fn track_fits(shape: Shape, symbols: [u8], glimpse: [u8], wanted: Direction?
   }
 
   fits
+}
+
+// Walks each way from the last position, one symbol at a time.
+pub fn positions_within(shape: Shape, length: Int, vicinity: Vicinity) -> Set<Int> {
+  var reached = Set<Int>()
+  for step in [1, -1] {
+    var position = vicinity.last_position
+    for _ in 0..=vicinity.reach {
+      reached.add(position)
+      position += step
+      if 0 <= position < length { continue }
+      if shape is :strip { break }
+      position = if position < 0 { length - 1 } else { 0 }
+    }
+  }
+
+  reached
 }
 
 pub fn extent_of(width: Int, height: Int) -> Extent { Extent { width, height } }

@@ -1,0 +1,126 @@
+// Locating a glimpse with a last position and a reach.
+
+import glimpse { Allowance, Direction, Fix, Misread, Reach, Shape, Track, Vicinity, damaged }
+import random
+import sim
+import tasks
+import ./model {
+  NearFit, alphabet_of, every_word, near_track_fits, positions_within, recovers, scratched,
+  track_of,
+}
+
+const directions: List<Direction?> = [none, :forward, :backward]
+
+fn forward(position: Int) -> Fix { Fix { position, direction: :forward } }
+
+fn backward(position: Int) -> Fix { Fix { position, direction: :backward } }
+
+fn around(last_position: Int, reach: Reach) -> Vicinity { Vicinity { last_position, reach } }
+
+test "a last position settles a damaged glimpse, unless both places are within reach" {
+  ring = Track.ring(".#", 9, 360)
+  seen = damaged(".#..####..#....#..")
+  expect ring.locate_damaged(seen, 1, vicinity: around(14, 3))
+    == :found(backward(11), [Misread { at: 13, printed: '#' }])
+  expect ring.locate_damaged(seen, 1, vicinity: around(1, 9)) == :found(forward(0), [])
+  expect ring.locate_damaged(seen, 1, vicinity: around(1, 10))
+    == :ambiguous([forward(0), backward(11)])
+}
+
+test "a reach of 0 allows only the last position" {
+  ring = Track.ring(".#", 9, 360)
+  seen = damaged("#..?#....#?##...#?..###.?##", '?')
+  expect ring.locate_damaged(seen, 0, vicinity: around(100, 0)) == :found(forward(100), [])
+  expect ring.locate_damaged(seen, 0, vicinity: around(101, 0)) == :nowhere
+}
+
+test "a glimpse that's too damaged for a whole ring is found within reach" {
+  ring = Track.ring(".#", 32, 4_000_000_000)
+  var seen = damaged(ring.read(3, 96, :backward) else panic("a ring has no ends"))
+  for at in 0..96 by 2 { seen[at] = none }
+  expect ring.locate_damaged(seen, 1) == :too_damaged
+  expect ring.locate_damaged(seen, 1, vicinity: around(3_999_999_000, 10_000))
+    == :found(backward(3), [])
+}
+
+test "a reach is 0 to 10,000" {
+  count = each(-1, 0, 10_000, 10_001)
+  expect (Reach.of(count) is none) == (count == -1 or count == 10_001)
+}
+
+test "a last position that isn't on the track panics, even if the glimpse could fit nowhere" {
+  sim.allow_panics(1)
+  track = track_of(each(Shape.all), 2, 9, 360)
+  vicinity = around(each(-1, 360), 5)
+  expect not track.accepts(vicinity)
+  expect tasks.isolated(
+    () => track.locate_damaged(damaged("x"), 0, none, vicinity)
+  ) fails tasks.StopReport { reason: :panic, .. }
+}
+
+// Expects the answer to name just those of a plain search's places that are within reach.
+fn check_damaged(
+  track: Track,
+  seen: [u8?],
+  allowance: Allowance,
+  vicinity: Vicinity,
+  everywhere: [NearFit<Fix, Int>],
+) {
+  reached = positions_within(track.shape, track.length, vicinity)
+  for direction in directions {
+    fits = everywhere.filter(fit => {
+      reached.has(fit.place.position) and (direction is none or direction == fit.place.direction)
+    })
+
+    answer = track.locate_damaged(seen, allowance, direction, vicinity)
+    if answer is :ambiguous(places) {
+      expect places.size == fits.size >= 2
+      expect Set.of(places) == Set.of(fits.map(fit => fit.place))
+    } else {
+      expect recovers(answer, fits)
+    }
+  }
+}
+
+test "every damaged glimpse of a tiny track gets a plain search's answer, in every vicinity" {
+  (window, length) = each((1, 1), (1, 2), (2, 3), (3, 7), (3, 8))
+  track = track_of(each(Shape.all), 2, window, length)
+
+  // Of these four bytes, the third is foreign, and the fourth is unreadable.
+  for word in every_word(alphabet_of(4), each(0..=3)) {
+    seen = damaged(word, 252)
+    for allowance in 0..=1 {
+      fits = near_track_fits(track.shape, track.symbols(), seen, allowance, none)
+      for last_position in 0..length {
+        for reach in 0..=length {
+          check_damaged(track, seen, allowance, around(last_position, reach), fits)
+        }
+      }
+    }
+  }
+}
+
+test "a damaged glimpse near an end or a seam gets a plain search's answer" {
+  (size, window, length) =
+    each((2, 3, 5), (2, 7, 127), (6, 2, 34), (2, 17, 65_537), (254, 3, 65_537))
+  track = track_of(each(Shape.all), size, window, length)
+  symbols = track.symbols()
+  var rng = random.new(size + length + Int(track.shape))
+  for _ in 0..(if length > 1000 { 12 } else { 200 }) {
+    position = (rng.below(200) - 100).floor_mod(length)
+    printed = track.read(position, rng.below(5 * window), Direction.all[rng.below(2)]) else continue
+    allowance = rng.below(4)
+    (misreads, unreadable) = (rng.below(allowance + 2), rng.below(printed.size / 2 + 1))
+    seen = scratched(printed, alphabet_of(size + 1), misreads, unreadable, edit rng)
+    fits = near_track_fits(track.shape, symbols, seen, allowance, none)
+
+    // The true place is just out of reach, just within it, and well within it.
+    gap = 1 + rng.below(min(length, 60))
+    for side in [1, -1] {
+      for reach in [gap - 1, gap, 10_000] {
+        vicinity = around((position + side * gap).floor_mod(length), reach)
+        check_damaged(track, seen, allowance, vicinity, fits)
+      }
+    }
+  }
+}
