@@ -6,8 +6,8 @@ import ./alphabet { Alphabet, is_repeated }
 import ./capacity { Shape, longest_track, outgrows_every_sequence, shortest_track, track_order }
 import ./checkpoints { Checkpoints, checkpoints_needed }
 import ./damage {
-  Allowance, Enough, Misread, Recovery, TooLargeToMeasure, UnreadableCount, differs, max_scanned,
-  misreads_in, places_named, safe_distance,
+  Allowance, Enough, Misread, Recovery, TooLargeToMeasure, UnreadableCount, differs, marked,
+  max_scanned, misreads_in, places_named, safe_distance,
 }
 import ./location { Location, location_of, places_in }
 import ./patch { Patch }
@@ -219,21 +219,31 @@ pub fn Track.accepts(self, vicinity: Vicinity?) -> Bool {
 }
 
 // Finds where a glimpse came from. Its symbols are in the order that the sensor saw them, and all
-// of them have to match. Both directions are tried, unless you give one.
-pub fn Track.locate(self, glimpse: [u8], direction: Direction? = none) -> Location<Fix> {
+// of them have to match. Both directions are tried, unless you give one. If you give a vicinity,
+// only the places within its reach count.
+pub fn Track.locate(
+  self,
+  glimpse: [u8],
+  direction: Direction? = none,
+  vicinity: Vicinity? = none,
+) -> Location<Fix> {
+  require @accepts(vicinity)
+
   claim every fix in places_in(result) {
     0 <= fix.position < @length
       and @read(fix.position, glimpse.size, fix.direction) == glimpse
-      and (direction is none or direction == fix.direction)
+      and @admits(direction, vicinity, fix)
   }
 
   claim if result is :ambiguous(fixes) { fixes.size >= 2 and fixes.all_distinct(fix => fix) }
   claim every fix in places_in(result) { @shows(glimpse, fix) }
 
-  // No place is left out, unless the glimpse is ambiguous anyway, and shorter than a window.
+  // No place is left out, unless the glimpse is ambiguous anyway, shorter than a window, and could
+  // be anywhere.
   claim every fix: Fix {
-    if @shows(glimpse, fix) and (direction is none or direction == fix.direction) {
-      places_in(result).has(fix) or (result is :ambiguous(_) and glimpse.size < @window)
+    if @shows(glimpse, fix) and @admits(direction, vicinity, fix) {
+      places_in(result).has(fix)
+        or (result is :ambiguous(_) and glimpse.size < @window and vicinity is none)
     }
   }
 
@@ -243,23 +253,40 @@ pub fn Track.locate(self, glimpse: [u8], direction: Direction? = none) -> Locati
   var fits = List<Fix>()
   for done, heading in Direction.all {
     invariant fits.all_distinct(fix => fix) and every fix in fits {
-      Int(fix.direction) < done
-        and @shows(glimpse, fix)
-        and (direction is none or direction == fix.direction)
+      Int(fix.direction) < done and @shows(glimpse, fix) and @admits(direction, vicinity, fix)
     }
 
     invariant every fix: Fix {
-      if Int(fix.direction) < done
-          and @shows(glimpse, fix)
-          and (direction is none or direction == fix.direction) {
-        fits.has(fix) or (fits.size >= 2 and glimpse.size < @window)
+      if Int(fix.direction) < done and @shows(glimpse, fix) and @admits(direction, vicinity, fix) {
+        fits.has(fix) or (fits.size >= 2 and glimpse.size < @window and vicinity is none)
       }
     }
 
-    if direction is none or direction == heading { fits.append(@fits(glimpse, heading)) }
+    if direction is none or direction == heading {
+      more = if vicinity is some(given) {
+        @fits_within(glimpse, heading, given)
+      } else {
+        @fits(glimpse, heading)
+      }
+
+      fits.append(more)
+    }
   }
 
   location_of(fits)
+}
+
+// Returns every place within reach where a glimpse fits in one direction.
+fn Track.fits_within(self, glimpse: [u8], direction: Direction, vicinity: Vicinity) -> List<Fix> {
+  proved require @accepts(vicinity)
+
+  claim result.all_distinct(fix => fix)
+  claim every fix: Fix {
+    result.has(fix) == (@shows(glimpse, fix) and @admits(direction, vicinity, fix))
+  }
+
+  @near_fits(marked(glimpse, none), 0, direction, vicinity)
+    else panic("no glimpse is too damaged to try within reach")
 }
 
 // Returns the places where a glimpse fits in one direction. It stops looking once it has two.

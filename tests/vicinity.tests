@@ -5,8 +5,8 @@ import random
 import sim
 import tasks
 import ./model {
-  NearFit, alphabet_of, every_word, near_track_fits, positions_within, recovers, scratched,
-  track_of,
+  NearFit, agrees, alphabet_of, every_word, near_track_fits, positions_within, recovers, scratched,
+  track_fits, track_of,
 }
 
 const directions: List<Direction?> = [none, :forward, :backward]
@@ -16,6 +16,53 @@ fn forward(position: Int) -> Fix { Fix { position, direction: :forward } }
 fn backward(position: Int) -> Fix { Fix { position, direction: :backward } }
 
 fn around(last_position: Int, reach: Reach) -> Vicinity { Vicinity { last_position, reach } }
+
+test "a last position settles a bare window, with or without a direction" {
+  ring = Track.ring(".#", 9, 360)
+  expect ring.locate("###..#..#") == :ambiguous([forward(177), backward(6)])
+  expect ring.locate("###..#..#", vicinity: around(4, 5)) == :found(backward(6))
+  expect ring.locate("###..#..#", :forward, around(4, 5)) == :nowhere
+}
+
+test "a reach crosses a ring's seam, and the nearer place isn't preferred" {
+  ring = Track.ring(".#", 9, 360)
+  expect ring.locate("###..#..#", vicinity: around(358, 8)) == :found(backward(6))
+  expect ring.locate("###..#..#", vicinity: around(358, 7)) == :nowhere
+  expect ring.locate("###..#..#", vicinity: around(4, 10_000))
+    == :ambiguous([forward(177), backward(6)])
+}
+
+test "a strip's ends aren't joined" {
+  strip = Track.strip(".#", 3, 10)
+  expect strip.symbols() == "...#.###.."
+  expect strip.locate("..#", vicinity: around(0, each(1, 8))) == :found(forward(1))
+  expect strip.locate("..#", vicinity: around(0, 9)) == :ambiguous([forward(1), backward(9)])
+}
+
+test "a last position settles a window across the seam of a ring of four billion" {
+  ring = Track.ring(".#", 32, 4_000_000_000)
+  seen = "..#..####...#....#####.##.###..#"
+  expect ring.locate(seen) == :ambiguous([forward(3_999_999_990), backward(3_926_603_118)])
+  for reach in [15, 10_000] {
+    expect ring.locate(seen, vicinity: around(5, reach)) == :found(forward(3_999_999_990))
+  }
+
+  expect ring.locate(seen, vicinity: around(5, 14)) == :nowhere
+}
+
+test "a last position settles a bare window of a full ring" {
+  ring = Track.ring(".#", 12, 4096)
+  seen = ring.read(1000, 12) else panic("a ring has no ends")
+  expect ring.locate(seen) is :ambiguous(_)
+  expect ring.locate(seen, vicinity: around(997, 5)) == :found(forward(1000))
+}
+
+test "a short glimpse is found at a place that the usual answer leaves out" {
+  ring = Track.ring(".#", 32, 4_000_000_000)
+  seen = ring.read(1000, 20) else panic("a ring has no ends")
+  expect ring.locate(seen) is :ambiguous(places) and not places.has(forward(1000))
+  expect ring.locate(seen, vicinity: around(997, 50)) == :found(forward(1000))
+}
 
 test "a last position settles a damaged glimpse, unless both places are within reach" {
   ring = Track.ring(".#", 9, 360)
@@ -49,13 +96,37 @@ test "a reach is 0 to 10,000" {
 }
 
 test "a last position that isn't on the track panics, even if the glimpse could fit nowhere" {
-  sim.allow_panics(1)
+  sim.allow_panics(2)
   track = track_of(each(Shape.all), 2, 9, 360)
   vicinity = around(each(-1, 360), 5)
   expect not track.accepts(vicinity)
+  expect tasks.isolated(() => track.locate("x", none, vicinity)) fails tasks.StopReport {
+    reason: :panic,
+    ..,
+  }
+
   expect tasks.isolated(
     () => track.locate_damaged(damaged("x"), 0, none, vicinity)
   ) fails tasks.StopReport { reason: :panic, .. }
+}
+
+test "every glimpse of a small track gets a plain search's answer, in every vicinity" {
+  (size, window, length, longest) = each((2, 1, 1, 3), (2, 2, 3, 4), (2, 3, 8, 4), (3, 2, 7, 3))
+  track = track_of(each(Shape.all), size, window, length)
+  direction = each(directions)
+
+  // One of these bytes is foreign.
+  for seen in every_word(alphabet_of(size + 1), each(0..=longest)) {
+    everywhere = track_fits(track.shape, track.symbols(), seen, direction)
+    for last_position in 0..length {
+      for reach in 0..=length {
+        vicinity = around(last_position, reach)
+        reached = positions_within(track.shape, length, vicinity)
+        fits = everywhere.filter(fix => reached.has(fix.position))
+        expect agrees(track.locate(seen, direction, vicinity), fits, true)
+      }
+    }
+  }
 }
 
 // Expects the answer to name just those of a plain search's places that are within reach.
