@@ -1,9 +1,10 @@
 // The package's main rules, in terms of nothing but what a caller prints and what `locate` answers.
 
-import ./damage { Allowance, DamagedPatch, UnreadableCount }
+import ./damage { Allowance, DamagedPatch, UnreadableCount, places_named }
+import ./location { places_in }
 import ./patch { Patch }
 import ./sheet { Facing, Pose, Sheet }
-import ./track { Direction, Fix, Track }
+import ./track { Direction, Fix, Track, Vicinity }
 
 // Says whether the printed symbols have a window at a position. Only a ring's can cross the seam.
 spec fn is_track_window(track: Track, printed: [u8], window: [u8], position: Int) -> Bool {
@@ -27,11 +28,18 @@ pub proof fn no_track_repeats_a_window(track: Track, printed: [u8], window: [u8]
   )
 }
 
-pub proof fn track_window_decodes(track: Track, printed: [u8], window: [u8], position: Int) {
+pub proof fn track_window_decodes(
+  track: Track,
+  printed: [u8],
+  window: [u8],
+  position: Int,
+  vicinity: Vicinity?,
+) {
   require printed == track.symbols()
   require is_track_window(track, printed, window, position), window.size <= Size.max_items()
+  require track.accepts(vicinity), track.reaches(vicinity, position)
 
-  claim if track.locate(window, :forward) returns answer {
+  claim if track.locate(window, :forward, vicinity) returns answer {
     answer == :found(Fix { position, direction: :forward })
   }
 
@@ -43,6 +51,58 @@ proof fn track_shows_window(track: Track, printed: [u8], window: [u8], position:
   require is_track_window(track, printed, window, position)
 
   claim track.shows(window, Fix { position, direction: :forward })
+}
+
+// Only a ring brings a sensor round again.
+spec fn position_after(track: Track, from: Int, steps: Int) -> Int {
+  if track.shape is :ring { (from + steps).floor_mod(track.length) } else { from + steps }
+}
+
+// Says whether a sensor could have moved to a position, without going farther than its reach.
+spec fn could_move_to(track: Track, vicinity: Vicinity, position: Int) -> Bool {
+  any steps in -vicinity.reach..=vicinity.reach {
+    position_after(track, vicinity.last_position, steps) == position
+  }
+}
+
+// The places that count are just those that a sensor could have moved to.
+pub proof fn reach_is_how_far_a_sensor_moves(track: Track, vicinity: Vicinity, position: Int) {
+  require track.accepts(vicinity), 0 <= position < track.length
+
+  claim track.reaches(vicinity, position) == could_move_to(track, vicinity, position)
+
+  // It either goes straight there, or crosses the seam.
+  gap = position - vicinity.last_position
+  steps = if gap.abs() <= vicinity.reach { gap } else { gap - gap.sign() * track.length }
+  prove if track.reaches(vicinity, position) {
+    steps.abs() <= vicinity.reach
+      and position_after(track, vicinity.last_position, steps) == position
+  }
+}
+
+pub proof fn no_place_is_out_of_reach(
+  track: Track,
+  glimpse: List<u8>,
+  damaged: List<u8?>,
+  allowance: Allowance,
+  direction: Direction?,
+  vicinity: Vicinity,
+) {
+  require track.accepts(vicinity)
+
+  claim if track.locate(glimpse, direction, vicinity) returns answer {
+    every fix in places_in(answer) { could_move_to(track, vicinity, fix.position) }
+  }
+
+  claim if track.locate_damaged(damaged, allowance, direction, vicinity) returns answer {
+    every fix in places_named(answer) { could_move_to(track, vicinity, fix.position) }
+  }
+
+  prove every position in 0..track.length {
+    track.reaches(vicinity, position) == could_move_to(track, vicinity, position)
+  } by {
+    reach_is_how_far_a_sensor_moves(track, vicinity, position)
+  }
 }
 
 // Says whether the printed symbols have a window with its top left symbol at (x, y).
@@ -94,18 +154,19 @@ pub proof fn enough_of_a_track_is_found(
   misreads: Allowance,
   unreadable: UnreadableCount,
   direction: Direction?,
+  vicinity: Vicinity?,
   glimpse: [u8?],
   fix: Fix,
   enough: Int,
 ) {
   require track.enough_to_read(misreads, unreadable, direction is not none) returns size
     and size == :at_least(enough)
-  require enough <= glimpse.size <= Size.max_items(),
-    direction is none or direction == fix.direction
+  require enough <= glimpse.size <= Size.max_items()
+  require track.accepts(vicinity), track.admits(direction, vicinity, fix)
   require track.nearly_shows(glimpse, misreads, fix),
     glimpse.count(seen => seen is none) <= unreadable
 
-  claim if track.locate_damaged(glimpse, misreads, direction) returns answer {
+  claim if track.locate_damaged(glimpse, misreads, direction, vicinity) returns answer {
     answer is :found(place, named) and place == fix and track.are_misreads(named, glimpse, fix)
   }
 

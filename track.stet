@@ -231,7 +231,7 @@ pub fn Track.locate(
 
   claim every fix in places_in(result) {
     0 <= fix.position < @length
-      and @read(fix.position, glimpse.size, fix.direction) == glimpse
+      and (vicinity is not none or @read(fix.position, glimpse.size, fix.direction) == glimpse)
       and @admits(direction, vicinity, fix)
   }
 
@@ -283,6 +283,10 @@ fn Track.fits_within(self, glimpse: [u8], direction: Direction, vicinity: Vicini
   claim result.all_distinct(fix => fix)
   claim every fix: Fix {
     result.has(fix) == (@shows(glimpse, fix) and @admits(direction, vicinity, fix))
+  }
+
+  claim if glimpse.size >= @window { result.size <= 1 } by {
+    if result.size >= 2 { @window_fits_once(glimpse, result[0], result[1]) }
   }
 
   @near_fits(marked(glimpse, none), 0, direction, vicinity)

@@ -92,7 +92,15 @@ pub fn ArcSearch.scan_from(self, first: Int, count: Size) -> List<Int> {
   symbols = @arc.symbols(first, count + @seen.size)
   var starts = List<Int>()
   for steps in 0..count {
+    invariant starts.all_distinct(each => each) and every each: Int {
+      starts.has(each) == (@fits(each) and (each - first).floor_mod(@arc.length) < steps)
+    }
+
     start = (first + steps) % @arc.length
+    prove every at, symbol in symbols[steps..] { symbol == @arc.symbol_at(start + at) } by {
+      @arc.goes_round(first + steps, at)
+    }
+
     if start <= @last and @fits_on(symbols[steps..], start) { starts.push(start) }
   }
 
