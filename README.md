@@ -97,6 +97,45 @@ and tried at every place. Nor is it on a larger one if, in each direction or fac
 - a window that its unreadable symbols and your allowance let be read in at most 5,000 ways. A binary
   window of 32 can have 12 unreadable symbols with no allowance, or 3 with an allowance of 2.
 
+## Using your last position
+An encoder knows roughly where it is. Give `locate` or `locate_damaged` a `Vicinity`, which is your
+last position on a strip or ring and a reach of 0 to 10,000 symbols, and only the places within reach
+count. On this ring, a bare window is ambiguous without one.
+
+```stet
+import yours/glimpse { Track, Vicinity }
+
+fn main() {
+  ring = Track.ring(".#", window: 12, length: 4096)
+  var last_position = 4090  // Get the first one from a longer glimpse.
+
+  for shaft in [4093, 1, 6] {
+    seen = ring.read(shaft, 12) else return  // This stands in for your sensor.
+    match ring.locate(seen, vicinity: Vicinity { last_position, reach: 5 }) {
+      :found(fix) => {
+        Console.print("{fix.position} {fix.direction}")  // 4093 forward, 1 forward, 6 forward
+        last_position = fix.position
+      }
+      :ambiguous(_) => Console.print("read a few more marks")
+      :nowhere => Console.print("a mark was misread, or the shaft moved too far")
+    }
+  }
+}
+```
+
+A place is within reach if its position, that of the glimpse's first symbol, is at most the reach from
+your last position, on either side. On a ring that's the shorter way round, which may cross the seam.
+A strip's ends aren't joined. You can give the direction too.
+
+- **Every place within reach is tried.** So `:ambiguous` names all those that fit, even if one is
+  nearer, and no glimpse is `:too_damaged`, however large the track.
+- **It's taken on trust.** If you've moved out of reach, you get `:nowhere`, or a wrong place that
+  happens to fit. To start again, locate a longer glimpse with no last position.
+- **Allow for turning back.** If you then read the same marks from their other end, your position
+  jumps by one less than the glimpse's length.
+- **A mistake panics,** as a bad allowance does. Check a reach that comes from outside with `Reach.of`,
+  and a last position with `track.accepts(vicinity)`, which says whether it's on the track.
+
 ## How much to read
 **Ask the pattern,** once, with `enough_to_read(misreads, unreadable)`. It takes 0 to 8 misreads and 0
 to 64 unreadable symbols. If you'll give the direction or facing, add `knows_direction: true` or
@@ -165,6 +204,9 @@ ten times as long.
 more than one readable window, since hundreds of ways to read it then have to be looked up. On a ring
 of 5 billion with 256 symbols and an allowance of 1, a bare window of 5 takes 30 s, and 8 symbols 0.2 s.
 
+With a last position, the time depends on the reach, and hardly on the track's length. On a binary ring
+of 4 billion or a trillion, a window takes 0.05 ms with a reach of 10, and about 1 ms with 10,000.
+
 | `enough_to_read` | Track | Sheet |
 |-|-|-|
 | 1,200 symbols | 3 ms | 3 ms |
@@ -181,14 +223,18 @@ don't rule out a panic, or say how long a call takes.
 - **`read` agrees with `symbols()`,** in every direction and facing. It returns none only for a view
   that isn't all on the pattern, or an empty view of a sheet.
 - **`locate` is exact.** It answers `:nowhere` if the glimpse fits no place, `:found` if it fits one,
-  and `:ambiguous` if it fits more, counting only your direction if you give one. Every place that it
-  names shows your whole glimpse, and none is named twice. Every place where the glimpse covers a
-  window is named. On a sheet that depends on the facing: a 4 by 2 glimpse doesn't cover a 4 by 2
-  window when it faces east or west, so `:ambiguous` may leave out some of those places.
+  and `:ambiguous` if it fits more, counting only your direction and reach if you give them. Every
+  place that it names shows your whole glimpse, and none is named twice. Every such place where the
+  glimpse covers a window is named. On a sheet that depends on the facing: a 4 by 2 glimpse doesn't
+  cover a 4 by 2 window when it faces east or west, so `:ambiguous` may leave out some of those places.
 - **`locate_damaged` is exact, unless it answers `:too_damaged`.** Every place that it names fits
   within your allowance, and none is named twice. It's `:found` only if no second place fits, and then
   names exactly the misreads there, in reading order. It's `:nowhere` only if no place fits. It's never
   `:too_damaged` on a pattern of up to 65,536 symbols. When it is on a larger one is only tested.
+- **You're never told a place that's out of your reach** (proved.stet). With a last position, both
+  calls name every place that fits within reach, in your direction if you give one, and no other. The
+  answer is never `:too_damaged`. The rules about decoding a window and reading enough still hold, so
+  long as your true place is within reach.
 - **Enough is enough.** If `enough_to_read` gives a size, a glimpse of at least that size, on the terms
   that you asked about, is found at its true place, with exactly its misreads named (proved.stet). The
   size covers a window, and only patterns of more than 65,536 symbols are refused.
@@ -221,6 +267,8 @@ The proofs rest on these checks, and show that nothing skips them.
   deserved. tests/enough.tests compares small patterns' answers with every view and every damage.
 - That a glimpse with the windows described above isn't `:too_damaged` on a large pattern, and is
   practical at billions of positions (test/damage.stet).
+- That a last position is accepted just when it's on the track (tests/vicinity.tests), and that the
+  widest reach is practical at billions of positions (test/vicinity.stet).
 - What longer glimpses expose and settle for `locate`.
 - That checkpoints are sparse, so that patterns with billions of positions are practical
   (test/large.stet), and that a narrow sheet isn't very slow to print (test/speed.stet).
