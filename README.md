@@ -169,8 +169,9 @@ If your pattern is too large to ask, or you only want `locate` to expose a misre
 - **To settle the direction,** read on until the answer isn't ambiguous. Without damage, that nearly
   always takes at most two windows of a track, or two more rows and columns than a sheet's window.
 
-A `:found` is right if you had no more misreads than you allowed, and `locate` allows none. With a
-misread in the first window, its first answer that isn't ambiguous is often a wrong place.
+A `:found` is right if any direction or reach that you gave was true, and you had no more misreads than
+you allowed. `locate` allows none. With a misread in the first window, its first answer that isn't
+ambiguous is often a wrong place.
 
 ## Time and memory
 A lookup runs a shift register on from the glimpse to the next checkpoint. By default their number
