@@ -144,7 +144,7 @@ to 64 unreadable symbols. If you'll give the direction or facing, add `knows_dir
 | Answer | Meaning |
 |-|-|
 | `:at_least(size)` | Read that many symbols of a track, or a square of that side on a sheet, or more. With no more damage than you said, and those misreads as the allowance, you're always found at your true place. No smaller size that covers a window will do. |
-| `:never` | No glimpse that fits the strip or sheet will do, nor any number of laps of a ring. A tiny pattern may look the same both ways. |
+| `:never` | No length that fits the strip will do, no number of laps of the ring, or no square that covers a window and fits the sheet. A tiny pattern may look the same both ways. On a narrow sheet, a glimpse that isn't square may still do. |
 
 A pattern of more than 65,536 symbols fails with `TooLargeToMeasure`, which doesn't mean "never". Here
 and in `locate_damaged`, a number that's out of range panics, so check one that comes from outside
@@ -215,39 +215,44 @@ of 4 billion or a trillion, a window takes 0.05 ms with a reach of 10, and about
 | The same, with the direction or facing known | 2 s | 2 s |
 
 ## What's proved
-These hold for every alphabet, window, extent and spacing. They're about calls that return, so they
-don't rule out a panic, or say how long a call takes.
+These hold for every alphabet, window, extent and spacing, and proved.stet states the main ones.
+They're about calls that return, so they don't rule out a panic, or say how long a call takes.
+REVIEWS.md has a known case of each: on a track of more than about 2^56 symbols, `locate_damaged`
+panics, as does `locate` with a last position, and a very long scratch can take minutes to search.
+
+Below, only the places that your direction, facing or reach allows are counted, if you give one.
 
 - **No window appears twice** in `symbols()`, even across a ring's seam.
-- **Every window decodes to the position that it came from,** if you give the direction or facing.
-  proved.stet states these two rules in terms of `symbols()` and `locate` alone.
+- **Every window decodes to the position that it came from,** if you give its direction or facing,
+  and it's within any reach that you give.
 - **`read` agrees with `symbols()`,** in every direction and facing. It returns none only for a view
   that isn't all on the pattern, or an empty view of a sheet.
 - **`locate` is exact.** It answers `:nowhere` if the glimpse fits no place, `:found` if it fits one,
-  and `:ambiguous` if it fits more, counting only your direction and reach if you give them. Every
-  place that it names shows your whole glimpse, and none is named twice. Every such place where the
-  glimpse covers a window is named. On a sheet that depends on the facing: a 4 by 2 glimpse doesn't
-  cover a 4 by 2 window when it faces east or west, so `:ambiguous` may leave out some of those places.
+  and `:ambiguous` if it fits more. Every place that it names shows your whole glimpse, and none is
+  named twice. `:ambiguous` leaves a place out only if the glimpse doesn't cover a window there. On a
+  sheet that depends on the facing: a 4 by 2 glimpse that faces east doesn't cover a 4 by 2 window.
 - **`locate_damaged` is exact, unless it answers `:too_damaged`.** Every place that it names fits
   within your allowance, and none is named twice. It's `:found` only if no second place fits, and then
-  names exactly the misreads there, in reading order. It's `:nowhere` only if no place fits. It's never
-  `:too_damaged` on a pattern of up to 65,536 symbols. When it is on a larger one is only tested.
-- **You're never told a place that's out of your reach** (proved.stet). With a last position, both
-  calls name every place that fits within reach, in your direction if you give one, and no other. The
-  answer is never `:too_damaged`. The rules about decoding a window and reading enough still hold, so
-  long as your true place is within reach.
-- **Enough is enough.** If `enough_to_read` gives a size, a glimpse of at least that size, on the terms
-  that you asked about, is found at its true place, with exactly its misreads named (proved.stet). The
-  size covers a window, and only patterns of more than 65,536 symbols are refused.
-- **A pattern that's built** has the window and extent that you asked for, and is within the limit in
-  the table above. A sheet's q is the largest number up to k that has only one prime factor.
+  names exactly the misreads there, in reading order. It's `:nowhere` only if no place fits.
+  `:ambiguous` names at least two places, but may leave others out.
+- **No glimpse is `:too_damaged`** on a pattern of up to 65,536 symbols, or if you give a last
+  position. Which other glimpses are is only tested.
+- **You're never told a place that's out of your reach.** With a last position, `locate` and
+  `locate_damaged` name every place within reach that fits, and no other.
+- **Enough is enough.** If `enough_to_read` gives a size, `locate_damaged` finds a glimpse that's at
+  least that long (or that wide and that high) at its true place, with exactly its misreads named.
+  That's on the terms that you asked about, and with the true place within any reach that you give.
+  The size covers a window, and only patterns of more than 65,536 symbols are too large to ask.
+- **A pattern that's built** has the window and extent that you asked for, and is within the limit
+  under "Building a pattern". A sheet's q is the largest power of a prime up to k.
 - **A refusal's reason is true of the request,** and `:too_large` gives the exact limit. So a valid
-  track that fits its window is refused only if it takes more than 2^62 windows, or more checkpoints
-  than your limit. For a sheet, that's an area of more than 2^62 / q, or too many checkpoints, or
-  `:too_tight`. All that's proved of `:too_tight` is that the sheet isn't too large.
-- **No pattern is built** if the count of checkpoints that it needs is over `Checkpoints.limit`.
-  A register's default spacing, and the count that it gives, are at most the square root above. That
-  a pattern keeps just that many checkpoints isn't proved.
+  request that fits its window is refused only if it needs more checkpoints than your limit, or is a
+  track that takes more than 2^62 windows, or a sheet with an area of more than 2^62 / q. The
+  exception is `:too_tight`, of which all that's proved is that the sheet isn't too large.
+- **No pattern is built that needs more checkpoints than `Checkpoints.limit`.** Here and in a refusal,
+  that's by the library's own count. By default, the count and the spacing that it works out for each
+  shift register are at most the square root of its sequence's length, rounded up. That a pattern
+  then keeps just that many checkpoints, at that spacing, isn't proved.
 
 ## What's checked as it runs
 The proofs rest on these checks, and show that nothing skips them.
