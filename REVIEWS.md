@@ -68,3 +68,48 @@ window 12, length 4,096), with bare windows, reach 5 and no direction.
   symbols, and its `symbols()` isn't valid text. README.md warns of it.
 - **A glimpse that's smaller than a window is slow with 256 symbols,** as README.md says: 15 s for 4
   symbols of a ring of 5 billion, and 23 s for 2 by 2 of a sheet of 70,000 by 70,000.
+
+## 2027-01-08, a second review, at 0e33300
+No new bug. No code has changed since the review above, so its two bugs stand.
+
+### What was tried
+All through callers that aren't committed, built with `stet build`.
+- 12,000 random requests, built at 77684e3, 6551b96, ae6f50b and this commit, and again with random
+  checkpoint spacings. Each gave the same refusal, or the same sample window and answer, every time.
+- 300,000 glimpses from known poses on 50,000 sheets, with windows of up to 16 by 16, and up to
+  billions of positions. Many sheets were narrow or exactly full, and many glimpses were thin, or
+  unreadable but for a few windows. The 223 refusals were all `:too_tight`, narrow and over 95% full.
+- 434,000 rings of up to 2^56 symbols, mostly with the alphabets that take a search (2, 6, 10 and so
+  on), and with lengths near powers and their multiples. Each was read at its seam, and with a burst
+  of misreads, with and without a last position.
+- 137 answers of `enough_to_read`, against a C program that compares every pair of views. Eight were
+  for tracks at the size limit. The slowest of 24 other patterns at that limit took 14 s.
+- Glimpses of up to 2,048 by 1,536, one ring shared by 400 tasks, and a ring at the default limit of
+  checkpoints, which took 5 s to build and 514 MB.
+
+### For the owner to decide
+These follow the rules, but could hurt a user.
+- **A sensor that skips every other mark is found at a wrong place, however much it reads.** A shaft
+  that's too fast for its sensor could do that. On the `.#` ring of window 12 and length 4,096, take
+  every second mark from 100 until you have 100 of them. `locate` finds that at 2098 forward, and
+  3,907 of the 4,096 starts are likewise found somewhere else. So were 3,773 of 4,096 starts on a ring
+  of 4 billion, with 1,000 marks. On README.md's sheet, 590 of 1,000 glimpses of 20 by 20 that took
+  every second row and column were found. A user would expect so long a glimpse to be `:nowhere`.
+  Should README.md warn of it?
+- **So is a sensor that has two colors swapped.** On `Track.ring("RGB", 7, 2187)`, read 100 marks from
+  100, and swap G with B. That's found at 1193 forward, and 2,000 of the 2,187 starts are found at a
+  wrong place. Swapping R with either of the others gave no wrong place.
+- **A very wide, clean glimpse can take most of a minute on a few full sheets.** Take a sheet with 4
+  symbols, a window of 4 by 3 and an extent of 4,100 by 4,097, and read 2,048 by 1,536 from x 2050,
+  y 2048, facing east. `locate_damaged` with allowance 0 finds it in 52 s. Facing north it takes
+  0.2 s, and `locate` takes 0.08 s. A binary sheet of 4,102 by 4,098, with a window of 6 by 4, takes
+  13 s for 1,024 by 768, and 0.04 s for 990 by 768. I didn't count it as a bug, since it's under a
+  minute, and takes both a rare sheet and a glimpse that's 1,000 or more wide.
+- **A clean glimpse of two windows can be `:too_damaged`,** if the window isn't square and no facing is
+  given. On a binary sheet of 65,568 by 65,535, with a window of 32 by 1, that's the answer for 64 by
+  1 from x 32784, y 32767, facing north, with allowance 0. `locate` finds it. README.md's promise
+  needs a window in each facing tried, so it doesn't cover this.
+- **Gaps that README.md or NOTES.md names give wrong places without a word.** Print a `.#` strip of
+  window 12 and length 3,000, and decode it as one of 3,002: all 2,900 glimpses of 100 marks that I
+  tried were found at a wrong place, such as 101 for 100. On README.md's sheet, 57 of 1,000 mirrored
+  windows were found, though no mirrored glimpse of 7 by 7 was.
