@@ -30,3 +30,12 @@ expect_to_follow() {
 
 for step in 2 3 4 5; do expect_to_follow $(seq 0 $step 4095); done
 expect_to_follow 6 2000 2003
+
+# This makes every move that's within reach, either way, from every position.
+expect_to_follow $(awk 'BEGIN {
+  for (from = 0; from < 4096; from++) {
+    for (step = 0; step <= 5; step++) print from, (from + step) % 4096
+  }
+}')
+
+example | expect_positions 4093 1 6
