@@ -107,21 +107,33 @@ import yours/glimpse { Track, Vicinity }
 
 fn main() {
   ring = Track.ring(".#", window: 12, length: 4096)
+  :at_least(enough) = ring.enough_to_read(misreads: 0, unreadable: 0) else return  // 24 marks
   var last_position = 4090  // Get the first one from a longer glimpse.
 
   for shaft in [4093, 1, 6] {
     seen = ring.read(shaft, 12) else return  // This stands in for your sensor.
-    match ring.locate(seen, vicinity: Vicinity { last_position, reach: 5 }) {
+    var location = ring.locate(seen, vicinity: Vicinity { last_position, reach: 5 })
+
+    // If that's ambiguous or nowhere, start again. The shaft may soon be out of reach, or already is.
+    if location is not :found(_) {
+      longer = ring.read(shaft, enough) else return
+      location = ring.locate(longer)
+    }
+
+    match location {
       :found(fix) => {
         Console.print("{fix.position} {fix.direction}")  // 4093 forward, 1 forward, 6 forward
         last_position = fix.position
       }
-      :ambiguous(_) => Console.print("read a few more marks")
-      :nowhere => Console.print("a mark was misread, or the shaft moved too far")
+      :ambiguous(_) | :nowhere => Console.print("a mark was misread")
     }
   }
 }
 ```
+
+**A reach doesn't expose every misread of a bare window,** since a misread one may fit another place
+within reach. Here, with a last position of 0, the window at 0 with its first mark misread is found at
+4095. If your sensor can misread, see "How much to read".
 
 A place is within reach if its position, that of the glimpse's first symbol, is at most the reach from
 your last position, on either side. On a ring that's the shorter way round, which may cross the seam.
@@ -275,6 +287,7 @@ The proofs rest on these checks, and show that nothing skips them.
   practical at billions of positions (test/damage.stet).
 - That a last position is accepted just when it's on the track (tests/vicinity.tests), and that the
   widest reach is practical at billions of positions (test/vicinity.stet).
+- That the encoder above follows every move within its reach, with no misreads (test/encoder.sh).
 - What longer glimpses expose and settle for `locate`.
 - That checkpoints are sparse, so that patterns with billions of positions are practical
   (test/large.stet), and that a narrow sheet isn't very slow to print (test/speed.stet).

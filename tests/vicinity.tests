@@ -57,6 +57,21 @@ test "a last position settles a bare window of a full ring" {
   expect ring.locate(seen, vicinity: around(997, 5)) == :found(forward(1000))
 }
 
+test "a window can be ambiguous within reach, and enough marks then settle it" {
+  ring = Track.ring(".#", 12, 4096)
+  expect ring.read(428, 12) == "#..#.##.#.#."
+  expect ring.locate("#..#.##.#.#.", vicinity: around(426, 5))
+    == :ambiguous([forward(428), backward(424)])
+  expect ring.enough_to_read(0, 0) == :at_least(24)
+  expect ring.locate(ring.read(428, 24) else panic("a ring has no ends")) == :found(forward(428))
+}
+
+test "a reach doesn't expose every misread of a bare window" {
+  ring = Track.ring(".#", 12, 4096)
+  expect ring.read(0, 12) == "............"
+  expect ring.locate("#...........", vicinity: around(0, 5)) == :found(forward(4095))
+}
+
 test "a short glimpse is found at a place that the usual answer leaves out" {
   ring = Track.ring(".#", 32, 4_000_000_000)
   seen = ring.read(1000, 20) else panic("a ring has no ends")
