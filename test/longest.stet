@@ -1,6 +1,6 @@
 // Locates glimpses on tracks that have more positions than a Size can count.
 
-import glimpse { Fix, Misread, Reach, Track, Vicinity, damaged }
+import glimpse { Checkpoints, Direction, Fix, Misread, Reach, Track, Vicinity, damaged }
 
 fn forward(position: Int) -> Fix { Fix { position, direction: :forward } }
 
@@ -34,7 +34,65 @@ fn check_strip_of_digits() {
   if strip.locate_damaged(damaged(seen), 0) != :found(fix, []) { panic("it's clean") }
 }
 
+// Expects each way of locating to find a glimpse, given this much of where it came from.
+fn check_ways(track: Track, fix: Fix, direction: Direction?, vicinity: Vicinity?) {
+  printed = track.read(fix.position, 4 * track.window, fix.direction) else return
+  if track.locate(printed, direction, vicinity) != :found(fix) { panic("{fix.position} is lost") }
+
+  var seen = damaged(printed)
+  at = seen.size - 1
+  seen[at - 1] = none
+  seen[at] = if printed[at] == 0 { 1 } else { 0 }
+  answer = track.locate_damaged(seen, 1, direction, vicinity)
+  if answer != :found(fix, [Misread { at, printed: printed[at] }]) {
+    panic("{fix.position} is lost through damage")
+  }
+}
+
+// Returns the places at each end, in the middle, and on both sides of the largest Size.
+fn extremes_of(track: Track) -> List<Fix> {
+  [0, 1, 1 << 56, (1 << 56) + 1, track.length / 2, track.length - 2, track.length - 1].flat_map(
+    position => Direction.all.map(direction => Fix { position, direction })
+  )
+}
+
+fn check_within_reach(track: Track) {
+  for fix in extremes_of(track) { check_ways(track, fix, none, around(fix.position, 10_000)) }
+}
+
+fn alphabet_of(size: Int) -> List<u8> { List.filled_by(size, at => u8(at)) }
+
+// These are the longest tracks of alphabets whose registers are short, and so quick to build.
+fn check_longest_tracks() {
+  for (size, window) in [(6, 23), (12, 17), (30, 12), (35, 12), (70, 10), (210, 8)] {
+    windows = size.pow(window)
+    for track in [
+      Track.strip(alphabet_of(size), window, windows + window - 1),
+      Track.ring(alphabet_of(size), window, windows),
+      Track.ring(alphabet_of(size), window, windows - 1),
+    ] {
+      check_within_reach(track)
+      for fix in extremes_of(track) { check_ways(track, fix, none, none) }
+    }
+  }
+}
+
+// No track is longer than this. With its one checkpoint, only its first windows can be looked up.
+fn check_longest_of_all() {
+  strip = Track.strip(alphabet_of(2), 62, (1 << 62) + 61, Checkpoints { spacing: Int.max_value() })
+  check_within_reach(strip)
+  for position in [0, 1] {
+    seen = strip.read(position, 62) else panic("that's on the strip")
+    if strip.locate(seen, :forward) != :found(forward(position)) { panic("{position} is lost") }
+    if strip.locate_damaged(damaged(seen), 0, :forward) != :found(forward(position), []) {
+      panic("{position} is lost through damage")
+    }
+  }
+}
+
 fn main() {
+  check_longest_of_all()
+  check_longest_tracks()
   check_ring_of_digits()
   check_strip_of_digits()
 }
