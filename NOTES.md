@@ -21,6 +21,8 @@ None.
 9. If I give no last position, every answer is as it was before I could give one, and as fast.
 10. Giving a last position never makes a glimpse "too damaged", and it's practical at billions of
     positions.
+11. On any track that I can build, a glimpse gets its right answer, with or without a last position
+    or damage. Only my own mistake panics.
 
 ## Other rules
 - A symbol that isn't in the pattern's alphabet is one misread, and so is one that a sheet leaves

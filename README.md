@@ -229,8 +229,7 @@ of 4 billion or a trillion, a window takes 0.05 ms with a reach of 10, and about
 ## What's proved
 These hold for every alphabet, window, extent and spacing, and proved.stet states the main ones.
 They're about calls that return, so they don't rule out a panic, or say how long a call takes.
-REVIEWS.md has a known case of each: on a track of more than about 2^56 symbols, `locate_damaged`
-panics, as does `locate` with a last position, and a very long scratch can take minutes to search.
+REVIEWS.md has a known case: a very long scratch can take minutes to search.
 
 Below, only the places that your direction, facing or reach allows are counted, if you give one.
 
@@ -277,7 +276,8 @@ The proofs rest on these checks, and show that nothing skips them.
 ## What's only tested
 - That calls return. The tests build patterns of every alphabet size, and locate glimpses on them.
   For an alphabet of 2, 6, 10, 14 and so on, a ring comes from a short search, which would panic if
-  it ran out (test/searches.stet).
+  it ran out (test/searches.stet). Every way of locating is tried on the longest tracks of several
+  alphabets (test/longest.stet).
 - Which sheets are `:too_tight`, for every extent of some small windows.
 - That a pattern's symbols come from your alphabet, and that patterns don't change between versions
   or with their checkpoints. tests/fingerprints.tests pins thousands, of every alphabet size.

@@ -18,7 +18,7 @@ pub type ArcSearch {
   seen: [u8?],
   readable: List<Int>,  // These say where `seen` has symbols, so that a long gap costs nothing.
   allowance: Allowance,
-  last: Size,  // The stretch starts at a position up to this one.
+  last: Int,  // The stretch starts at a position up to this one.
 }
   claim @symbol_count == @arc.symbol_count() and has_room(@arc, @seen.size, @last)
   claim @readable == range_list(0, @seen.size).filter(at => @seen[at] is not none)
@@ -50,7 +50,7 @@ pub fn ArcSearch.new(
   symbol_count: FieldSize,
   seen: [u8?],
   allowance: Allowance,
-  last: Size,
+  last: Int,
 ) -> ArcSearch {
   proved require symbol_count == arc.symbol_count() and has_room(arc, seen.size, last)
 
