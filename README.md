@@ -187,9 +187,11 @@ ambiguous is often a wrong place.
 
 ## Time and memory
 A lookup runs a shift register on from the glimpse to the next checkpoint. By default their number
-and their spacing are both the square root of the sequence's length, rounded up. To trade memory for
-time, pass `Checkpoints { spacing: 1000 }` as the last argument. A pattern that needs more than
-`Checkpoints.limit` of them (2^24, unless you change it) is refused.
+and their spacing are both at most the square root of the sequence's length, rounded up. To trade
+memory for time, pass `Checkpoints { spacing: 1000 }` as the last argument, which keeps one for every
+1,000 windows. A pattern that needs more than `Checkpoints.limit` of them (2^24, unless you change it)
+is refused. In a register of q symbols, each checkpoint does for q - 1 windows, so a lookup takes that
+many times fewer steps than the spacing.
 
 | Binary ring | To build | To locate |
 |-|-|-|
@@ -215,7 +217,7 @@ ten times as long.
 
 `:too_damaged` takes milliseconds. The slow case is a large alphabet, with a glimpse that has little
 more than one readable window, since hundreds of ways to read it then have to be looked up. On a ring
-of 5 billion with 256 symbols and an allowance of 1, a bare window of 5 takes 30 s, and 8 symbols 0.2 s.
+of 5 billion with 256 symbols and an allowance of 1, a bare window of 5 takes up to about 1 s.
 
 With a last position, the time depends on the reach, and hardly on the track's length. On a binary ring
 of 4 billion or a trillion, a window takes 0.05 ms with a reach of 10, and about 1 ms with 10,000.
@@ -263,13 +265,15 @@ Below, only the places that your direction, facing or reach allows are counted, 
 - **No pattern is built that needs more checkpoints than `Checkpoints.limit`.** Here and in a refusal,
   that's by the library's own count. By default, the count and the spacing that it works out for each
   shift register are at most the square root of its sequence's length, rounded up. That a pattern
-  then keeps just that many checkpoints, at that spacing, isn't proved.
+  then keeps no more checkpoints than that, or that a lookup reaches one within the spacing, isn't
+  proved.
 
 ## What's checked as it runs
 The proofs rest on these checks, and show that nothing skips them.
-- Building a pattern checks that its tables of arithmetic obey the laws of a field. A track also
-  checks that its alphabet was split into sizes that have no common factor, and multiply to k. A
-  failed check would panic.
+- Building a pattern checks that its tables of arithmetic obey the laws of a field, and that the
+  multiples of a shift register's first window are where they should be. A track also checks that its
+  alphabet was split into sizes that have no common factor, and multiply to k. A failed check would
+  panic.
 - `locate` and `locate_damaged` compare your whole glimpse with the pattern, at each place that
   they're about to name.
 
@@ -284,7 +288,8 @@ The proofs rest on these checks, and show that nothing skips them.
 - That `enough_to_read` gives the smallest size, that it fits the pattern, and that `:never` is
   deserved. tests/enough.tests compares small patterns' answers with every view and every damage.
 - That a glimpse with the windows described above isn't `:too_damaged` on a large pattern, and is
-  practical at billions of positions (test/damage.stet).
+  practical at billions of positions (test/damage.stet), even with a large alphabet
+  (test/bare_windows.stet).
 - That a last position is accepted just when it's on the track (tests/vicinity.tests), and that the
   widest reach is practical at billions of positions (test/vicinity.stet).
 - That the encoder above follows every move within its reach, with no misreads (test/encoder.sh).

@@ -1,21 +1,39 @@
 // A shift register's sequence, which can be read from any position and searched for any window
 // without being stored. Only evenly spaced windows are kept, as checkpoints. To locate a window,
 // the register runs on from it to the next checkpoint, and counts the steps.
+//
+// Multiplying a window's symbols by a factor moves it along the sequence, by a distance that
+// depends only on the factor. So one checkpoint does for all of a window's multiples, and is kept
+// as the one whose first symbol other than zero is 1. With q symbols, that makes a lookup q - 1
+// times shorter.
 
-import ./arithmetic { steps_undo, value_fixes_digits, value_of, value_of_highest_digit }
+import ./arithmetic {
+  remainder_of_sum, steps_undo, value_fixes_digits, value_of, value_of_highest_digit,
+}
 import ./equations { Equations }
 import ./recurrence { Recurrence, Weights }
 
 pub type Register {
   pub readonly rule: Recurrence,
   doublings: List<Weights>,    // These reach the distances 1, 2, 4 and so on.
+  scalings: List<Scaling>,     // There's one for each symbol, which turns it into 1.
   checkpoints: Map<Int, Int>,  // This gives a checkpoint's position from its window's code.
-  spacing: Int,
+  max_steps: Int,
 }
   claim @rule.has_full_period()
   claim @doublings.size <= 63 and @rule.period < 1 << @doublings.size
   claim every bit, weights in @doublings { weights == @rule.reaching(1 << bit) }
+  claim every scaling in @scalings { is_scaling(@rule, scaling) }
   claim every code, position in @checkpoints { is_checkpoint(@rule, code, position) }
+
+// Multiplying any window by the factor gives the window that's `shift` after it.
+type Scaling { factor: u8, shift: Int }
+
+spec fn is_scaling(rule: Recurrence, scaling: Scaling) -> Bool {
+  scaling.factor < rule.field.size
+    and scaling.shift >= 0
+    and rule.window_at(scaling.shift) == rule.field.scaled(scaling.factor, rule.window_at(0))
+}
 
 spec fn is_checkpoint(rule: Recurrence, code: Int, position: Int) -> Bool {
   0 <= position < rule.period and code == value_of(rule.window_at(position), rule.field.size)
@@ -27,17 +45,74 @@ pub fn Register.new(take rule: Recurrence, spacing: Int) -> Register {
 
   claim identical(result.rule, rule)
 
-  var checkpoints = Map<Int, Int>(), window = first_window(rule.order())
-  hop = rule.weights_at(spacing)
-  for count in 0..rule.period.ceil_div(spacing) {
-    invariant if count * spacing < rule.period { window == rule.window_at(count * spacing) }
+  scalings = scalings_of(rule)
+  max_steps = min(spacing, rule.period).ceil_div(rule.field.size - 1)
 
-    checkpoints[code_of(window, rule.field.size)] = count * spacing
+  var checkpoints = Map<Int, Int>(), window = first_window(rule.order())
+  hop = rule.weights_at(max_steps)
+  for count in 0..gap_between_multiples(rule).ceil_div(max_steps) {
+    invariant if count * max_steps < rule.period { window == rule.window_at(count * max_steps) }
+
+    (code, shift) = standard_multiple(rule, scalings, window)
+    proof rule.is_periodic(count * max_steps + shift)
+    checkpoints[code] = (count * max_steps + shift) % rule.period
     window = rule.jump(window, hop)
   }
 
   doublings = List.filled_by(rule.period.bit_width(), bit => rule.weights_at(1 << bit))
-  Register { rule, doublings, checkpoints, spacing }
+  Register { rule, doublings, scalings, checkpoints, max_steps }
+}
+
+// The multiples of a window are evenly spread round the sequence.
+fn gap_between_multiples(rule: Recurrence) -> Int { rule.period / (rule.field.size - 1) }
+
+fn scalings_of(rule: Recurrence) -> List<Scaling> {
+  claim every scaling in result { is_scaling(rule, scaling) }
+
+  (first, gap) = (first_window(rule.order()), gap_between_multiples(rule))
+  var scalings = List.filled(rule.field.size, Scaling { factor: 1, shift: 0 }), window = copy first
+  hop = rule.weights_at(gap % rule.period)
+  for count in 1..rule.field.size - 1 {
+    invariant window == rule.window_at((count - 1) * gap)
+
+    window = rule.jump(window, hop)
+    factor = window[window.size - 1]
+    if window != first.map(symbol => rule.field.times(factor, symbol)) {
+      panic("each gap leads to another multiple")
+    }
+
+    scalings[rule.field.inverse(factor)] = Scaling { factor, shift: count * gap }
+  }
+
+  scalings
+}
+
+// Returns the code of the multiple that a window would be kept as, and how far after it that is.
+fn standard_multiple(rule: Recurrence, scalings: [Scaling], window: [u8]) -> (Int, Int) {
+  proved require every scaling in scalings { is_scaling(rule, scaling) }
+
+  claim result.1 >= 0 and every position in 0..rule.period {
+    if window == rule.window_at(position) {
+      result.0 == value_of(rule.window_at(position + result.1), rule.field.size)
+    }
+  }
+
+  scaling = scalings[window.first_where(symbol => symbol != 0) else panic("zeros aren't a window")]
+  spec multiple = rule.field.scaled(scaling.factor, window)
+  prove every position in 0..rule.period {
+    if window == rule.window_at(position) { multiple == rule.window_at(position + scaling.shift) }
+  } by {
+    rule.multiples_keep_pace(scaling.factor, scaling.shift, position)
+  }
+
+  var code = 0
+  for done, symbol in window {
+    invariant if rule.is_window(window) { code == value_of(multiple[..done], rule.field.size) }
+
+    code = code * rule.field.size + rule.field.times(scaling.factor, symbol)
+  }
+
+  (code, scaling.shift)
 }
 
 // The sequence starts with its longest run of zeros.
@@ -89,19 +164,23 @@ pub fn Register.position_of(self, window: [u8]) -> Int? {
   base = @rule.field.size
   first_place = base.pow(window.size - 1)
   var symbols = copy window, code = code_of(window, base)
-  for steps in 0..@spacing {
+  for steps in 0..@max_steps {
     spec here = (start + steps) % @rule.period
 
     invariant symbols == @rule.window_at(here) and code == value_of(symbols, base)
 
-    if @checkpoints.get(code) is some(position) {
+    // A binary window is its own only multiple, and keeping up its code is quicker than making one.
+    (kept, shift) = if base == 2 { (code, 0) } else { standard_multiple(@rule, @scalings, symbols) }
+    if @checkpoints.get(kept) is some(position) {
       proof {
-        value_fixes_digits(symbols, @rule.window_at(position), base)
-        @rule.windows_differ(here, position)
-        steps_undo(start, steps, @rule.period)
+        value_fixes_digits(@rule.window_at(here + shift), @rule.window_at(position), base)
+        @rule.is_periodic(here + shift)
+        @rule.windows_differ((here + shift) % @rule.period, position)
+        remainder_of_sum(start + steps, shift, @rule.period)
+        steps_undo(start, steps + shift, @rule.period)
       }
 
-      return (position - steps).floor_mod(@rule.period)
+      return (position - shift - steps).floor_mod(@rule.period)
     }
 
     proof @rule.window_is_shown(here)
@@ -110,7 +189,7 @@ pub fn Register.position_of(self, window: [u8]) -> Int? {
     code = (code - symbols.remove(0) * first_place) * base + symbols[window.size - 1]
   }
 
-  panic("every window is less than a spacing before a checkpoint")
+  panic("every window is that near to a multiple of a checkpoint")
 }
 
 // A window and the symbol after it give the next window, and its code.
@@ -145,8 +224,8 @@ pub fn Register.loop_starts(self, distance: Int) -> List<Int> {
     @rule.move_one_on(edit there)
   }
 
-  // The solutions are the multiples of one window, and those are evenly spread round the sequence.
+  // The solutions are the multiples of one window.
   start = @position_of(equations.solution(1)) else panic("only the first solution is all zeros")
-  gap = @rule.period / (field.size - 1)
+  gap = gap_between_multiples(@rule)
   List.filled_by(field.size - 1, count => start % gap + count * gap)
 }

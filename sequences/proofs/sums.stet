@@ -83,6 +83,10 @@ pub spec fn Field.plus_multiple(self, target: [u8], factor: u8, source: [u8]) ->
     .map(at => @sum(target.get(at) else 0, @product(factor, source.get(at) else 0)))
 }
 
+pub spec fn Field.scaled(self, factor: u8, source: [u8]) -> [u8] {
+  @plus_multiple(repeated_byte(0, source.size), factor, source)
+}
+
 pub proof fn Field.weights_are_linear(
   self,
   a: [u8],

@@ -191,3 +191,22 @@ pub proof fn Recurrence.distances_add(self, first: Int, second: Int) {
 
   @first_windows_fix_weights(both, @reaching(first + second), 0)
 }
+
+// The rule is linear, so what follows a multiple of the first window is that multiple of the whole
+// sequence.
+pub proof fn Recurrence.multiples_keep_pace(self, factor: u8, shift: Int, position: Int) {
+  require shift >= 0, position >= 0, @window_at(shift) == @field.scaled(factor, @window_at(0))
+  decreases position
+
+  claim @window_at(position + shift) == @field.scaled(factor, @window_at(position))
+
+  if position > 0 {
+    @multiples_keep_pace(factor, shift, position - 1)
+    zeros = repeated_byte(0, @order())
+    @field.values_are_linear(@feedback, zeros, factor, @window_at(position - 1))
+    @field.zero_terms_add_nothing(@feedback, zeros, 0, @order())
+    prove every at in 0..@order() {
+      @window_at(position + shift)[at] == @field.product(factor, @window_at(position)[at])
+    }
+  }
+}
