@@ -1,7 +1,7 @@
 // Locates glimpses whose few readable symbols are parted by long scratches. Each is timed against
 // building its track, so that the machine's own speed doesn't matter.
 
-import glimpse { Allowance, Fix, Refusal, Track }
+import glimpse { Allowance, Direction, Fix, Refusal, Track }
 import unix { Process }
 
 // The slowest of these takes about six times as long as a build.
@@ -36,7 +36,32 @@ fn check_track(glimpses: [Scratched], build: fn() -> Track fails Refusal) {
   }
 }
 
+// Returns glimpses with scratches of many lengths, whose best window has only `known` symbols. The
+// other readable ones come after it, before it, on both sides, or one at a time.
+fn scratches_at(position: Int, known: Size, others: Size) -> List<Scratched> {
+  var glimpses = List<Scratched>()
+  for scratch in [40, 130, 400, 1300, 4000, 13_000, 130_000] {
+    shapes: List<List<Size>> = [
+      [known, scratch, others, scratch, others],
+      [others, scratch, known, scratch, others],
+      [known] + List.filled_by(4 * others, at => if at % 2 == 0 { scratch / others } else { 1 }),
+    ]
+    for runs in shapes {
+      for direction in Direction.all {
+        glimpses.push(Scratched { fix: Fix { position, direction }, runs })
+      }
+    }
+  }
+
+  glimpses
+}
+
 fn main() {
+  // On the rings, a glimpse that's read backward crosses the seam.
+  check_track(scratches_at(50, 20, 18), () => Track.ring(".#", 32, 4_000_000_000))
+  check_track(scratches_at(1 << 30, 10, 9), () => Track.strip("0123", 16, 1 << 32))
+  check_track(scratches_at(50, 17, 6), () => Track.ring("012345", 21, 6.pow(21) - 5))
+
   fix = Fix { position: 123_456_789, direction: :forward }
   check_track(
     [900, 1100, 5000].map(scratch => Scratched { fix, runs: [28, scratch, 28] }),
