@@ -23,6 +23,8 @@ None.
     positions.
 11. On any track that I can build, a glimpse gets its right answer, with or without a last position
     or damage. Only my own mistake panics.
+12. A quicker search never changes an answer. It keeps rule 4, and never says "too damaged" where an
+    earlier version answered.
 
 ## Other rules
 - A symbol that isn't in the pattern's alphabet is one misread, and so is one that a sheet leaves

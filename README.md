@@ -231,7 +231,6 @@ of 4 billion or a trillion, a window takes 0.05 ms with a reach of 10, and about
 ## What's proved
 These hold for every alphabet, window, extent and spacing, and proved.stet states the main ones.
 They're about calls that return, so they don't rule out a panic, or say how long a call takes.
-REVIEWS.md has a known case: a very long scratch can take minutes to search.
 
 Below, only the places that your direction, facing or reach allows are counted, if you give one.
 
@@ -289,7 +288,7 @@ The proofs rest on these checks, and show that nothing skips them.
   deserved. tests/enough.tests compares small patterns' answers with every view and every damage.
 - That a glimpse with the windows described above isn't `:too_damaged` on a large pattern, and is
   practical at billions of positions (test/damage.stet), even with a large alphabet
-  (test/bare_windows.stet).
+  (test/bare_windows.stet) or long scratches (test/scratches.stet).
 - That a last position is accepted just when it's on the track (tests/vicinity.tests), and that the
   widest reach is practical at billions of positions (test/vicinity.stet).
 - That the encoder above follows every move within its reach, with no misreads (test/encoder.sh).

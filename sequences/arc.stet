@@ -5,7 +5,7 @@ part proofs/seam
 
 import ../checkpoints { Checkpoints }
 import ./arithmetic { floor_mod_of_sum, next_with_remainder, steps_undo }
-import ./de_bruijn { Cycle }
+import ./de_bruijn { Cycle, Sample }
 import ./field { FieldSize, are_below }
 
 // A ring may leave out one symbol of its stretch, which would have been at the position `skipped`.
@@ -132,7 +132,18 @@ pub spec fn Arc.is_joint(self, position: Int) -> Bool {
   position == @length - 1 or (@skipped is some(skipped) and position == skipped - 1)
 }
 
-// Returns the windows where the arc stops following its cycle: at its end, and before a skip.
+// Returns the positions where the arc stops following its cycle: at its end, and before a skip.
+pub fn Arc.joint_positions(self) -> List<Int> {
+  claim every position in 0..@length {
+    if @is_joint(position) { result.has(position) }
+  }
+
+  var positions: List<Int> = [@length - 1]
+  if @skipped is some(skipped) and skipped > 0 { positions.push(skipped - 1) }
+  positions
+}
+
+// Returns the windows at those positions.
 pub fn Arc.joints(self) -> List<List<u8>> {
   claim every position in 0..@length {
     if @is_joint(position) {
@@ -140,12 +151,10 @@ pub fn Arc.joints(self) -> List<List<u8>> {
     }
   }
 
-  var positions: List<Int> = [@length - 1]
-  if @skipped is some(skipped) and skipped > 0 { positions.push(skipped - 1) }
-  positions.map(position => @window_from(position))
+  @joint_positions().map(position => @window_from(position))
 }
 
-fn Arc.window_from(self, position: Int) -> List<u8> {
+pub fn Arc.window_from(self, position: Int) -> List<u8> {
   require position >= 0
 
   claim result == @window_at(position)
@@ -170,6 +179,47 @@ pub fn Arc.symbol_after(self, window: [u8]) -> u8 {
 
   @cycle.symbol_after(window)
 }
+
+// Says whether the arc follows its cycle for `count` positions in a row.
+pub spec fn Arc.is_unbroken(self, start: Int, count: Int) -> Bool {
+  0 <= start < @length
+    and every position in start..min(start + count, @length) { not @is_joint(position) }
+}
+
+// Says whether a sample fits at a position that's clear of the joints.
+pub spec fn Arc.fits_unbroken(self, sample: Sample, start: Int) -> Bool {
+  opaque
+  @is_unbroken(start, sample.size)
+    and sample.sightings.count(seen => seen.symbol != @symbol_at(start + seen.at))
+      <= sample.allowance
+}
+
+// Returns the windows that could be under an offset of the sample, if it's clear of the joints.
+pub fn Arc.sifted(self, windows: [List<u8>], sample: Sample, offset: Size) -> Set<List<u8>> {
+  require offset + @order() <= sample.size
+
+  claim every window in windows {
+    every start: Int {
+      if @fits_unbroken(sample, start) and @window_at(start + offset) == window {
+        result.has(window)
+      }
+    }
+  }
+
+  var kept = copy windows
+  @cycle.sift(edit kept, sample, offset)
+  prove every window in windows {
+    every start: Int {
+      if @fits_unbroken(sample, start) and @window_at(start + offset) == window { kept.has(window) }
+    }
+  } by {
+    @fits_cycle_too(sample, start, window, offset)
+  }
+
+  Set.of(kept)
+}
+
+pub fn Arc.lookup_steps(self) -> Int { @cycle.lookup_steps() }
 
 // Returns the positions at which a window of the cycle starts. There can be two, since a strip may
 // end with a part of a window that it also starts with.

@@ -5,12 +5,20 @@ part proofs/arc_search
 import ../damage { Allowance, differs, is_misread }
 import ./arc { Arc }
 import ./arithmetic { steps_undo }
+import ./de_bruijn { Sample, Sighting }
 import ./field { FieldSize, are_below }
 import ./readings { is_reading, max_readings, misreads_of, reading_count, readings }
 
-// A reading is followed for at most this many symbols each way. Crossing a longer gap in the
-// glimpse could cost more than the lookup that it might save.
+// A reading is followed for at most this many symbols each way. Only a sieve sees further.
 const max_followed = 1000
+
+// A sieve uses this many readable symbols on each side of a window, which nearly always rule out
+// every wrong reading, even with two symbols and the largest allowance.
+const max_neighbors = 100
+
+// Effort is counted in symbols that could be written out in the same time. Following a reading for
+// one symbol takes about this much.
+const step_effort = 5
 
 pub type ArcSearch {
   arc: read Arc,
@@ -137,7 +145,7 @@ pub fn ArcSearch.look_up(self) -> List<Int>? {
   tolerance = @allowance / offsets.size
   var starts = List<Int>()
   for done, offset in offsets {
-    invariant starts.all_distinct(start => start) and every start in starts { @fits(start) }
+    invariant @are_fits(starts)
 
     // A position that hasn't been found has too many misreads in each of the windows so far.
     invariant every start: Int {
@@ -167,22 +175,75 @@ pub fn ArcSearch.look_up(self) -> List<Int>? {
       }
     }
 
-    for tried, window in windows {
-      invariant starts.all_distinct(start => start) and every start in starts { @fits(start) }
-      invariant every start: Int {
-        every index in 0..tried {
-          if @fits_with(start, windows[index], offset) { starts.has(start) }
-        }
-      }
-
-      // Most wrong readings clash with the symbols around them, long before a lookup would end.
-      if @clashes(window, offset, joints) { continue }
-      add_new(edit starts, @starts_with(window, offset))
-      if starts.size >= 2 { return starts }
-    }
+    @add_fits(edit starts, windows, offset, joints)
+    if starts.size >= 2 { break }
   }
 
   starts
+}
+
+// Adds the positions where the stretch fits with one of these windows at an offset, until there are
+// two.
+//
+// Most wrong windows clash with the symbols around them, long before a lookup would end. Across a
+// long gap a sieve is much quicker, but it has to be set up. So it takes over once going without it
+// has cost as much, and no search takes much more than twice as long as the better way would.
+fn ArcSearch.add_fits(
+  self,
+  edit starts: List<Int>,
+  windows: [List<u8>],
+  offset: Size,
+  joints: [List<u8>],
+) {
+  proved require @has_joints(joints) and @are_fits(starts)
+
+  claim @are_fits(starts) and every start in old starts { starts.has(start) }
+  claim every start: Int {
+    every window in windows {
+      if @fits_with(start, window, offset) { starts.has(start) or starts.size >= 2 }
+    }
+  }
+
+  neighbors = @neighbors(offset)
+  sieve_effort = @sieve_effort(windows.size)
+  lookup_effort = @avoidable_lookup_effort(neighbors, offset)
+  var effort = 0, sifted: Set<List<u8>>? = none
+  for tried, window in windows {
+    invariant @are_fits(starts) and every start in old starts { starts.has(start) }
+    invariant if sifted is some(kept) { @keeps_fits(windows, kept, offset) }
+    invariant every start: Int {
+      every index in 0..tried {
+        if @fits_with(start, windows[index], offset) { starts.has(start) }
+      }
+    }
+
+    if sifted is none and effort + lookup_effort > sieve_effort {
+      sifted = @sifted(windows, offset, @sample_of(neighbors))
+    }
+
+    is_ruled_out = if sifted is some(kept) {
+      not kept.has(window)
+    } else {
+      @clashes(window, offset, joints, edit effort)
+    }
+
+    if is_ruled_out { continue }
+    if sifted is none { effort += lookup_effort }
+    add_new(edit starts, @starts_with(window, offset))
+    if starts.size >= 2 { return }
+  }
+}
+
+// These were measured. A sieve writes out the arc around each joint, and each wheel around its
+// zero.
+fn ArcSearch.sieve_effort(self, window_count: Size) -> Int {
+  10_000 + 6 * @seen.size + 20 * window_count
+}
+
+// Returns the effort of a lookup, or 0 if a sieve would see nothing that following doesn't.
+fn ArcSearch.avoidable_lookup_effort(self, neighbors: [Int], offset: Size) -> Int {
+  are_followed = neighbors.all(at => (at - offset).abs() <= max_followed)
+  if are_followed { 0 } else { @arc.lookup_steps() + @seen.size }
 }
 
 fn add_new(edit starts: List<Int>, more: [Int]) {
@@ -195,8 +256,83 @@ fn add_new(edit starts: List<Int>, more: [Int]) {
   for start in more { starts.push_unique(start) }
 }
 
+// Returns where the readable symbols are, in a window and nearest to it.
+fn ArcSearch.neighbors(self, offset: Int) -> [Int] {
+  claim @have_few_misreads(result)
+
+  proof @readable_have_few_misreads()
+  middle = @readable.partition_point(at => at < offset)
+  @readable[
+    max(middle - max_neighbors, 0)..min(middle + @arc.order() + max_neighbors, @readable.size)
+  ]
+}
+
+// The sample runs on past the stretch, since a window may.
+fn ArcSearch.sample_of(self, neighbors: [Int]) -> Sample {
+  proved require @have_few_misreads(neighbors)
+
+  claim @is_sample(result)
+
+  var sightings = List<Sighting>()
+  for done, at in neighbors {
+    invariant every start: Int {
+      sightings.count(seen => seen.symbol != @arc.symbol_at(start + seen.at))
+        == @misreads_among(neighbors[..done], start)
+    }
+
+    sightings.push(Sighting { at, symbol: @seen[at] else panic("a neighbor is readable") })
+  }
+
+  Sample { size: @seen.size + @arc.order(), sightings, allowance: @allowance }
+}
+
+// Returns the windows that a sample of the stretch doesn't rule out. A sieve can't see across a
+// joint, so every start from which the sample would reach one is tried.
+fn ArcSearch.sifted(self, windows: [List<u8>], offset: Size, sample: Sample) -> Set<List<u8>> {
+  proved require @is_sample(sample)
+
+  claim @keeps_fits(windows, result, offset)
+
+  var kept = @arc.sifted(windows, sample, offset)
+  kept.add_all(@windows_near_joints(sample.size, offset))
+  kept
+}
+
+// Returns the window under an offset, wherever the stretch fits with a joint in the next `count`
+// positions.
+fn ArcSearch.windows_near_joints(self, count: Size, offset: Size) -> Set<List<u8>> {
+  claim every start: Int {
+    if @fits(start) and not @arc.is_unbroken(start, count) {
+      result.has(@window_under(start, offset))
+    }
+  }
+
+  joints = @arc.joint_positions()
+  var starts = List<Int>()
+  for done, joint in joints {
+    invariant every start: Int {
+      every index in 0..done {
+        if @fits(start) and start <= joints[index] < start + count { starts.has(start) }
+      }
+    }
+
+    first = max(joint - count, 0)
+    starts.append(@scan_from(first, joint + 1 - first))
+  }
+
+  windows = starts.map(start => @arc.window_from((start + offset).floor_mod(@arc.length)))
+  prove every index, start in starts { windows[index] == @window_under(start, offset) }
+  Set.of(windows)
+}
+
 // Says whether a window at an offset leads to too many misreads among the symbols around it.
-fn ArcSearch.clashes(self, window: [u8], offset: Int, joints: [List<u8>]) -> Bool {
+fn ArcSearch.clashes(
+  self,
+  window: [u8],
+  offset: Int,
+  joints: [List<u8>],
+  edit effort: Int,
+) -> Bool {
   require window.size == @arc.order(), window.all(symbol => symbol < @symbol_count)
   proved require @has_joints(joints)
 
@@ -219,6 +355,7 @@ fn ArcSearch.clashes(self, window: [u8], offset: Int, joints: [List<u8>]) -> Boo
     }
 
     later = @window_after(later, joints) else break
+    effort += step_effort
     spec end += 1
     prove every start: Int {
       if @fits_with(start, window, offset) {
@@ -246,7 +383,11 @@ fn ArcSearch.clashes(self, window: [u8], offset: Int, joints: [List<u8>]) -> Boo
       }
     }
 
-    if at < offset { earlier = @window_before(earlier, joints) else break }
+    if at < offset {
+      earlier = @window_before(earlier, joints) else break
+      effort += step_effort + @symbol_count
+    }
+
     prove every start: Int {
       if @fits_with(start, window, offset) {
         earlier == @window_under(start, min(at, offset))

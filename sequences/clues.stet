@@ -81,7 +81,7 @@ pub fn windows_near(rule: Recurrence, clues: [Clue], allowance: Allowance) -> Se
   windows
 }
 
-fn agrees(rule: Recurrence, clues: [Clue], allowance: Allowance, window: [u8]) -> Bool {
+pub fn agrees(rule: Recurrence, clues: [Clue], allowance: Allowance, window: [u8]) -> Bool {
   proved require every clue in clues { rule.is_window(clue.weights) }
 
   claim if is_near(rule, clues, allowance, window) { result }

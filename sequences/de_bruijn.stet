@@ -5,14 +5,16 @@
 // the wheels, which all turn together. Their lengths have no common factor, so every combination of
 // their windows comes up once.
 
-part proofs/wheel, proofs/cycle
+part sieve, proofs/wheel, proofs/cycle, proofs/sieve
 
 import random
 import ../checkpoints { Checkpoints, check_limit, checkpoints_needed, spacing_for }
+import ../damage { Allowance }
 import ../refusal { Refusal }
 import ./arithmetic {
   remainder_ignores_multiples, remainder_of_sum, remainder_splits, remainders_combine,
 }
+import ./clues { Clue, agrees, is_near }
 import ./field { Field, FieldSize, prime_factors }
 import ./recurrence { Recurrence, period_of }
 import ./register { Register }
@@ -143,6 +145,9 @@ pub fn Cycle.position_of(self, window: [u8]) -> Int {
   position
 }
 
+// Returns the most steps that `position_of` takes.
+pub fn Cycle.lookup_steps(self) -> Int { @wheels.sum(wheel => wheel.register.max_steps) }
+
 // Returns the symbol that follows a window, without finding where the window is.
 pub fn Cycle.symbol_after(self, window: [u8]) -> u8 {
   require window.size == @order
@@ -236,6 +241,8 @@ fn inverse_modulo(number: Int, modulus: Int) -> Int {
 
 fn Wheel.length(self) -> Int { @register.rule.period + 1 }
 
+fn Wheel.digit_in(self, symbol: u8) -> u8 { u8(symbol / @place % @register.rule.field.size) }
+
 fn Wheel.digits(self, from: Int, count: Size) -> List<u8> {
   require 0 <= from < @length()
 
@@ -261,7 +268,7 @@ fn Wheel.position_of(self, window: [u8]) -> Int {
   claim 0 <= result < @length()
   claim every at, symbol in window { @digit_at(result + at) == @digit_of(symbol) }
 
-  digits = window.map(symbol => u8(symbol / @place % @register.rule.field.size))
+  digits = window.map(symbol => @digit_in(symbol))
   turn = if @register.position_of(digits) is some(position) { position + 1 } else { 0 }
   prove every at in 0..digits.size { @digit_at(turn + at) == digits[at] } by {
     @has_registers_window(turn, at)
@@ -277,7 +284,7 @@ fn Wheel.digit_after(self, window: [u8]) -> u8 {
   }
 
   rule = @register.rule
-  digits = window.map(symbol => u8(symbol / @place % rule.field.size))
+  digits = window.map(symbol => @digit_in(symbol))
   next = rule.field.dot(rule.feedback, digits)
   prove every position: Int {
     if @has_window(window, position) { @digit_at(position + rule.order()) == @follower(digits) }

@@ -15,10 +15,10 @@ import ./recurrence { Recurrence, Weights }
 
 pub type Register {
   pub readonly rule: Recurrence,
-  doublings: List<Weights>,    // These reach the distances 1, 2, 4 and so on.
-  scalings: List<Scaling>,     // There's one for each symbol, which turns it into 1.
-  checkpoints: Map<Int, Int>,  // This gives a checkpoint's position from its window's code.
-  max_steps: Int,
+  doublings: List<Weights>,     // These reach the distances 1, 2, 4 and so on.
+  scalings: List<Scaling>,      // There's one for each symbol, which turns it into 1.
+  checkpoints: Map<Int, Int>,   // This gives a checkpoint's position from its window's code.
+  pub readonly max_steps: Int,  // A lookup takes up to this many.
 }
   claim @rule.has_full_period()
   claim @doublings.size <= 63 and @rule.period < 1 << @doublings.size

@@ -5,7 +5,7 @@
 import glimpse { DamagedPatch, Extent, Fix, Pose, Sheet, Track, damaged }
 import unix { Process }
 
-// The slowest of these takes about twice as long as a build.
+// The slowest of these takes about as long as a build.
 const max_slowdown = 15
 
 fn cpu_time() -> Duration { 1us * (Process.read_clock(:thread) / 1000) }

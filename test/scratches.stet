@@ -4,7 +4,7 @@
 import glimpse { Allowance, Direction, Fix, Refusal, Track }
 import unix { Process }
 
-// The slowest of these takes about six times as long as a build.
+// The slowest of these takes under three times as long as a build.
 const max_slowdown = 30
 
 // The runs are readable and unreadable in turn.

@@ -179,3 +179,11 @@ test "a long track gives a plain search's answer, and is too damaged only when i
     }
   }
 }
+
+// These are the places that were named before there was a sieve.
+test "a glimpse with a long scratch is ambiguous between the same places as ever" {
+  ring = Track.ring(".#", 20, 1_000_000)
+  var seen = damaged(ring.read(999_000, 2019) else panic("a ring has no ends"))
+  for at in 8..2008 { seen[at] = none }
+  expect ring.locate_damaged(seen, 0) == :ambiguous([forward(691_684), forward(999_000)])
+}

@@ -125,3 +125,46 @@ proof fn ArcSearch.only_readable_are_misread(self, start: Int, end: Int) {
 
   if end > 0 { @only_readable_are_misread(start, end - 1) }
 }
+
+spec fn ArcSearch.are_fits(self, starts: [Int]) -> Bool {
+  starts.all_distinct(start => start) and every start in starts { @fits(start) }
+}
+
+// Says whether each of the windows that the stretch fits with is among those that were kept.
+spec fn ArcSearch.keeps_fits(self, windows: [List<u8>], kept: Set<List<u8>>, offset: Int) -> Bool {
+  every window in windows {
+    every start: Int {
+      if @fits_with(start, window, offset) { kept.has(window) }
+    }
+  }
+}
+
+// Says whether a sample fits wherever the stretch does.
+spec fn ArcSearch.is_sample(self, sample: Sample) -> Bool {
+  every start: Int {
+    if @fits(start) {
+      sample.sightings.count(seen => seen.symbol != @arc.symbol_at(start + seen.at))
+        <= sample.allowance
+    }
+  }
+}
+
+spec fn ArcSearch.misreads_among(self, spots: [Int], start: Int) -> Int {
+  spots.count(at => differs(@seen_at(at), @arc.symbol_at(start + at)))
+}
+
+spec fn ArcSearch.have_few_misreads(self, spots: [Int]) -> Bool {
+  every start: Int {
+    if @fits(start) { @misreads_among(spots, start) <= @allowance }
+  }
+}
+
+proof fn ArcSearch.readable_have_few_misreads(self) {
+  claim @have_few_misreads(@readable)
+
+  prove every start: Int {
+    if @fits(start) { @misreads_among(@readable, start) <= @allowance }
+  } by {
+    @only_readable_are_misread(start, @seen.size)
+  }
+}

@@ -113,3 +113,25 @@ proof fn Arc.next_window_follows(self, position: Int) {
     @cycle.goes_round(@start + @offset_of(position), at)
   }
 }
+
+proof fn Arc.fits_cycle_too(self, sample: Sample, start: Int, window: [u8], offset: Int) {
+  require @fits_unbroken(sample, start), 0 <= offset < sample.size
+  require @window_at(start + offset) == window
+
+  spec from = (@start + @offset_of(start)) % @cycle.length
+
+  claim @cycle.fits_with(sample, from, window, offset)
+
+  prove start + sample.size < @length
+  prove if @skipped is some(skipped) { @is_joint(skipped - 1) }
+  prove every at in 0..sample.size { @offset_of(start + at) == @offset_of(start) + at }
+  prove every at in 0..sample.size + @order() {
+    @cycle.symbol_at(from + at) == @cycle.symbol_at(@start + @offset_of(start) + at)
+  } by {
+    @cycle.goes_round(@start + @offset_of(start), at)
+  }
+
+  prove every seen in sample.sightings {
+    @symbol_at(start + seen.at) == @cycle.symbol_at(from + seen.at)
+  }
+}
