@@ -1,0 +1,34 @@
+// Locates large glimpses of full sheets, where a whole row or column can say little about where it
+// is. Each is timed against reading it, so that the machine's own speed doesn't matter.
+
+import glimpse { Allowance, DamagedPatch, Extent, Facing, Pose, Sheet }
+import unix { Process }
+
+// The slowest of these takes under a quarter of this.
+const max_slowdown = 200
+
+fn cpu_time() -> Duration { 1us * (Process.read_clock(:thread) / 1000) }
+
+fn extent_of(width: Int, height: Int) -> Extent { Extent { width, height } }
+
+fn check_facings(sheet: Sheet, view: Extent, allowance: Allowance) {
+  for facing in Facing.all {
+    pose = Pose { x: 2050, y: 2048, facing }
+    before = cpu_time()
+    seen = DamagedPatch(sheet.read(pose, view) else panic("that's on the sheet"))
+    limit = (cpu_time() - before) * max_slowdown
+
+    start = cpu_time()
+    answer = sheet.locate_damaged(seen, allowance)
+    if cpu_time() - start > limit { panic("{view.width} facing {facing} took over {limit}") }
+    if answer != :found(pose, []) { panic("{view.width} facing {facing} is lost") }
+  }
+}
+
+fn main() {
+  binary = Sheet([0, 1], extent_of(6, 4), extent_of(4102, 4098))
+  check_facings(binary, extent_of(1024, 768), 0)
+
+  quaternary = Sheet([0, 1, 2, 3], extent_of(4, 3), extent_of(4100, 4097))
+  check_facings(quaternary, extent_of(2048, 1536), 0)
+}
