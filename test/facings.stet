@@ -11,12 +11,16 @@ fn cpu_time() -> Duration { 1us * (Process.read_clock(:thread) / 1000) }
 
 fn extent_of(width: Int, height: Int) -> Extent { Extent { width, height } }
 
-fn check_facings(sheet: Sheet, view: Extent, allowance: Allowance) {
+// After the glimpse's first row, just one symbol in each `spacing` is readable.
+fn check_facings(sheet: Sheet, view: Extent, allowance: Allowance, spacing: Int = 1) {
   for facing in Facing.all {
     pose = Pose { x: 2050, y: 2048, facing }
     before = cpu_time()
-    seen = DamagedPatch(sheet.read(pose, view) else panic("that's on the sheet"))
+    var seen = DamagedPatch(sheet.read(pose, view) else panic("that's on the sheet"))
     limit = (cpu_time() - before) * max_slowdown
+    for at in view.width..seen.symbols.size {
+      if at % spacing != 0 { seen.symbols[at] = none }
+    }
 
     start = cpu_time()
     answer = sheet.locate_damaged(seen, allowance)
@@ -28,6 +32,13 @@ fn check_facings(sheet: Sheet, view: Extent, allowance: Allowance) {
 fn main() {
   binary = Sheet([0, 1], extent_of(6, 4), extent_of(4102, 4098))
   check_facings(binary, extent_of(1024, 768), 0)
+  for width in [500, 995, 1000, 2000] {
+    for allowance in [0, 1, 8] { check_facings(binary, extent_of(width, 250), allowance) }
+  }
+
+  // Every thousandth part of this one starts in the same column.
+  check_facings(binary, extent_of(250, 1000), 1)
+  for spacing in [7, 4999] { check_facings(binary, extent_of(2000, 250), 0, spacing) }
 
   quaternary = Sheet([0, 1, 2, 3], extent_of(4, 3), extent_of(4100, 4097))
   check_facings(quaternary, extent_of(2048, 1536), 0)
