@@ -1,13 +1,14 @@
 // Searches a fold for an upright patch, of which some symbols are unknown and a few may be wrong.
 
+import random
 import ../damage { Allowance }
 import ../patch { Extent, Patch }
-import ./clues { Clue, windows_near, wrong_count }
+import ./clues { Clue, agrees, is_near, windows_near, wrong_count }
 import ./fold { Fold, is_within }
 
 // This many marks nearly always fill nine groups of clues, even for the longest register. A larger
 // glimpse is spared making clues of the rest, unless they're needed.
-const first_marks = 1000
+const sample_size = 1000
 
 // A symbol that's known, and how far east and south it is from the patch's top left corner.
 pub data Mark { x: Size, y: Size, symbol: u8 }
@@ -84,8 +85,18 @@ fn FoldSearch.fits_on(self, printed: Patch, origin: (Int, Int), corner: (Int, In
 pub fn FoldSearch.look_up(self) -> List<(Int, Int)>? {
   claim if result is some(found) { @is_answer(found) }
 
-  windows =
-    (try (@windows_near(min(first_marks, @marks.size)) else @windows_near(@marks.size))).keys()
+  windows = (try @likely_windows()).keys()
+
+  // Each lookup may read the whole patch. So if a sample left many windows, the other marks are
+  // tried on them first.
+  has_more_to_say = windows.size > 2 and @marks.size > sample_size
+  clues: List<Clue> = if has_more_to_say { @clues_of(@marks) } else { [] }
+  prove every corner: (Int, Int) {
+    if @fits(corner) {
+      is_near(@fold.rule(), clues, @allowance, @fold.window_at(corner))
+    }
+  }
+
   var corners = List<(Int, Int)>()
   for done, window in windows {
     invariant corners.all_distinct(corner => corner) and every corner: (Int, Int) {
@@ -93,7 +104,7 @@ pub fn FoldSearch.look_up(self) -> List<(Int, Int)>? {
         == (@fits(corner) and any index in 0..done { windows[index] == @fold.window_at(corner) })
     }
 
-    corners.append(@corners_with(window))
+    if agrees(@fold.rule(), clues, @allowance, window) { corners.append(@corners_with(window)) }
     if corners.size >= 2 { break }
   }
 
@@ -120,14 +131,60 @@ fn FoldSearch.corners_with(self, window: [u8]) -> List<(Int, Int)> {
   corners
 }
 
-// Returns the register's windows that the first few marks allow.
-fn FoldSearch.windows_near(self, count: Size) -> Set<List<u8>>? {
+// Returns some of the register's windows, which include all those where the patch fits.
+fn FoldSearch.likely_windows(self) -> Set<List<u8>>? {
   claim every corner: (Int, Int) {
     if result is some(windows) and @fits(corner) { windows.has(@fold.window_at(corner)) }
   }
 
-  clues = @clues_of(@marks[..count])
-  windows_near(@fold.rule(), clues, @allowance)
+  if @marks.size <= sample_size { return @windows_near(@marks) }
+
+  // On a full sheet, a whole row or column can say less than a window does, so a sample is taken
+  // from all over the patch.
+  if @windows_near(@scattered_marks()) is some(windows) and windows.size <= 1 { return windows }
+
+  // Their order decides which places an ambiguous answer names, and other marks would change it.
+  @windows_near(@marks[..sample_size]) else @windows_near(@marks)
+}
+
+// Returns one mark from each of `sample_size` equal runs. Evenly spaced ones could all be in a
+// line.
+fn FoldSearch.scattered_marks(self) -> List<Mark> {
+  require @marks.size >= sample_size
+
+  claim @are_sample(result)
+
+  var chosen = List<Mark>(), start = 0, rng = random.new(0)
+  for count in 1..sample_size + 1 {
+    invariant 0 <= start <= @marks.size and every corner: (Int, Int) {
+      misreads_on(@fold, chosen, corner.0, corner.1)
+        <= misreads_on(@fold, @marks[..start], corner.0, corner.1)
+    }
+
+    run = @marks[start..count * @marks.size / sample_size]
+    chosen.push(run[rng.below(run.size)])
+    start += run.size
+  }
+
+  chosen
+}
+
+// Says whether some marks fit wherever the patch does.
+spec fn FoldSearch.are_sample(self, marks: [Mark]) -> Bool {
+  every corner: (Int, Int) {
+    if @fits(corner) { misreads_on(@fold, marks, corner.0, corner.1) <= @allowance }
+  }
+}
+
+// Returns the register's windows that some of the marks allow.
+fn FoldSearch.windows_near(self, marks: [Mark]) -> Set<List<u8>>? {
+  proved require @are_sample(marks)
+
+  claim every corner: (Int, Int) {
+    if result is some(windows) and @fits(corner) { windows.has(@fold.window_at(corner)) }
+  }
+
+  windows_near(@fold.rule(), @clues_of(marks), @allowance)
 }
 
 fn FoldSearch.clues_of(self, marks: [Mark]) -> List<Clue> {

@@ -35,9 +35,29 @@ test "later marks are used, if the first ones only repeat each other" {
   (window, covered) = (Extent { width: 5, height: 5 }, Extent { width: 9, height: 9 })
   fold = Fold(2, 20, window, Extent { width: 900, height: 600 }, Checkpoints {})
   seen = fold.read(70, 40, covered)
-  var marks = List.filled(first_marks, Mark { x: 0, y: 0, symbol: seen.symbols[0] })
+  var marks = List.filled(sample_size, Mark { x: 0, y: 0, symbol: seen.symbols[0] })
   for at, symbol in seen.symbols { marks.push(Mark { x: at % 9, y: at / 9, symbol }) }
 
   search = FoldSearch { fold, marks, covered, allowance: 1, last: (891, 591) }
   expect search.look_up() is some(found) and found == [(70, 40)]
+}
+
+test "a sample of a large patch loses neither of two corners that it fits" (seed: Int) {
+  (window, covered) = (Extent { width: 4, height: 3 }, Extent { width: 50, height: 50 })
+  fold = Fold(2, 12, window, Extent { width: 66, height: 67 }, Checkpoints {})
+  var rng = random.new(seed)
+  one = fold.read(rng.below(17), rng.below(18), covered)
+  other = fold.read(rng.below(17), rng.below(18), covered)
+
+  // The marks are those that the corners share, and a few that only one of them has.
+  var marks = List<Mark>()
+  for at, symbol in one.symbols {
+    if symbol == other.symbols[at] or rng.below(1000) == 0 {
+      marks.push(Mark { x: at % 50, y: at / 50, symbol })
+    }
+  }
+
+  search = FoldSearch { fold, marks, covered, allowance: rng.below(3), last: (16, 17) }
+  expect marks.size > sample_size
+  expect search.look_up() is some(found) and Set.of(found) == Set.of(search.scan())
 }

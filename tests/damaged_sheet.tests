@@ -154,3 +154,20 @@ test "a large sheet gives a plain search's answer, whichever way it's folded" {
     expect recovers(sheet.locate_damaged(seen, 3), near_sheet_fits(whole, seen, 3, none))
   }
 }
+
+// On this sheet, a whole column says only half as much as a window. The places are those that were
+// named before marks were sampled.
+test "a long column of a full sheet is ambiguous, until a few more marks settle it" {
+  sheet = Sheet([0, 1], extent_of(6, 4), extent_of(4102, 4098))
+  pose = Pose { x: 2050, y: 2048, facing: :east }
+  printed = sheet.read(pose, extent_of(2000, 2)) else panic("that's on the sheet")
+  var seen = DamagedPatch(printed)
+  for at in 2012..4000 { seen.symbols[at] = none }
+  expect sheet.locate_damaged(seen, 0, :east) == :found(pose, [])
+
+  for at in 2008..2012 { seen.symbols[at] = none }
+  expect sheet.locate_damaged(seen, 0, :east) == :ambiguous([
+    Pose { x: 2790, y: 369, facing: :east },
+    Pose { x: 2584, y: 1147, facing: :east },
+  ])
+}
