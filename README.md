@@ -185,6 +185,12 @@ A `:found` is right if any direction or reach that you gave was true, and you ha
 you allowed. `locate` allows none. With a misread in the first window, its first answer that isn't
 ambiguous is often a wrong place.
 
+**A long glimpse can't expose some faulty sensors,** however much you read, because what they report
+really is printed somewhere else. So check a new sensor at a few places that you know.
+- If it skips every other mark, 100 marks are found at a wrong place from 3,907 of the 4,096 starts on
+  the encoder's ring. Skipping rows and columns does the same on a sheet.
+- If it swaps green and blue on `Track.ring("RGB", 7, 2187)`, that happens from 2,000 of the starts.
+
 ## Time and memory
 A lookup runs a shift register on from the glimpse to the next checkpoint. By default their number
 and their spacing are both at most the square root of the sequence's length, rounded up. To trade

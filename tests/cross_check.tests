@@ -1,4 +1,4 @@
-import glimpse { Direction, Fix, Shape, Sheet, Track }
+import glimpse { Direction, Fix, Patch, Pose, Shape, Sheet, Track }
 import ./model { alphabet_of, every_pose, extent_of, seen_from, track_fits, track_of }
 
 // Returns each glimpse that differs from this one in a single symbol.
@@ -88,4 +88,40 @@ test "two more rows and columns than a window settle the facing on this sheet" {
     seen = seen_from(whole, pose, extent_of(5, 5)) else continue
     expect sheet.locate(seen) == :found(pose)
   }
+}
+
+// These faults turn one stretch of a pattern into another, as README.md warns.
+test "a long glimpse may not expose a sensor that skips every other mark" {
+  ring = Track.ring(".#", 12, 4096)
+  marks = ring.read(100, 200) else panic("a ring has no ends")
+  expect ring.locate(List.filled_by(100, at => marks[2 * at]))
+    == :found(Fix { position: 2098, direction: :forward })
+}
+
+test "a long glimpse may not expose a sensor that swaps green and blue" {
+  ring = Track.ring("RGB", 7, 2187)
+  var seen = ring.read(100, 100) else panic("a ring has no ends")
+  for edit color in seen {
+    if color != 'R' {
+      color = if color == 'G' { 'B' } else { 'G' }
+    }
+  }
+
+  expect ring.locate(seen) == :found(Fix { position: 1193, direction: :forward })
+}
+
+test "a large glimpse may not expose a camera that skips every other row and column" {
+  sheet = Sheet(".#", extent_of(5, 5), extent_of(900, 600))
+  var wrong = 0
+  for x in 0..100 {
+    pose = Pose { x, y: 40 }
+    dots = sheet.read(pose, extent_of(40, 40)) else panic("that's on the sheet")
+    symbols = List.filled_by(400, at => dots.row(2 * (at / 20))[2 * (at % 20)])
+    seen = Patch { width: 20, height: 20, symbols }
+    :found(named) = sheet.locate(seen) else continue
+    expect named != pose and sheet.read(named, seen.extent()) == seen
+    wrong += 1
+  }
+
+  expect wrong > 0
 }
