@@ -201,29 +201,35 @@ many times fewer steps than the spacing.
 
 | Binary ring | To build | To locate |
 |-|-|-|
-| A million marks | 1 ms | 0.03 ms |
-| 4 billion | 0.1 s | 1.3 ms |
-| A trillion | 2.5 s | 70 ms |
+| A million marks | 0.6 ms | 0.03 ms |
+| 4 billion | 60 ms | 2 ms |
+| A trillion | 1.2 s | 100 ms |
 
 A glimpse that's smaller than a window takes several lookups, or thousands with a large alphabet. On a
-sheet of 70,000 by 70,000 with 256 symbols, a window takes 50 ms, and a smaller glimpse takes minutes.
+sheet of 70,000 by 70,000 with 256 symbols, a window takes 0.5 ms, and a smaller glimpse about 0.2 s.
 
 These times are with no direction or facing given. They're for `stet build`, and `stet run` can take
 ten times as long.
 
 | `locate_damaged` on a binary pattern | Allowance | Time |
 |-|-|-|
-| A ring of 360, and 27 marks | 1 | 0.04 ms |
-| A ring of 65,536, and 200 marks | 8 | 10 ms |
-| A ring of 4 billion, and 96 marks | 2 | 4 ms |
+| A ring of 360, and 27 marks | 1 | 0.02 ms |
+| A ring of 65,536, and 200 marks | 8 | 5 ms |
+| A ring of 4 billion, and 96 marks | 2 | 3 ms |
 | The same, with 36 of them unreadable | 0 | 7 ms |
-| A sheet of 900 by 600, and 8 by 8 dots | 1 | 1 ms |
-| A sheet of 70,000 by 70,000, and 10 by 10 dots | 2 | 15 ms |
-| The same, and 14 by 14 dots with 30% unreadable | 8 | 160 ms |
+| A ring of a trillion, and 28 marks on each side of a scratch of 1,000 | 0 | 70 ms |
+| The same, with a scratch of 100,000 | 0 | 0.1 s |
+| The same, with a scratch of a million | 0 | 0.8 s |
+| A sheet of 900 by 600, and 8 by 8 dots | 1 | 0.5 ms |
+| A sheet of 70,000 by 70,000, and 10 by 10 dots | 2 | 7 ms |
+| The same, and 14 by 14 dots with 30% unreadable | 8 | 75 ms |
+| A full sheet of 4,102 by 4,098, and 1,024 by 768 dots in any facing | 0 | 30 ms |
 
 `:too_damaged` takes milliseconds. The slow case is a large alphabet, with a glimpse that has little
 more than one readable window, since hundreds of ways to read it then have to be looked up. On a ring
-of 5 billion with 256 symbols and an allowance of 1, a bare window of 5 takes up to about 1 s.
+of 5 billion with 256 symbols and an allowance of 1, a bare window of 5 takes 0.1 to 0.6 s, and 8
+symbols take 1 ms. On a ring of just over 256^5, a bare window of 6 takes about 6 s, or sometimes twice
+that.
 
 With a last position, the time depends on the reach, and hardly on the track's length. On a binary ring
 of 4 billion or a trillion, a window takes 0.05 ms with a reach of 10, and about 1 ms with 10,000.
@@ -295,6 +301,7 @@ The proofs rest on these checks, and show that nothing skips them.
 - That a glimpse with the windows described above isn't `:too_damaged` on a large pattern, and is
   practical at billions of positions (test/damage.stet), even with a large alphabet
   (test/bare_windows.stet) or long scratches (test/scratches.stet).
+- That a large glimpse of a full sheet is quick in every facing (test/facings.stet).
 - That a last position is accepted just when it's on the track (tests/vicinity.tests), and that the
   widest reach is practical at billions of positions (test/vicinity.stet).
 - That the encoder above follows every move within its reach, with no misreads (test/encoder.sh).

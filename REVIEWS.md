@@ -1,4 +1,6 @@
 # Reviews
+Each review describes the commit that it names. The bugs below have since been fixed, and the owner has
+settled the questions.
 
 ## 2027-01-08, at 27e429f
 Two bugs: a panic, and a search that takes minutes. No call gave an answer that breaks a rule.
