@@ -145,8 +145,6 @@ pub fn ArcSearch.look_up(self) -> List<Int>? {
   tolerance = @allowance / offsets.size
   var starts = List<Int>()
   for done, offset in offsets {
-    invariant @are_fits(starts)
-
     // A position that hasn't been found has too many misreads in each of the windows so far.
     invariant every start: Int {
       if done > 0 and @fits(start) and not starts.has(start) {
@@ -208,14 +206,9 @@ fn ArcSearch.add_fits(
   sieve_effort = @sieve_effort(windows.size)
   lookup_effort = @avoidable_lookup_effort(neighbors, offset)
   var effort = 0, sifted: Set<List<u8>>? = none
-  for tried, window in windows {
+  for window in windows {
     invariant @are_fits(starts) and every start in old starts { starts.has(start) }
     invariant if sifted is some(kept) { @keeps_fits(windows, kept, offset) }
-    invariant every start: Int {
-      every index in 0..tried {
-        if @fits_with(start, windows[index], offset) { starts.has(start) }
-      }
-    }
 
     if sifted is none and effort + lookup_effort > sieve_effort {
       sifted = @sifted(windows, offset, @sample_of(neighbors))
@@ -260,7 +253,7 @@ fn add_new(edit starts: List<Int>, more: [Int]) {
 fn ArcSearch.neighbors(self, offset: Int) -> [Int] {
   claim @have_few_misreads(result)
 
-  proof @readable_have_few_misreads()
+  prove @have_few_misreads(@readable)
   middle = @readable.partition_point(at => at < offset)
   @readable[
     max(middle - max_neighbors, 0)..min(middle + @arc.order() + max_neighbors, @readable.size)
@@ -321,7 +314,6 @@ fn ArcSearch.windows_near_joints(self, count: Size, offset: Size) -> Set<List<u8
   }
 
   windows = starts.map(start => @arc.window_from((start + offset).floor_mod(@arc.length)))
-  prove every index, start in starts { windows[index] == @window_under(start, offset) }
   Set.of(windows)
 }
 

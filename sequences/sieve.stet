@@ -35,12 +35,6 @@ pub fn Cycle.sift(self, edit windows: List<List<u8>>, sample: Sample, offset: Si
   }
 
   for index, wheel in @wheels {
-    invariant every window in old windows {
-      every start: Int {
-        if @fits_with(sample, start, window, offset) { windows.has(window) }
-      }
-    }
-
     prove every window in old windows {
       every start: Int {
         if @fits_with(sample, start, window, offset) {
@@ -67,13 +61,7 @@ fn Wheel.sift(self, edit windows: List<List<u8>>, sample: Sample, offset: Size) 
   near_zero = @windows_near_zero(sample, offset)
   clues = @clues_of(sample, offset)
   var kept = List<List<u8>>()
-  for done, window in windows {
-    invariant every earlier in windows[..done] {
-      every start: Int {
-        if @fits_with(sample, start, earlier, offset) { kept.has(earlier) }
-      }
-    }
-
+  for window in windows {
     digits = window.map(symbol => @digit_in(symbol))
     prove every start: Int {
       if @fits_with(sample, start, window, offset) {

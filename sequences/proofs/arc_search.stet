@@ -158,13 +158,3 @@ spec fn ArcSearch.have_few_misreads(self, spots: [Int]) -> Bool {
     if @fits(start) { @misreads_among(spots, start) <= @allowance }
   }
 }
-
-proof fn ArcSearch.readable_have_few_misreads(self) {
-  claim @have_few_misreads(@readable)
-
-  prove every start: Int {
-    if @fits(start) { @misreads_among(@readable, start) <= @allowance }
-  } by {
-    @only_readable_are_misread(start, @seen.size)
-  }
-}
