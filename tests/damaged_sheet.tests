@@ -2,6 +2,7 @@ import glimpse { Cell, DamagedPatch, Facing, Misread, Patch, Pose, Sheet }
 import random
 import ./model {
   alphabet_of, every_word, extent_of, misread_cells, near_sheet_fits, recovers, scratched,
+  sheet_fits,
 }
 
 const facings: List<Facing?> = [none, :north, :east, :south, :west]
@@ -170,4 +171,36 @@ test "a long column of a full sheet is ambiguous, until a few more marks settle 
     Pose { x: 2790, y: 369, facing: :east },
     Pose { x: 2584, y: 1147, facing: :east },
   ])
+}
+
+test "each way of locating names its own few of the poses that fit a small glimpse" {
+  sheet = Sheet(".#", extent_of(4, 4), extent_of(40, 30))
+  seen = Patch.of_rows(["###", "#.#", "##."]) else panic("it's a rectangle")
+  poses: List<Pose> = [
+    Pose { x: 10, y: 10, facing: :north },
+    Pose { x: 25, y: 11, facing: :east },
+    Pose { x: 16, y: 10, facing: :south },
+    Pose { x: 35, y: 26, facing: :south },
+    Pose { x: 32, y: 4, facing: :west },
+  ]
+
+  expect sheet_fits(sheet.symbols(), seen, none).size == 6
+  expect sheet.locate(seen) == :ambiguous(poses)
+  expect sheet.locate_damaged(DamagedPatch(seen), 0) == :ambiguous(poses[..2])
+}
+
+test "every misread of a large glimpse counts, even in its last corner" {
+  sheet = Sheet(".#", extent_of(5, 5), extent_of(900, 600))
+  pose = Pose { x: 500, y: 300, facing: :west }
+  var seen = DamagedPatch(sheet.read(pose, extent_of(60, 40)) else panic("that's on the sheet"))
+  for at in 0..60 { seen.symbols[at] = none }
+  for at in [5 * 60 + 7, 39 * 60 + 59] {
+    seen.symbols[at] = if seen.symbols[at] == '#' { '.' } else { '#' }
+  }
+
+  expect sheet.locate_damaged(seen, 2) == :found(pose, [
+    Misread { at: Cell { row: 5, column: 7 }, printed: '.' },
+    Misread { at: Cell { row: 39, column: 59 }, printed: '#' },
+  ])
+  expect sheet.locate_damaged(seen, 1) == :nowhere
 }

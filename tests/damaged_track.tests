@@ -1,7 +1,7 @@
-import glimpse { Allowance, Direction, Fix, Misread, Shape, Track, damaged }
+import glimpse { Allowance, Checkpoints, Direction, Fix, Misread, Shape, Track, damaged }
 import random
 import ./model {
-  alphabet_of, every_word, near_track_fits, recovers, scratched, track_of, ways_to_read,
+  alphabet_of, every_word, near_track_fits, recovers, scratched, track_fits, track_of, ways_to_read,
 }
 
 const directions: List<Direction?> = [none, :forward, :backward]
@@ -186,4 +186,27 @@ test "a glimpse with a long scratch is ambiguous between the same places as ever
   var seen = damaged(ring.read(999_000, 2019) else panic("a ring has no ends"))
   for at in 8..2008 { seen[at] = none }
   expect ring.locate_damaged(seen, 0) == :ambiguous([forward(691_684), forward(999_000)])
+}
+
+test "each way of locating names its own few of the many places that fit a short glimpse" {
+  ring = Track.ring(".#", 9, 360)
+  expect track_fits(:ring, ring.symbols(), "##.#", none).size == 47
+  expect ring.locate("##.#")
+    == :ambiguous([forward(164), forward(135), backward(36), backward(165)])
+  expect ring.locate_damaged(damaged("##.#"), 0) == :ambiguous([forward(48), forward(75)])
+}
+
+test "a misread is named beyond a long scratch and the seam, whatever the spacing" {
+  ring = Track.ring("abcdef", 7, 200_000, Checkpoints { spacing: each(none, 1, 100_000) })
+  seen = damaged("befecb" + "?".repeat(1500) + "efdbxfbfab", '?')
+  expect ring.locate_damaged(seen, 1) == :found(backward(700), [Misread { at: 1510, printed: 'b' }])
+  expect ring.locate_damaged(seen, 0) == :nowhere
+}
+
+test "a glimpse with a long scratch names the same places, whatever the spacing" {
+  ring = Track.ring("abcdef", 7, 200_000, Checkpoints { spacing: each(none, 1, 100_000) })
+  seen = damaged("bef" + "?".repeat(1511) + "ab", '?')
+  expect near_track_fits(:ring, ring.symbols(), seen, 0, :backward).size == 40
+  expect ring.locate_damaged(seen, 0, :backward)
+    == :ambiguous([backward(180_775), backward(145_783)])
 }

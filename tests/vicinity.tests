@@ -32,6 +32,13 @@ test "a reach crosses a ring's seam, and the nearer place isn't preferred" {
     == :ambiguous([forward(177), backward(6)])
 }
 
+test "places within reach are named from its low end, forward and then backward" {
+  ring = Track.ring(".#", 9, 360)
+  places = [356, 358, 1].map(forward) + [356, 358, 1, 4].map(backward)
+  expect ring.locate("#.", vicinity: around(0, 4)) == :ambiguous(places)
+  expect ring.locate_damaged(damaged("#."), 0, vicinity: around(0, 4)) == :ambiguous(places)
+}
+
 test "a strip's ends aren't joined" {
   strip = Track.strip(".#", 3, 10)
   expect strip.symbols() == "...#.###.."
