@@ -1,0 +1,76 @@
+// Rules out many ways to read a window at once, by setting up a sieve (../sieve.stet) from the
+// readable symbols on either side of it, however far off they are.
+
+part of arc_search
+
+// A sieve uses this many readable symbols on each side of a window, which nearly always rule out
+// every wrong reading, even with two symbols and the largest allowance.
+const max_neighbors = 100
+
+// Returns where the readable symbols are, in a window and nearest to it.
+fn ArcSearch.neighbors(self, offset: Int) -> [Int] {
+  claim @have_few_misreads(result)
+
+  prove @have_few_misreads(@readable)
+  middle = @readable.partition_point(at => at < offset)
+  @readable[
+    max(middle - max_neighbors, 0)..min(middle + @arc.order() + max_neighbors, @readable.size)
+  ]
+}
+
+// The sample runs on past the stretch, since a window may.
+fn ArcSearch.sample_of(self, neighbors: [Int]) -> Sample {
+  proved require @have_few_misreads(neighbors)
+
+  claim @is_sample(result)
+
+  var sightings = List<Sighting>()
+  for done, at in neighbors {
+    invariant every start: Int {
+      sightings.count(seen => seen.symbol != @arc.symbol_at(start + seen.at))
+        == @misreads_among(neighbors[..done], start)
+    }
+
+    sightings.push(Sighting { at, symbol: @seen[at] else panic("a neighbor is readable") })
+  }
+
+  Sample { size: @seen.size + @arc.order(), sightings, allowance: @allowance }
+}
+
+// Returns the windows that a sample of the stretch doesn't rule out. A sieve can't see across a
+// joint, so every start from which the sample would reach one is tried.
+fn ArcSearch.sifted(self, windows: [List<u8>], offset: Size, sample: Sample) -> Set<List<u8>> {
+  proved require @is_sample(sample)
+
+  claim @keeps_fits(windows, result, offset)
+
+  var kept = @arc.sifted(windows, sample, offset)
+  kept.add_all(@windows_near_joints(sample.size, offset))
+  kept
+}
+
+// Returns the window under an offset, wherever the stretch fits with a joint in the next `count`
+// positions.
+fn ArcSearch.windows_near_joints(self, count: Size, offset: Size) -> Set<List<u8>> {
+  claim every start: Int {
+    if @fits(start) and not @arc.is_unbroken(start, count) {
+      result.has(@window_under(start, offset))
+    }
+  }
+
+  joints = @arc.joint_positions()
+  var starts = List<Int>()
+  for done, joint in joints {
+    invariant every start: Int {
+      every index in 0..done {
+        if @fits(start) and start <= joints[index] < start + count { starts.has(start) }
+      }
+    }
+
+    first = max(joint - count, 0)
+    starts.append(@scan_from(first, joint + 1 - first))
+  }
+
+  windows = starts.map(start => @arc.window_from((start + offset).floor_mod(@arc.length)))
+  Set.of(windows)
+}
