@@ -133,7 +133,7 @@ pub spec fn Arc.is_joint(self, position: Int) -> Bool {
 }
 
 // Returns the positions where the arc stops following its cycle: at its end, and before a skip.
-pub fn Arc.joint_positions(self) -> List<Int> {
+pub fn Arc.joints(self) -> List<Int> {
   claim every position in 0..@length {
     if @is_joint(position) { result.has(position) }
   }
@@ -141,17 +141,6 @@ pub fn Arc.joint_positions(self) -> List<Int> {
   var positions: List<Int> = [@length - 1]
   if @skipped is some(skipped) and skipped > 0 { positions.push(skipped - 1) }
   positions
-}
-
-// Returns the windows at those positions.
-pub fn Arc.joints(self) -> List<List<u8>> {
-  claim every position in 0..@length {
-    if @is_joint(position) {
-      any joint in result { joint == @window_at(position) }
-    }
-  }
-
-  @joint_positions().map(position => @window_from(position))
 }
 
 pub fn Arc.window_from(self, position: Int) -> List<u8> {

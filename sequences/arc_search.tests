@@ -40,9 +40,9 @@ test "the symbols on either side of a window rule out every wrong reading of it"
   seen[offset + 4] = none
 
   search = ArcSearch(arc, 6, seen, 0, 99_000)
-  var effort = 0
+  follower = Follower(search)
   kept = readings(search.window_from(offset), 6, 0)
-    .filter(window => not search.clashes(window, offset, arc.joints(), edit effort))
+    .filter(window => not follower.follow(window, offset).clashes)
   expect kept.size == 1 and kept[0] == symbols[offset..offset + 7]
 }
 

@@ -3,13 +3,16 @@
 
 part of arc_search
 
+// Effort is counted in symbols that could be written out in the same time.
+type Effort = Int
+
 // Returns up to two positions where the stretch fits, by looking up the ways to read some of its
 // windows. It returns none if there are too many.
 pub fn ArcSearch.look_up(self) -> List<Int>? {
   claim if result is some(found) { @is_answer(found) }
 
   offsets = try @cheapest_windows()
-  joints = @arc.joints()
+  follower = Follower(self)
   tolerance = @allowance / offsets.size
   var starts = List<Int>()
   for done, offset in offsets {
@@ -41,7 +44,7 @@ pub fn ArcSearch.look_up(self) -> List<Int>? {
       }
     }
 
-    @add_fits(edit starts, windows, offset, joints)
+    @add_fits(edit starts, windows, offset, follower)
     if starts.size >= 2 { break }
   }
 
@@ -59,9 +62,9 @@ fn ArcSearch.add_fits(
   edit starts: List<Int>,
   windows: [List<u8>],
   offset: Size,
-  joints: [List<u8>],
+  follower: Follower,
 ) {
-  proved require @has_joints(joints) and @are_fits(starts)
+  proved require identical(follower.search, self) and @are_fits(starts)
 
   claim @are_fits(starts) and every start in old starts { starts.has(start) }
   claim every start: Int {
@@ -85,7 +88,9 @@ fn ArcSearch.add_fits(
     is_ruled_out = if sifted is some(kept) {
       not kept.has(window)
     } else {
-      @clashes(window, offset, joints, edit effort)
+      verdict = follower.follow(window, offset)
+      effort += verdict.effort
+      verdict.clashes
     }
 
     if is_ruled_out { continue }

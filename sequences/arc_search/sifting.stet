@@ -58,7 +58,7 @@ fn ArcSearch.windows_near_joints(self, count: Size, offset: Size) -> Set<List<u8
     }
   }
 
-  joints = @arc.joint_positions()
+  joints = @arc.joints()
   var starts = List<Int>()
   for done, joint in joints {
     invariant every start: Int {

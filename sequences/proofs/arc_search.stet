@@ -48,11 +48,12 @@ spec fn ArcSearch.fits_with(self, start: Int, window: [u8], offset: Int) -> Bool
   @fits(start) and 0 <= offset < @seen.size and @window_under(start, offset) == window
 }
 
-spec fn ArcSearch.has_joints(self, joints: [List<u8>]) -> Bool {
+// Says whether these include the window at each of the arc's joints.
+spec fn ArcSearch.has_joints(self, windows: [List<u8>]) -> Bool {
   opaque
   every position in 0..@arc.length {
     if @arc.is_joint(position) {
-      any joint in joints { joint == @arc.window_at(position) }
+      any window in windows { window == @arc.window_at(position) }
     }
   }
 }
