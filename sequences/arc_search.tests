@@ -63,7 +63,7 @@ test "symbols beyond two scratches leave just the right reading of a window, at 
 
     search = ArcSearch(arc, size, seen, 0, last)
     ways = readings(search.window_from(offset), size, 0)
-    kept = search.sifted(ways, offset, search.sample_of(search.neighbors(offset))).keys()
+    kept = search.sieve_survivors(ways, offset).keys()
     expect kept.size == 1 and kept[0] == symbols[offset..offset + order]
   }
 }

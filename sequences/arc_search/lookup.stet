@@ -66,49 +66,47 @@ fn ArcSearch.add_fits(
 ) {
   proved require identical(follower.search, self) and @are_fits(starts)
 
-  claim @are_fits(starts) and every start in old starts { starts.has(start) }
-  claim every start: Int {
-    every window in windows {
-      if @fits_with(start, window, offset) { starts.has(start) or starts.size >= 2 }
-    }
-  }
+  claim @extends_fits(starts, old starts) and @covers(starts, windows, offset)
 
-  neighbors = @neighbors(offset)
-  sieve_effort = @sieve_effort(windows.size)
-  lookup_effort = @avoidable_lookup_effort(neighbors, offset)
-  var effort = 0, sifted: Set<List<u8>>? = none
-  for window in windows {
-    invariant @are_fits(starts) and every start in old starts { starts.has(start) }
-    invariant if sifted is some(kept) { @keeps_fits(windows, kept, offset) }
+  budget = @sieve_effort(windows.size)
+  lookup_effort = @avoidable_lookup_effort(offset)
+  var effort = 0
+  for done, window in windows {
+    invariant @extends_fits(starts, old starts) and @covers(starts, windows[..done], offset)
 
-    if sifted is none and effort + lookup_effort > sieve_effort {
-      sifted = @sifted(windows, offset, @sample_of(neighbors))
+    if effort + lookup_effort > budget {
+      @add_sifted_fits(edit starts, windows[done..], offset)
+      return
     }
 
-    is_ruled_out = if sifted is some(kept) {
-      not kept.has(window)
-    } else {
-      verdict = follower.follow(window, offset)
-      effort += verdict.effort
-      verdict.clashes
-    }
+    verdict = follower.follow(window, offset)
+    effort += verdict.effort
+    if verdict.clashes { continue }
 
-    if is_ruled_out { continue }
-    if sifted is none { effort += lookup_effort }
+    effort += lookup_effort
     add_new(edit starts, @starts_with(window, offset))
     if starts.size >= 2 { return }
   }
 }
 
-// These were measured. A sieve writes out the arc around each joint, and each wheel around its
-// zero.
-fn ArcSearch.sieve_effort(self, window_count: Size) -> Int {
-  10_000 + 6 * @seen.size + 20 * window_count
+// Does the same for the windows that are left, once a sieve has taken over.
+fn ArcSearch.add_sifted_fits(self, edit starts: List<Int>, windows: [List<u8>], offset: Size) {
+  proved require @are_fits(starts)
+
+  claim @extends_fits(starts, old starts) and @covers(starts, windows, offset)
+
+  survivors = @sieve_survivors(windows, offset)
+  for done, window in windows {
+    invariant @extends_fits(starts, old starts) and @covers(starts, windows[..done], offset)
+
+    if survivors.has(window) { add_new(edit starts, @starts_with(window, offset)) }
+    if starts.size >= 2 { return }
+  }
 }
 
 // Returns the effort of a lookup, or 0 if a sieve would see nothing that following doesn't.
-fn ArcSearch.avoidable_lookup_effort(self, neighbors: [Int], offset: Size) -> Int {
-  are_followed = neighbors.all(at => (at - offset).abs() <= max_followed)
+fn ArcSearch.avoidable_lookup_effort(self, offset: Size) -> Effort {
+  are_followed = @neighbors(offset).all(at => (at - offset).abs() <= max_followed)
   if are_followed { 0 } else { @arc.lookup_steps() + @seen.size }
 }
 

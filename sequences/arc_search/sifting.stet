@@ -7,6 +7,27 @@ part of arc_search
 // every wrong reading, even with two symbols and the largest allowance.
 const max_neighbors = 100
 
+// These were measured. Every sieve has to make its clues. It also writes out as much as the stretch
+// several times over, around each joint and each wheel's extra zero, and then tries each window.
+const sieve_setup_effort = 10_000
+const sieve_effort_per_symbol = 6
+const sieve_effort_per_window = 20
+
+fn ArcSearch.sieve_effort(self, window_count: Size) -> Effort {
+  sieve_setup_effort + sieve_effort_per_symbol * @seen.size + sieve_effort_per_window * window_count
+}
+
+// Returns the windows that a sample of the stretch doesn't rule out. A sieve can't see across a
+// joint, so every start from which the sample would reach one is tried.
+fn ArcSearch.sieve_survivors(self, windows: [List<u8>], offset: Size) -> Set<List<u8>> {
+  claim @keeps_fits(windows, result, offset)
+
+  sample = @sample_of(@neighbors(offset))
+  var kept = @arc.sifted(windows, sample, offset)
+  kept.add_all(@windows_near_joints(sample.size, offset))
+  kept
+}
+
 // Returns where the readable symbols are, in a window and nearest to it.
 fn ArcSearch.neighbors(self, offset: Int) -> [Int] {
   claim @have_few_misreads(result)
@@ -35,18 +56,6 @@ fn ArcSearch.sample_of(self, neighbors: [Int]) -> Sample {
   }
 
   Sample { size: @seen.size + @arc.order(), sightings, allowance: @allowance }
-}
-
-// Returns the windows that a sample of the stretch doesn't rule out. A sieve can't see across a
-// joint, so every start from which the sample would reach one is tried.
-fn ArcSearch.sifted(self, windows: [List<u8>], offset: Size, sample: Sample) -> Set<List<u8>> {
-  proved require @is_sample(sample)
-
-  claim @keeps_fits(windows, result, offset)
-
-  var kept = @arc.sifted(windows, sample, offset)
-  kept.add_all(@windows_near_joints(sample.size, offset))
-  kept
 }
 
 // Returns the window under an offset, wherever the stretch fits with a joint in the next `count`

@@ -131,6 +131,21 @@ spec fn ArcSearch.are_fits(self, starts: [Int]) -> Bool {
   starts.all_distinct(start => start) and every start in starts { @fits(start) }
 }
 
+// Says whether these are different positions where the stretch fits, with all the earlier ones.
+spec fn ArcSearch.extends_fits(self, starts: [Int], earlier: [Int]) -> Bool {
+  @are_fits(starts) and every start in earlier { starts.has(start) }
+}
+
+// Says whether these include each position where the stretch fits with one of the windows, or else
+// are two or more.
+spec fn ArcSearch.covers(self, starts: [Int], windows: [List<u8>], offset: Int) -> Bool {
+  every start: Int {
+    every window in windows {
+      if @fits_with(start, window, offset) { starts.has(start) or starts.size >= 2 }
+    }
+  }
+}
+
 // Says whether each of the windows that the stretch fits with is among those that were kept.
 spec fn ArcSearch.keeps_fits(self, windows: [List<u8>], kept: Set<List<u8>>, offset: Int) -> Bool {
   every window in windows {
