@@ -15,9 +15,10 @@ import ./refusal { Refusal }
 import ./separation {
   Views, block_distance, column_distance, separates, separates_all, separating_side,
 }
+import ./sequences/clues { Sighting }
 import ./sequences/equations { Equations }
 import ./sequences/fold { Fold, is_within }
-import ./sequences/fold_search { FoldSearch, Mark, misreads_on }
+import ./sequences/fold_search { FoldSearch, Point, misreads_on }
 import ./sequences/recurrence { period_of }
 
 // Where the top of a glimpse points on the sheet. A sensor that faces north sees it upright.

@@ -132,7 +132,7 @@ fn Sheet.near_fits(
   }
 
   foreign = @alphabet.foreign_count(glimpse.symbols)
-  marks = @upright_marks(glimpse, facing)
+  sightings = @upright_sightings(glimpse, facing)
   covered = footprint(glimpse.extent(), facing)
   last = (@extent.width - covered.width, @extent.height - covered.height)
   (right, down) = first_symbol_in(covered, facing)
@@ -142,14 +142,14 @@ fn Sheet.near_fits(
       corner == (pose.x - right, pose.y - down)
         and @nearly_shows(glimpse, allowance, pose)
           == (is_within(corner, last)
-            and misreads_on(@fold, marks, corner.0, corner.1) + foreign <= allowance)
+            and misreads_on(@fold, sightings, corner.0, corner.1) + foreign <= allowance)
     }
   }
 
   spare = Allowance.of(allowance - foreign) else return []
   if last.0 < 0 or last.1 < 0 { return [] }
 
-  search = FoldSearch { fold: @fold, marks, covered, allowance: spare, last }
+  search = FoldSearch { fold: @fold, sightings, covered, allowance: spare, last }
   corners = if @is_small() { search.scan() } else { try search.look_up() }
   corners.map(((left, top)) => Pose { x: left + right, y: top + down, facing })
 }
@@ -158,7 +158,7 @@ fn Sheet.is_small(self) -> Bool { i128(@extent.width) * @extent.height <= max_sc
 
 // Returns the glimpse's symbols as the fold would have them, but for the unreadable and foreign
 // ones.
-fn Sheet.upright_marks(self, glimpse: DamagedPatch, facing: Facing) -> List<Mark> {
+fn Sheet.upright_sightings(self, glimpse: DamagedPatch, facing: Facing) -> List<Sighting<Point>> {
   claim every pose: Pose {
     (left, top) = corner_under(pose, glimpse)
     if pose.facing == facing {
@@ -168,14 +168,14 @@ fn Sheet.upright_marks(self, glimpse: DamagedPatch, facing: Facing) -> List<Mark
     }
   }
 
-  var marks = List<Mark>()
+  var sightings = List<Sighting<Point>>()
   for at, seen in glimpse.symbols {
     invariant every pose: Pose {
       (left, top) = corner_under(pose, glimpse)
       if pose.facing == facing {
         @misreads_before(glimpse, pose, at)
           == glimpse.symbols[..at].count(each => @alphabet.is_foreign(each))
-            + misreads_on(@fold, marks, left, top)
+            + misreads_on(@fold, sightings, left, top)
       }
     }
 
@@ -194,10 +194,10 @@ fn Sheet.upright_marks(self, glimpse: DamagedPatch, facing: Facing) -> List<Mark
       }
     }
 
-    if number is some(symbol) { marks.push(Mark { x, y, symbol }) }
+    if number is some(symbol) { sightings.push(Sighting { at: Point { x, y }, symbol }) }
   }
 
-  marks
+  sightings
 }
 
 // Returns how far east and south a cell of a view is from the top left of its footprint.

@@ -1,4 +1,5 @@
-// Why a damaged glimpse fits the sheet, facing any way, just where its upright marks fit the fold.
+// Why a damaged glimpse fits the sheet, facing any way, just where its upright sightings fit the
+// fold.
 
 part of sheet
 

@@ -5,7 +5,7 @@ part proofs/seam
 
 import ../checkpoints { Checkpoints }
 import ./arithmetic { floor_mod_of_sum, next_with_remainder, steps_undo }
-import ./de_bruijn { Cycle, Sample }
+import ./de_bruijn { Cycle, Sieve }
 import ./field { FieldSize, are_below }
 
 // A ring may leave out one symbol of its stretch, which would have been at the position `skipped`.
@@ -175,34 +175,33 @@ pub spec fn Arc.is_unbroken(self, start: Int, count: Int) -> Bool {
     and every position in start..min(start + count, @length) { not @is_joint(position) }
 }
 
-// Says whether a sample fits at a position that's clear of the joints.
-pub spec fn Arc.fits_unbroken(self, sample: Sample, start: Int) -> Bool {
+// Says whether a sieve's sample fits at a position that's clear of the joints.
+pub spec fn Arc.fits_unbroken(self, sieve: Sieve, start: Int) -> Bool {
   opaque
-  @is_unbroken(start, sample.size)
-    and sample.sightings.count(seen => seen.symbol != @symbol_at(start + seen.at))
-      <= sample.allowance
+  @is_unbroken(start, sieve.size)
+    and sieve.sample.count(seen => seen.symbol != @symbol_at(start + seen.at)) <= sieve.allowance
 }
 
-// Returns the windows that could be under an offset of the sample, if it's clear of the joints.
-pub fn Arc.sifted(self, windows: [List<u8>], sample: Sample, offset: Size) -> Set<List<u8>> {
-  require offset + @order() <= sample.size
+// Returns the windows that could be under an offset of the sieve, if it's clear of the joints.
+pub fn Arc.sifted(self, windows: [List<u8>], sieve: Sieve, offset: Size) -> Set<List<u8>> {
+  require offset + @order() <= sieve.size
 
   claim every window in windows {
     every start: Int {
-      if @fits_unbroken(sample, start) and @window_at(start + offset) == window {
+      if @fits_unbroken(sieve, start) and @window_at(start + offset) == window {
         result.has(window)
       }
     }
   }
 
   var kept = copy windows
-  @cycle.sift(edit kept, sample, offset)
+  @cycle.sift(edit kept, sieve, offset)
   prove every window in windows {
     every start: Int {
-      if @fits_unbroken(sample, start) and @window_at(start + offset) == window { kept.has(window) }
+      if @fits_unbroken(sieve, start) and @window_at(start + offset) == window { kept.has(window) }
     }
   } by {
-    @fits_cycle_too(sample, start, window, offset)
+    @fits_cycle_too(sieve, start, window, offset)
   }
 
   Set.of(kept)

@@ -10,7 +10,8 @@ part arc_search/following, arc_search/sifting, proofs/arc_search
 import ../damage { Allowance, differs, is_misread }
 import ./arc { Arc }
 import ./arithmetic { steps_undo }
-import ./de_bruijn { Sample, Sighting }
+import ./clues { Sighting }
+import ./de_bruijn { Sieve }
 import ./field { FieldSize, are_below }
 import ./readings { is_reading, max_readings, misreads_of, reading_count, readings }
 

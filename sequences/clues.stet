@@ -9,7 +9,11 @@ import ./grouping { independent_groups }
 import ./readings { max_readings, misreads_of, reading_count, readings }
 import ./recurrence { Recurrence, Weights }
 
-// A symbol that was seen, and the weights that make it from the window, unless it was misread.
+// A readable symbol of a glimpse, and where it is in it. A sample is a list of some of a glimpse's
+// sightings, so it fits wherever the whole glimpse does.
+pub data Sighting<Spot> { at: Spot, symbol: u8 }
+
+// A sighting's symbol, and the weights that make it from the window, unless it was misread.
 pub data Clue { weights: Weights, symbol: u8 }
 
 pub spec fn is_wrong(rule: Recurrence, clue: Clue, window: [u8]) -> Bool {

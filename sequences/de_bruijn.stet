@@ -14,7 +14,7 @@ import ../refusal { Refusal }
 import ./arithmetic {
   remainder_ignores_multiples, remainder_of_sum, remainder_splits, remainders_combine,
 }
-import ./clues { Clue, agrees, is_near }
+import ./clues { Clue, Sighting, agrees, is_near }
 import ./field { Field, FieldSize, prime_factors }
 import ./recurrence { Recurrence, period_of }
 import ./register { Register }

@@ -3,30 +3,30 @@
 import random
 import ../damage { Allowance }
 import ../patch { Extent, Patch }
-import ./clues { Clue, agrees, is_near, windows_near, wrong_count }
+import ./clues { Clue, Sighting, agrees, is_near, windows_near, wrong_count }
 import ./fold { Fold, is_within }
 
-// This many marks nearly always fill nine groups of clues, even for the longest register. A larger
-// glimpse is spared making clues of the rest, unless they're needed.
+// This many sightings nearly always fill nine groups of clues, even for the longest register. A
+// larger glimpse is spared making clues of the rest, unless they're needed.
 const sample_size = 1000
 
-// A symbol that's known, and how far east and south it is from the patch's top left corner.
-pub data Mark { x: Size, y: Size, symbol: u8 }
+// How far east and south a symbol is from the patch's top left corner.
+pub data Point { x: Size, y: Size }
 
 pub data FoldSearch {
   fold: read Fold,
-  marks: [Mark],
+  sightings: [Sighting<Point>],
   covered: Extent,  // This is the whole patch, with its unknown symbols.
   allowance: Allowance,
   last: (Int, Int),  // The corner's x and y are each at most these.
 }
 
-pub spec fn misreads_on(fold: Fold, marks: [Mark], left: Int, top: Int) -> Int {
-  marks.count(mark => mark.symbol != fold.symbol_at(left + mark.x, top + mark.y))
+pub spec fn misreads_on(fold: Fold, sightings: [Sighting<Point>], left: Int, top: Int) -> Int {
+  sightings.count(seen => seen.symbol != fold.symbol_at(left + seen.at.x, top + seen.at.y))
 }
 
 pub spec fn FoldSearch.fits(self, corner: (Int, Int)) -> Bool {
-  is_within(corner, @last) and misreads_on(@fold, @marks, corner.0, corner.1) <= @allowance
+  is_within(corner, @last) and misreads_on(@fold, @sightings, corner.0, corner.1) <= @allowance
 }
 
 // Says whether these are all the corners where the patch fits, or else two or more of them.
@@ -68,12 +68,12 @@ fn FoldSearch.fits_on(self, printed: Patch, origin: (Int, Int), corner: (Int, In
     }
   }
 
-  claim result == (misreads_on(@fold, @marks, corner.0, corner.1) <= @allowance)
+  claim result == (misreads_on(@fold, @sightings, corner.0, corner.1) <= @allowance)
 
   (left, top) = (corner.0 - origin.0, corner.1 - origin.1)
   var misreads = 0
-  for mark in @marks {
-    misreads += Int(mark.symbol != printed.row(top + mark.y)[left + mark.x])
+  for seen in @sightings {
+    misreads += Int(seen.symbol != printed.row(top + seen.at.y)[left + seen.at.x])
     if misreads > @allowance { return false }
   }
 
@@ -87,10 +87,10 @@ pub fn FoldSearch.look_up(self) -> List<(Int, Int)>? {
 
   windows = (try @likely_windows()).keys()
 
-  // Each lookup may read the whole patch. So if a sample left many windows, the other marks are
+  // Each lookup may read the whole patch. So if a sample left many windows, the other sightings are
   // tried on them first.
-  has_more_to_say = windows.size > 2 and @marks.size > sample_size
-  clues: List<Clue> = if has_more_to_say { @clues_of(@marks) } else { [] }
+  has_more_to_say = windows.size > 2 and @sightings.size > sample_size
+  clues: List<Clue> = if has_more_to_say { @clues_of(@sightings) } else { [] }
   prove every corner: (Int, Int) {
     if @fits(corner) {
       is_near(@fold.rule(), clues, @allowance, @fold.window_at(corner))
@@ -137,31 +137,32 @@ fn FoldSearch.likely_windows(self) -> Set<List<u8>>? {
     if result is some(windows) and @fits(corner) { windows.has(@fold.window_at(corner)) }
   }
 
-  if @marks.size <= sample_size { return @windows_near(@marks) }
+  if @sightings.size <= sample_size { return @windows_near(@sightings) }
 
   // On a full sheet, a whole row or column can say less than a window does, so a sample is taken
   // from all over the patch.
-  if @windows_near(@scattered_marks()) is some(windows) and windows.size <= 1 { return windows }
+  if @windows_near(@scattered_sample()) is some(windows) and windows.size <= 1 { return windows }
 
-  // Their order decides which places an ambiguous answer names, and other marks would change it.
-  @windows_near(@marks[..sample_size]) else @windows_near(@marks)
+  // Their order decides which places an ambiguous answer names, and other sightings would change
+  // it.
+  @windows_near(@sightings[..sample_size]) else @windows_near(@sightings)
 }
 
-// Returns one mark from each of `sample_size` equal runs. Evenly spaced ones could all be in a
+// Returns one sighting from each of `sample_size` equal runs. Evenly spaced ones could all be in a
 // line.
-fn FoldSearch.scattered_marks(self) -> List<Mark> {
-  require @marks.size >= sample_size
+fn FoldSearch.scattered_sample(self) -> List<Sighting<Point>> {
+  require @sightings.size >= sample_size
 
-  claim @are_sample(result)
+  claim @is_sample(result)
 
-  var chosen = List<Mark>(), start = 0, rng = random.new(0)
+  var chosen = List<Sighting<Point>>(), start = 0, rng = random.new(0)
   for count in 1..sample_size + 1 {
-    invariant 0 <= start <= @marks.size and every corner: (Int, Int) {
+    invariant 0 <= start <= @sightings.size and every corner: (Int, Int) {
       misreads_on(@fold, chosen, corner.0, corner.1)
-        <= misreads_on(@fold, @marks[..start], corner.0, corner.1)
+        <= misreads_on(@fold, @sightings[..start], corner.0, corner.1)
     }
 
-    run = @marks[start..count * @marks.size / sample_size]
+    run = @sightings[start..count * @sightings.size / sample_size]
     chosen.push(run[rng.below(run.size)])
     start += run.size
   }
@@ -169,30 +170,32 @@ fn FoldSearch.scattered_marks(self) -> List<Mark> {
   chosen
 }
 
-// Says whether some marks fit wherever the patch does.
-spec fn FoldSearch.are_sample(self, marks: [Mark]) -> Bool {
+// Says whether some sightings fit wherever the patch does.
+spec fn FoldSearch.is_sample(self, sightings: [Sighting<Point>]) -> Bool {
   every corner: (Int, Int) {
-    if @fits(corner) { misreads_on(@fold, marks, corner.0, corner.1) <= @allowance }
+    if @fits(corner) {
+      misreads_on(@fold, sightings, corner.0, corner.1) <= @allowance
+    }
   }
 }
 
-// Returns the register's windows that some of the marks allow.
-fn FoldSearch.windows_near(self, marks: [Mark]) -> Set<List<u8>>? {
-  proved require @are_sample(marks)
+// Returns the register's windows that some of the sightings allow.
+fn FoldSearch.windows_near(self, sightings: [Sighting<Point>]) -> Set<List<u8>>? {
+  proved require @is_sample(sightings)
 
   claim every corner: (Int, Int) {
     if result is some(windows) and @fits(corner) { windows.has(@fold.window_at(corner)) }
   }
 
-  windows_near(@fold.rule(), @clues_of(marks), @allowance)
+  windows_near(@fold.rule(), @clues_of(sightings), @allowance)
 }
 
-fn FoldSearch.clues_of(self, marks: [Mark]) -> List<Clue> {
+fn FoldSearch.clues_of(self, sightings: [Sighting<Point>]) -> List<Clue> {
   claim every clue in result { @fold.rule().is_window(clue.weights) }
   claim every corner: (Int, Int) {
     if is_within(corner, @last) {
       wrong_count(@fold.rule(), result, @fold.window_at(corner))
-        == misreads_on(@fold, marks, corner.0, corner.1)
+        == misreads_on(@fold, sightings, corner.0, corner.1)
     }
   }
 
@@ -200,25 +203,25 @@ fn FoldSearch.clues_of(self, marks: [Mark]) -> List<Clue> {
   across = @fold.weights_along((1, 0), @covered.width)
   down = @fold.weights_along((0, 1), @covered.height)
   var clues = List<Clue>()
-  for done, mark in marks {
+  for done, seen in sightings {
     invariant every corner: (Int, Int) {
       if is_within(corner, @last) {
         wrong_count(rule, clues, @fold.window_at(corner))
-          == misreads_on(@fold, marks[..done], corner.0, corner.1)
+          == misreads_on(@fold, sightings[..done], corner.0, corner.1)
       }
     }
 
-    weights = rule.combine(across[mark.x], down[mark.y])
+    weights = rule.combine(across[seen.at.x], down[seen.at.y])
     prove every corner: (Int, Int) {
       if is_within(corner, @last) {
         rule.weigh(weights, @fold.window_at(corner))
-          == @fold.symbol_at(corner.0 + mark.x, corner.1 + mark.y)
+          == @fold.symbol_at(corner.0 + seen.at.x, corner.1 + seen.at.y)
       }
     } by {
-      @fold.weights_give_symbol(corner, mark.x, mark.y)
+      @fold.weights_give_symbol(corner, seen.at.x, seen.at.y)
     }
 
-    clues.push(Clue { weights, symbol: mark.symbol })
+    clues.push(Clue { weights, symbol: seen.symbol })
   }
 
   clues

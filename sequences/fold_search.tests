@@ -17,28 +17,31 @@ test "lookups find the corners that a scan does, on a fold of any shape" {
       seen.symbols[rng.below(seen.symbols.size)] = u8(rng.below(size))
     }
 
-    var marks = List<Mark>()
+    var sightings = List<Sighting<Point>>()
     for at, symbol in seen.symbols {
       if rng.below(4) > 0 {
-        marks.push(Mark { x: at % seen.width, y: at / seen.width, symbol })
+        sightings.push(Sighting { at: Point { x: at % seen.width, y: at / seen.width }, symbol })
       }
     }
 
-    search = FoldSearch { fold, marks, covered, allowance, last }
+    search = FoldSearch { fold, sightings, covered, allowance, last }
     found = search.look_up() else panic("these windows have few readings")
     expect min(Set.of(found).size, 2) == search.scan().size
     if found.size == 1 { expect found == search.scan() }
   }
 }
 
-test "later marks are used, if the first ones only repeat each other" {
+test "later sightings are used, if the first ones only repeat each other" {
   (window, covered) = (Extent { width: 5, height: 5 }, Extent { width: 9, height: 9 })
   fold = Fold(2, 20, window, Extent { width: 900, height: 600 }, Checkpoints {})
   seen = fold.read(70, 40, covered)
-  var marks = List.filled(sample_size, Mark { x: 0, y: 0, symbol: seen.symbols[0] })
-  for at, symbol in seen.symbols { marks.push(Mark { x: at % 9, y: at / 9, symbol }) }
+  var sightings =
+    List.filled(sample_size, Sighting { at: Point { x: 0, y: 0 }, symbol: seen.symbols[0] })
+  for at, symbol in seen.symbols {
+    sightings.push(Sighting { at: Point { x: at % 9, y: at / 9 }, symbol })
+  }
 
-  search = FoldSearch { fold, marks, covered, allowance: 1, last: (891, 591) }
+  search = FoldSearch { fold, sightings, covered, allowance: 1, last: (891, 591) }
   expect search.look_up() is some(found) and found == [(70, 40)]
 }
 
@@ -49,15 +52,15 @@ test "a sample of a large patch loses neither of two corners that it fits" (seed
   one = fold.read(rng.below(17), rng.below(18), covered)
   other = fold.read(rng.below(17), rng.below(18), covered)
 
-  // The marks are those that the corners share, and a few that only one of them has.
-  var marks = List<Mark>()
+  // The sightings are those that the corners share, and a few that only one of them has.
+  var sightings = List<Sighting<Point>>()
   for at, symbol in one.symbols {
     if symbol == other.symbols[at] or rng.below(1000) == 0 {
-      marks.push(Mark { x: at % 50, y: at / 50, symbol })
+      sightings.push(Sighting { at: Point { x: at % 50, y: at / 50 }, symbol })
     }
   }
 
-  search = FoldSearch { fold, marks, covered, allowance: rng.below(3), last: (16, 17) }
-  expect marks.size > sample_size
+  search = FoldSearch { fold, sightings, covered, allowance: rng.below(3), last: (16, 17) }
+  expect sightings.size > sample_size
   expect search.look_up() is some(found) and Set.of(found) == Set.of(search.scan())
 }

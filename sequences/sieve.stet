@@ -7,72 +7,69 @@
 
 part of de_bruijn
 
-pub data Sighting { at: Size, symbol: u8 }
+// A sample of `size` symbols in a row. Up to `allowance` of its sightings may be wrong.
+pub data Sieve { size: Size, sample: List<Sighting<Size>>, allowance: Allowance }
+  where every sighting in sample { sighting.at < size },
+    every later in 1..sample.size { sample[later - 1].at < sample[later].at }
 
-// What's known of `size` symbols in a row. Up to `allowance` of the sightings may be wrong.
-pub data Sample { size: Size, sightings: List<Sighting>, allowance: Allowance }
-  where every sighting in sightings { sighting.at < size },
-    every later in 1..sightings.size { sightings[later - 1].at < sightings[later].at }
-
-// Says whether a sample fits at a position, with this window under an offset.
-pub spec fn Cycle.fits_with(self, sample: Sample, start: Int, window: [u8], offset: Int) -> Bool {
+// Says whether a sieve's sample fits at a position, with this window under an offset.
+pub spec fn Cycle.fits_with(self, sieve: Sieve, start: Int, window: [u8], offset: Int) -> Bool {
   opaque
   start >= 0
     and @has_window(window, start + offset)
-    and sample.sightings.count(seen => seen.symbol != @symbol_at(start + seen.at))
-      <= sample.allowance
+    and sieve.sample.count(seen => seen.symbol != @symbol_at(start + seen.at)) <= sieve.allowance
 }
 
-// Keeps, in order, the windows that could be under an offset of the sample. Each wheel is given the
+// Keeps, in order, the windows that could be under an offset of the sieve. Each wheel is given the
 // whole allowance, so a few others may be kept too.
-pub fn Cycle.sift(self, edit windows: List<List<u8>>, sample: Sample, offset: Size) {
-  require offset + @order <= sample.size
+pub fn Cycle.sift(self, edit windows: List<List<u8>>, sieve: Sieve, offset: Size) {
+  require offset + @order <= sieve.size
 
   claim every window in old windows {
     every start: Int {
-      if @fits_with(sample, start, window, offset) { windows.has(window) }
+      if @fits_with(sieve, start, window, offset) { windows.has(window) }
     }
   }
 
   for index, wheel in @wheels {
     prove every window in old windows {
       every start: Int {
-        if @fits_with(sample, start, window, offset) {
-          wheel.fits_with(sample, start, window, offset)
+        if @fits_with(sieve, start, window, offset) {
+          wheel.fits_with(sieve, start, window, offset)
         }
       }
     } by {
-      @wheel_fits_too(sample, start, window, offset, index)
+      @wheel_fits_too(sieve, start, window, offset, index)
     }
 
-    wheel.sift(edit windows, sample, offset)
+    wheel.sift(edit windows, sieve, offset)
   }
 }
 
-fn Wheel.sift(self, edit windows: List<List<u8>>, sample: Sample, offset: Size) {
-  require offset + @register.rule.order() <= sample.size
+fn Wheel.sift(self, edit windows: List<List<u8>>, sieve: Sieve, offset: Size) {
+  require offset + @register.rule.order() <= sieve.size
 
   claim every window in old windows {
     every start: Int {
-      if @fits_with(sample, start, window, offset) { windows.has(window) }
+      if @fits_with(sieve, start, window, offset) { windows.has(window) }
     }
   }
 
-  near_zero = @windows_near_zero(sample, offset)
-  clues = @clues_of(sample, offset)
+  near_zero = @windows_near_zero(sieve, offset)
+  clues = @clues_of(sieve, offset)
   var kept = List<List<u8>>()
   for window in windows {
     digits = window.map(symbol => @digit_in(symbol))
     prove every start: Int {
-      if @fits_with(sample, start, window, offset) {
-        near_zero.has(digits) or is_near(@register.rule, clues, sample.allowance, digits)
+      if @fits_with(sieve, start, window, offset) {
+        near_zero.has(digits) or is_near(@register.rule, clues, sieve.allowance, digits)
       }
     } by {
       @digits_make_window(digits, window, start + offset)
-      if @misses_zero(start, sample.size) { @clues_hold(sample, clues, start, offset) }
+      if @misses_zero(start, sieve.size) { @clues_hold(sieve, clues, start, offset) }
     }
 
-    if near_zero.has(digits) or agrees(@register.rule, clues, sample.allowance, digits) {
+    if near_zero.has(digits) or agrees(@register.rule, clues, sieve.allowance, digits) {
       kept.push(window)
     }
   }
@@ -81,61 +78,61 @@ fn Wheel.sift(self, edit windows: List<List<u8>>, sample: Sample, offset: Size) 
 }
 
 // Returns the digits under an offset, at each turn where the sample fits and covers the extra zero.
-fn Wheel.windows_near_zero(self, sample: Sample, offset: Size) -> Set<List<u8>> {
-  require offset + @register.rule.order() <= sample.size
+fn Wheel.windows_near_zero(self, sieve: Sieve, offset: Size) -> Set<List<u8>> {
+  require offset + @register.rule.order() <= sieve.size
 
   claim every start: Int {
-    if @fits(sample, start) and not @misses_zero(start, sample.size) {
+    if @fits(sieve, start) and not @misses_zero(start, sieve.size) {
       result.has(@window_at(start + offset))
     }
   }
 
-  count = min(sample.size, @length())
+  count = min(sieve.size, @length())
   first = @length() - count
-  digits = @digits(first, count + sample.size)
-  expected = sample.sightings.map(seen => @digit_in(seen.symbol))
+  digits = @digits(first, count + sieve.size)
+  expected = sieve.sample.map(seen => @digit_in(seen.symbol))
   var windows = Set<List<u8>>()
   for steps in 0..count + 1 {
     invariant every turn in first..first + steps {
-      if @fits(sample, turn) { windows.has(@window_at(turn + offset)) }
+      if @fits(sieve, turn) { windows.has(@window_at(turn + offset)) }
     }
 
     var misreads = 0
-    for done, seen in sample.sightings {
-      invariant misreads == @misreads_of(sample.sightings[..done], first + steps)
+    for done, seen in sieve.sample {
+      invariant misreads == @misreads_of(sieve.sample[..done], first + steps)
 
       misreads += Int(expected[done] != digits[steps + seen.at])
-      if misreads > sample.allowance { break }
+      if misreads > sieve.allowance { break }
     }
 
-    if misreads <= sample.allowance {
+    if misreads <= sieve.allowance {
       windows.add(digits[steps + offset..][..@register.rule.order()])
     }
   }
 
   prove every start: Int {
-    if @fits(sample, start) and not @misses_zero(start, sample.size) {
+    if @fits(sieve, start) and not @misses_zero(start, sieve.size) {
       windows.has(@window_at(start + offset))
     }
   } by {
     turn = if start % @length() == 0 { @length() } else { start % @length() }
-    @laps_look_alike(sample, start, turn, offset)
+    @laps_look_alike(sieve, start, turn, offset)
   }
 
   windows
 }
 
 // Returns what each sighting says about the register's window under an offset.
-fn Wheel.clues_of(self, sample: Sample, offset: Size) -> List<Clue> {
-  claim @are_clues(result, sample.sightings, offset)
+fn Wheel.clues_of(self, sieve: Sieve, offset: Size) -> List<Clue> {
+  claim @are_clues(result, sieve.sample, offset)
 
   // Weights only reach forward, so they get back to the sample's start by going round.
   rule = @register.rule
   back = (-offset).floor_mod(rule.period)
   var clues = List<Clue>(), weights = rule.weights_at(back), reached = 0
-  for done, seen in sample.sightings {
+  for done, seen in sieve.sample {
     invariant reached >= 0 and weights == rule.reaching(back + reached)
-    invariant @are_clues(clues, sample.sightings[..done], offset)
+    invariant @are_clues(clues, sieve.sample[..done], offset)
 
     if seen.at == reached + 1 {
       rule.move_one_on(edit weights)

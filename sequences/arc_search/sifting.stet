@@ -22,9 +22,11 @@ fn ArcSearch.sieve_effort(self, window_count: Size) -> Effort {
 fn ArcSearch.sieve_survivors(self, windows: [List<u8>], offset: Size) -> Set<List<u8>> {
   claim @keeps_fits(windows, result, offset)
 
+  // The sieve runs on past the stretch, since a window may.
   sample = @sample_of(@neighbors(offset))
-  var kept = @arc.sifted(windows, sample, offset)
-  kept.add_all(@windows_near_joints(sample.size, offset))
+  sieve = Sieve { size: @seen.size + @arc.order(), sample, allowance: @allowance }
+  var kept = @arc.sifted(windows, sieve, offset)
+  kept.add_all(@windows_near_joints(sieve.size, offset))
   kept
 }
 
@@ -39,23 +41,22 @@ fn ArcSearch.neighbors(self, offset: Int) -> [Int] {
   ]
 }
 
-// The sample runs on past the stretch, since a window may.
-fn ArcSearch.sample_of(self, neighbors: [Int]) -> Sample {
+fn ArcSearch.sample_of(self, neighbors: [Int]) -> List<Sighting<Size>> {
   proved require @have_few_misreads(neighbors)
 
   claim @is_sample(result)
 
-  var sightings = List<Sighting>()
+  var sample = List<Sighting<Size>>()
   for done, at in neighbors {
     invariant every start: Int {
-      sightings.count(seen => seen.symbol != @arc.symbol_at(start + seen.at))
+      sample.count(seen => seen.symbol != @arc.symbol_at(start + seen.at))
         == @misreads_among(neighbors[..done], start)
     }
 
-    sightings.push(Sighting { at, symbol: @seen[at] else panic("a neighbor is readable") })
+    sample.push(Sighting { at, symbol: @seen[at] else panic("a neighbor is readable") })
   }
 
-  Sample { size: @seen.size + @arc.order(), sightings, allowance: @allowance }
+  sample
 }
 
 // Returns the window under an offset, wherever the stretch fits with a joint in the next `count`

@@ -155,12 +155,11 @@ spec fn ArcSearch.keeps_fits(self, windows: [List<u8>], kept: Set<List<u8>>, off
   }
 }
 
-// Says whether a sample fits wherever the stretch does.
-spec fn ArcSearch.is_sample(self, sample: Sample) -> Bool {
+// Says whether some sightings fit wherever the stretch does.
+spec fn ArcSearch.is_sample(self, sightings: [Sighting<Size>]) -> Bool {
   every start: Int {
     if @fits(start) {
-      sample.sightings.count(seen => seen.symbol != @arc.symbol_at(start + seen.at))
-        <= sample.allowance
+      sightings.count(seen => seen.symbol != @arc.symbol_at(start + seen.at)) <= @allowance
     }
   }
 }

@@ -114,24 +114,24 @@ proof fn Arc.next_window_follows(self, position: Int) {
   }
 }
 
-proof fn Arc.fits_cycle_too(self, sample: Sample, start: Int, window: [u8], offset: Int) {
-  require @fits_unbroken(sample, start), 0 <= offset < sample.size
+proof fn Arc.fits_cycle_too(self, sieve: Sieve, start: Int, window: [u8], offset: Int) {
+  require @fits_unbroken(sieve, start), 0 <= offset < sieve.size
   require @window_at(start + offset) == window
 
   spec from = (@start + @offset_of(start)) % @cycle.length
 
-  claim @cycle.fits_with(sample, from, window, offset)
+  claim @cycle.fits_with(sieve, from, window, offset)
 
-  prove start + sample.size < @length
+  prove start + sieve.size < @length
   prove if @skipped is some(skipped) { @is_joint(skipped - 1) }
-  prove every at in 0..sample.size { @offset_of(start + at) == @offset_of(start) + at }
-  prove every at in 0..sample.size + @order() {
+  prove every at in 0..sieve.size { @offset_of(start + at) == @offset_of(start) + at }
+  prove every at in 0..sieve.size + @order() {
     @cycle.symbol_at(from + at) == @cycle.symbol_at(@start + @offset_of(start) + at)
   } by {
     @cycle.goes_round(@start + @offset_of(start), at)
   }
 
-  prove every seen in sample.sightings {
+  prove every seen in sieve.sample {
     @symbol_at(start + seen.at) == @cycle.symbol_at(from + seen.at)
   }
 }

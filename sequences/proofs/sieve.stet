@@ -11,51 +11,51 @@ spec fn Wheel.window_at(self, position: Int) -> [u8] {
   range_list(0, @register.rule.order()).map(at => @digit_at(position + at))
 }
 
-spec fn Wheel.misreads_of(self, sightings: [Sighting], start: Int) -> Int {
-  sightings.count(seen => @digit_of(seen.symbol) != @digit_at(start + seen.at))
+spec fn Wheel.misreads_of(self, sample: [Sighting<Size>], start: Int) -> Int {
+  sample.count(seen => @digit_of(seen.symbol) != @digit_at(start + seen.at))
 }
 
-spec fn Wheel.fits(self, sample: Sample, start: Int) -> Bool {
+spec fn Wheel.fits(self, sieve: Sieve, start: Int) -> Bool {
   opaque
 
   claim if result { start >= 0 }
 
-  start >= 0 and @misreads_of(sample.sightings, start) <= sample.allowance
+  start >= 0 and @misreads_of(sieve.sample, start) <= sieve.allowance
 }
 
-spec fn Wheel.fits_with(self, sample: Sample, start: Int, window: [u8], offset: Int) -> Bool {
-  @fits(sample, start) and @has_window(window, start + offset)
+spec fn Wheel.fits_with(self, sieve: Sieve, start: Int, window: [u8], offset: Int) -> Bool {
+  @fits(sieve, start) and @has_window(window, start + offset)
 }
 
 spec fn Wheel.misses_zero(self, start: Int, count: Int) -> Bool {
   1 <= start % @length() <= @length() - count
 }
 
-spec fn Wheel.are_clues(self, clues: [Clue], sightings: [Sighting], offset: Int) -> Bool {
+spec fn Wheel.are_clues(self, clues: [Clue], sample: [Sighting<Size>], offset: Int) -> Bool {
   rule = @register.rule
-  clues.size == sightings.size and every index, clue in clues {
-    clue.symbol == @digit_of(sightings[index].symbol)
-      and clue.weights == rule.reaching((-offset).floor_mod(rule.period) + sightings[index].at)
+  clues.size == sample.size and every index, clue in clues {
+    clue.symbol == @digit_of(sample[index].symbol)
+      and clue.weights == rule.reaching((-offset).floor_mod(rule.period) + sample[index].at)
   }
 }
 
 // A symbol that's right has each of its digits right.
 proof fn Cycle.wheel_fits_too(
   self,
-  sample: Sample,
+  sieve: Sieve,
   start: Int,
   window: [u8],
   offset: Int,
   index: Int,
 ) {
-  require @fits_with(sample, start, window, offset), offset >= 0, 0 <= index < @wheels.size
+  require @fits_with(sieve, start, window, offset), offset >= 0, 0 <= index < @wheels.size
 
   spec wheel = @wheels[index]
 
-  claim wheel.fits_with(sample, start, window, offset)
+  claim wheel.fits_with(sieve, start, window, offset)
 
   @wheel_has_window(window, start + offset, index)
-  prove every seen in sample.sightings {
+  prove every seen in sieve.sample {
     wheel.digit_at(start + seen.at) == wheel.digit_of(@symbol_at(start + seen.at))
   } by {
     @symbol_gives_digit(start + seen.at, index)
@@ -69,12 +69,12 @@ proof fn Wheel.digits_make_window(self, digits: [u8], window: [u8], position: In
   claim digits == @window_at(position)
 }
 
-proof fn Wheel.laps_look_alike(self, sample: Sample, a: Int, b: Int, offset: Int) {
-  require @fits(sample, a), b >= 0, offset >= 0, a % @length() == b % @length()
+proof fn Wheel.laps_look_alike(self, sieve: Sieve, a: Int, b: Int, offset: Int) {
+  require @fits(sieve, a), b >= 0, offset >= 0, a % @length() == b % @length()
 
-  claim @fits(sample, b) and @window_at(a + offset) == @window_at(b + offset)
+  claim @fits(sieve, b) and @window_at(a + offset) == @window_at(b + offset)
 
-  prove every steps in 0..sample.size + offset + @register.rule.order() {
+  prove every steps in 0..sieve.size + offset + @register.rule.order() {
     @digit_at(a + steps) == @digit_at(b + steps)
   } by {
     @goes_round(a, steps)
@@ -109,17 +109,17 @@ proof fn Wheel.weights_give_digit(self, start: Int, count: Int, offset: Int, at:
   rule.is_periodic(from + offset + back + at)
 }
 
-proof fn Wheel.clues_hold(self, sample: Sample, clues: [Clue], start: Int, offset: Int) {
+proof fn Wheel.clues_hold(self, sieve: Sieve, clues: [Clue], start: Int, offset: Int) {
   spec rule = @register.rule
 
-  require @fits(sample, start), @misses_zero(start, sample.size)
-  require 0 <= offset <= sample.size - rule.order(), @are_clues(clues, sample.sightings, offset)
+  require @fits(sieve, start), @misses_zero(start, sieve.size)
+  require 0 <= offset <= sieve.size - rule.order(), @are_clues(clues, sieve.sample, offset)
 
-  claim is_near(rule, clues, sample.allowance, @window_at(start + offset))
+  claim is_near(rule, clues, sieve.allowance, @window_at(start + offset))
 
-  prove every index, seen in sample.sightings {
+  prove every index, seen in sieve.sample {
     rule.weigh(clues[index].weights, @window_at(start + offset)) == @digit_at(start + seen.at)
   } by {
-    @weights_give_digit(start, sample.size, offset, seen.at)
+    @weights_give_digit(start, sieve.size, offset, seen.at)
   }
 }
