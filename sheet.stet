@@ -214,14 +214,14 @@ pub fn Sheet.locate(self, glimpse: Patch, facing: Facing? = none) -> Location<Po
     }
 
     prove Int(tried) == done
-    if facing is none or facing == tried { fits.append(@fits(glimpse, tried)) }
+    if facing is none or facing == tried { fits.append(@exact_fits(glimpse, tried)) }
   }
 
   location_of(fits)
 }
 
 // Returns the places where a glimpse fits with one facing. It stops looking once it has two.
-fn Sheet.fits(self, glimpse: Patch, facing: Facing) -> List<Pose> {
+fn Sheet.exact_fits(self, glimpse: Patch, facing: Facing) -> List<Pose> {
   claim @are_fits(result, glimpse, facing)
   claim every pose in result { @read(pose, glimpse.extent()) == glimpse }
   claim every pose: Pose {

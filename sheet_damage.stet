@@ -90,7 +90,7 @@ pub fn Sheet.locate_damaged(
     }
 
     if fits.size < 2 and (facing is none or facing == tried) {
-      more = @near_fits(glimpse, allowance, tried) else return :too_damaged
+      more = @damaged_fits(glimpse, allowance, tried) else return :too_damaged
       fits.append(more)
     }
   }
@@ -111,7 +111,7 @@ fn Sheet.misreads_at(self, glimpse: DamagedPatch, pose: Pose) -> List<Misread<Ce
 
 // Returns the places where a damaged glimpse fits with one facing, or none if it's too damaged. It
 // stops looking once it has two.
-fn Sheet.near_fits(
+fn Sheet.damaged_fits(
   self,
   glimpse: DamagedPatch,
   allowance: Allowance,

@@ -266,7 +266,7 @@ pub fn Track.locate(
       more = if vicinity is some(given) {
         @fits_within(glimpse, heading, given)
       } else {
-        @fits(glimpse, heading)
+        @exact_fits(glimpse, heading)
       }
 
       fits.append(more)
@@ -289,12 +289,12 @@ fn Track.fits_within(self, glimpse: [u8], direction: Direction, vicinity: Vicini
     if result.size >= 2 { @window_fits_once(glimpse, result[0], result[1]) }
   }
 
-  @near_fits(marked(glimpse, none), 0, direction, vicinity)
+  @damaged_fits(marked(glimpse, none), 0, direction, vicinity)
     else panic("no glimpse is too damaged to try within reach")
 }
 
 // Returns the places where a glimpse fits in one direction. It stops looking once it has two.
-fn Track.fits(self, glimpse: [u8], direction: Direction) -> List<Fix> {
+fn Track.exact_fits(self, glimpse: [u8], direction: Direction) -> List<Fix> {
   claim @are_fits(result, glimpse, direction)
   claim every fix in result { @read(fix.position, glimpse.size, fix.direction) == glimpse }
   claim every fix: Fix {
@@ -328,7 +328,7 @@ fn Track.fits(self, glimpse: [u8], direction: Direction) -> List<Fix> {
     }
 
     window = known + digits_of(ending, @alphabet.size(), missing)
-    more = @fits_on(window, glimpse, direction)
+    more = @exact_fits_with(window, glimpse, direction)
     prove every fix: Fix {
       if fix.direction == direction and @shows(glimpse, fix) {
         more.has(fix) == (@ending_of(fix, glimpse.size) == ending)
@@ -345,7 +345,7 @@ fn Track.fits(self, glimpse: [u8], direction: Direction) -> List<Fix> {
 }
 
 // Returns the places where a glimpse fits with its lowest symbol on one window of the cycle.
-fn Track.fits_on(self, window: [u8], glimpse: [u8], direction: Direction) -> List<Fix> {
+fn Track.exact_fits_with(self, window: [u8], glimpse: [u8], direction: Direction) -> List<Fix> {
   proved require are_below(window, @alphabet.size())
 
   claim @are_fits(result, glimpse, direction)

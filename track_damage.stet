@@ -73,7 +73,7 @@ pub fn Track.locate_damaged(
 
     if fits.size >= 2 and vicinity is none { break }
     if direction is none or direction == heading {
-      more = @near_fits(glimpse, allowance, heading, vicinity) else return :too_damaged
+      more = @damaged_fits(glimpse, allowance, heading, vicinity) else return :too_damaged
       fits.append(more)
     }
   }
@@ -86,7 +86,7 @@ pub fn Track.locate_damaged(
 
 // Returns the places where a damaged glimpse fits in one direction, or none if it's too damaged.
 // Without a vicinity, it stops looking once it has two.
-fn Track.near_fits(
+fn Track.damaged_fits(
   self,
   glimpse: [u8?],
   allowance: Allowance,

@@ -13,7 +13,7 @@ pub type Arc { cycle: Cycle, start: Int, pub readonly length: Int, skipped: Int?
   claim @start >= 0 and @length >= 1
   claim if @skipped is some(skipped) {
     0 <= skipped <= @length < @cycle.length
-      and @cycle.agrees(@start + skipped, @start + skipped + 1, @cycle.order - 1)
+      and @cycle.repeats(@start + skipped, @start + skipped + 1, @cycle.order - 1)
   }
 
 pub spec fn Arc.symbol_count(self) -> Int { @cycle.symbol_count() }
@@ -55,7 +55,7 @@ spec fn Arc.span(self) -> Int {
 }
 
 pub spec fn Arc.is_closed(self) -> Bool {
-  @span() <= @cycle.length and @cycle.agrees(@start, @start + @span(), @order() - 1)
+  @span() <= @cycle.length and @cycle.repeats(@start, @start + @span(), @order() - 1)
 }
 
 pub fn Arc.open(symbol_count: FieldSize, order: Int, length: Int, checkpoints: Checkpoints) -> Arc {
@@ -143,6 +143,7 @@ pub fn Arc.joints(self) -> List<Int> {
   positions
 }
 
+// Returns the symbols of the window that a position starts.
 pub fn Arc.window_from(self, position: Int) -> List<u8> {
   require position >= 0
 
@@ -183,7 +184,12 @@ pub spec fn Arc.fits_unbroken(self, sieve: Sieve, start: Int) -> Bool {
 }
 
 // Returns the windows that could be under an offset of the sieve, if it's clear of the joints.
-pub fn Arc.sifted(self, windows: [List<u8>], sieve: Sieve, offset: Size) -> Set<List<u8>> {
+pub fn Arc.windows_clear_of_joints(
+  self,
+  windows: [List<u8>],
+  sieve: Sieve,
+  offset: Size,
+) -> Set<List<u8>> {
   require offset + @order() <= sieve.size
 
   claim every window in windows {

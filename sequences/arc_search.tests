@@ -41,7 +41,7 @@ test "the symbols on either side of a window rule out every wrong reading of it"
 
   search = ArcSearch(arc, 6, seen, 0, 99_000)
   follower = Follower(search)
-  kept = readings(search.window_from(offset), 6, 0)
+  kept = readings(search.seen_window(offset), 6, 0)
     .filter(window => not follower.follow(window, offset).clashes)
   expect kept.size == 1 and kept[0] == symbols[offset..offset + 7]
 }
@@ -62,7 +62,7 @@ test "symbols beyond two scratches leave just the right reading of a window, at 
     for at in offset + order..offset + order + scratch { seen[at] = none }
 
     search = ArcSearch(arc, size, seen, 0, last)
-    ways = readings(search.window_from(offset), size, 0)
+    ways = readings(search.seen_window(offset), size, 0)
     kept = search.sieve_survivors(ways, offset).keys()
     expect kept.size == 1 and kept[0] == symbols[offset..offset + order]
   }

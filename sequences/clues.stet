@@ -24,7 +24,7 @@ pub spec fn wrong_count(rule: Recurrence, clues: [Clue], window: [u8]) -> Int {
   clues.count(clue => is_wrong(rule, clue, window))
 }
 
-pub spec fn is_near(rule: Recurrence, clues: [Clue], allowance: Int, window: [u8]) -> Bool {
+pub spec fn fits_clues(rule: Recurrence, clues: [Clue], allowance: Int, window: [u8]) -> Bool {
   opaque
 
   claim if result { rule.is_window(window) }
@@ -34,11 +34,15 @@ pub spec fn is_near(rule: Recurrence, clues: [Clue], allowance: Int, window: [u8
 
 // Returns each window that at most `allowance` clues disagree with, or none if that's too much
 // work.
-pub fn windows_near(rule: Recurrence, clues: [Clue], allowance: Allowance) -> Set<List<u8>>? {
+pub fn windows_fitting_clues(
+  rule: Recurrence,
+  clues: [Clue],
+  allowance: Allowance,
+) -> Set<List<u8>>? {
   proved require every clue in clues { rule.is_window(clue.weights) }
 
   claim every wanted: List<u8> {
-    if result is some(found) and is_near(rule, clues, allowance, wanted) { found.has(wanted) }
+    if result is some(found) and fits_clues(rule, clues, allowance, wanted) { found.has(wanted) }
   }
 
   group_of = independent_groups(rule.field, clues.map(clue => clue.weights), allowance + 1)
@@ -49,7 +53,7 @@ pub fn windows_near(rule: Recurrence, clues: [Clue], allowance: Allowance) -> Se
   for group in 0..count {
     // A window that hasn't been found has too many wrong clues in each of the groups so far.
     invariant every wanted: List<u8> {
-      if group > 0 and is_near(rule, clues, allowance, wanted) and not windows.has(wanted) {
+      if group > 0 and fits_clues(rule, clues, allowance, wanted) and not windows.has(wanted) {
         group * (tolerance + 1)
           <= wrong_before(rule, clues, group_of, wanted, group, clues.size)
           <= allowance
@@ -58,7 +62,7 @@ pub fn windows_near(rule: Recurrence, clues: [Clue], allowance: Allowance) -> Se
 
     proposed = windows_from(rule, members(clues, group_of, group), tolerance)
     prove every wanted: List<u8> {
-      if is_near(rule, clues, allowance, wanted)
+      if fits_clues(rule, clues, allowance, wanted)
           and not windows.has(wanted)
           and not proposed.has(wanted) {
         (group + 1) * (tolerance + 1)
@@ -73,22 +77,23 @@ pub fn windows_near(rule: Recurrence, clues: [Clue], allowance: Allowance) -> Se
     for done, window in proposed {
       invariant every wanted: List<u8> {
         if earlier.has(wanted)
-            or (proposed[..done].has(wanted) and is_near(rule, clues, allowance, wanted)) {
+            or (proposed[..done].has(wanted) and fits_clues(rule, clues, allowance, wanted)) {
           windows.has(wanted)
         }
       }
 
-      if agrees(rule, clues, allowance, window) { windows.add(window) }
+      if passes_clues(rule, clues, allowance, window) { windows.add(window) }
     }
   }
 
   windows
 }
 
-pub fn agrees(rule: Recurrence, clues: [Clue], allowance: Allowance, window: [u8]) -> Bool {
+// Tries one window on the clues. It passes if at most `allowance` of them are wrong.
+pub fn passes_clues(rule: Recurrence, clues: [Clue], allowance: Allowance, window: [u8]) -> Bool {
   proved require every clue in clues { rule.is_window(clue.weights) }
 
-  claim if is_near(rule, clues, allowance, window) { result }
+  claim if fits_clues(rule, clues, allowance, window) { result }
 
   var wrong = 0
   for done, clue in clues {
@@ -132,13 +137,13 @@ fn members(clues: [Clue], group_of: [Int?], group: Int) -> List<Clue> {
 // Solves for the window with each way to read some independent clues.
 fn windows_from(rule: Recurrence, clues: [Clue], tolerance: Allowance) -> List<List<u8>> {
   claim every wanted: List<u8> {
-    if is_near(rule, clues, tolerance, wanted) { result.has(wanted) }
+    if fits_clues(rule, clues, tolerance, wanted) { result.has(wanted) }
   }
 
   seen = clues.map(clue => some(clue.symbol))
   ways = readings(seen, rule.field.size, tolerance)
   prove every wanted: List<u8> {
-    if is_near(rule, clues, tolerance, wanted) {
+    if fits_clues(rule, clues, tolerance, wanted) {
       any way in ways { way == true_reading(rule, clues, wanted) }
     }
   } by {

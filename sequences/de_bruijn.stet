@@ -14,7 +14,7 @@ import ../refusal { Refusal }
 import ./arithmetic {
   remainder_ignores_multiples, remainder_of_sum, remainder_splits, remainders_combine,
 }
-import ./clues { Clue, Sighting, agrees, is_near }
+import ./clues { Clue, Sighting, passes_clues, fits_clues }
 import ./field { Field, FieldSize, prime_factors }
 import ./recurrence { Recurrence, period_of }
 import ./register { Register }
@@ -44,7 +44,7 @@ pub spec fn Cycle.symbol_at(self, position: Int) -> Int {
 }
 
 // Says whether the same `count` symbols start at two positions.
-pub spec fn Cycle.agrees(self, a: Int, b: Int, count: Int) -> Bool {
+pub spec fn Cycle.repeats(self, a: Int, b: Int, count: Int) -> Bool {
   every at in 0..count { @symbol_at(a + at) == @symbol_at(b + at) }
 }
 
@@ -180,7 +180,7 @@ pub fn Cycle.loop_starts(self, length: Int) -> List<Int> {
   require 1 <= length <= @length
 
   claim every start in result {
-    0 <= start < @length and @agrees(start, start + length, @order - 1)
+    0 <= start < @length and @repeats(start, start + length, @order - 1)
   }
 
   var combinations: List<List<Int>> = [[]]
@@ -193,7 +193,7 @@ pub fn Cycle.loop_starts(self, length: Int) -> List<Int> {
 
   positions = combinations.map(turns => @position_at(turns))
   prove every at in 0..positions.size {
-    @agrees(positions[at], positions[at] + length, @order - 1)
+    @repeats(positions[at], positions[at] + length, @order - 1)
   } by {
     @loops_with_its_wheels(combinations[at], positions[at], length)
   }

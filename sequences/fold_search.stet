@@ -3,7 +3,7 @@
 import random
 import ../damage { Allowance }
 import ../patch { Extent, Patch }
-import ./clues { Clue, Sighting, agrees, is_near, windows_near, wrong_count }
+import ./clues { Clue, Sighting, passes_clues, fits_clues, windows_fitting_clues, wrong_count }
 import ./fold { Fold, is_within }
 
 // This many sightings nearly always fill nine groups of clues, even for the longest register. A
@@ -93,7 +93,7 @@ pub fn FoldSearch.look_up(self) -> List<(Int, Int)>? {
   clues: List<Clue> = if has_more_to_say { @clues_of(@sightings) } else { [] }
   prove every corner: (Int, Int) {
     if @fits(corner) {
-      is_near(@fold.rule(), clues, @allowance, @fold.window_at(corner))
+      fits_clues(@fold.rule(), clues, @allowance, @fold.window_at(corner))
     }
   }
 
@@ -104,7 +104,10 @@ pub fn FoldSearch.look_up(self) -> List<(Int, Int)>? {
         == (@fits(corner) and any index in 0..done { windows[index] == @fold.window_at(corner) })
     }
 
-    if agrees(@fold.rule(), clues, @allowance, window) { corners.append(@corners_with(window)) }
+    if passes_clues(@fold.rule(), clues, @allowance, window) {
+      corners.append(@corners_with(window))
+    }
+
     if corners.size >= 2 { break }
   }
 
@@ -137,15 +140,17 @@ fn FoldSearch.likely_windows(self) -> Set<List<u8>>? {
     if result is some(windows) and @fits(corner) { windows.has(@fold.window_at(corner)) }
   }
 
-  if @sightings.size <= sample_size { return @windows_near(@sightings) }
+  if @sightings.size <= sample_size { return @windows_fitting_sample(@sightings) }
 
   // On a full sheet, a whole row or column can say less than a window does, so a sample is taken
   // from all over the patch.
-  if @windows_near(@scattered_sample()) is some(windows) and windows.size <= 1 { return windows }
+  if @windows_fitting_sample(@scattered_sample()) is some(windows) and windows.size <= 1 {
+    return windows
+  }
 
   // Their order decides which places an ambiguous answer names, and other sightings would change
   // it.
-  @windows_near(@sightings[..sample_size]) else @windows_near(@sightings)
+  @windows_fitting_sample(@sightings[..sample_size]) else @windows_fitting_sample(@sightings)
 }
 
 // Returns one sighting from each of `sample_size` equal runs. Evenly spaced ones could all be in a
@@ -180,14 +185,14 @@ spec fn FoldSearch.is_sample(self, sightings: [Sighting<Point>]) -> Bool {
 }
 
 // Returns the register's windows that some of the sightings allow.
-fn FoldSearch.windows_near(self, sightings: [Sighting<Point>]) -> Set<List<u8>>? {
+fn FoldSearch.windows_fitting_sample(self, sightings: [Sighting<Point>]) -> Set<List<u8>>? {
   proved require @is_sample(sightings)
 
   claim every corner: (Int, Int) {
     if result is some(windows) and @fits(corner) { windows.has(@fold.window_at(corner)) }
   }
 
-  windows_near(@fold.rule(), @clues_of(sightings), @allowance)
+  windows_fitting_clues(@fold.rule(), @clues_of(sightings), @allowance)
 }
 
 fn FoldSearch.clues_of(self, sightings: [Sighting<Point>]) -> List<Clue> {

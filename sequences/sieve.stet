@@ -42,11 +42,12 @@ pub fn Cycle.sift(self, edit windows: List<List<u8>>, sieve: Sieve, offset: Size
       @wheel_fits_too(sieve, start, window, offset, index)
     }
 
-    wheel.sift(edit windows, sieve, offset)
+    wheel.retain_by_digits(edit windows, sieve, offset)
   }
 }
 
-fn Wheel.sift(self, edit windows: List<List<u8>>, sieve: Sieve, offset: Size) {
+// Keeps the windows that this wheel's digits of the sample don't rule out.
+fn Wheel.retain_by_digits(self, edit windows: List<List<u8>>, sieve: Sieve, offset: Size) {
   require offset + @register.rule.order() <= sieve.size
 
   claim every window in old windows {
@@ -55,21 +56,21 @@ fn Wheel.sift(self, edit windows: List<List<u8>>, sieve: Sieve, offset: Size) {
     }
   }
 
-  near_zero = @windows_near_zero(sieve, offset)
+  across_zero = @windows_across_zero(sieve, offset)
   clues = @clues_of(sieve, offset)
   var kept = List<List<u8>>()
   for window in windows {
     digits = window.map(symbol => @digit_in(symbol))
     prove every start: Int {
       if @fits_with(sieve, start, window, offset) {
-        near_zero.has(digits) or is_near(@register.rule, clues, sieve.allowance, digits)
+        across_zero.has(digits) or fits_clues(@register.rule, clues, sieve.allowance, digits)
       }
     } by {
       @digits_make_window(digits, window, start + offset)
       if @misses_zero(start, sieve.size) { @clues_hold(sieve, clues, start, offset) }
     }
 
-    if near_zero.has(digits) or agrees(@register.rule, clues, sieve.allowance, digits) {
+    if across_zero.has(digits) or passes_clues(@register.rule, clues, sieve.allowance, digits) {
       kept.push(window)
     }
   }
@@ -78,7 +79,7 @@ fn Wheel.sift(self, edit windows: List<List<u8>>, sieve: Sieve, offset: Size) {
 }
 
 // Returns the digits under an offset, at each turn where the sample fits and covers the extra zero.
-fn Wheel.windows_near_zero(self, sieve: Sieve, offset: Size) -> Set<List<u8>> {
+fn Wheel.windows_across_zero(self, sieve: Sieve, offset: Size) -> Set<List<u8>> {
   require offset + @register.rule.order() <= sieve.size
 
   claim every start: Int {

@@ -2,7 +2,7 @@
 // and few of those are on the pattern. A search that gave up early would miss its second place.
 
 import glimpse { Direction, Facing, Patch, Shape, Sheet }
-import ./model { agrees, alphabet_of, every_word, extent_of, sheet_fits, track_fits, track_of }
+import ./model { locates, alphabet_of, every_word, extent_of, sheet_fits, track_fits, track_of }
 
 test "a short glimpse of a sparse track gets the answer that a plain search gives" {
   (size, window, length, count) =
@@ -14,7 +14,7 @@ test "a short glimpse of a sparse track gets the answer that a plain search give
   for seen in every_word(alphabet_of(size), count) {
     for direction in directions {
       fits = track_fits(shape, symbols, seen, direction)
-      expect agrees(track.locate(seen, direction), fits, false)
+      expect locates(track.locate(seen, direction), fits, false)
     }
   }
 }
@@ -27,9 +27,9 @@ test "a small glimpse of a sparse sheet gets the answer that a plain search give
   for symbols in every_word(alphabet_of(size), width * height) {
     seen = Patch { width, height, symbols }
     fits = sheet_fits(whole, seen, none)
-    expect agrees(sheet.locate(seen), fits, false)
+    expect locates(sheet.locate(seen), fits, false)
     for facing in Facing.all {
-      expect agrees(sheet.locate(seen, facing), fits.filter(pose => pose.facing == facing), false)
+      expect locates(sheet.locate(seen, facing), fits.filter(pose => pose.facing == facing), false)
     }
   }
 }

@@ -1,7 +1,7 @@
 import glimpse { Cell, DamagedPatch, Facing, Misread, Patch, Pose, Sheet }
 import random
 import ./model {
-  alphabet_of, every_word, extent_of, misread_cells, near_sheet_fits, recovers, scratched,
+  alphabet_of, every_word, extent_of, misread_cells, damaged_sheet_fits, recovers, scratched,
   sheet_fits,
 }
 
@@ -34,7 +34,7 @@ test "every damaged glimpse of a tiny sheet gets the answer that a plain search 
     seen = DamagedPatch(Patch { width, height, symbols }, '?')
     for allowance in 0..=2 {
       for facing in facings {
-        fits = near_sheet_fits(whole, seen, allowance, facing)
+        fits = damaged_sheet_fits(whole, seen, allowance, facing)
         expect recovers(sheet.locate_damaged(seen, allowance, facing), fits)
       }
     }
@@ -54,7 +54,7 @@ test "any damaged glimpse of a sheet gets the answer that a plain search gives" 
   (misreads, unreadable) = (rng.below(allowance + 2), rng.below(5))
   symbols = scratched(printed.symbols, alphabet_of(size + 1), misreads, unreadable, edit rng)
   seen = DamagedPatch { width, height, symbols }
-  fits = near_sheet_fits(sheet.symbols(), seen, allowance, facing)
+  fits = damaged_sheet_fits(sheet.symbols(), seen, allowance, facing)
   expect recovers(sheet.locate_damaged(seen, allowance, facing), fits)
 }
 
@@ -152,7 +152,7 @@ test "a large sheet gives a plain search's answer, whichever way it's folded" {
     printed = sheet.read(pose, extent_of(7, 6)) else panic("that's on the sheet")
     symbols = scratched(printed.symbols, alphabet_of(size + 1), 2 + rng.below(3), 4, edit rng)
     seen = DamagedPatch { width: 7, height: 6, symbols }
-    expect recovers(sheet.locate_damaged(seen, 3), near_sheet_fits(whole, seen, 3, none))
+    expect recovers(sheet.locate_damaged(seen, 3), damaged_sheet_fits(whole, seen, 3, none))
   }
 }
 

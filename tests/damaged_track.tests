@@ -1,7 +1,8 @@
 import glimpse { Allowance, Checkpoints, Direction, Fix, Misread, Shape, Track, damaged }
 import random
 import ./model {
-  alphabet_of, every_word, near_track_fits, recovers, scratched, track_fits, track_of, ways_to_read,
+  alphabet_of, every_word, damaged_track_fits, recovers, scratched, track_fits, track_of,
+  ways_to_read,
 }
 
 const directions: List<Direction?> = [none, :forward, :backward]
@@ -67,7 +68,7 @@ test "every damaged glimpse of a tiny track gets the answer that a plain search 
     seen = damaged(word, 252)
     for allowance in 0..=2 {
       for direction in directions {
-        fits = near_track_fits(shape, symbols, seen, allowance, direction)
+        fits = damaged_track_fits(shape, symbols, seen, allowance, direction)
         expect recovers(track.locate_damaged(seen, allowance, direction), fits)
       }
     }
@@ -85,7 +86,7 @@ test "any damaged glimpse of a track gets the answer that a plain search gives" 
 
   (allowance, direction) = (rng.below(9), directions[rng.below(3)])
   seen = scratched(printed, alphabet_of(size + 1), rng.below(allowance + 2), rng.below(9), edit rng)
-  fits = near_track_fits(shape, track.symbols(), seen, allowance, direction)
+  fits = damaged_track_fits(shape, track.symbols(), seen, allowance, direction)
   expect recovers(track.locate_damaged(seen, allowance, direction), fits)
 }
 
@@ -175,7 +176,8 @@ test "a long track gives a plain search's answer, and is too damaged only when i
     seen = scratched(printed, alphabet_of(size + 1), misreads, unreadable, edit rng)
     match track.locate_damaged(seen, allowance, direction) {
       :too_damaged => expect not is_promised(seen, size, window, allowance)
-      answer => expect recovers(answer, near_track_fits(shape, symbols, seen, allowance, direction))
+      answer =>
+        expect recovers(answer, damaged_track_fits(shape, symbols, seen, allowance, direction))
     }
   }
 }
@@ -206,7 +208,7 @@ test "a misread is named beyond a long scratch and the seam, whatever the spacin
 test "a glimpse with a long scratch names the same places, whatever the spacing" {
   ring = Track.ring("abcdef", 7, 200_000, Checkpoints { spacing: each(none, 1, 100_000) })
   seen = damaged("bef" + "?".repeat(1511) + "ab", '?')
-  expect near_track_fits(:ring, ring.symbols(), seen, 0, :backward).size == 40
+  expect damaged_track_fits(:ring, ring.symbols(), seen, 0, :backward).size == 40
   expect ring.locate_damaged(seen, 0, :backward)
     == :ambiguous([backward(180_775), backward(145_783)])
 }

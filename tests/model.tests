@@ -109,7 +109,7 @@ pub fn every_pose(whole: Patch) -> List<Pose> {
 }
 
 // Says whether a location is the right answer for a glimpse that fits exactly these places.
-pub fn agrees<Place: Equal + Copy>(
+pub fn locates<Place: Equal + Copy>(
   location: Location<Place>,
   fits: [Place],
   has_whole_window: Bool,
@@ -124,17 +124,17 @@ pub fn agrees<Place: Equal + Copy>(
 }
 
 // A place where a damaged glimpse fits, and what was misread if it came from there.
-pub data NearFit<Place, Spot> { place: Place, misreads: List<Misread<Spot>> }
+pub data DamagedFit<Place, Spot> { place: Place, misreads: List<Misread<Spot>> }
 
 // Lays a damaged glimpse on the track at every position.
-pub fn near_track_fits(
+pub fn damaged_track_fits(
   shape: Shape,
   symbols: [u8],
   glimpse: [u8?],
   allowance: Int,
   wanted: Direction?,
-) -> List<NearFit<Fix, Int>> {
-  var fits = List<NearFit<Fix, Int>>()
+) -> List<DamagedFit<Fix, Int>> {
+  var fits = List<DamagedFit<Fix, Int>>()
   for (direction, step) in [(Direction.forward, 1), (Direction.backward, -1)] {
     if wanted is some(only) and only != direction { continue }
     for position in 0..symbols.size {
@@ -147,7 +147,7 @@ pub fn near_track_fits(
       }
 
       if checked == glimpse.size {
-        fits.push(NearFit { place: Fix { position, direction }, misreads })
+        fits.push(DamagedFit { place: Fix { position, direction }, misreads })
       }
     }
   }
@@ -156,18 +156,18 @@ pub fn near_track_fits(
 }
 
 // Lays a damaged glimpse on the sheet in every pose.
-pub fn near_sheet_fits(
+pub fn damaged_sheet_fits(
   whole: Patch,
   glimpse: DamagedPatch,
   allowance: Int,
   wanted: Facing?,
-) -> List<NearFit<Pose, Cell>> {
-  var fits = List<NearFit<Pose, Cell>>()
+) -> List<DamagedFit<Pose, Cell>> {
+  var fits = List<DamagedFit<Pose, Cell>>()
   for pose in every_pose(whole) {
     if wanted is some(only) and only != pose.facing { continue }
     printed = seen_from(whole, pose, extent_of(glimpse.width, glimpse.height)) else continue
     misreads = misread_cells(glimpse, printed)
-    if misreads.size <= allowance { fits.push(NearFit { place: pose, misreads }) }
+    if misreads.size <= allowance { fits.push(DamagedFit { place: pose, misreads }) }
   }
 
   fits
@@ -190,13 +190,13 @@ pub fn misread_cells(glimpse: DamagedPatch, patch: Patch) -> List<Misread<Cell>>
 // Says whether this is the right answer for a damaged glimpse that fits exactly these places.
 pub fn recovers<Place: Equal + Copy, Spot: Equal + Copy>(
   answer: Recovery<Place, Spot>,
-  fits: [NearFit<Place, Spot>],
+  fits: [DamagedFit<Place, Spot>],
 ) -> Bool {
   match answer {
     :too_damaged => false
     :nowhere => fits.is_empty()
-    :found(place, misreads) => fits.size == 1 and fits[0] == NearFit { place, misreads }
-    :ambiguous(places) => agrees(:ambiguous(places), fits.map(fit => fit.place), false)
+    :found(place, misreads) => fits.size == 1 and fits[0] == DamagedFit { place, misreads }
+    :ambiguous(places) => locates(:ambiguous(places), fits.map(fit => fit.place), false)
   }
 }
 

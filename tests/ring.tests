@@ -1,5 +1,5 @@
 import glimpse { Direction, Fix, Refusal, Track }
-import ./model { agrees, alphabet_of, every_word, has_unique_windows, track_fits }
+import ./model { locates, alphabet_of, every_word, has_unique_windows, track_fits }
 
 // Returns the ring's symbols, followed by enough of them again to finish its last window.
 fn unrolled(ring: Track) -> List<u8> {
@@ -40,7 +40,7 @@ test "every glimpse of every small ring gets the answer that a plain search give
     for count in 0..=longest_glimpse {
       for seen in every_word(alphabet_of(size), count) {
         fits = track_fits(:ring, symbols, seen, direction)
-        expect agrees(ring.locate(seen, direction), fits, count >= window)
+        expect locates(ring.locate(seen, direction), fits, count >= window)
       }
     }
   }

@@ -1,5 +1,5 @@
 import glimpse { Extent, Facing, Patch, Pose, Refusal, Sheet }
-import ./model { agrees, alphabet_of, every_pose, every_word, extent_of, seen_from, sheet_fits }
+import ./model { locates, alphabet_of, every_pose, every_word, extent_of, seen_from, sheet_fits }
 
 fn distinct_windows(sheet: Sheet) -> Int {
   whole = sheet.symbols()
@@ -131,9 +131,9 @@ test "every glimpse of a small sheet gets the answer that a plain search gives" 
   for symbols in every_word("ab", width * height) {
     seen = Patch { width, height, symbols }
     fits = sheet_fits(whole, seen, none)
-    expect agrees(sheet.locate(seen), fits, min(width, height) >= max(window.width, window.height))
+    expect locates(sheet.locate(seen), fits, min(width, height) >= max(window.width, window.height))
     for facing in Facing.all {
-      expect agrees(sheet.locate(seen, facing), fits.filter(pose => pose.facing == facing), false)
+      expect locates(sheet.locate(seen, facing), fits.filter(pose => pose.facing == facing), false)
     }
   }
 }
@@ -160,5 +160,5 @@ test "any glimpse of a sheet, misread or not, gets the answer that a plain searc
 
   var seen = copy views[pick % views.size]
   if misread_at is some(at) { seen.symbols[at % seen.symbols.size] ^= 1 }
-  expect agrees(sheet.locate(seen), sheet_fits(whole, seen, none), false)
+  expect locates(sheet.locate(seen), sheet_fits(whole, seen, none), false)
 }

@@ -1,5 +1,5 @@
 import glimpse { Checkpoints, Direction, Fix, Refusal, Track }
-import ./model { agrees, alphabet_of, every_word, has_unique_windows, track_fits }
+import ./model { locates, alphabet_of, every_word, has_unique_windows, track_fits }
 
 test "a strip of any length that fits has no window twice" {
   (size, window) = each((2, 1), (2, 3), (2, 7), (3, 4), (4, 3), (6, 2), (10, 2), (37, 1))
@@ -63,7 +63,7 @@ test "every glimpse of every small strip gets the answer that a plain search giv
     for count in 0..=longest_glimpse {
       for seen in every_word(alphabet_of(size), count) {
         fits = track_fits(:strip, symbols, seen, direction)
-        expect agrees(strip.locate(seen, direction), fits, count >= window)
+        expect locates(strip.locate(seen, direction), fits, count >= window)
       }
     }
   }

@@ -5,8 +5,8 @@ import random
 import sim
 import tasks
 import ./model {
-  NearFit, agrees, alphabet_of, every_word, near_track_fits, positions_within, recovers, scratched,
-  track_fits, track_of,
+  DamagedFit, locates, alphabet_of, every_word, damaged_track_fits, positions_within, recovers,
+  scratched, track_fits, track_of,
 }
 
 const directions: List<Direction?> = [none, :forward, :backward]
@@ -145,7 +145,7 @@ test "every glimpse of a small track gets a plain search's answer, in every vici
         vicinity = around(last_position, reach)
         reached = positions_within(track.shape, length, vicinity)
         fits = everywhere.filter(fix => reached.has(fix.position))
-        expect agrees(track.locate(seen, direction, vicinity), fits, true)
+        expect locates(track.locate(seen, direction, vicinity), fits, true)
       }
     }
   }
@@ -157,7 +157,7 @@ fn check_damaged(
   seen: [u8?],
   allowance: Allowance,
   vicinity: Vicinity,
-  everywhere: [NearFit<Fix, Int>],
+  everywhere: [DamagedFit<Fix, Int>],
 ) {
   reached = positions_within(track.shape, track.length, vicinity)
   for direction in directions {
@@ -183,7 +183,7 @@ test "every damaged glimpse of a tiny track gets a plain search's answer, in eve
   for word in every_word(alphabet_of(4), each(0..=3)) {
     seen = damaged(word, 252)
     for allowance in 0..=1 {
-      fits = near_track_fits(track.shape, track.symbols(), seen, allowance, none)
+      fits = damaged_track_fits(track.shape, track.symbols(), seen, allowance, none)
       for last_position in 0..length {
         for reach in 0..=length {
           check_damaged(track, seen, allowance, around(last_position, reach), fits)
@@ -205,7 +205,7 @@ test "a damaged glimpse near an end or a seam gets a plain search's answer" {
     allowance = rng.below(4)
     (misreads, unreadable) = (rng.below(allowance + 2), rng.below(printed.size / 2 + 1))
     seen = scratched(printed, alphabet_of(size + 1), misreads, unreadable, edit rng)
-    fits = near_track_fits(track.shape, symbols, seen, allowance, none)
+    fits = damaged_track_fits(track.shape, symbols, seen, allowance, none)
 
     // The true place is just out of reach, just within it, and well within it.
     gap = 1 + rng.below(min(length, 60))

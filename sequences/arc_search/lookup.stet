@@ -25,7 +25,7 @@ pub fn ArcSearch.look_up(self) -> List<Int>? {
       }
     }
 
-    part = @window_from(offset)
+    part = @seen_window(offset)
     windows = readings(part, @symbol_count, tolerance)
     prove every start: Int {
       if @fits(start) and not starts.has(start) {
@@ -144,8 +144,8 @@ fn ArcSearch.starts_with(self, window: [u8], offset: Int) -> List<Int> {
   starts
 }
 
-// Whatever lies past the end of the stretch is unknown.
-fn ArcSearch.window_from(self, offset: Int) -> List<u8?> {
+// Returns the stretch's symbols in the window at an offset. Whatever lies past its end is unknown.
+fn ArcSearch.seen_window(self, offset: Int) -> List<u8?> {
   proved require offset >= 0
 
   claim result.size == @arc.order()

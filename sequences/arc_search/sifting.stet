@@ -25,8 +25,8 @@ fn ArcSearch.sieve_survivors(self, windows: [List<u8>], offset: Size) -> Set<Lis
   // The sieve runs on past the stretch, since a window may.
   sample = @sample_of(@neighbors(offset))
   sieve = Sieve { size: @seen.size + @arc.order(), sample, allowance: @allowance }
-  var kept = @arc.sifted(windows, sieve, offset)
-  kept.add_all(@windows_near_joints(sieve.size, offset))
+  var kept = @arc.windows_clear_of_joints(windows, sieve, offset)
+  kept.add_all(@windows_across_joints(sieve.size, offset))
   kept
 }
 
@@ -61,7 +61,7 @@ fn ArcSearch.sample_of(self, neighbors: [Int]) -> List<Sighting<Size>> {
 
 // Returns the window under an offset, wherever the stretch fits with a joint in the next `count`
 // positions.
-fn ArcSearch.windows_near_joints(self, count: Size, offset: Size) -> Set<List<u8>> {
+fn ArcSearch.windows_across_joints(self, count: Size, offset: Size) -> Set<List<u8>> {
   claim every start: Int {
     if @fits(start) and not @arc.is_unbroken(start, count) {
       result.has(@window_under(start, offset))

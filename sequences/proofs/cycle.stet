@@ -172,7 +172,7 @@ proof fn Cycle.laps_keep_digits(self, position: Int, laps: Int, count: Int) {
 }
 
 pub proof fn Cycle.window_fixes_position(self, a: Int, b: Int) {
-  require a >= 0, b >= 0, @agrees(a, b, @order)
+  require a >= 0, b >= 0, @repeats(a, b, @order)
 
   claim a % @length == b % @length
 
@@ -205,7 +205,7 @@ proof fn Cycle.loops_with_its_wheels(self, turns: [Int], start: Int, length: Int
   require start >= 0, length >= 0, @are_loop_starts(turns, length, @wheels.size)
   require @has_turned(start, turns, @wheels.size)
 
-  claim @agrees(start, start + length, @order - 1)
+  claim @repeats(start, start + length, @order - 1)
 
   prove every at in 0..@order - 1 { @symbol_at(start + at) == @symbol_at(start + length + at) } by {
     prove every index in 0..@wheels.size {

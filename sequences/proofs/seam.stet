@@ -75,7 +75,7 @@ proof fn run_can_be_shortened(cycle: Cycle, run: Int, symbol: Int, start: Int) {
 
   spec from = start + (run - start).floor_mod(cycle.length)
 
-  claim cycle.agrees(from, from + 1, cycle.order - 1)
+  claim cycle.repeats(from, from + 1, cycle.order - 1)
 
   steps_undo(run, -start, cycle.length)
   prove every at in 0..cycle.order - 1 {

@@ -115,7 +115,7 @@ proof fn Wheel.clues_hold(self, sieve: Sieve, clues: [Clue], start: Int, offset:
   require @fits(sieve, start), @misses_zero(start, sieve.size)
   require 0 <= offset <= sieve.size - rule.order(), @are_clues(clues, sieve.sample, offset)
 
-  claim is_near(rule, clues, sieve.allowance, @window_at(start + offset))
+  claim fits_clues(rule, clues, sieve.allowance, @window_at(start + offset))
 
   prove every index, seen in sieve.sample {
     rule.weigh(clues[index].weights, @window_at(start + offset)) == @digit_at(start + seen.at)
