@@ -53,6 +53,13 @@ proof fn track_shows_window(track: Track, printed: [u8], window: [u8], position:
   claim track.shows(window, Fix { position, direction: :forward })
 }
 
+// The claims say that a glimpse fits by `shows`. That's just where a sensor would read it.
+pub proof fn track_shows_what_is_read(track: Track, glimpse: List<u8>, fix: Fix) {
+  claim if track.read(fix.position, glimpse.size, fix.direction) returns seen {
+    track.shows(glimpse, fix) == (seen == glimpse)
+  }
+}
+
 // Only a ring brings a sensor round again.
 spec fn position_after(track: Track, from: Int, steps: Int) -> Int {
   if track.shape is :ring { (from + steps).floor_mod(track.length) } else { from + steps }
@@ -145,6 +152,22 @@ proof fn sheet_shows_window(sheet: Sheet, printed: Patch, window: Patch, x: Int,
   require is_sheet_window(sheet, printed, window, x, y)
 
   claim sheet.shows(window, Pose { x, y })
+}
+
+pub proof fn sheet_shows_what_is_read(sheet: Sheet, glimpse: Patch, pose: Pose) {
+  claim if sheet.read(pose, glimpse.extent()) returns answer {
+    sheet.shows(glimpse, pose) == (answer == glimpse)
+  }
+
+  prove every seen: Patch {
+    if sheet.shows(glimpse, pose)
+        and sheet.shows(seen, pose)
+        and seen.extent() == glimpse.extent() {
+      seen == glimpse
+    }
+  } by {
+    sheet.shows_one_glimpse(seen, glimpse, pose)
+  }
 }
 
 // A glimpse that's at least as long as the track said, with no more damage than was asked about, is

@@ -177,11 +177,10 @@ pub spec fn Sheet.covers_a_window(self, glimpse: Patch, facing: Facing) -> Bool 
 // four facings are tried, unless you give one.
 pub fn Sheet.locate(self, glimpse: Patch, facing: Facing? = none) -> Location<Pose> {
   claim every pose in places_in(result) {
-    @read(pose, glimpse.extent()) == glimpse and (facing is none or facing == pose.facing)
+    @shows(glimpse, pose) and (facing is none or facing == pose.facing)
   }
 
   claim if result is :ambiguous(poses) { poses.size >= 2 and poses.all_distinct(pose => pose) }
-  claim every pose in places_in(result) { @shows(glimpse, pose) }
 
   // No place is left out, unless the glimpse is ambiguous anyway, and doesn't cover a window.
   claim every pose: Pose {
@@ -198,7 +197,6 @@ pub fn Sheet.locate(self, glimpse: Patch, facing: Facing? = none) -> Location<Po
 
   var fits = List<Pose>()
   for done, tried in Facing.all {
-    invariant every pose in fits { @read(pose, glimpse.extent()) == glimpse }
     invariant fits.all_distinct(pose => pose) and every pose in fits {
       Int(pose.facing) < done
         and @shows(glimpse, pose)
@@ -223,7 +221,6 @@ pub fn Sheet.locate(self, glimpse: Patch, facing: Facing? = none) -> Location<Po
 // Returns the places where a glimpse fits with one facing. It stops looking once it has two.
 fn Sheet.exact_fits(self, glimpse: Patch, facing: Facing) -> List<Pose> {
   claim @are_fits(result, glimpse, facing)
-  claim every pose in result { @read(pose, glimpse.extent()) == glimpse }
   claim every pose: Pose {
     if @is_fit(pose, glimpse, facing) { result.has(pose) or result.size >= 2 }
   }
@@ -240,7 +237,7 @@ fn Sheet.exact_fits(self, glimpse: Patch, facing: Facing) -> List<Pose> {
   equations = @fold.equations_of(upright) else return []
   (right, down) = first_symbol_in(upright.extent(), facing)
   prove every pose: Pose {
-    corner = corner_of(pose, glimpse)
+    corner = corner_of(pose, glimpse.extent())
     if @is_fit(pose, glimpse, facing) {
       corner == (pose.x - right, pose.y - down)
         and is_within(corner, last)
@@ -259,16 +256,16 @@ fn Sheet.exact_fits(self, glimpse: Patch, facing: Facing) -> List<Pose> {
     corners = @fold.places_of(equations.solution(index), last)
     prove every pose: Pose {
       if @is_fit(pose, glimpse, facing) {
-        corners.has(corner_of(pose, glimpse)) == (@index_under(pose, glimpse, equations) == index)
+        corners.has(corner_of(pose, glimpse.extent()))
+          == (@index_under(pose, glimpse, equations) == index)
       }
     }
 
     for done, (left, top) in corners {
       invariant @are_fits(fits, glimpse, facing)
-      invariant every pose in fits { @read(pose, glimpse.extent()) == glimpse }
       invariant every pose: Pose {
         is_done = @index_under(pose, glimpse, equations) < index
-          or corners[..done].has(corner_of(pose, glimpse))
+          or corners[..done].has(corner_of(pose, glimpse.extent()))
         if @is_fit(pose, glimpse, facing) { fits.has(pose) == is_done }
       }
 
@@ -286,7 +283,7 @@ fn Sheet.upright_numbers(self, glimpse: Patch, facing: Facing) -> Patch? {
   claim if result is some(patch) { patch.extent() == footprint(glimpse.extent(), facing) }
   claim every pose: Pose {
     if @is_fit(pose, glimpse, facing) {
-      result is some(patch) and @fold.shows(patch, corner_of(pose, glimpse))
+      result is some(patch) and @fold.shows(patch, corner_of(pose, glimpse.extent()))
     }
   } by {
     @shows_only_its_alphabet(glimpse, pose)
@@ -296,7 +293,7 @@ fn Sheet.upright_numbers(self, glimpse: Patch, facing: Facing) -> Patch? {
   spec unturned = numbers
   upright = turned(numbers, -Int(facing))
   prove every pose: Pose {
-    if @is_fit(pose, glimpse, facing) { @fold.shows(upright, corner_of(pose, glimpse)) }
+    if @is_fit(pose, glimpse, facing) { @fold.shows(upright, corner_of(pose, glimpse.extent())) }
   } by {
     @fold_shows_upright(glimpse, pose, unturned, upright)
   }
@@ -306,7 +303,6 @@ fn Sheet.upright_numbers(self, glimpse: Patch, facing: Facing) -> Patch? {
 
 fn Sheet.is_seen(self, glimpse: Patch, pose: Pose) -> Bool {
   claim result == @shows(glimpse, pose)
-  claim if result { @read(pose, glimpse.extent()) == glimpse }
 
   seen = @read(pose, glimpse.extent()) else return false
   proof if @shows(glimpse, pose) { @shows_one_glimpse(seen, glimpse, pose) }

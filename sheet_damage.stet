@@ -138,7 +138,7 @@ fn Sheet.damaged_fits(
   (right, down) = first_symbol_in(covered, facing)
   prove every pose: Pose {
     if pose.facing == facing {
-      corner = corner_under(pose, glimpse)
+      corner = corner_of(pose, glimpse.extent())
       corner == (pose.x - right, pose.y - down)
         and @nearly_shows(glimpse, allowance, pose)
           == (is_within(corner, last)
@@ -160,7 +160,7 @@ fn Sheet.is_small(self) -> Bool { i128(@extent.width) * @extent.height <= max_sc
 // ones.
 fn Sheet.upright_sightings(self, glimpse: DamagedPatch, facing: Facing) -> List<Sighting<Point>> {
   claim every pose: Pose {
-    (left, top) = corner_under(pose, glimpse)
+    (left, top) = corner_of(pose, glimpse.extent())
     if pose.facing == facing {
       @misreads_before(glimpse, pose, glimpse.symbols.size)
         == glimpse.symbols.count(seen => @alphabet.is_foreign(seen))
@@ -171,7 +171,7 @@ fn Sheet.upright_sightings(self, glimpse: DamagedPatch, facing: Facing) -> List<
   var sightings = List<Sighting<Point>>()
   for at, seen in glimpse.symbols {
     invariant every pose: Pose {
-      (left, top) = corner_under(pose, glimpse)
+      (left, top) = corner_of(pose, glimpse.extent())
       if pose.facing == facing {
         @misreads_before(glimpse, pose, at)
           == glimpse.symbols[..at].count(each => @alphabet.is_foreign(each))
@@ -182,7 +182,7 @@ fn Sheet.upright_sightings(self, glimpse: DamagedPatch, facing: Facing) -> List<
     number = @alphabet.number_of(seen)
     (x, y) = place_in_footprint(glimpse.cell(at), glimpse.extent(), facing)
     prove every pose: Pose {
-      (left, top) = corner_under(pose, glimpse)
+      (left, top) = corner_of(pose, glimpse.extent())
       if pose.facing == facing {
         Int(@is_misread(glimpse, pose, at))
           == Int(@alphabet.is_foreign(seen))

@@ -230,13 +230,10 @@ pub fn Track.locate(
   require @accepts(vicinity)
 
   claim every fix in places_in(result) {
-    0 <= fix.position < @length
-      and (vicinity is not none or @read(fix.position, glimpse.size, fix.direction) == glimpse)
-      and @admits(direction, vicinity, fix)
+    @shows(glimpse, fix) and @admits(direction, vicinity, fix)
   }
 
   claim if result is :ambiguous(fixes) { fixes.size >= 2 and fixes.all_distinct(fix => fix) }
-  claim every fix in places_in(result) { @shows(glimpse, fix) }
 
   // No place is left out, unless the glimpse is ambiguous anyway, shorter than a window, and could
   // be anywhere.
@@ -296,7 +293,6 @@ fn Track.fits_within(self, glimpse: [u8], direction: Direction, vicinity: Vicini
 // Returns the places where a glimpse fits in one direction. It stops looking once it has two.
 fn Track.exact_fits(self, glimpse: [u8], direction: Direction) -> List<Fix> {
   claim @are_fits(result, glimpse, direction)
-  claim every fix in result { @read(fix.position, glimpse.size, fix.direction) == glimpse }
   claim every fix: Fix {
     if fix.direction == direction and @shows(glimpse, fix) { result.has(fix) or result.size >= 2 }
   }
@@ -320,7 +316,6 @@ fn Track.exact_fits(self, glimpse: [u8], direction: Direction) -> List<Fix> {
   var fits = List<Fix>()
   for ending in 0..@alphabet.size().pow(missing) {
     invariant @are_fits(fits, glimpse, direction)
-    invariant every fix in fits { @read(fix.position, glimpse.size, fix.direction) == glimpse }
     invariant every fix: Fix {
       if fix.direction == direction and @shows(glimpse, fix) {
         fits.has(fix) == (@ending_of(fix, glimpse.size) < ending)
@@ -349,7 +344,6 @@ fn Track.exact_fits_with(self, window: [u8], glimpse: [u8], direction: Direction
   proved require are_below(window, @alphabet.size())
 
   claim @are_fits(result, glimpse, direction)
-  claim every fix in result { @read(fix.position, glimpse.size, fix.direction) == glimpse }
   claim every fix: Fix {
     if fix.direction == direction and @shows(glimpse, fix) {
       result.has(fix) == (@window_under(fix, glimpse.size) == window)
@@ -365,28 +359,28 @@ fn Track.exact_fits_with(self, window: [u8], glimpse: [u8], direction: Direction
       }
     }
 
-    if @fit_from(lowest, glimpse, direction) is some(fix) { fits.push(fix) }
+    place = @place_of(lowest, glimpse.size, direction)
+    if @read(place.position, glimpse.size, direction) == glimpse { fits.push(place) }
   }
 
   fits
 }
 
-// Checks the whole glimpse, with its lowest symbol at one position.
-fn Track.fit_from(self, lowest: Int, glimpse: [u8], direction: Direction) -> Fix? {
-  proved require 0 <= lowest < @length
+// Returns the place of a glimpse whose lowest symbol is at a position.
+fn Track.place_of(self, lowest: Int, count: Size, direction: Direction) -> Fix {
+  spec is_on_track = 0 <= lowest < @length and (@shape is :ring or lowest + count <= @length)
 
-  claim if result is some(fix) { @is_fit(fix, glimpse, direction) }
-  claim if result is some(fix) { @read(fix.position, glimpse.size, fix.direction) == glimpse }
-  claim every fix: Fix {
-    if fix.direction == direction and @shows(glimpse, fix) {
-      (result == fix) == (@lowest_of(fix, glimpse.size) == lowest)
-    }
-  } by {
-    @lowest_fixes_position(fix, glimpse.size)
+  claim result.direction == direction
+  claim if is_on_track {
+    @has_room(result, count) and @lowest_of(result, count) == lowest
   }
 
-  highest = try @moved(lowest, max(glimpse.size - 1, 0))
-  position = if direction is :forward { lowest } else { highest }
-  if @read(position, glimpse.size, direction) != glimpse { return none }
-  Fix { position, direction }
+  claim every fix: Fix {
+    if fix.direction == direction and @has_room(fix, count) and @lowest_of(fix, count) == lowest {
+      fix == result
+    }
+  }
+
+  highest = (lowest + max(count - 1, 0)).floor_mod(@length)
+  Fix { position: if direction is :forward { lowest } else { highest }, direction }
 }

@@ -147,7 +147,7 @@ fn Track.damaged_fits(
     @lowest_fixes_position(fix, glimpse.size)
   }
 
-  starts.map(start => @fix_from(start, glimpse.size, direction))
+  starts.map(start => @place_of(start, glimpse.size, direction))
 }
 
 // Returns the run of positions that a glimpse's lowest symbol can be at, if its first symbol is
@@ -181,25 +181,6 @@ fn Track.numbers_in_track_order(self, glimpse: [u8?], direction: Direction) -> L
 
   numbers = glimpse.map(seen => @alphabet.number_of(seen))
   if direction is :forward { numbers } else { numbers.reversed() }
-}
-
-// Returns the place of a glimpse whose lowest symbol is at a position.
-fn Track.fix_from(self, lowest: Int, count: Size, direction: Direction) -> Fix {
-  spec is_on_track = 0 <= lowest < @length and (@shape is :ring or lowest + count <= @length)
-
-  claim result.direction == direction
-  claim if is_on_track {
-    @has_room(result, count) and @lowest_of(result, count) == lowest
-  }
-
-  claim every fix: Fix {
-    if fix.direction == direction and @has_room(fix, count) and @lowest_of(fix, count) == lowest {
-      fix == result
-    }
-  }
-
-  highest = (lowest + max(count - 1, 0)).floor_mod(@length)
-  Fix { position: if direction is :forward { lowest } else { highest }, direction }
 }
 
 // Counts the symbols that differ between what a sensor reads from two places.

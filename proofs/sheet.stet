@@ -10,15 +10,15 @@ spec fn Sheet.are_fits(self, poses: [Pose], glimpse: Patch, facing: Facing) -> B
   poses.all_distinct(pose => pose) and every pose in poses { @is_fit(pose, glimpse, facing) }
 }
 
-// Returns the top left corner of the part of the sheet that a glimpse covers.
-spec fn corner_of(pose: Pose, glimpse: Patch) -> (Int, Int) {
-  (far_x, far_y) = pose.under(glimpse.width - 1, glimpse.height - 1)
+// Returns the top left corner of the part of the sheet that a view covers.
+spec fn corner_of(pose: Pose, view: Extent) -> (Int, Int) {
+  (far_x, far_y) = pose.under(view.width - 1, view.height - 1)
   (min(pose.x, far_x), min(pose.y, far_y))
 }
 
 // Returns which solution leads to a pose.
 spec fn Sheet.index_under(self, pose: Pose, glimpse: Patch, equations: Equations) -> Int {
-  equations.index_of(@fold.window_at(corner_of(pose, glimpse)))
+  equations.index_of(@fold.window_at(corner_of(pose, glimpse.extent())))
 }
 
 // Returns the point of a glimpse that's this far east and south of that corner.
@@ -33,7 +33,7 @@ spec fn point_over(x: Int, y: Int, glimpse: Patch, facing: Facing) -> (Int, Int)
 
 proof fn Sheet.glimpse_covers(self, glimpse: Patch, pose: Pose, x: Int, y: Int) {
   spec covered = footprint(glimpse.extent(), pose.facing)
-  spec corner = corner_of(pose, glimpse)
+  spec corner = corner_of(pose, glimpse.extent())
   spec point = point_over(x, y, glimpse, pose.facing)
 
   require @shows(glimpse, pose), 0 <= x < covered.width, 0 <= y < covered.height
@@ -50,7 +50,7 @@ proof fn Sheet.shows_only_its_alphabet(self, glimpse: Patch, pose: Pose) {
   }
 }
 
-proof fn Sheet.shows_one_glimpse(self, a: Patch, b: Patch, pose: Pose) {
+pub proof fn Sheet.shows_one_glimpse(self, a: Patch, b: Patch, pose: Pose) {
   require @shows(a, pose), @shows(b, pose), a.extent() == b.extent()
 
   claim a == b
@@ -79,9 +79,9 @@ proof fn Sheet.fold_shows_upright(
     }
   }
 
-  claim @fold.shows(upright, corner_of(pose, glimpse))
+  claim @fold.shows(upright, corner_of(pose, glimpse.extent()))
 
-  (left, top) = corner_of(pose, glimpse)
+  (left, top) = corner_of(pose, glimpse.extent())
   prove every y in 0..upright.height {
     every x in 0..upright.width { upright.at(x, y) == @fold.symbol_at(left + x, top + y) }
   } by {
@@ -100,8 +100,8 @@ pub proof fn Sheet.window_fits_once(self, glimpse: Patch, a: Pose, b: Pose) {
 
   claim a == b
 
-  (a_left, a_top) = corner_of(a, glimpse)
-  (b_left, b_top) = corner_of(b, glimpse)
+  (a_left, a_top) = corner_of(a, glimpse.extent())
+  (b_left, b_top) = corner_of(b, glimpse.extent())
   prove every y in 0..@window.height {
     every x in 0..@window.width {
       @fold.symbol_at(a_left + x, a_top + y) == @fold.symbol_at(b_left + x, b_top + y)

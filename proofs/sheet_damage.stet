@@ -19,22 +19,16 @@ proof fn Sheet.misread_is_foreign_or_on_fold(
   require 0 <= at < glimpse.symbols.size, @alphabet.is_number_of(number, glimpse.symbols[at])
   require is_over(place, at, glimpse, pose)
 
-  spec corner = corner_under(pose, glimpse)
+  spec corner = corner_of(pose, glimpse.extent())
 
   claim Int(@is_misread(glimpse, pose, at))
     == Int(@alphabet.is_foreign(glimpse.symbols[at]))
       + Int(differs(number, @fold.symbol_at(corner.0 + place.0, corner.1 + place.1)))
 }
 
-// Returns the top left corner of the part of the sheet that a damaged glimpse covers.
-spec fn corner_under(pose: Pose, glimpse: DamagedPatch) -> (Int, Int) {
-  (far_x, far_y) = pose.under(glimpse.width - 1, glimpse.height - 1)
-  (min(pose.x, far_x), min(pose.y, far_y))
-}
-
-// Says whether one of a glimpse's symbols is this far east and south of that corner.
+// Says whether one of a glimpse's symbols is this far east and south of the corner that it covers.
 spec fn is_over(place: (Int, Int), at: Int, glimpse: DamagedPatch, pose: Pose) -> Bool {
-  (left, top) = corner_under(pose, glimpse)
+  (left, top) = corner_of(pose, glimpse.extent())
   pose.under(at % glimpse.width, at / glimpse.width) == (left + place.0, top + place.1)
 }
 
