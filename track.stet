@@ -1,6 +1,6 @@
 // A pattern with one dimension.
 
-part track_damage, proofs/track, proofs/track_damage, proofs/track_enough
+part track_damage, track_vicinity, proofs/track, proofs/track_damage, proofs/track_enough
 
 import ./alphabet { Alphabet, is_repeated }
 import ./capacity { Shape, longest_track, outgrows_every_sequence, shortest_track, track_order }
@@ -24,11 +24,6 @@ pub type Direction = forward | backward
 
 // The position is that of the glimpse's first symbol, in either direction.
 pub data Fix { position: Int, direction: Direction }
-
-pub type Reach = Int where 0 <= it <= 10_000
-
-// Where a sensor last was, and how many symbols from there a glimpse may start, on either side.
-pub data Vicinity { last_position: Int, reach: Reach }
 
 pub type Track {
   pub readonly shape: Shape,
@@ -69,13 +64,6 @@ pub spec fn Track.shows(self, glimpse: [u8], fix: Fix) -> Bool {
 
   @has_room(fix, glimpse.size)
     and every at in 0..glimpse.size { glimpse[at] == @symbol_at(fix.after(at)) }
-}
-
-// Says whether a position is within reach. With no last position, they all are.
-pub spec fn Track.reaches(self, vicinity: Vicinity?, position: Int) -> Bool {
-  given = vicinity else return true
-  gap = (position - given.last_position).abs()
-  gap <= given.reach or (@shape is :ring and @length - gap <= given.reach)
 }
 
 // Says whether a place is in the direction and the vicinity that a caller gave, if any.
@@ -212,12 +200,6 @@ fn Track.moved(self, position: Int, steps: Int) -> Int? {
   }
 }
 
-// Says whether the last position is on the track, if there is one.
-pub fn Track.accepts(self, vicinity: Vicinity?) -> Bool {
-  given = vicinity else return true
-  0 <= given.last_position < @length
-}
-
 // Finds where a glimpse came from. Its symbols are in the order that the sensor saw them, and all
 // of them have to match. Both directions are tried, unless you give one. If you give a vicinity,
 // only the places within its reach count.
@@ -235,59 +217,63 @@ pub fn Track.locate(
 
   claim if result is :ambiguous(fixes) { fixes.size >= 2 and fixes.all_distinct(fix => fix) }
 
-  // No place is left out, unless the glimpse is ambiguous anyway, shorter than a window, and could
-  // be anywhere.
+  // No place is left out, unless the glimpse is ambiguous anyway, and shorter than a window.
   claim every fix: Fix {
     if @shows(glimpse, fix) and @admits(direction, vicinity, fix) {
-      places_in(result).has(fix)
-        or (result is :ambiguous(_) and glimpse.size < @window and vicinity is none)
+      places_in(result).has(fix) or (result is :ambiguous(_) and glimpse.size < @window)
+    }
+  }
+
+  // With a last position, it isn't left out even then.
+  claim if vicinity is not none {
+    every fix: Fix {
+      if @shows(glimpse, fix) and @admits(direction, vicinity, fix) { places_in(result).has(fix) }
     }
   }
 
   // A whole window in a known direction is never ambiguous.
   claim if glimpse.size >= @window and direction is not none { result is not :ambiguous(_) }
 
-  var fits = List<Fix>()
-  for done, heading in Direction.all {
-    invariant fits.all_distinct(fix => fix) and every fix in fits {
-      Int(fix.direction) < done and @shows(glimpse, fix) and @admits(direction, vicinity, fix)
-    }
+  fits = if vicinity is some(given) {
+    @fits_in_reach(marked(glimpse, none), 0, direction, given)
+  } else {
+    @exact_fits_anywhere(glimpse, direction)
+  }
 
-    invariant every fix: Fix {
-      if Int(fix.direction) < done and @shows(glimpse, fix) and @admits(direction, vicinity, fix) {
-        fits.has(fix) or (fits.size >= 2 and glimpse.size < @window and vicinity is none)
-      }
-    }
-
-    if direction is none or direction == heading {
-      more = if vicinity is some(given) {
-        @fits_within(glimpse, heading, given)
-      } else {
-        @exact_fits(glimpse, heading)
-      }
-
-      fits.append(more)
-    }
+  prove every fix in fits { @shows(glimpse, fix) }
+  proof if glimpse.size >= @window and direction is not none and fits.size >= 2 {
+    @window_fits_once(glimpse, fits[0], fits[1])
   }
 
   location_of(fits)
 }
 
-// Returns every place within reach where a glimpse fits in one direction.
-fn Track.fits_within(self, glimpse: [u8], direction: Direction, vicinity: Vicinity) -> List<Fix> {
-  proved require @accepts(vicinity)
-
+// Returns the places where a glimpse fits, or two or more of them if it's shorter than a window.
+fn Track.exact_fits_anywhere(self, glimpse: [u8], direction: Direction?) -> List<Fix> {
   claim result.all_distinct(fix => fix)
+    and every fix in result { @shows(glimpse, fix) and @admits(direction, none, fix) }
   claim every fix: Fix {
-    result.has(fix) == (@shows(glimpse, fix) and @admits(direction, vicinity, fix))
+    if @shows(glimpse, fix) and @admits(direction, none, fix) {
+      result.has(fix) or (result.size >= 2 and glimpse.size < @window)
+    }
   }
 
-  claim if glimpse.size >= @window { result.size <= 1 } by {
-    if result.size >= 2 { @window_fits_once(glimpse, result[0], result[1]) }
+  var fits = List<Fix>()
+  for done, heading in Direction.all {
+    invariant fits.all_distinct(fix => fix) and every fix in fits {
+      Int(fix.direction) < done and @shows(glimpse, fix) and @admits(direction, none, fix)
+    }
+
+    invariant every fix: Fix {
+      if Int(fix.direction) < done and @shows(glimpse, fix) and @admits(direction, none, fix) {
+        fits.has(fix) or (fits.size >= 2 and glimpse.size < @window)
+      }
+    }
+
+    if direction is none or direction == heading { fits.append(@exact_fits(glimpse, heading)) }
   }
 
-  @damaged_fits(marked(glimpse, none), 0, direction, vicinity)
-    else panic("no glimpse is too damaged to try within reach")
+  fits
 }
 
 // Returns the places where a glimpse fits in one direction. It stops looking once it has two.
@@ -368,10 +354,8 @@ fn Track.exact_fits_with(self, window: [u8], glimpse: [u8], direction: Direction
 
 // Returns the place of a glimpse whose lowest symbol is at a position.
 fn Track.place_of(self, lowest: Int, count: Size, direction: Direction) -> Fix {
-  spec is_on_track = 0 <= lowest < @length and (@shape is :ring or lowest + count <= @length)
-
   claim result.direction == direction
-  claim if is_on_track {
+  claim if @has_room_from(lowest, count) {
     @has_room(result, count) and @lowest_of(result, count) == lowest
   }
 

@@ -47,35 +47,27 @@ pub fn Track.locate_damaged(
   // It's never found when a second place fits, or nowhere when one does.
   claim every fix: Fix {
     if @nearly_shows(glimpse, allowance, fix) and @admits(direction, vicinity, fix) {
-      places_named(result).has(fix) or (vicinity is none and result is :ambiguous(_) | :too_damaged)
+      places_named(result).has(fix) or result is :ambiguous(_) | :too_damaged
     }
   }
 
   claim if result is :found(fix, named) { @are_misreads(named, glimpse, fix) }
   claim if result is :ambiguous(fixes) { fixes.size >= 2 and fixes.all_distinct(fix => fix) }
-  claim if result is :too_damaged { @length > 65_536 and vicinity is none }
+  claim if result is :too_damaged { @length > 65_536 }
 
-  var fits = List<Fix>()
-  for done, heading in Direction.all {
-    invariant fits.all_distinct(fix => fix) and every fix in fits {
-      Int(fix.direction) < done
-        and @nearly_shows(glimpse, allowance, fix)
-        and @admits(direction, vicinity, fix)
-    }
-
-    invariant every fix: Fix {
-      if Int(fix.direction) < done
-          and @nearly_shows(glimpse, allowance, fix)
-          and @admits(direction, vicinity, fix) {
-        fits.has(fix) or (fits.size >= 2 and vicinity is none)
+  // With a last position, it's never too damaged, and no place is left out.
+  claim if vicinity is not none {
+    result is not :too_damaged and every fix: Fix {
+      if @nearly_shows(glimpse, allowance, fix) and @admits(direction, vicinity, fix) {
+        places_named(result).has(fix)
       }
     }
+  }
 
-    if fits.size >= 2 and vicinity is none { break }
-    if direction is none or direction == heading {
-      more = @damaged_fits(glimpse, allowance, heading, vicinity) else return :too_damaged
-      fits.append(more)
-    }
+  fits = if vicinity is some(given) {
+    @fits_in_reach(glimpse, allowance, direction, given)
+  } else {
+    @damaged_fits_anywhere(glimpse, allowance, direction) else return :too_damaged
   }
 
   if fits.size >= 2 { return :ambiguous(fits) }
@@ -84,30 +76,63 @@ pub fn Track.locate_damaged(
   :found(fix, misreads_in(glimpse, printed))
 }
 
-// Returns the places where a damaged glimpse fits in one direction, or none if it's too damaged.
-// Without a vicinity, it stops looking once it has two.
+// Returns the places where a damaged glimpse fits, or none if it's too damaged. It stops looking
+// once it has two.
+fn Track.damaged_fits_anywhere(
+  self,
+  glimpse: [u8?],
+  allowance: Allowance,
+  direction: Direction?,
+) -> List<Fix>? {
+  claim if result is some(fixes) {
+    @is_damaged_answer(fixes, glimpse, allowance, direction)
+  } else {
+    @length > max_scanned
+  }
+
+  if direction is some(known) { return @damaged_fits(glimpse, allowance, known) }
+
+  forward = try @damaged_fits(glimpse, allowance, :forward)
+  if forward.size >= 2 { return forward }
+  forward + try @damaged_fits(glimpse, allowance, :backward)
+}
+
+// Does the same in one direction.
 fn Track.damaged_fits(
   self,
   glimpse: [u8?],
   allowance: Allowance,
   direction: Direction,
-  vicinity: Vicinity?,
 ) -> List<Fix>? {
-  proved require @accepts(vicinity)
-
   claim if result is some(fixes) {
-    fixes.all_distinct(fix => fix) and every fix in fixes {
-      @admits(direction, vicinity, fix) and @nearly_shows(glimpse, allowance, fix)
-    }
+    @is_damaged_answer(fixes, glimpse, allowance, direction)
   } else {
-    @length > max_scanned and vicinity is none
+    @length > max_scanned
   }
 
+  search = @search_for(glimpse, allowance, direction) else return []
+  starts = if @length <= max_scanned { search.scan() } else { try search.look_up() }
+  starts.map(start => @place_of(start, glimpse.size, direction))
+}
+
+// Translates a glimpse in one direction into a search of the arc for its lowest symbol. It returns
+// none if the glimpse can't fit anywhere, since it's too long or has too many foreign symbols.
+fn Track.search_for(
+  self,
+  glimpse: [u8?],
+  allowance: Allowance,
+  direction: Direction,
+) -> ArcSearch? {
   claim every fix: Fix {
-    if result is some(fixes)
-        and @admits(direction, vicinity, fix)
-        and @nearly_shows(glimpse, allowance, fix) {
-      fixes.has(fix) or (fixes.size >= 2 and vicinity is none)
+    if fix.direction == direction and @has_room(fix, glimpse.size) {
+      @nearly_shows(glimpse, allowance, fix)
+        == (result is some(search) and search.fits(@lowest_of(fix, glimpse.size)))
+    }
+  }
+
+  claim if result is some(search) {
+    search.arc.length == @length and every start: Int {
+      if search.fits(start) { @has_room_from(start, glimpse.size) }
     }
   }
 
@@ -116,63 +141,19 @@ fn Track.damaged_fits(
   prove every fix: Fix {
     if fix.direction == direction and @has_room(fix, glimpse.size) {
       lowest = @lowest_of(fix, glimpse.size)
-      @nearly_shows(glimpse, allowance, fix)
-        == (misreads_on(@arc, numbers, lowest) + foreign <= allowance)
+      @has_room_from(lowest, glimpse.size)
+        and @nearly_shows(glimpse, allowance, fix)
+          == (misreads_on(@arc, numbers, lowest) + foreign <= allowance)
     }
   } by {
     @misreads_are_foreign_or_on_arc(glimpse, numbers, fix)
-  }
-
-  spare = Allowance.of(allowance - foreign) else return []
-  last = if @shape is :ring { @length - 1 } else { @length - max(glimpse.size, 1) }
-  if last < 0 { return [] }
-
-  search = ArcSearch(@arc, @alphabet.size(), numbers, spare, last)
-
-  // The other searches stop at two places, which may both be out of reach while a third isn't.
-  starts = if vicinity is some(given) {
-    (first, count) = @starts_within(given, glimpse.size, direction)
-    search.scan_from(first, count)
-  } else if @length <= max_scanned {
-    search.scan()
-  } else {
-    try search.look_up()
-  }
-
-  prove every fix: Fix {
-    if fix.direction == direction and @nearly_shows(glimpse, allowance, fix) {
-      search.fits(@lowest_of(fix, glimpse.size))
-    }
-  } by {
     @lowest_fixes_position(fix, glimpse.size)
   }
 
-  starts.map(start => @place_of(start, glimpse.size, direction))
-}
-
-// Returns the run of positions that a glimpse's lowest symbol can be at, if its first symbol is
-// within reach, as where the run starts and how long it is. On a ring, it may cross the seam.
-fn Track.starts_within(self, vicinity: Vicinity, count: Size, direction: Direction) -> (Int, Size) {
-  proved require @accepts(vicinity)
-
-  claim 0 <= result.0 < @length and result.1 <= @length
-  claim every fix: Fix {
-    if fix.direction == direction and @has_room(fix, count) {
-      @reaches(vicinity, fix.position)
-        == ((@lowest_of(fix, count) - result.0).floor_mod(@length) < result.1)
-    }
-  }
-
-  middle = vicinity.last_position - if direction is :forward { 0 } else { max(count - 1, 0) }
-  (low, high) = (middle - vicinity.reach, middle + vicinity.reach)
-  match @shape {
-    :strip => (max(low, 0), (high + 1).clamp(0, @length) - max(low, 0))
-    :ring => if high - low + 1 < @length {
-      (low.floor_mod(@length), high - low + 1)
-    } else {
-      (0, @length)
-    }
-  }
+  spare = try Allowance.of(allowance - foreign)
+  last = if @shape is :ring { @length - 1 } else { @length - max(glimpse.size, 1) }
+  if last < 0 { return none }
+  ArcSearch(@arc, @alphabet.size(), numbers, spare, last)
 }
 
 // Returns a glimpse as the arc would have it, with none for each unreadable or foreign symbol.

@@ -18,6 +18,11 @@ spec fn Track.lowest_of(self, fix: Fix, count: Int) -> Int {
   lowest.floor_mod(@length)
 }
 
+// Says whether this many symbols are all on the track, if the lowest is at a position.
+spec fn Track.has_room_from(self, lowest: Int, count: Int) -> Bool {
+  0 <= lowest < @length and (@shape is :ring or lowest + count <= @length)
+}
+
 spec fn Track.window_under(self, fix: Fix, count: Int) -> [u8] {
   @arc.window_at(@lowest_of(fix, count))
 }

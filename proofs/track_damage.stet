@@ -2,6 +2,25 @@
 
 part of track
 
+// Says whether these are all the places where a damaged glimpse fits, or else two or more of them.
+spec fn Track.is_damaged_answer(
+  self,
+  fixes: [Fix],
+  glimpse: [u8?],
+  allowance: Int,
+  direction: Direction?,
+) -> Bool {
+  fixes.all_distinct(fix => fix)
+    and every fix in fixes {
+      @nearly_shows(glimpse, allowance, fix) and @admits(direction, none, fix)
+    }
+    and every fix: Fix {
+      if @nearly_shows(glimpse, allowance, fix) and @admits(direction, none, fix) {
+        fixes.has(fix) or fixes.size >= 2
+      }
+    }
+}
+
 spec fn Track.are_numbers(self, numbers: [u8?], glimpse: [u8?], direction: Direction) -> Bool {
   numbers.size == glimpse.size and every at, seen in glimpse {
     @alphabet.is_number_of(

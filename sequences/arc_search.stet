@@ -16,9 +16,9 @@ import ./field { FieldSize, are_below }
 import ./readings { is_reading, max_readings, misreads_of, reading_count, readings }
 
 pub type ArcSearch {
-  arc: read Arc,
+  pub readonly arc: read Arc,
   symbol_count: FieldSize,
-  seen: [u8?],
+  seen: List<u8?>,
   readable: List<Int>,  // These say where `seen` has symbols, so that a long gap costs nothing.
   allowance: Allowance,
   last: Int,  // The stretch starts at a position up to this one.
@@ -51,14 +51,15 @@ pub spec fn ArcSearch.is_answer(self, starts: [Int]) -> Bool {
 pub fn ArcSearch.new(
   arc: Arc,
   symbol_count: FieldSize,
-  seen: [u8?],
+  take seen: List<u8?>,
   allowance: Allowance,
   last: Int,
 ) -> ArcSearch {
   proved require symbol_count == arc.symbol_count() and has_room(arc, seen.size, last)
 
+  claim identical(result.arc, arc)
   claim every start: Int {
-    result.fits(start) == (0 <= start <= last and misreads_on(arc, seen, start) <= allowance)
+    result.fits(start) == (0 <= start <= last and misreads_on(arc, old seen, start) <= allowance)
   }
 
   readable = List.filled_by(seen.size, at => at).filter(at => seen[at] is not none)
