@@ -1,14 +1,12 @@
 // Searches a fold for an upright patch, of which some symbols are unknown and a few may be wrong.
 
+part fold_search/sampling
+
 import random
 import ../damage { Allowance }
 import ../patch { Extent, Patch }
 import ./clues { Clue, Sighting, passes_clues, fits_clues, windows_fitting_clues, wrong_count }
 import ./fold { Fold, is_within }
-
-// This many sightings nearly always fill nine groups of clues, even for the longest register. A
-// larger glimpse is spared making clues of the rest, unless they're needed.
-const sample_size = 1000
 
 // How far east and south a symbol is from the patch's top left corner.
 pub data Point { x: Size, y: Size }
@@ -85,33 +83,46 @@ fn FoldSearch.fits_on(self, printed: Patch, origin: (Int, Int), corner: (Int, In
 pub fn FoldSearch.look_up(self) -> List<(Int, Int)>? {
   claim if result is some(found) { @is_answer(found) }
 
-  windows = (try @likely_windows()).keys()
+  // A large patch is solved from a sample if it can be, since a clue takes long to make.
+  if @sightings.size > sample_size and @look_up_by_sample() is some(corners) { return corners }
+  @look_up_each(try @windows_fitting_sample(@sightings))
+}
 
-  // Each lookup may read the whole patch. So if a sample left many windows, the other sightings are
-  // tried on them first.
-  has_more_to_say = windows.size > 2 and @sightings.size > sample_size
-  clues: List<Clue> = if has_more_to_say { @clues_of(@sightings) } else { [] }
-  prove every corner: (Int, Int) {
-    if @fits(corner) {
-      fits_clues(@fold.rule(), clues, @allowance, @fold.window_at(corner))
-    }
-  }
+// Looks up these windows in turn, until two corners fit.
+fn FoldSearch.look_up_each(self, windows: [List<u8>]) -> List<(Int, Int)> {
+  proved require @has_every_window(windows)
+
+  claim @is_answer(result)
 
   var corners = List<(Int, Int)>()
   for done, window in windows {
-    invariant corners.all_distinct(corner => corner) and every corner: (Int, Int) {
-      corners.has(corner)
-        == (@fits(corner) and any index in 0..done { windows[index] == @fold.window_at(corner) })
-    }
+    invariant @are_corners_with(corners, windows[..done])
 
-    if passes_clues(@fold.rule(), clues, @allowance, window) {
-      corners.append(@corners_with(window))
-    }
-
+    corners.append(@corners_with(window))
     if corners.size >= 2 { break }
   }
 
   corners
+}
+
+// Says whether these windows are all different, and include each one where the patch fits.
+spec fn FoldSearch.has_every_window(self, windows: [List<u8>]) -> Bool {
+  every later in 0..windows.size {
+    every earlier in 0..later { windows[earlier] != windows[later] }
+  }
+    and every corner: (Int, Int) {
+      if @fits(corner) {
+        any window in windows { window == @fold.window_at(corner) }
+      }
+    }
+}
+
+// Says whether these are just the corners where the patch fits with one of the windows.
+spec fn FoldSearch.are_corners_with(self, corners: [(Int, Int)], windows: [List<u8>]) -> Bool {
+  corners.all_distinct(corner => corner) and every corner: (Int, Int) {
+    corners.has(corner)
+      == (@fits(corner) and any window in windows { window == @fold.window_at(corner) })
+  }
 }
 
 // Returns the corners where the patch fits, and the register has this window.
@@ -134,47 +145,6 @@ fn FoldSearch.corners_with(self, window: [u8]) -> List<(Int, Int)> {
   corners
 }
 
-// Returns some of the register's windows, which include all those where the patch fits.
-fn FoldSearch.likely_windows(self) -> Set<List<u8>>? {
-  claim every corner: (Int, Int) {
-    if result is some(windows) and @fits(corner) { windows.has(@fold.window_at(corner)) }
-  }
-
-  if @sightings.size <= sample_size { return @windows_fitting_sample(@sightings) }
-
-  // On a full sheet, a whole row or column can say less than a window does, so a sample is taken
-  // from all over the patch.
-  if @windows_fitting_sample(@scattered_sample()) is some(windows) and windows.size <= 1 {
-    return windows
-  }
-
-  // Their order decides which places an ambiguous answer names, and other sightings would change
-  // it.
-  @windows_fitting_sample(@sightings[..sample_size]) else @windows_fitting_sample(@sightings)
-}
-
-// Returns one sighting from each of `sample_size` equal runs. Evenly spaced ones could all be in a
-// line.
-fn FoldSearch.scattered_sample(self) -> List<Sighting<Point>> {
-  require @sightings.size >= sample_size
-
-  claim @is_sample(result)
-
-  var chosen = List<Sighting<Point>>(), start = 0, rng = random.new(0)
-  for count in 1..sample_size + 1 {
-    invariant 0 <= start <= @sightings.size and every corner: (Int, Int) {
-      misreads_on(@fold, chosen, corner.0, corner.1)
-        <= misreads_on(@fold, @sightings[..start], corner.0, corner.1)
-    }
-
-    run = @sightings[start..count * @sightings.size / sample_size]
-    chosen.push(run[rng.below(run.size)])
-    start += run.size
-  }
-
-  chosen
-}
-
 // Says whether some sightings fit wherever the patch does.
 spec fn FoldSearch.is_sample(self, sightings: [Sighting<Point>]) -> Bool {
   every corner: (Int, Int) {
@@ -184,15 +154,13 @@ spec fn FoldSearch.is_sample(self, sightings: [Sighting<Point>]) -> Bool {
   }
 }
 
-// Returns the register's windows that some of the sightings allow.
-fn FoldSearch.windows_fitting_sample(self, sightings: [Sighting<Point>]) -> Set<List<u8>>? {
-  proved require @is_sample(sightings)
+// Returns the register's windows that a sample allows, or none if it has too many readings.
+fn FoldSearch.windows_fitting_sample(self, sample: [Sighting<Point>]) -> List<List<u8>>? {
+  proved require @is_sample(sample)
 
-  claim every corner: (Int, Int) {
-    if result is some(windows) and @fits(corner) { windows.has(@fold.window_at(corner)) }
-  }
+  claim if result is some(windows) { @has_every_window(windows) }
 
-  windows_fitting_clues(@fold.rule(), @clues_of(sightings), @allowance)
+  (try windows_fitting_clues(@fold.rule(), @clues_of(sample), @allowance)).keys()
 }
 
 fn FoldSearch.clues_of(self, sightings: [Sighting<Point>]) -> List<Clue> {
