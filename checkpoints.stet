@@ -6,8 +6,9 @@ pub type Spacing = Int where it >= 1
 
 // These settings never change a pattern's symbols.
 pub data Checkpoints {
-  // A lookup takes up to this many steps. The default is the square root of the sequence's length,
-  // rounded up.
+  // There's one checkpoint for this many windows. Each also does for its window's multiples, so in
+  // a register of q symbols, a lookup takes up to spacing / (q - 1) steps, rounded up. The default
+  // is the square root of the sequence's length, rounded up.
   spacing: Spacing? = none,
   // A pattern that would take more checkpoints is refused, before it can fill the memory.
   limit: Int = 1 << 24,

@@ -32,6 +32,7 @@ type Scaling { factor: u8, shift: Int }
 spec fn is_scaling(rule: Recurrence, scaling: Scaling) -> Bool {
   scaling.factor < rule.field.size
     and scaling.shift >= 0
+    and (rule.field.size > 2 or scaling.shift == 0)
     and rule.window_at(scaling.shift) == rule.field.scaled(scaling.factor, rule.window_at(0))
 }
 
@@ -87,10 +88,12 @@ fn scalings_of(rule: Recurrence) -> List<Scaling> {
   scalings
 }
 
-// Returns the code of the multiple that a window would be kept as, and how far after it that is.
+// Returns the code of the multiple that a window would be kept as, and how far after it that is. A
+// code reads the symbols as the digits of a number.
 fn standard_multiple(rule: Recurrence, scalings: [Scaling], window: [u8]) -> (Int, Int) {
   proved require every scaling in scalings { is_scaling(rule, scaling) }
 
+  claim rule.field.size > 2 or result.1 == 0
   claim result.1 >= 0 and every position in 0..rule.period {
     if window == rule.window_at(position) {
       result.0 == value_of(rule.window_at(position + result.1), rule.field.size)
@@ -117,15 +120,6 @@ fn standard_multiple(rule: Recurrence, scalings: [Scaling], window: [u8]) -> (In
 
 // The sequence starts with its longest run of zeros.
 fn first_window(order: Int) -> List<u8> { List.filled_by(order, at => u8(Int(at == order - 1))) }
-
-// Reads a window as the digits of a number.
-fn code_of(window: [u8], base: Int) -> Int {
-  claim result == value_of(window, base)
-
-  var code = 0
-  for symbol in window { code = code * base + symbol }
-  code
-}
 
 // Returns the symbols from a position on, going round as often as it takes.
 pub fn Register.symbols(self, from: Int, count: Size) -> List<u8> {
@@ -163,15 +157,15 @@ pub fn Register.position_of(self, window: [u8]) -> Int? {
   spec start = @rule.start_of(window)
   base = @rule.field.size
   first_place = base.pow(window.size - 1)
-  var symbols = copy window, code = code_of(window, base)
+  var symbols = copy window
+  var (code, shift) = standard_multiple(@rule, @scalings, window)
   for steps in 0..@max_steps {
     spec here = (start + steps) % @rule.period
 
-    invariant symbols == @rule.window_at(here) and code == value_of(symbols, base)
+    invariant symbols == @rule.window_at(here) and shift >= 0 and (base > 2 or shift == 0)
+    invariant code == value_of(@rule.window_at(here + shift), base)
 
-    // A binary window is its own only multiple, and keeping up its code is quicker than making one.
-    (kept, shift) = if base == 2 { (code, 0) } else { standard_multiple(@rule, @scalings, symbols) }
-    if @checkpoints.get(kept) is some(position) {
+    if @checkpoints.get(code) is some(position) {
       proof {
         value_fixes_digits(@rule.window_at(here + shift), @rule.window_at(position), base)
         @rule.is_periodic(here + shift)
@@ -186,7 +180,13 @@ pub fn Register.position_of(self, window: [u8]) -> Int? {
     proof @rule.window_is_shown(here)
     @rule.extend(edit symbols, window.size + 1)
     proof @one_step_on(symbols, start + steps)
-    code = (code - symbols.remove(0) * first_place) * base + symbols[window.size - 1]
+    dropped = symbols.remove(0)
+    if base == 2 {
+      // A binary window is its own only multiple, so its code follows from the last one.
+      code = (code - dropped * first_place) * base + symbols[window.size - 1]
+    } else {
+      (code, shift) = standard_multiple(@rule, @scalings, symbols)
+    }
   }
 
   panic("every window is that near to a multiple of a checkpoint")
