@@ -4,13 +4,12 @@
 
 import glimpse { DamagedPatch, Extent, Fix, Pose, Sheet, Track, damaged }
 import unix { Process }
+import ../tests/shorthand { alphabet_of, backward, forward }
 
 // The slowest of these takes about as long as a build.
 const max_slowdown = 15
 
 fn cpu_time() -> Duration { 1us * (Process.read_clock(:thread) / 1000) }
-
-fn alphabet_of(size: Int) -> List<u8> { List.filled_by(size, at => u8(at)) }
 
 fn check_every_byte() {
   before = cpu_time()
@@ -18,14 +17,10 @@ fn check_every_byte() {
   limit = (cpu_time() - before) * max_slowdown
 
   start = cpu_time()
-  answer = ring.locate_damaged(damaged([1, 2, 3, 4, 5]), 1)
+  answer = ring.locate_damaged(damaged(alphabet_of(256)[1..6]), 1)
   if cpu_time() - start > limit { panic("a window of bytes took over {limit}") }
 
-  places: List<Fix> = [
-    Fix { position: 3_349_565_721, direction: :forward },
-    Fix { position: 1_830_268_291, direction: :backward },
-    Fix { position: 3_661_848_740, direction: :backward },
-  ]
+  places: List<Fix> = [forward(3_349_565_721), backward(1_830_268_291), backward(3_661_848_740)]
   if answer != :ambiguous(places) { panic("a window of bytes has other places") }
 }
 

@@ -3,13 +3,12 @@
 
 import glimpse { Allowance, DamagedPatch, Extent, Facing, Pose, Sheet }
 import unix { Process }
+import ../tests/shorthand { extent_of }
 
 // The slowest of these takes under a quarter of this.
 const max_slowdown = 200
 
 fn cpu_time() -> Duration { 1us * (Process.read_clock(:thread) / 1000) }
-
-fn extent_of(width: Int, height: Int) -> Extent { Extent { width, height } }
 
 // After the glimpse's first row, just one symbol in each `spacing` is readable.
 fn check_facings(sheet: Sheet, view: Extent, allowance: Allowance, spacing: Int = 1) {

@@ -1,10 +1,7 @@
 // Locates glimpses on tracks that have more positions than a Size can count.
 
-import glimpse { Checkpoints, Direction, Fix, Misread, Reach, Track, Vicinity, damaged }
-
-fn forward(position: Int) -> Fix { Fix { position, direction: :forward } }
-
-fn around(last_position: Int, reach: Reach) -> Vicinity { Vicinity { last_position, reach } }
+import glimpse { Checkpoints, Direction, Fix, Misread, Track, Vicinity, damaged }
+import ../tests/shorthand { alphabet_of, around, forward, other_than }
 
 fn check_ring_of_digits() {
   ring = Track.ring("0123456789", 17, 100_000_000_000_000_000)
@@ -42,7 +39,7 @@ fn check_ways(track: Track, fix: Fix, direction: Direction?, vicinity: Vicinity?
   var seen = damaged(printed)
   at = seen.size - 1
   seen[at - 1] = none
-  seen[at] = if printed[at] == 0 { 1 } else { 0 }
+  seen[at] = other_than(printed[at])
   answer = track.locate_damaged(seen, 1, direction, vicinity)
   if answer != :found(fix, [Misread { at, printed: printed[at] }]) {
     panic("{fix.position} is lost through damage")
@@ -59,8 +56,6 @@ fn extremes_of(track: Track) -> List<Fix> {
 fn check_within_reach(track: Track) {
   for fix in extremes_of(track) { check_ways(track, fix, none, around(fix.position, 10_000)) }
 }
-
-fn alphabet_of(size: Int) -> List<u8> { List.filled_by(size, at => u8(at)) }
 
 // These are the longest tracks of alphabets whose registers are short, and so quick to build.
 fn check_longest_tracks() {

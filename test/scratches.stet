@@ -3,6 +3,7 @@
 
 import glimpse { Allowance, Direction, Fix, Refusal, Track }
 import unix { Process }
+import ../tests/shorthand { alphabet_of }
 
 // The slowest of these takes under three times as long as a build.
 const max_slowdown = 30
@@ -11,8 +12,6 @@ const max_slowdown = 30
 data Scratched { fix: Fix, runs: List<Size>, allowance: Allowance = 0 }
 
 fn cpu_time() -> Duration { 1us * (Process.read_clock(:thread) / 1000) }
-
-fn alphabet_of(size: Int) -> List<u8> { List.filled_by(size, at => u8(at)) }
 
 fn check_track(glimpses: [Scratched], build: fn() -> Track fails Refusal) {
   before = cpu_time()

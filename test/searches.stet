@@ -2,8 +2,7 @@
 // and sheets by the thousand, and looks up a glimpse in a pattern of every alphabet.
 
 import glimpse { Extent, Fix, Pose, Sheet, Track }
-
-fn alphabet_of(size: Int) -> List<u8> { List.filled_by(size, at => u8(at)) }
+import ../tests/shorthand { alphabet_of }
 
 fn check_seam(size: Int, window: Int, length: Int) {
   ring = Track.ring(alphabet_of(size), window, length)

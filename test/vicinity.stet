@@ -4,6 +4,7 @@
 
 import glimpse { Direction, Fix, Refusal, Track, Vicinity, damaged }
 import unix { Process }
+import ../tests/shorthand { alphabet_of }
 
 const reach = 10_000
 
@@ -45,5 +46,5 @@ fn main() {
   check_track(() => Track.ring("01", 32, 4_000_000_000))
   check_track(() => Track.strip("01", 32, (1 << 32) + 31))
   check_track(() => Track.ring("0123", 16, 1 << 32))
-  check_track(() => Track.ring(List.filled_by(256, at => u8(at)), 5, 5_000_000_000))
+  check_track(() => Track.ring(alphabet_of(256), 5, 5_000_000_000))
 }

@@ -1,8 +1,9 @@
 // With a large alphabet, a glimpse that's smaller than a window could be part of very many windows,
 // and few of those are on the pattern. A search that gave up early would miss its second place.
 
-import glimpse { Direction, Facing, Patch, Shape, Sheet }
-import ./model { locates, alphabet_of, every_word, extent_of, sheet_fits, track_fits, track_of }
+import glimpse { Facing, Patch, Shape, Sheet }
+import ./model { locates, every_word, sheet_fits, track_fits, track_of }
+import ./shorthand { alphabet_of, directions, extent_of }
 
 test "a short glimpse of a sparse track gets the answer that a plain search gives" {
   (size, window, length, count) =
@@ -10,7 +11,6 @@ test "a short glimpse of a sparse track gets the answer that a plain search give
   shape = each(Shape.all)
   track = track_of(shape, size, window, length)
   symbols = track.symbols()
-  directions: List<Direction?> = [none, :forward, :backward]
   for seen in every_word(alphabet_of(size), count) {
     for direction in directions {
       fits = track_fits(shape, symbols, seen, direction)

@@ -1,5 +1,5 @@
 import glimpse { Checkpoints, Fix, Pose, Refusal, Sheet, Spacing, Track }
-import ./model { alphabet_of, extent_of }
+import ./shorthand { alphabet_of, extent_of }
 
 // These are how many checkpoints a sequence of 255 windows takes, with each spacing.
 const counts: List<(Spacing?, Int)> = [(none, 16), (1, 255), (10, 26), (255, 1), (9999, 1)]

@@ -1,5 +1,6 @@
 import glimpse { Direction, Fix, Patch, Pose, Shape, Sheet, Track }
-import ./model { alphabet_of, every_pose, extent_of, seen_from, track_fits, track_of }
+import ./model { every_pose, seen_from, track_fits, track_of }
+import ./shorthand { alphabet_of, extent_of }
 
 // Returns each glimpse that differs from this one in a single symbol.
 fn misreadings(seen: [u8], alphabet: [u8]) -> List<List<u8>> {

@@ -1,11 +1,7 @@
 import glimpse { Cell, DamagedPatch, Facing, Misread, Patch, Pose, Sheet }
 import random
-import ./model {
-  alphabet_of, every_word, extent_of, misread_cells, damaged_sheet_fits, recovers, scratched,
-  sheet_fits,
-}
-
-const facings: List<Facing?> = [none, :north, :east, :south, :west]
+import ./model { every_word, misread_cells, damaged_sheet_fits, recovers, scratched, sheet_fits }
+import ./shorthand { alphabet_of, extent_of, facings, other_than }
 
 test "misreads are named as the sensor saw them, and a symbol that the sheet leaves unused is one" {
   sheet = Sheet("abcdef", extent_of(2, 2), extent_of(25, 27))
@@ -106,9 +102,7 @@ test "more readable windows than the allowance are enough, wherever they are" {
     for at in cells { seen.symbols[at] = printed.symbols[at] }
 
     wrong = cells[rng.below(cells.size)]
-    if part != clean {
-      seen.symbols[wrong] = if printed.symbols[wrong] == 255 { 254 } else { 255 }
-    }
+    if part != clean { seen.symbols[wrong] = other_than(printed.symbols[wrong]) }
   }
 
   expect sheet.locate_damaged(seen, allowance, pose.facing)
@@ -156,8 +150,8 @@ test "a large sheet gives a plain search's answer, whichever way it's folded" {
   }
 }
 
-// On this sheet, a whole column says only half as much as a window. The places are those that were
-// named before marks were sampled.
+// On this sheet, a whole column says only half as much as a window. Which two places are named must
+// not depend on which samples of the glimpse are tried.
 test "a long column of a full sheet is ambiguous, until a few more marks settle it" {
   sheet = Sheet([0, 1], extent_of(6, 4), extent_of(4102, 4098))
   pose = Pose { x: 2050, y: 2048, facing: :east }

@@ -1,15 +1,9 @@
-import glimpse { Allowance, Checkpoints, Direction, Fix, Misread, Shape, Track, damaged }
+import glimpse { Allowance, Checkpoints, Direction, Misread, Shape, Track, damaged }
 import random
 import ./model {
-  alphabet_of, every_word, damaged_track_fits, recovers, scratched, track_fits, track_of,
-  ways_to_read,
+  every_word, damaged_track_fits, recovers, scratched, track_fits, track_of, ways_to_read,
 }
-
-const directions: List<Direction?> = [none, :forward, :backward]
-
-fn forward(position: Int) -> Fix { Fix { position, direction: :forward } }
-
-fn backward(position: Int) -> Fix { Fix { position, direction: :backward } }
+import ./shorthand { alphabet_of, backward, directions, forward, other_than }
 
 test "a misread is named if it's allowed, even if it isn't in the alphabet" {
   ring = Track.ring(".#", 9, 360)
@@ -119,7 +113,7 @@ test "nine readable windows of a long track are enough, whichever one has no mis
     if window == clean { continue }
 
     at = 4 * window + 1 + window % 3
-    seen[at] = if printed[at] == 255 { 254 } else { 255 }
+    seen[at] = other_than(printed[at])
     misreads.push(Misread { at, printed: printed[at] })
   }
 
@@ -182,8 +176,8 @@ test "a long track gives a plain search's answer, and is too damaged only when i
   }
 }
 
-// These are the places that were named before there was a sieve.
-test "a glimpse with a long scratch is ambiguous between the same places as ever" {
+// Many places fit. Which two are named must not depend on how wrong readings are ruled out.
+test "a glimpse with a long scratch is always ambiguous between the same two places" {
   ring = Track.ring(".#", 20, 1_000_000)
   var seen = damaged(ring.read(999_000, 2019) else panic("a ring has no ends"))
   for at in 8..2008 { seen[at] = none }

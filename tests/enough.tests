@@ -1,8 +1,9 @@
 import glimpse {
   Allowance, DamagedPatch, Direction, Enough, Facing, Fix, Misread, Patch, Shape, Sheet,
-  TooLargeToMeasure, Track, UnreadableCount, damaged,
+  TooLargeToMeasure, Track, UnreadableCount,
 }
-import ./model { alphabet_of, every_pose, extent_of, misread_cells, seen_from, track_of }
+import ./model { every_pose, misread_cells, seen_from, track_of }
+import ./shorthand { alphabet_of, extent_of }
 
 fn enough_on_track(
   shape: Shape,

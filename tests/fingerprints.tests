@@ -3,7 +3,8 @@
 
 import crc
 import glimpse { Extent, Pose, Shape, Sheet }
-import ./model { alphabet_of, extent_of, track_of }
+import ./model { track_of }
+import ./shorthand { alphabet_of, extent_of }
 
 type Fingerprint { checksum: u32 = 0 }
 

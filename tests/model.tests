@@ -5,9 +5,7 @@ import glimpse {
   Shape, Track, Vicinity,
 }
 import random
-
-// Returns that many symbols, which differ from their own numbers.
-pub fn alphabet_of(size: Int) -> List<u8> { List.filled_by(size, at => u8(255 - at)) }
+import ./shorthand { alphabet_of, extent_of }
 
 pub fn track_of(shape: Shape, size: Int, window: Int, length: Int) -> Track {
   match shape {
@@ -67,8 +65,6 @@ pub fn positions_within(shape: Shape, length: Int, vicinity: Vicinity) -> Set<In
 
   reached
 }
-
-pub fn extent_of(width: Int, height: Int) -> Extent { Extent { width, height } }
 
 // Picks out what a sensor sees, one symbol at a time.
 pub fn seen_from(whole: Patch, pose: Pose, view: Extent) -> Patch? {

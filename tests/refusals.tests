@@ -1,7 +1,7 @@
 // What a user reads when a request is refused.
 
 import glimpse { Sheet, Track }
-import ./model { extent_of }
+import ./shorthand { extent_of }
 
 fn message_of<Answer, Failure: Shown>(request: fn() -> Answer fails Failure) -> Text {
   _ = request() catch failure { return "{failure}" }

@@ -1,5 +1,6 @@
-import glimpse { Direction, Fix, Refusal, Track }
-import ./model { locates, alphabet_of, every_word, has_unique_windows, track_fits }
+import glimpse { Fix, Refusal, Track }
+import ./model { locates, every_word, has_unique_windows, track_fits }
+import ./shorthand { alphabet_of, directions }
 
 // Returns the ring's symbols, followed by enough of them again to finish its last window.
 fn unrolled(ring: Track) -> List<u8> {
@@ -33,7 +34,7 @@ test "every window of a ring decodes to its position, even across its seam" {
 
 test "every glimpse of every small ring gets the answer that a plain search gives" {
   (size, window, longest_glimpse) = each((2, 2, 6), (2, 4, 7), (3, 2, 4), (6, 2, 3))
-  direction: Direction? = each(none, :forward, :backward)
+  direction = each(directions)
   for length in 1..=size.pow(window) {
     ring = Track.ring(alphabet_of(size), window, length)
     symbols = ring.symbols()

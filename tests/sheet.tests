@@ -1,5 +1,6 @@
-import glimpse { Extent, Facing, Patch, Pose, Refusal, Sheet }
-import ./model { locates, alphabet_of, every_pose, every_word, extent_of, seen_from, sheet_fits }
+import glimpse { Facing, Patch, Pose, Refusal, Sheet }
+import ./model { locates, every_pose, every_word, seen_from, sheet_fits }
+import ./shorthand { alphabet_of, extent_of }
 
 fn distinct_windows(sheet: Sheet) -> Int {
   whole = sheet.symbols()

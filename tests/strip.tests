@@ -1,5 +1,6 @@
-import glimpse { Checkpoints, Direction, Fix, Refusal, Track }
-import ./model { locates, alphabet_of, every_word, has_unique_windows, track_fits }
+import glimpse { Checkpoints, Fix, Refusal, Track }
+import ./model { locates, every_word, has_unique_windows, track_fits }
+import ./shorthand { alphabet_of, directions }
 
 test "a strip of any length that fits has no window twice" {
   (size, window) = each((2, 1), (2, 3), (2, 7), (3, 4), (4, 3), (6, 2), (10, 2), (37, 1))
@@ -56,7 +57,7 @@ test "every window of a strip decodes to its position" {
 
 test "every glimpse of every small strip gets the answer that a plain search gives" {
   (size, window, longest_glimpse) = each((2, 1, 3), (2, 2, 6), (2, 4, 7), (3, 2, 4), (6, 1, 3))
-  direction: Direction? = each(none, :forward, :backward)
+  direction = each(directions)
   for length in window..size.pow(window) + window {
     strip = Track.strip(alphabet_of(size), window, length)
     symbols = strip.symbols()

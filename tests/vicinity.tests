@@ -5,17 +5,10 @@ import random
 import sim
 import tasks
 import ./model {
-  DamagedFit, locates, alphabet_of, every_word, damaged_track_fits, positions_within, recovers,
-  scratched, track_fits, track_of,
+  DamagedFit, locates, every_word, damaged_track_fits, positions_within, recovers, scratched,
+  track_fits, track_of,
 }
-
-const directions: List<Direction?> = [none, :forward, :backward]
-
-fn forward(position: Int) -> Fix { Fix { position, direction: :forward } }
-
-fn backward(position: Int) -> Fix { Fix { position, direction: :backward } }
-
-fn around(last_position: Int, reach: Reach) -> Vicinity { Vicinity { last_position, reach } }
+import ./shorthand { alphabet_of, around, backward, directions, forward }
 
 test "a last position settles a bare window, with or without a direction" {
   ring = Track.ring(".#", 9, 360)
