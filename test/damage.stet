@@ -2,16 +2,15 @@
 // its pattern, so that the machine's own speed doesn't matter.
 
 import glimpse {
-  Allowance, Cell, DamagedPatch, Direction, Extent, Facing, Fix, Misread, Pose, Refusal, Sheet,
-  Track, damaged,
+  Allowance, Cell, DamagedPatch, Direction, Facing, Fix, Misread, Pose, Refusal, Sheet, Track,
+  damaged,
 }
-import unix { Process }
+import ./support/timing { in_time, timed }
+import ../tests/shorthand { extent_of }
 
 // A glimpse takes at most twice as long as a build. Looking up every way to read one, without first
 // checking it against the rest of the glimpse, takes some 50 times as long.
 const max_slowdown = 15
-
-fn cpu_time() -> Duration { 1us * (Process.read_clock(:thread) / 1000) }
 
 // Hides the first few of every 32 symbols, and misreads the last of each, as often as it's allowed.
 // It returns where the misreads are.
@@ -30,9 +29,8 @@ fn scratch(edit seen: [u8?], hidden: Int, allowance: Allowance) -> List<Int> {
 
 // Each glimpse is given by its length, how many of every 32 symbols are hidden, and its misreads.
 fn check_track(glimpses: [(Size, Int, Allowance)], build: fn() -> Track fails Refusal) {
-  before = cpu_time()
-  track = build()
-  limit = (cpu_time() - before) * max_slowdown
+  (track, build_time) = timed(build)
+  limit = build_time * max_slowdown
 
   position = if track.shape is :ring { track.length - 10 } else { track.length / 3 }
   for (count, hidden, allowance) in glimpses {
@@ -41,32 +39,27 @@ fn check_track(glimpses: [(Size, Int, Allowance)], build: fn() -> Track fails Re
       var seen = damaged(printed)
       wrong = scratch(edit seen, hidden, allowance).map(at => Misread { at, printed: printed[at] })
 
-      start = cpu_time()
-      answer = track.locate_damaged(seen, allowance)
-      if cpu_time() - start > limit { panic("{count} symbols took over {limit}") }
+      answer = in_time(limit, "{count} symbols", () => track.locate_damaged(seen, allowance))
       if answer != :found(Fix { position, direction }, wrong) { panic("{count} symbols are lost") }
     }
   }
 }
 
 fn check_sheet(glimpses: [(Size, Int, Allowance)], alphabet: Str, window: Int) {
-  before = cpu_time()
-  extent = Extent { width: 65_000, height: 66_000 }
-  sheet = Sheet(alphabet, Extent { width: window, height: window }, extent)
-  limit = (cpu_time() - before) * max_slowdown
+  extent = extent_of(65_000, 66_000)
+  (sheet, build_time) = timed(() => Sheet(alphabet, extent_of(window, window), extent))
+  limit = build_time * max_slowdown
 
   for (side, hidden, allowance) in glimpses {
     for facing in Facing.all {
       pose = Pose { x: 60_000, y: 12_345, facing }
-      printed = sheet.read(pose, Extent { width: side, height: side }) else panic("can't read")
+      printed = sheet.read(pose, extent_of(side, side)) else panic("can't read")
       var seen = DamagedPatch(printed)
       wrong = scratch(edit seen.symbols, hidden, allowance).map(at => {
         Misread { at: Cell { row: at / side, column: at % side }, printed: printed.symbols[at] }
       })
 
-      start = cpu_time()
-      answer = sheet.locate_damaged(seen, allowance)
-      if cpu_time() - start > limit { panic("a side of {side} took over {limit}") }
+      answer = in_time(limit, "a side of {side}", () => sheet.locate_damaged(seen, allowance))
       if answer != :found(pose, wrong) { panic("a side of {side} is lost") }
     }
   }

@@ -2,28 +2,25 @@
 // is. Each is timed against reading it, so that the machine's own speed doesn't matter.
 
 import glimpse { Allowance, DamagedPatch, Extent, Facing, Pose, Sheet }
-import unix { Process }
+import ./support/timing { in_time, timed }
 import ../tests/shorthand { extent_of }
 
 // The slowest of these takes under a quarter of this.
 const max_slowdown = 200
 
-fn cpu_time() -> Duration { 1us * (Process.read_clock(:thread) / 1000) }
-
 // After the glimpse's first row, just one symbol in each `spacing` is readable.
 fn check_facings(sheet: Sheet, view: Extent, allowance: Allowance, spacing: Int = 1) {
   for facing in Facing.all {
     pose = Pose { x: 2050, y: 2048, facing }
-    before = cpu_time()
-    var seen = DamagedPatch(sheet.read(pose, view) else panic("that's on the sheet"))
-    limit = (cpu_time() - before) * max_slowdown
+    var (seen, read_time) =
+      timed(() => DamagedPatch(sheet.read(pose, view) else panic("that's on the sheet")))
+    limit = read_time * max_slowdown
     for at in view.width..seen.symbols.size {
       if at % spacing != 0 { seen.symbols[at] = none }
     }
 
-    start = cpu_time()
-    answer = sheet.locate_damaged(seen, allowance)
-    if cpu_time() - start > limit { panic("{view.width} facing {facing} took over {limit}") }
+    answer =
+      in_time(limit, "{view.width} facing {facing}", () => sheet.locate_damaged(seen, allowance))
     if answer != :found(pose, []) { panic("{view.width} facing {facing} is lost") }
   }
 }

@@ -2,7 +2,7 @@
 // building its track, so that the machine's own speed doesn't matter.
 
 import glimpse { Allowance, Direction, Fix, Refusal, Track }
-import unix { Process }
+import ./support/timing { in_time, timed }
 import ../tests/shorthand { alphabet_of }
 
 // The slowest of these takes under three times as long as a build.
@@ -11,12 +11,9 @@ const max_slowdown = 30
 // The runs are readable and unreadable in turn.
 data Scratched { fix: Fix, runs: List<Size>, allowance: Allowance = 0 }
 
-fn cpu_time() -> Duration { 1us * (Process.read_clock(:thread) / 1000) }
-
 fn check_track(glimpses: [Scratched], build: fn() -> Track fails Refusal) {
-  before = cpu_time()
-  track = build()
-  limit = (cpu_time() - before) * max_slowdown
+  (track, build_time) = timed(build)
+  limit = build_time * max_slowdown
 
   for glimpse in glimpses {
     (fix, runs) = (glimpse.fix, glimpse.runs)
@@ -28,9 +25,7 @@ fn check_track(glimpses: [Scratched], build: fn() -> Track fails Refusal) {
       }
     }
 
-    start = cpu_time()
-    answer = track.locate_damaged(seen, glimpse.allowance)
-    if cpu_time() - start > limit { panic("{runs} took over {limit}") }
+    answer = in_time(limit, "{runs}", () => track.locate_damaged(seen, glimpse.allowance))
     if answer != :found(fix, []) { panic("{runs} is lost") }
   }
 }

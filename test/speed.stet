@@ -2,7 +2,7 @@
 // strip with as many symbols, so that the machine's own speed doesn't matter.
 
 import glimpse { Extent, Sheet, Track }
-import unix { Process }
+import ./support/timing { timed }
 
 const symbol_count = 1_200_000
 
@@ -10,15 +10,13 @@ const symbol_count = 1_200_000
 // That makes them about 10 times as slow as the strip, and the rest allows for other machines.
 const max_slowdown = 30
 
-fn cpu_time() -> Duration { 1us * (Process.read_clock(:thread) / 1000) }
-
 // Returns the best of a few times, since other work on the machine can slow any one of them.
 fn time_of(print: fn() -> Int) -> Duration {
   var best = 1h
   for _ in 0..3 {
-    start = cpu_time()
-    if print() != symbol_count { panic("the patterns all have as many symbols") }
-    best = min(best, cpu_time() - start)
+    (count, taken) = timed(print)
+    if count != symbol_count { panic("the patterns all have as many symbols") }
+    best = min(best, taken)
   }
 
   best

@@ -3,17 +3,13 @@
 // takes under a tenth of that.
 
 import glimpse { Direction, Fix, Refusal, Track, Vicinity, damaged }
-import unix { Process }
+import ./support/timing { in_time, timed }
 import ../tests/shorthand { alphabet_of }
 
 const reach = 10_000
 
-fn cpu_time() -> Duration { 1us * (Process.read_clock(:thread) / 1000) }
-
 fn check_track(build: fn() -> Track fails Refusal) {
-  before = cpu_time()
-  track = build()
-  limit = cpu_time() - before
+  (track, limit) = timed(build)
 
   // On a ring, the reach crosses the seam, and so does a glimpse that's read forward.
   position = track.length - if track.shape is :ring { 2 } else { 3 * reach }
@@ -24,21 +20,19 @@ fn check_track(build: fn() -> Track fails Refusal) {
     var seen = damaged(printed)
     for at in 0..seen.size by 2 { seen[at] = none }
 
-    start = cpu_time()
-    if track.locate(printed[..track.window], none, vicinity) != :found(fix) {
-      panic("a window is lost")
-    }
+    (of_window, of_glimpse) = in_time(limit, "two glimpses", () => {
+      (
+        track.locate(printed[..track.window], none, vicinity),
+        track.locate_damaged(seen, 8, none, vicinity),
+      )
+    })
 
-    if track.locate_damaged(seen, 8, none, vicinity) != :found(fix, []) {
-      panic("a glimpse is lost")
-    }
-
-    if cpu_time() - start > limit { panic("two glimpses took over {limit}") }
+    if of_window != :found(fix) { panic("a window is lost") }
+    if of_glimpse != :found(fix, []) { panic("a glimpse is lost") }
   }
 
-  start = cpu_time()
-  :ambiguous(places) = track.locate("", none, vicinity) else panic("an empty glimpse fits anywhere")
-  if cpu_time() - start > limit { panic("an empty glimpse took over {limit}") }
+  answer = in_time(limit, "an empty glimpse", () => track.locate("", none, vicinity))
+  :ambiguous(places) = answer else panic("an empty glimpse fits anywhere")
   if places.size != 2 * (2 * reach + 1) { panic("{places.size} places were named") }
 }
 
