@@ -211,7 +211,6 @@ pub fn Sheet.locate(self, glimpse: Patch, facing: Facing? = none) -> Location<Po
       }
     }
 
-    prove Int(tried) == done
     if facing is none or facing == tried { fits.append(@exact_fits(glimpse, tried)) }
   }
 

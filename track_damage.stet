@@ -147,7 +147,6 @@ fn Track.search_for(
     }
   } by {
     @misreads_are_foreign_or_on_arc(glimpse, numbers, fix)
-    @lowest_fixes_position(fix, glimpse.size)
   }
 
   spare = try Allowance.of(allowance - foreign)

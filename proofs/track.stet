@@ -40,17 +40,6 @@ spec fn in_track_order(glimpse: [u8], direction: Direction, at: Int) -> u8 {
   glimpse[if direction is :forward { at } else { glimpse.size - 1 - at }]
 }
 
-proof fn Track.lowest_fixes_position(self, fix: Fix, count: Size) {
-  require @has_room(fix, count)
-
-  spec lowest = @lowest_of(fix, count)
-  spec span = max(count - 1, 0)
-
-  claim @shape is :ring or lowest + span < @length
-  claim fix.position
-    == if fix.direction is :forward { lowest } else { (lowest + span).floor_mod(@length) }
-}
-
 proof fn Track.glimpse_starts_window(self, glimpse: [u8], fix: Fix, at: Int) {
   require @shows(glimpse, fix), 0 <= at < glimpse.size, at < @arc.order()
 

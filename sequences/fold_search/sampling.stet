@@ -67,6 +67,8 @@ fn FoldSearch.look_up_screened(self, windows: [List<u8>]) -> List<(Int, Int)> {
   claim @is_answer(result)
 
   clues = @clues_of(@sightings)
+
+  // So screening never drops a window where the patch fits.
   prove every corner: (Int, Int) {
     if @fits(corner) {
       fits_clues(@fold.rule(), clues, @allowance, @fold.window_at(corner))

@@ -100,10 +100,6 @@ proof fn ArcSearch.windows_step(self, start: Int, offset: Int) {
   spec position = (start + offset).floor_mod(@arc.length)
 
   claim @is_step(position, @window_under(start, offset), @window_under(start, offset + 1))
-
-  prove every at in 0..@arc.order() - 1 {
-    @window_under(start, offset)[at + 1] == @window_under(start, offset + 1)[at]
-  }
 }
 
 proof fn ArcSearch.misreads_grow(self, start: Int, short: Int, long: Int) {
