@@ -13,7 +13,8 @@ awk -v folder="$folder" '
 
 # A comment after a print gives its lines, with commas between them.
 for example in "$folder"/*.stet; do
-  sed -n 's|.*Console\.print(.*  // ||p' "$example" | awk '{ gsub(", ", "\n"); print }' > "$folder/said"
+  sed -n 's|.*Console\.print(.*  // ||p' "$example" |
+    awk '{ gsub(", ", "\n"); print }' > "$folder/said"
   stet run "$example" > "$folder/printed"
   diff "$folder/said" "$folder/printed"
 done

@@ -22,8 +22,9 @@ fn ArcSearch.sieve_effort(self, window_count: Size) -> Effort {
 fn ArcSearch.sieve_survivors(self, windows: [List<u8>], offset: Size) -> Set<List<u8>> {
   claim @keeps_fits(windows, result, offset)
 
-  // The sieve runs on past the stretch, since a window may.
   sample = @sample_of(@neighbors(offset))
+
+  // The sieve runs on past the stretch, since a window may.
   sieve = Sieve { size: @seen.size + @arc.order(), sample, allowance: @allowance }
   var kept = @arc.windows_clear_of_joints(windows, sieve, offset)
   kept.add_all(@windows_across_joints(sieve.size, offset))
